@@ -1,0 +1,18 @@
+# Notes
+
+## Open questions
+- SPEC.md says that the links examined "must be kept low", and gives no figure. We take it to mean a
+  small part of what ordinary marking examines on a dense heap, and a stated bound on any heap.
+- It doesn't say whether the sweep's links count as examined. We count them, and report them apart
+  from the marking's.
+
+## Rules that must always hold
+1. An object that I can reach from a record in use is never freed, and keeps its value and its links.
+2. Every other object is freed.
+3. Either direction, or any mixture, marks exactly the same objects.
+4. An object's holders are exactly the objects that link to it. So after a sweep, no survivor's list
+   of holders mentions a freed object.
+5. Each wave's direction is chosen from the true link counts on the frontier and among unmarked
+   objects.
+6. The report says truly how many links were examined, and on a dense heap that's few of them.
+7. A freed object's handle never finds another object.
