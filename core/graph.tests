@@ -1,0 +1,38 @@
+import ./samples { graph_of, has_exactly }
+
+test "a link that was made twice has to be removed twice" {
+  var linked = graph_of(2, [(0, 1), (0, 1)])
+  expect not linked.unlink(1, 0)
+  expect linked.unlink(0, 1)
+  expect has_exactly(linked, [(0, 1)])
+  expect linked.unlink(0, 1)
+  expect not linked.unlink(0, 1)
+}
+
+test "including an id again keeps the links" {
+  var linked = graph_of(3, [(2, 0)])
+  linked.include(0)
+  expect linked.id_count() == 3 and has_exactly(linked, [(2, 0)])
+}
+
+type OneOfThree = u32 where it < 3
+type Step = link(OneOfThree, OneOfThree) | unlink(OneOfThree, OneOfThree)
+
+test "both directions agree with a plain list of links" (steps: List<Step>) {
+  var linked = graph_of(3, []), model = List<(Id, Id)>()
+  for step in steps {
+    match step {
+      :link(holder, target) => {
+        expect linked.link(holder, target)
+        model.push((holder, target))
+      }
+      :unlink(holder, target) => {
+        found = model.find((holder, target))
+        expect linked.unlink(holder, target) == (found is not none)
+        if found is some(at) { model.remove(at) }
+      }
+    }
+
+    expect has_exactly(linked, model)
+  }
+}
