@@ -1,9 +1,6 @@
 // Graphs for the core's tests, and a check of their structure.
+import random
 import ./graph { End, Graph, Id }
-
-// With so few ids, generated links often repeat, loop and form cycles.
-pub const few = 10
-pub type FewId = u32 where it < few
 
 pub fn graph_of(id_count: Int, links: [(Id, Id)]) -> Graph {
   var built = Graph()
@@ -36,5 +33,42 @@ fn twins_point_back(near: [List<End>], far: [List<End>]) -> Bool {
     every at, end in ends {
       far[end.other].get(end.twin) == End { other: u32(id), twin: u32(at) }
     }
+  }
+}
+
+// The plain version of marking: adds the targets of what's reached until nothing changes.
+pub fn reachable(links: [(Id, Id)], roots: [Id]) -> Set<Id> {
+  var reached = Set.of(roots)
+  loop {
+    size_before = reached.size
+    for (holder, target) in links {
+      if reached.has(holder) { reached.add(target) }
+    }
+
+    if reached.size == size_before { return reached }
+  }
+}
+
+pub data Sample { id_count: Int, links: List<(Id, Id)>, roots: List<Id> }
+
+// Up to 150 objects, from sparse to dense. Links seldom lead into the last part of them, so there's
+// often garbage that holds survivors.
+pub fn sample(seed: u64) -> Sample {
+  var rng = random.new(seed)
+  id_count = 1 + rng.below(150)
+  first_part = 1 + rng.below(id_count)
+  links = List.filled_by(rng.below(id_count << rng.below(5)), _ => {
+    holder = rng.below(id_count)
+    is_confined = holder < first_part and rng.chance(0.995)
+    (u32(holder), u32(rng.below(if is_confined { first_part } else { id_count })))
+  })
+
+  roots = List.filled_by(1 + rng.below(3), _ => u32(rng.below(first_part)))
+  var renamed = List.filled_by(id_count, id => u32(id))
+  rng.shuffle(edit renamed)
+  Sample {
+    id_count,
+    links: links.map(((holder, target)) => (renamed[holder], renamed[target])),
+    roots: roots.map(root => renamed[root]),
   }
 }

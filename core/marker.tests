@@ -1,0 +1,74 @@
+import ./samples { Sample, graph_of, reachable, sample }
+
+// Each bit of `mixture` is a wave's direction, and they repeat after 64 waves.
+fn mark_mixed(given: Sample, mixture: u64) -> Marks {
+  var wave = 0
+  mark(graph_of(given.id_count, given.links), given.roots, _ => {
+    is_inward = ((mixture >> (wave % 64)) & 1) == 1
+    wave += 1
+    if is_inward { :inward } else { :outward }
+  })
+}
+
+fn marked_ids(marks: Marks) -> Set<Id> { Set.of(marks.marked.list().map(id => u32(id))) }
+
+test "either direction, or any mixture, marks just what can be reached" (seed: u64, mixture: u64) {
+  given = sample(seed)
+  expected = reachable(given.links, given.roots)
+  for directions in [0, u64.max_value(), mixture, ~mixture] {
+    expect marked_ids(mark_mixed(given, directions)) == expected
+  }
+}
+
+test "that holds for every graph of three objects, with every set of roots and every mixture" {
+  for link_bits in 0..512 {
+    links = bits_in(link_bits).map(bit => (bit / 3, bit % 3))
+    for root_bits in 0..8 {
+      given = Sample { id_count: 3, links, roots: bits_in(root_bits) }
+      expected = reachable(links, given.roots)
+      for mixture in 0..8 {
+        expect marked_ids(mark_mixed(given, u64(mixture))) == expected
+      }
+    }
+  }
+}
+
+fn bits_in(word: Int) -> List<Id> { BitSet.of_words([u64(word)]).list().map(bit => u32(bit)) }
+
+test "an inward wave stops at an object's first marked holder" {
+  // Object 4 is held by 0, which is garbage, and then by three roots.
+  marks = mark(graph_of(5, [(0, 4), (1, 4), (2, 4), (3, 4)]), [1, 2, 3], _ => :inward)
+  expect marks.waves.map(wave => (wave.links_examined, wave.newly_marked)) == [(2, 1), (0, 0)]
+}
+
+test "with no roots there are no waves" {
+  expect mark(graph_of(2, [(0, 1)]), [], _ => :inward).waves.is_empty()
+}
+
+test "each wave's figures are those of a plain recount" (seed: u64, mixture: u64) {
+  given = sample(seed)
+  var marked = Set.of(given.roots), frontier = Set.of(given.roots)
+  for wave in mark_mixed(given, mixture).waves {
+    frontier_links = given.links.count(((holder, _)) => frontier.has(holder))
+    unmarked_links = given.links.count(((_, target)) => not marked.has(target))
+    expect wave.counts == Counts { frontier_links, unmarked_links }
+
+    // The sort is stable, so each object's holders stay in the order that they were linked.
+    var examined = 0, found = Set<Id>()
+    for (holder, target) in given.links.sorted_by(link => link.1) {
+      is_examined = match wave.direction {
+        :outward => frontier.has(holder)
+        :inward => not marked.has(target)
+      }
+
+      if not is_examined { continue }
+      examined += 1
+      if marked.has(holder) and marked.add(target) { found.add(target) }
+    }
+
+    expect (wave.links_examined, wave.newly_marked) == (examined, found.size)
+    frontier = found
+  }
+
+  expect frontier.is_empty()
+}
