@@ -1,3 +1,4 @@
+import ./direction { cheaper_direction }
 import ./samples { Sample, graph_of, reachable, sample }
 
 // Each bit of `mixture` is a wave's direction, and they repeat after 64 waves.
@@ -71,4 +72,29 @@ test "each wave's figures are those of a plain recount" (seed: u64, mixture: u64
   }
 
   expect frontier.is_empty()
+}
+
+test "the cheaper direction marks the same, and never examines more than ordinary marking" (
+  seed: u64,
+) {
+  given = sample(seed)
+  reached = reachable(given.links, given.roots)
+  marks = mark(graph_of(given.id_count, given.links), given.roots, cheaper_direction)
+  expect marked_ids(marks) == reached
+
+  ordinary = given.links.count(((holder, _)) => reached.has(holder))
+  expect marks.waves.sum(wave => wave.links_examined) <= ordinary
+}
+
+test "marking turns inward for a dense cluster, and outward again for a chain" {
+  // The root 0 holds 10 to 29, which all hold each other. A chain runs down from 10 to 6.
+  var links: List<(Id, Id)> = [(10, 9), (9, 8), (8, 7), (7, 6)]
+  for target in 10..30 {
+    links.push((0, u32(target)))
+    for holder in 10..30 { links.push((u32(holder), u32(target))) }
+  }
+
+  waves = mark(graph_of(30, links), [0], cheaper_direction).waves
+  expect waves.map(wave => "{wave.direction} {wave.links_examined}")
+    == ["outward 20", "inward 4", "outward 1", "outward 1", "outward 1", "outward 0"]
 }
