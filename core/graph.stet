@@ -2,6 +2,7 @@
 //
 // A link has two ends: one among its holder's targets, and one among its target's holders. Each end
 // knows where the other is, so a link can be taken out of a long list without searching that list.
+import bitset { BitSet }
 
 // An object's position in the heap.
 pub type Id = u32
@@ -56,6 +57,27 @@ fn Graph.find_among_targets(self, holder: Id, target: Id) -> Int? {
 
   found = try @holders[target].first_where(end => end.other == holder)
   Int(found.twin)
+}
+
+// Removes every link that a freed object holds, and returns how many it examined, which is just
+// those. `freed` has to list every linked object that isn't a survivor, and no survivor may hold
+// one.
+pub fn Graph.sweep(edit self, freed: [Id], survivors: BitSet) -> Int {
+  var examined = 0
+  for id in freed {
+    // Each end is read only when its turn comes, since removing one can move another's twin.
+    for at in 0..@targets[id].size {
+      End { other, twin } = @targets[id][at]
+      examined += 1
+      if survivors.has(other) { remove_end(edit @holders[other], twin, edit @targets) }
+    }
+
+    @link_count -= @targets[id].size
+    @targets[id] = []
+    @holders[id] = []
+  }
+
+  examined
 }
 
 // Fills the gap with the list's last end, and tells that end's twin where it went.

@@ -1,4 +1,4 @@
-import ./samples { graph_of, has_exactly }
+import ./samples { graph_of, has_exactly, reachable, sample }
 
 test "a link that was made twice has to be removed twice" {
   var linked = graph_of(2, [(0, 1), (0, 1)])
@@ -35,4 +35,21 @@ test "both directions agree with a plain list of links" (steps: List<Step>) {
 
     expect has_exactly(linked, model)
   }
+}
+
+test "a sweep removes each mention of a holder that linked several times" {
+  var linked = graph_of(3, [(1, 0), (2, 0), (1, 0), (1, 0)])
+  expect linked.sweep([1], BitSet.of([0, 2])) == 3
+  expect has_exactly(linked, [(2, 0)])
+}
+
+test "a sweep leaves just the survivors' links, and examines just the others" (seed: u64) {
+  given = sample(seed)
+  reached = reachable(given.links, given.roots)
+  freed = List.filled_by(given.id_count, id => u32(id)).filter(id => not reached.has(id))
+  kept = given.links.filter(((holder, target)) => reached.has(holder) and reached.has(target))
+
+  var linked = graph_of(given.id_count, given.links)
+  expect linked.sweep(freed, BitSet.of(reached.map(id => Size(id)))) == given.links.size - kept.size
+  expect has_exactly(linked, kept)
 }
