@@ -1,0 +1,64 @@
+// The objects' values, and the handles that find them.
+import ./graph { Id }
+
+// Refers to an object. Use it only with the heap that it came from.
+pub type Handle { id: Id, generation: u32 }
+
+pub Handle is Equal
+
+// A slot that's freed at this generation is retired, since wrapping around would revive old
+// handles.
+const final_generation: u32 = 0xffff_fffd
+
+pub type Slots<T: Owned> {
+  // A generation goes up when its slot is filled and again when it's freed, so it's odd just while
+  // the slot is in use. That lets a handle be checked without touching the value.
+  generations: List<u32>,
+  values: List<T?>,
+  reusable: List<Id>,
+  pub readonly size: Size,
+}
+
+pub fn Slots.new() -> Slots<T> { Slots { generations: [], values: [], reusable: [], size: 0 } }
+
+// Returns none if the handle's object has been freed.
+pub fn Slots.id_of(self, handle: Handle) -> Id? {
+  if @generations.get(handle.id) == handle.generation { handle.id } else { none }
+}
+
+pub fn Slots.is_in_use(self, id: Id) -> Bool { @generations[id] % 2 == 1 }
+
+pub fn Slots.handle_of(self, id: Id) -> Handle {
+  require id < @generations.size and @is_in_use(id)
+
+  Handle { id, generation: @generations[id] }
+}
+
+pub fn Slots.get(self, handle: Handle) -> edit T? {
+  id = try @id_of(handle)
+  try @values[id]
+}
+
+// Returns none if every id is taken.
+pub fn Slots.add(edit self, take value: T) -> Handle? {
+  if @reusable.is_empty() {
+    @reusable.push(try u32.of(@values.size))
+    @generations.push(0)
+    @values.push(none)
+  }
+
+  id = @reusable.remove(@reusable.size - 1)
+  @generations[id] += 1
+  @values[id] = value
+  @size += 1
+  @handle_of(id)
+}
+
+pub fn Slots.free(edit self, id: Id) {
+  require id < @generations.size and @is_in_use(id)
+
+  if @generations[id] < final_generation { @reusable.push(id) }
+  @generations[id] += 1
+  @values[id] = none
+  @size -= 1
+}
