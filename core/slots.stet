@@ -1,7 +1,7 @@
 // The objects' values, and the handles that find them.
 import ./graph { Id }
 
-// Refers to an object. Use it only with the heap that it came from.
+// An id, and which of the objects that have had that id is meant.
 pub type Handle { id: Id, generation: u32 }
 
 pub Handle is Equal
