@@ -2,12 +2,35 @@
 
 pub module
 
+import ./core/direction
 import ./core/graph { Graph, Id }
+import ./core/marker
 import ./core/slots { Slots }
 
 // Refers to an object, and finds nothing once that's freed. It takes eight bytes, and can be a
 // Map's key. Use it only with the heap that it came from.
 pub type Handle = slots.Handle
+
+pub type Direction = direction.Direction
+pub type Counts = direction.Counts
+pub type Wave = marker.Wave
+
+// What a marking found. The order of `marked` doesn't depend on the waves' directions.
+pub data Marking { marked: List<Handle>, waves: List<Wave> }
+
+pub fn Marking.links_examined(self) -> Int { @waves.sum(wave => wave.links_examined) }
+
+// What a collection did. Its sweep examines the links that the freed objects held, and no others.
+pub data Collection { freed: List<Handle>, waves: List<Wave>, links_swept: Int }
+
+// Counts the sweep's links as well as the waves'.
+pub fn Collection.links_examined(self) -> Int {
+  @waves.sum(wave => wave.links_examined) + @links_swept
+}
+
+// The rule that `collect` follows: go inward when the frontier holds more links than point at
+// unmarked objects. With it, marking never examines more links than going outward alone would.
+pub fn cheaper_direction(counts: Counts) -> Direction { direction.cheaper_direction(counts) }
 
 // A call that fails changes nothing.
 pub type HeapError = freed_object | too_many_objects | too_many_links
@@ -66,6 +89,35 @@ pub fn LinkedHeap.targets(self, holder: Handle) -> List<Handle> fails HeapError 
 // What links to this object, once for each link, in no particular order.
 pub fn LinkedHeap.holders(self, target: Handle) -> List<Handle> fails HeapError {
   @links.holders[@id_of(target)].map(end => @objects.handle_of(end.other))
+}
+
+// Frees every object that can't be reached from those in use, and drops its value.
+pub fn LinkedHeap.collect(edit self, in_use: [Handle]) -> ignorable Collection fails HeapError {
+  @collect_by(in_use, cheaper_direction)
+}
+
+// Collects with your own choice of each wave's direction, which changes the work but not what's
+// freed.
+pub fn LinkedHeap.collect_by(
+  edit self,
+  in_use: [Handle],
+  choose: fn(Counts) -> Direction,
+) -> ignorable Collection fails HeapError {
+  marks = marker.mark(@links, in_use.map(object => @id_of(object)), choose)
+  garbage = @objects.ids_outside(marks.marked)
+  links_swept = @links.sweep(garbage, marks.marked)
+  freed = garbage.map(id => @objects.handle_of(id))
+  for id in garbage { @objects.free(id) }
+
+  Collection { freed, waves: marks.waves, links_swept }
+}
+
+// Finds what can be reached from the objects in use, and frees nothing.
+pub fn LinkedHeap.mark(self, in_use: [Handle], choose: fn(Counts) -> Direction) -> Marking
+    fails HeapError {
+  marks = marker.mark(@links, in_use.map(object => @id_of(object)), choose)
+  marked = marks.marked.iter().map(id => @objects.handle_of(u32(id)))
+  Marking { marked, waves: marks.waves }
 }
 
 fn LinkedHeap.id_of(self, object: Handle) -> Id fails HeapError {

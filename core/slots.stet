@@ -1,4 +1,5 @@
 // The objects' values, and the handles that find them.
+import bitset { BitSet }
 import ./graph { Id }
 
 // An id, and which of the objects that have had that id is meant.
@@ -26,7 +27,17 @@ pub fn Slots.id_of(self, handle: Handle) -> Id? {
   if @generations.get(handle.id) == handle.generation { handle.id } else { none }
 }
 
-pub fn Slots.is_in_use(self, id: Id) -> Bool { @generations[id] % 2 == 1 }
+fn Slots.is_in_use(self, id: Id) -> Bool { @generations[id] % 2 == 1 }
+
+// The ids that are in use and aren't in the set, in order.
+pub fn Slots.ids_outside(self, set: BitSet) -> List<Id> {
+  var ids = List<Id>()
+  for id in set.complement(@generations.size).iter() {
+    if @is_in_use(u32(id)) { ids.push(u32(id)) }
+  }
+
+  ids
+}
 
 pub fn Slots.handle_of(self, id: Id) -> Handle {
   require id < @generations.size and @is_in_use(id)
