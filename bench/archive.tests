@@ -1,0 +1,15 @@
+test "on a dense archive, a collection examines few of the links that ordinary marking does" {
+  var archive = generate(2000, 2, each(0..8))
+  ordinary = archive.heap.mark(archive.in_use, _ => :outward)
+  report = archive.heap.collect(archive.in_use)
+  expect report.freed.size == archive.draft_count
+  expect report.links_examined() * 3 < ordinary.links_examined()
+}
+
+test "however much is garbage, marking examines no more than ordinary marking does" {
+  archive = generate(1000, each(0, 10, 30, 50, 90, 99), 1)
+  ordinary = archive.heap.mark(archive.in_use, _ => :outward)
+  switching = archive.heap.mark(archive.in_use, wavemark.cheaper_direction)
+  expect switching.marked == ordinary.marked
+  expect switching.links_examined() <= ordinary.links_examined()
+}
