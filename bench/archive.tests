@@ -1,9 +1,10 @@
+// The sizes vary so that some wave begins just short of the point where inward is cheaper.
 test "on a dense archive, a collection examines few of the links that ordinary marking does" {
-  var archive = generate(2000, 2, each(0..8))
+  var archive = generate(each(500, 1000, 2000, 4000, 8000), 2, each(0..8))
   ordinary = archive.heap.mark(archive.in_use, _ => :outward)
   report = archive.heap.collect(archive.in_use)
   expect report.freed.size == archive.draft_count
-  expect report.links_examined() * 3 < ordinary.links_examined()
+  expect report.links_examined() * 5 < ordinary.links_examined()
 }
 
 test "however much is garbage, marking examines no more than ordinary marking does" {

@@ -3,7 +3,7 @@
 // Any mixture of waves marks the same objects, because both kinds keep two things true: whatever is
 // marked can be reached, and only the frontier can link a marked object to an unmarked one.
 import bitset { BitSet }
-import ./direction { Counts, Direction }
+import ./direction { Counts, Direction, cheaper_direction }
 import ./graph { Graph, Id }
 
 // What one wave was chosen from, and what it did.
@@ -12,9 +12,11 @@ pub data Wave { counts: Counts, direction: Direction, links_examined: Size, newl
 pub data Marks { marked: BitSet, waves: List<Wave> }
 
 type Marker {
+  counts: Counts,
   marked: BitSet = BitSet(),
-  // What the wave in progress has marked, which will be the next frontier.
+  // The marked objects, in the order that they were found. The frontier is the end of this list.
   found: List<Id> = [],
+  frontier_start: Size = 0,
   // Every unmarked object that has a holder, and some that have been marked since. The first inward
   // wave lists them, so that later ones don't have to pass over the whole heap.
   candidates: List<Id> = [],
@@ -22,55 +24,66 @@ type Marker {
 }
 
 pub fn mark(graph: Graph, roots: [Id], choose: fn(Counts) -> Direction) -> Marks {
-  var marker = Marker {}, frontier = List<Id>(), waves = List<Wave>()
-  var counts = Counts { frontier_links: 0, unmarked_links: graph.link_count }
-  for root in roots {
-    if marker.marked.add(root) { frontier.push(root) }
-  }
+  var marker = Marker { counts: Counts { frontier_links: 0, unmarked_links: graph.link_count } }
+  for root in roots { marker.reach(graph, root) }
 
-  while not frontier.is_empty() {
-    counts.frontier_links = frontier.sum(id => graph.targets[id].size)
-    counts.unmarked_links -= frontier.sum(id => graph.holders[id].size)
-
+  var waves = List<Wave>()
+  while marker.frontier_start < marker.found.size {
+    counts = marker.counts
+    found_before = marker.found.size
     direction = choose(counts)
     links_examined = match direction {
-      :outward => marker.go_outward(graph, frontier)
+      :outward => marker.go_outward(graph)
       :inward => marker.go_inward(graph)
     }
 
-    waves.push(Wave { counts, direction, links_examined, newly_marked: marker.found.size })
-    swap(edit frontier, edit marker.found)
-    marker.found.clear()
+    newly_marked = marker.found.size - found_before
+    waves.push(Wave { counts, direction, links_examined, newly_marked })
   }
 
   Marks { marked: marker.marked, waves }
 }
 
+// Marks an object and puts it on the frontier, unless it's marked already.
+inline fn Marker.reach(edit self, graph: Graph, id: Id) {
+  if @marked.has(id) { return }
+
+  @marked.add(id)
+  @found.push(id)
+  @counts.frontier_links += graph.targets[id].size
+  @counts.unmarked_links -= graph.holders[id].size
+}
+
 // Marks the frontier's targets, and returns the number of links examined.
-fn Marker.go_outward(edit self, graph: Graph, frontier: [Id]) -> Int {
+//
+// The wave ends early if it marks so much that inward becomes the cheaper direction, and leaves the
+// rest of its frontier to the next wave. Otherwise one that began just short of that point would go
+// on to examine half of a dense heap's links.
+fn Marker.go_outward(edit self, graph: Graph) -> Int {
+  began_cheaper = cheaper_direction(@counts) is :outward
+  frontier_end = @found.size
   var examined = 0
-  for id in frontier {
-    for target in graph.targets[id] {
-      examined += 1
-      if @marked.add(target.other) { @found.push(target.other) }
-    }
+  for at in @frontier_start..frontier_end {
+    targets = graph.targets[@found[at]]
+    for target in targets { @reach(graph, target.other) }
+
+    examined += targets.size
+    @frontier_start = at + 1
+    @counts.frontier_links -= targets.size
+    if began_cheaper and cheaper_direction(@counts) is :inward { break }
   }
 
   examined
-}
-
-fn Marker.list_candidates(edit self, graph: Graph) {
-  for id, holders in graph.holders {
-    if not holders.is_empty() and not @marked.has(id) { @candidates.push(u32(id)) }
-  }
-
-  @has_listed_candidates = true
 }
 
 // Marks each candidate that has a marked holder, and returns the number of links examined. A holder
 // that this very wave has marked counts too, so the searches get shorter as the wave goes on.
 fn Marker.go_inward(edit self, graph: Graph) -> Int {
   if not @has_listed_candidates { @list_candidates(graph) }
+
+  // This wave will find all that the frontier links to, so the next frontier is just what it marks.
+  @frontier_start = @found.size
+  @counts.frontier_links = 0
 
   var examined = 0, kept = 0
   for at in 0..@candidates.size {
@@ -80,8 +93,7 @@ fn Marker.go_inward(edit self, graph: Graph) -> Int {
     holders = graph.holders[id]
     if holders.find_where(holder => @marked.has(holder.other)) is some(first_marked) {
       examined += first_marked + 1
-      @marked.add(id)
-      @found.push(id)
+      @reach(graph, id)
     } else {
       examined += holders.size
       @candidates[kept] = id
@@ -91,4 +103,12 @@ fn Marker.go_inward(edit self, graph: Graph) -> Int {
 
   @candidates.truncate(kept)
   examined
+}
+
+fn Marker.list_candidates(edit self, graph: Graph) {
+  for id, holders in graph.holders {
+    if not holders.is_empty() and not @marked.has(id) { @candidates.push(u32(id)) }
+  }
+
+  @has_listed_candidates = true
 }

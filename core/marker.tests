@@ -46,32 +46,77 @@ test "with no roots there are no waves" {
   expect mark(graph_of(2, [(0, 1)]), [], _ => :inward).waves.is_empty()
 }
 
+test "an outward wave ends as soon as inward becomes cheaper" {
+  // The roots 0 and 1 both hold 2 and 3, which hold each other.
+  linked = graph_of(4, [(0, 2), (0, 3), (1, 2), (1, 3), (2, 3), (3, 2)])
+  waves = mark(linked, [0, 1], cheaper_direction).waves
+  expect waves.map(wave => "{wave.direction} {wave.links_examined}") == ["outward 2", "inward 0"]
+}
+
+// Replays waves on a plain list of links, and counts everything afresh each time.
+type Recount { links: List<(Id, Id)>, marked: Set<Id>, frontier: List<Id>, examined: Int = 0 }
+
+fn Recount.counts(self) -> Counts {
+  frontier = Set.of(@frontier)
+  Counts {
+    frontier_links: @links.count(((holder, _)) => frontier.has(holder)),
+    unmarked_links: @links.count(((_, target)) => not @marked.has(target)),
+  }
+}
+
+fn Recount.has_tipped(self) -> Bool {
+  counts = @counts()
+  counts.frontier_links > counts.unmarked_links
+}
+
+fn Recount.examine(edit self, holder: Id, target: Id) {
+  @examined += 1
+  if @marked.has(holder) and @marked.add(target) { @frontier.push(target) }
+}
+
+fn Recount.go_outward(edit self) {
+  had_tipped = @has_tipped()
+  for _ in 0..@frontier.size {
+    holder = @frontier.remove(0)
+    for (_, target) in @links.filter(link => link.0 == holder) { @examine(holder, target) }
+    if not had_tipped and @has_tipped() { return }
+  }
+}
+
+fn Recount.go_inward(edit self) {
+  @frontier.clear()
+
+  // The sort is stable, so each object's holders stay in the order that they were linked.
+  for (holder, target) in @links.sorted_by(link => link.1) {
+    if not @marked.has(target) { @examine(holder, target) }
+  }
+}
+
 test "each wave's figures are those of a plain recount" (seed: u64, mixture: u64) {
   given = sample(seed)
-  var marked = Set.of(given.roots), frontier = Set.of(given.roots)
+  roots = Set.of(given.roots)
+  var plain = Recount { links: given.links, marked: roots, frontier: roots.keys() }
   for wave in mark_mixed(given, mixture).waves {
-    frontier_links = given.links.count(((holder, _)) => frontier.has(holder))
-    unmarked_links = given.links.count(((_, target)) => not marked.has(target))
-    expect wave.counts == Counts { frontier_links, unmarked_links }
+    expect wave.counts == plain.counts()
 
-    // The sort is stable, so each object's holders stay in the order that they were linked.
-    var examined = 0, found = Set<Id>()
-    for (holder, target) in given.links.sorted_by(link => link.1) {
-      is_examined = match wave.direction {
-        :outward => frontier.has(holder)
-        :inward => not marked.has(target)
-      }
-
-      if not is_examined { continue }
-      examined += 1
-      if marked.has(holder) and marked.add(target) { found.add(target) }
+    before = plain
+    match wave.direction {
+      :outward => plain.go_outward()
+      :inward => plain.go_inward()
     }
 
-    expect (wave.links_examined, wave.newly_marked) == (examined, found.size)
-    frontier = found
+    expect wave.links_examined == plain.examined - before.examined
+    expect wave.newly_marked == plain.marked.size - before.marked.size
   }
 
-  expect frontier.is_empty()
+  expect plain.frontier.is_empty()
+}
+
+test "going outward alone examines each reachable link once" (seed: u64) {
+  given = sample(seed)
+  reached = reachable(given.links, given.roots)
+  expect mark_mixed(given, 0).waves.sum(wave => wave.links_examined)
+    == given.links.count(((holder, _)) => reached.has(holder))
 }
 
 test "the cheaper direction marks the same, and never examines more than ordinary marking" (
