@@ -11,7 +11,7 @@ fn main() -> u8 {
   var start = Clock.monotonic()
   var sample = archive.generate(people, percent_drafts, 1)
   built = "{sample.heap.object_count().with_commas()} objects"
-  print_row("build", sample.heap.link_count(), start, built)
+  print_row("build", sample.heap.link_count(), Clock.monotonic() - start, built)
 
   time_marking("mark outward", sample, _ => :outward)
   time_marking("mark inward", sample, _ => :inward)
@@ -19,10 +19,11 @@ fn main() -> u8 {
 
   start = Clock.monotonic()
   report = sample.heap.collect(sample.in_use)
+  time = Clock.monotonic() - start
 
-  // Using the heap here also keeps the time that it takes to drop out of this row.
+  // The heap is dropped at its last use, which has to come after the clock is read.
   left = "{sample.heap.object_count().with_commas()} left"
-  print_row("mark and sweep", report.links_examined(), start, left)
+  print_row("mark and sweep", report.links_examined(), time, left)
   0
 }
 
@@ -34,10 +35,11 @@ fn read_arguments() -> (People, Percent)? {
 fn time_marking(title: Str, sample: Archive, choose: fn(Counts) -> Direction) {
   start = Clock.monotonic()
   marking = sample.heap.mark(sample.in_use, choose)
-  print_row(title, marking.links_examined(), start, "{marking.marked.size.with_commas()} marked")
+  time = Clock.monotonic() - start
+  print_row(title, marking.links_examined(), time, "{marking.marked.size.with_commas()} marked")
 }
 
-fn print_row(title: Str, links: Int, start: MonotonicTime, outcome: Str) {
-  ms = (Clock.monotonic() - start).ms().with_commas().pad_start(7)
+fn print_row(title: Str, links: Int, time: Duration, outcome: Str) {
+  ms = time.ms().with_commas().pad_start(7)
   Console.print("{title.pad_end(14)} {links.with_commas().pad_start(12)} links {ms} ms  {outcome}")
 }
