@@ -64,7 +64,9 @@ fn Graph.find_among_targets(self, holder: Id, target: Id) -> Int? {
 // one.
 pub fn Graph.sweep(edit self, freed: [Id], survivors: BitSet) -> Int {
   var examined = 0
-  for id in freed {
+  for position, id in freed {
+    if freed.get(position + 8) is some(soon) { prefetch_ends(@targets[soon]) }
+
     // Each end is read only when its turn comes, since removing one can move another's twin.
     for at in 0..@targets[id].size {
       End { other, twin } = @targets[id][at]
@@ -78,6 +80,11 @@ pub fn Graph.sweep(edit self, freed: [Id], survivors: BitSet) -> Int {
   }
 
   examined
+}
+
+// Asks for a list's first three cache lines. If it has more, the processor notices by itself.
+pub inline fn prefetch_ends(ends: [End]) {
+  for at in 0..min(ends.size, 24) by 8 { ends.prefetch(at) }
 }
 
 // Fills the gap with the list's last end, and tells that end's twin where it went.

@@ -4,7 +4,11 @@
 // marked can be reached, and only the frontier can link a marked object to an unmarked one.
 import bitset { BitSet }
 import ./direction { Counts, Direction, cheaper_direction }
-import ./graph { Graph, Id }
+import ./graph { Graph, Id, prefetch_ends }
+
+// Both kinds of wave mostly wait for memory, so they ask for an object's list this many objects
+// early.
+const lookahead = 16
 
 // What one wave was chosen from, and what it did.
 pub data Wave { counts: Counts, direction: Direction, links_examined: Size, newly_marked: Size }
@@ -64,6 +68,9 @@ fn Marker.go_outward(edit self, graph: Graph) -> Int {
   frontier_end = @found.size
   var examined = 0
   for at in @frontier_start..frontier_end {
+    if @found.get(at + 2 * lookahead) is some(later) { graph.targets.prefetch(later) }
+    if @found.get(at + lookahead) is some(soon) { prefetch_ends(graph.targets[soon]) }
+
     targets = graph.targets[@found[at]]
     for target in targets { @reach(graph, target.other) }
 
@@ -87,6 +94,8 @@ fn Marker.go_inward(edit self, graph: Graph) -> Int {
 
   var examined = 0, kept = 0
   for at in 0..@candidates.size {
+    if @candidates.get(at + lookahead) is some(soon) { graph.holders[soon].prefetch(0) }
+
     id = @candidates[at]
     if @marked.has(id) { continue }
 
