@@ -1,0 +1,62 @@
+// Collects heaps of a million objects, in the shapes that would show recursion or quadratic time.
+import wavemark { Handle, LinkedHeap }
+import ../bench/archive
+
+const size = 1_000_000
+
+data Unmet { expectation: Text }
+
+fn insist(is_met: Bool, expectation: Str) {
+  if not is_met { fail Unmet { expectation } }
+}
+
+fn main() {
+  dense_archive()
+  long_chain()
+  one_source_for_everyone()
+}
+
+fn dense_archive() {
+  var sample = archive.generate(size, 2, 1)
+  ordinary = sample.heap.mark(sample.in_use, _ => :outward)
+  inward = sample.heap.mark(sample.in_use, _ => :inward)
+  insist(inward.marked == ordinary.marked, "both directions mark the same")
+
+  report = sample.heap.collect(sample.in_use)
+  insist(report.freed.size == sample.draft_count, "the drafts are freed")
+  insist(report.links_examined() * 7 < ordinary.links_examined(), "few links are examined")
+  for survivor in ordinary.marked {
+    holders = sample.heap.holders(survivor)
+    insist(holders.all(holder => sample.heap.get(holder) == :filed), "only survivors are holders")
+  }
+}
+
+fn unlinked_objects() -> (LinkedHeap<Int>, List<Handle>) {
+  var heap = LinkedHeap<Int>.new()
+  objects = List.filled_by(size, serial => heap.add(serial))
+  (heap, objects)
+}
+
+// Each wave marks one object.
+fn long_chain() {
+  var (heap, objects) = unlinked_objects()
+  for at in 1..size { heap.link(objects[at], objects[at - 1]) }
+
+  report = heap.collect([objects[size - 2]])
+  insist(report.freed == [objects[size - 1]], "only the object above the root is freed")
+  insist(report.links_examined() == size - 1, "each link of a chain is examined once")
+}
+
+fn one_source_for_everyone() {
+  var (heap, people) = unlinked_objects()
+  census = heap.add(size)
+  for person in people { heap.link(person, census) }
+
+  report = heap.collect(people[10..])
+  insist(report.links_swept == 10, "the sweep doesn't search the census's holders")
+  insist(report.links_examined() == 11, "the census is found once")
+  insist(Set.of(heap.holders(census)) == Set.of(people[10..]), "the survivors still hold it")
+
+  for person in people[10..] { heap.unlink(person, census) }
+  insist(heap.collect(people[10..]).freed == [census], "a source that nobody cites is freed")
+}
