@@ -71,6 +71,8 @@ pub fn LinkedHeap.get(self, object: Handle) -> edit T? { try @objects.get(object
 // Adds a link, in constant time (amortized). Links are counted as pointers would be, so one that's
 // made twice has to be removed twice.
 pub fn LinkedHeap.link(edit self, holder: Handle, target: Handle) fails HeapError {
+  claim if fails { identical(self, old self) }
+
   if not @links.link(@id_of(holder), @id_of(target)) { fail :too_many_links }
 }
 
@@ -78,6 +80,8 @@ pub fn LinkedHeap.link(edit self, holder: Handle, target: Handle) fails HeapErro
 // target's holders, whichever are fewer.
 pub fn LinkedHeap.unlink(edit self, holder: Handle, target: Handle) -> ignorable Bool
     fails HeapError {
+  claim if fails { identical(self, old self) }
+
   @links.unlink(@id_of(holder), @id_of(target))
 }
 
@@ -103,6 +107,8 @@ pub fn LinkedHeap.collect_by(
   in_use: [Handle],
   choose: fn(Counts) -> Direction,
 ) -> ignorable Collection fails HeapError {
+  claim if fails { identical(self, old self) }
+
   marks = marker.mark(@links, in_use.map(object => @id_of(object)), choose)
   garbage = @objects.ids_outside(marks.marked)
   links_swept = @links.sweep(garbage, marks.marked)

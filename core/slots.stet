@@ -19,11 +19,14 @@ pub type Slots<T: Owned> {
   reusable: List<Id>,
   pub readonly size: Size,
 }
+  claim @generations.size == @values.size
 
 pub fn Slots.new() -> Slots<T> { Slots { generations: [], values: [], reusable: [], size: 0 } }
 
 // Returns none if the handle's object has been freed.
 pub fn Slots.id_of(self, handle: Handle) -> Id? {
+  claim if @was_freed(handle) { result is none }
+
   if @generations.get(handle.id) == handle.generation { handle.id } else { none }
 }
 
@@ -52,6 +55,12 @@ pub fn Slots.get(self, handle: Handle) -> edit T? {
 
 // Returns none if every id is taken.
 pub fn Slots.add(edit self, take value: T) -> Handle? {
+  claim (result is none) == (old @reusable.is_empty() and old @values.size >= 1 << 32)
+  claim if result is some(handle) { identical(@get(handle), some(old value)) }
+  claim every handle: Handle {
+    if (old self).was_freed(handle) { @was_freed(handle) }
+  }
+
   if @reusable.is_empty() {
     @reusable.push(try u32.of(@values.size))
     @generations.push(0)
@@ -68,8 +77,21 @@ pub fn Slots.add(edit self, take value: T) -> Handle? {
 pub fn Slots.free(edit self, id: Id) {
   require id < @generations.size and @is_in_use(id)
 
+  claim @was_freed((old self).handle_of(id))
+  claim every handle: Handle {
+    if (old self).was_freed(handle) { @was_freed(handle) }
+  }
+
+  claim every other: Handle {
+    other.id == id or identical(@get(other), (old self).get(other))
+  }
+
   if @generations[id] < final_generation { @reusable.push(id) }
   @generations[id] += 1
   @values[id] = none
   @size -= 1
+}
+
+spec fn Slots.was_freed(self, handle: Handle) -> Bool {
+  @generations.get(handle.id) is some(current) and current > handle.generation
 }
