@@ -2,9 +2,10 @@
 
 ## Open questions
 - SPEC.md says that the links examined "must be kept low", and gives no figure. We take it to mean a
-  small part of what ordinary marking examines on a dense heap, and a stated bound on any heap.
-- It doesn't say whether the sweep's links count as examined. We count them, and report them apart
-  from the marking's.
+  small part of what ordinary marking examines on a dense heap that's mostly alive, and a marking that
+  examines no more than ordinary marking on any heap.
+- It doesn't say whether the sweep's links count as examined. We count them in a collection's total,
+  and also report them by themselves.
 
 ## Rules that must always hold
 1. An object that I can reach from a record in use is never freed, and keeps its value and its links.
@@ -16,3 +17,12 @@
    objects.
 6. The report says truly how many links were examined, and on a dense heap that's few of them.
 7. A freed object's handle never finds another object.
+
+## Other rules
+- When the two link counts are equal, a wave goes outward.
+- An outward wave ends early, between two objects, when the counts tip toward inward. The rest of its
+  frontier passes to the next wave. That happens whoever chooses the directions.
+- An inward wave accepts a holder that it has only just marked, so waves aren't distances from the roots.
+- An object may link to itself, and may be named more than once among those in use.
+- With nothing in use, a collection frees everything.
+- Freed objects' slots are reused, but the table of slots never shrinks.
