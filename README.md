@@ -5,10 +5,10 @@ already found. It keeps links in both directions, and marks in waves from the ob
 objects, an *inward* wave scans those objects instead, and stops at each one's first marked holder.
 Then it frees the rest, and reports the links that it examined.
 
-Add it to your project with `stet add PATH_TO_THIS_FOLDER archive/wavemark`.
+Add it to your project with `stet add PATH_TO_THIS_FOLDER local/wavemark`.
 
 ```stet
-import archive/wavemark { LinkedHeap }
+import local/wavemark { LinkedHeap }
 
 fn main() {
   var heap = LinkedHeap<Text>.new()
