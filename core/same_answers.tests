@@ -1,0 +1,102 @@
+// Runs the real graph and the plain one through the same history, and compares every answer.
+import bitset { BitSet }
+import random
+import ./direction { Counts, Direction, cheaper_direction }
+import ./graph { Graph, Id }
+import ./marker
+import ./plain { PlainGraph }
+
+type Both { real: Graph, plain: PlainGraph = PlainGraph {}, rng: random.Rng }
+
+fn Both.id_count(self) -> Int { @plain.targets.size }
+
+fn Both.add_ids(edit self, count: Int) {
+  last = u32(@id_count() + count - 1)
+  @real.include(last)
+  @plain.include(last)
+}
+
+// Low ids come up far more often, so that some lists get long and some links are made twice.
+fn Both.any_id(edit self) -> Id {
+  id = @rng.below(@id_count())
+  u32(if @rng.chance(0.3) { id >> @rng.below(9) } else { id })
+}
+
+fn Both.link(edit self, holder: Id, target: Id) {
+  expect @real.link(holder, target)
+  @plain.link(holder, target)
+}
+
+// The newer ids seldom have an older holder, so they're often garbage that holds survivors.
+fn Both.link_some(edit self, count: Int) {
+  for _ in 0..count {
+    (one, other) = (@any_id(), @any_id())
+    (older, newer) = (min(one, other), max(one, other))
+    @link(newer, older)
+    if newer < @id_count() * 3 / 4 or @rng.chance(0.002) { @link(older, newer) }
+  }
+}
+
+fn Both.unlink_some(edit self, count: Int) {
+  for _ in 0..count {
+    holder = @any_id()
+    linked = @rng.choice(@plain.targets[holder]).map(end => end.other)
+    target = if linked is some(other) and @rng.chance(0.9) { other } else { @any_id() }
+    expect @real.unlink(holder, target) == @plain.unlink(holder, target)
+  }
+}
+
+// Each bit of `mixture` is a wave's direction. Without one, it's the usual rule.
+fn direction_of(counts: Counts, edit wave: Int, mixture: u64?) -> Direction {
+  bits = mixture else return cheaper_direction(counts)
+  wave += 1
+  if ((bits >> (wave % 64)) & 1) == 1 { :inward } else { :outward }
+}
+
+fn Both.mark(edit self) -> BitSet {
+  roots = List.filled_by(1 + @rng.below(3), _ => @any_id())
+  mixture: u64? = if @rng.chance(0.5) { @rng.next() } else { none }
+  var real_wave = 0, plain_wave = 0
+  real = marker.mark(@real, roots, counts => direction_of(counts, edit real_wave, mixture))
+  (marked, waves) = @plain.mark(roots, counts => direction_of(counts, edit plain_wave, mixture))
+  expect real.waves == waves
+  expect real.marked.list() == marked.list()
+  marked
+}
+
+fn Both.sweep(edit self, survivors: BitSet) {
+  freed = survivors.complement(@id_count()).list().map(id => u32(id))
+  expect @real.sweep(freed, survivors) == @plain.sweep(freed, survivors)
+}
+
+fn Both.expect_same_lists(self) {
+  expect @real.link_count == @plain.link_count()
+  for id in 0..@id_count() {
+    expect @real.targets[id].map(end => end.other) == @plain.targets[id].map(end => end.other)
+    expect @real.holders[id].map(end => end.other) == @plain.holders[id].map(end => end.other)
+  }
+}
+
+fn compare(take real: Graph, seed: u64, ids: Int, rounds: Int) {
+  var both = Both { real, rng: random.new(seed) }
+  for _ in 0..rounds {
+    both.add_ids(1 + both.rng.below(ids))
+    both.link_some(both.rng.below(ids << both.rng.below(4)))
+    both.expect_same_lists()
+    _ = both.mark()
+
+    both.unlink_some(both.rng.below(ids))
+    both.link_some(both.rng.below(ids))
+    both.sweep(both.mark())
+    both.expect_same_lists()
+  }
+}
+
+test "every list and every wave's figures are those of the plain version" (seed: u64) {
+  compare(Graph(), seed, 100, 4)
+}
+
+test "they still are on a graph of thousands of objects" {
+  set_time_limit(120s)
+  compare(Graph(), each(1, 2), 6000, 3)
+}
