@@ -2,9 +2,11 @@
 
 pub module
 
+import ./core/block
 import ./core/direction
-import ./core/graph { Graph, Id }
+import ./core/graph { Graph }
 import ./core/marker
+import ./core/packing { Id }
 import ./core/slots { Slots }
 
 // Refers to an object, and finds nothing once that's freed. It takes eight bytes, and can be a
@@ -71,7 +73,7 @@ pub fn LinkedHeap.get(self, object: Handle) -> edit T? { try @objects.get(object
 // Adds a link, in constant time (amortized). Links are counted as pointers would be, so one that's
 // made twice has to be removed twice.
 pub fn LinkedHeap.link(edit self, holder: Handle, target: Handle) fails HeapError {
-  claim if fails { identical(self, old self) }
+  tested claim if fails { identical(self, old self) }
 
   if not @links.link(@id_of(holder), @id_of(target)) { fail :too_many_links }
 }
@@ -80,19 +82,19 @@ pub fn LinkedHeap.link(edit self, holder: Handle, target: Handle) fails HeapErro
 // target's holders, whichever are fewer.
 pub fn LinkedHeap.unlink(edit self, holder: Handle, target: Handle) -> ignorable Bool
     fails HeapError {
-  claim if fails { identical(self, old self) }
+  tested claim if fails { identical(self, old self) }
 
   @links.unlink(@id_of(holder), @id_of(target))
 }
 
 // What this object links to, once for each link, in no particular order.
 pub fn LinkedHeap.targets(self, holder: Handle) -> List<Handle> fails HeapError {
-  @links.targets[@id_of(holder)].map(end => @objects.handle_of(end.other))
+  @links.map_others(@id_of(holder), block.targets, id => @objects.handle_of(id))
 }
 
 // What links to this object, once for each link, in no particular order.
 pub fn LinkedHeap.holders(self, target: Handle) -> List<Handle> fails HeapError {
-  @links.holders[@id_of(target)].map(end => @objects.handle_of(end.other))
+  @links.map_others(@id_of(target), block.holders, id => @objects.handle_of(id))
 }
 
 // Frees every object that can't be reached from those in use, and drops its value.
@@ -107,7 +109,7 @@ pub fn LinkedHeap.collect_by(
   in_use: [Handle],
   choose: fn(Counts) -> Direction,
 ) -> ignorable Collection fails HeapError {
-  claim if fails { identical(self, old self) }
+  tested claim if fails { identical(self, old self) }
 
   marks = marker.mark(@links, in_use.map(object => @id_of(object)), choose)
   garbage = @objects.ids_outside(marks.marked)

@@ -12,7 +12,7 @@ test "a link that was made twice has to be removed twice" {
 test "including an id again keeps the links" {
   var linked = graph_of(3, [(2, 0)])
   linked.include(0)
-  expect linked.id_count() == 3 and has_exactly(linked, [(2, 0)])
+  expect linked.id_count == 3 and has_exactly(linked, [(2, 0)])
 }
 
 type OneOfThree = u32 where it < 3

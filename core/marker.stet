@@ -3,8 +3,10 @@
 // Any mixture of waves marks the same objects, because both kinds keep two things true: whatever is
 // marked can be reached, and only the frontier can link a marked object to an unmarked one.
 import bitset { BitSet }
+import ./block { holders, targets }
 import ./direction { Counts, Direction, cheaper_direction }
-import ./graph { Graph, Id, prefetch_ends }
+import ./graph { Graph }
+import ./packing { Id }
 
 // Both kinds of wave mostly wait for memory, so they ask for an object's list this many objects
 // early.
@@ -54,8 +56,8 @@ inline fn Marker.reach(edit self, graph: Graph, id: Id) {
 
   @marked.add(id)
   @found.push(id)
-  @counts.frontier_links += graph.targets[id].size
-  @counts.unmarked_links -= graph.holders[id].size
+  @counts.frontier_links += graph.block(id).size(targets)
+  @counts.unmarked_links -= graph.block(id).size(holders)
 }
 
 // Marks the frontier's targets, and returns the number of links examined.
@@ -68,15 +70,15 @@ fn Marker.go_outward(edit self, graph: Graph) -> Int {
   frontier_end = @found.size
   var examined = 0
   for at in @frontier_start..frontier_end {
-    if @found.get(at + 2 * lookahead) is some(later) { graph.targets.prefetch(later) }
-    if @found.get(at + lookahead) is some(soon) { prefetch_ends(graph.targets[soon]) }
+    if @found.get(at + 2 * lookahead) is some(later) { graph.prefetch_block(later) }
+    if @found.get(at + lookahead) is some(soon) { graph.ends(soon, targets).prefetch_start() }
 
-    targets = graph.targets[@found[at]]
-    for target in targets { @reach(graph, target.other) }
+    held = graph.ends(@found[at], targets)
+    for position in 0..held.size { @reach(graph, held.other(position)) }
 
-    examined += targets.size
+    examined += held.size
     @frontier_start = at + 1
-    @counts.frontier_links -= targets.size
+    @counts.frontier_links -= held.size
     if began_cheaper and cheaper_direction(@counts) is :inward { break }
   }
 
@@ -94,17 +96,17 @@ fn Marker.go_inward(edit self, graph: Graph) -> Int {
 
   var examined = 0, kept = 0
   for at in 0..@candidates.size {
-    if @candidates.get(at + lookahead) is some(soon) { graph.holders[soon].prefetch(0) }
+    if @candidates.get(at + lookahead) is some(soon) { graph.ends(soon, holders).prefetch(0) }
 
     id = @candidates[at]
     if @marked.has(id) { continue }
 
-    holders = graph.holders[id]
-    if holders.find_where(holder => @marked.has(holder.other)) is some(first_marked) {
+    holding = graph.ends(id, holders)
+    if holding.find_where(holder => @marked.has(holder)) is some(first_marked) {
       examined += first_marked + 1
       @reach(graph, id)
     } else {
-      examined += holders.size
+      examined += holding.size
       @candidates[kept] = id
       kept += 1
     }
@@ -115,8 +117,8 @@ fn Marker.go_inward(edit self, graph: Graph) -> Int {
 }
 
 fn Marker.list_candidates(edit self, graph: Graph) {
-  for id, holders in graph.holders {
-    if not holders.is_empty() and not @marked.has(id) { @candidates.push(u32(id)) }
+  for id in 0..graph.id_count {
+    if graph.block(u32(id)).size(holders) > 0 and not @marked.has(id) { @candidates.push(u32(id)) }
   }
 
   @has_listed_candidates = true

@@ -1,9 +1,11 @@
 // Runs the real graph and the plain one through the same history, and compares every answer.
 import bitset { BitSet }
 import random
+import ./block { holders, targets }
 import ./direction { Counts, Direction, cheaper_direction }
-import ./graph { Graph, Id }
+import ./graph { Graph }
 import ./marker
+import ./packing { Id }
 import ./plain { PlainGraph }
 
 type Both { real: Graph, plain: PlainGraph = PlainGraph {}, rng: random.Rng }
@@ -72,8 +74,9 @@ fn Both.sweep(edit self, survivors: BitSet) {
 fn Both.expect_same_lists(self) {
   expect @real.link_count == @plain.link_count()
   for id in 0..@id_count() {
-    expect @real.targets[id].map(end => end.other) == @plain.targets[id].map(end => end.other)
-    expect @real.holders[id].map(end => end.other) == @plain.holders[id].map(end => end.other)
+    for (side, plain) in [(targets, @plain.targets[id][..]), (holders, @plain.holders[id][..])] {
+      expect @real.map_others(u32(id), side, other => other) == plain.map(end => end.other)
+    }
   }
 }
 

@@ -1,6 +1,8 @@
 // Graphs for the core's tests, and a check of their structure.
 import random
-import ./graph { End, Graph, Id }
+import ./block { Side, holders, targets }
+import ./graph { Graph }
+import ./packing { End, Id }
 
 pub fn graph_of(id_count: Int, links: [(Id, Id)]) -> Graph {
   var built = Graph()
@@ -10,10 +12,10 @@ pub fn graph_of(id_count: Int, links: [(Id, Id)]) -> Graph {
 }
 
 // Each list's owner with each object that the list mentions, in order.
-pub fn pairs_in(lists: [List<End>]) -> List<(Id, Id)> {
+pub fn pairs_in(linked: Graph, side: Side) -> List<(Id, Id)> {
   var pairs = List<(Id, Id)>()
-  for id, ends in lists {
-    for end in ends { pairs.push((u32(id), end.other)) }
+  for id in 0..linked.id_count {
+    pairs.append(linked.map_others(u32(id), side, other => (u32(id), other)))
   }
 
   pairs.sorted()
@@ -22,18 +24,23 @@ pub fn pairs_in(lists: [List<End>]) -> List<(Id, Id)> {
 // Whether the graph has just these links, in both directions, with every end pointing at its twin.
 pub fn has_exactly(actual: Graph, links: [(Id, Id)]) -> Bool {
   actual.link_count == links.size
-    and pairs_in(actual.targets) == links.sorted()
-    and pairs_in(actual.holders) == links.map(((holder, target)) => (target, holder)).sorted()
-    and twins_point_back(actual.targets, actual.holders)
-    and twins_point_back(actual.holders, actual.targets)
+    and pairs_in(actual, targets) == links.sorted()
+    and pairs_in(actual, holders) == links.map(((holder, target)) => (target, holder)).sorted()
+    and twins_point_back(actual, targets)
+    and twins_point_back(actual, holders)
 }
 
-fn twins_point_back(near: [List<End>], far: [List<End>]) -> Bool {
-  every id, ends in near {
-    every at, end in ends {
-      far[end.other].get(end.twin) == End { other: u32(id), twin: u32(at) }
+fn twins_point_back(linked: Graph, side: Side) -> Bool {
+  for id in 0..linked.id_count {
+    near = linked.ends(u32(id), side)
+    for at in 0..near.size {
+      End { other, twin } = near.end(at)
+      far = linked.ends(other, 1 - side)
+      if twin >= far.size or far.end(twin) != End { other: u32(id), twin: u32(at) } { return false }
     }
   }
+
+  true
 }
 
 // The plain version of marking: adds the targets of what's reached until nothing changes.

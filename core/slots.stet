@@ -1,6 +1,6 @@
 // The objects' values, and the handles that find them.
 import bitset { BitSet }
-import ./graph { Id }
+import ./packing { Id }
 
 // An id, and which of the objects that have had that id is meant.
 pub type Handle { id: Id, generation: u32 }
