@@ -72,7 +72,7 @@ pub fn LinkedHeap.get(self, object: Handle) -> edit T? { try @objects.get(object
 
 // Adds a link, in constant time (amortized). Links are counted as pointers would be, so one that's
 // made twice has to be removed twice.
-pub fn LinkedHeap.link(edit self, holder: Handle, target: Handle) fails HeapError {
+pub inline fn LinkedHeap.link(edit self, holder: Handle, target: Handle) fails HeapError {
   tested claim if fails { identical(self, old self) }
 
   if not @links.link(@id_of(holder), @id_of(target)) { fail :too_many_links }
@@ -111,7 +111,9 @@ pub fn LinkedHeap.collect_by(
 ) -> ignorable Collection fails HeapError {
   tested claim if fails { identical(self, old self) }
 
-  marks = marker.mark(@links, in_use.map(object => @id_of(object)), choose)
+  roots = in_use.map(object => @id_of(object))
+  @links.settle()
+  marks = marker.mark(@links, roots, choose)
   garbage = @objects.ids_outside(marks.marked)
   links_swept = @links.sweep(garbage, marks.marked)
   freed = garbage.map(id => @objects.handle_of(id))

@@ -3,6 +3,8 @@
 // A link has two ends: one among its holder's targets, and one among its target's holders. Each end
 // knows where the other is, so a link can be taken out of a long list without searching that list.
 import bitset { BitSet }
+import hint
+import ./batch { Batch, Capacity }
 import ./block { Block, Side, holders, targets }
 import ./packing { End, Id, Packing }
 import ./shard { Ends, Shard, shard_count, shard_of }
@@ -14,9 +16,15 @@ pub type Graph {
   pub readonly link_count: Int = 0,
   // The largest id and the largest position that there have ever been.
   largest: End = End { other: 0, twin: 0 },
+  // The newest links, which come after the stored ones in each list.
+  pub readonly pending: Batch = Batch.unused(),
+  batch_size: Capacity,
 }
 
-pub fn Graph.new() -> Graph { Graph { shards: [Shard(), Shard(), Shard(), Shard()] } }
+// Tests pass a small `batch_size`, to have a small graph behave as a large one does.
+pub fn Graph.new(batch_size: Capacity = batch.max_capacity) -> Graph {
+  Graph { shards: [Shard(), Shard(), Shard(), Shard()], batch_size }
+}
 
 // Makes room for an id, and for all those below it.
 pub fn Graph.include(edit self, id: Id) {
@@ -28,32 +36,89 @@ pub fn Graph.include(edit self, id: Id) {
   @largest.other = max(@largest.other, id)
 }
 
+// This and `ends` leave out the pending links.
 pub inline fn Graph.block(self, id: Id) -> Block { @shards[shard_of(id)].block(id) }
 
 pub inline fn Graph.ends(self, id: Id, side: Side) -> Ends { @shards[shard_of(id)].ends(id, side) }
 
 pub inline fn Graph.prefetch_block(self, id: Id) { @shards[shard_of(id)].prefetch_block(id) }
 
+pub inline fn Graph.size(self, id: Id, side: Side) -> Size {
+  @block(id).size(side) + @pending.count(id, side)
+}
+
 // Maps the objects in a list, in order.
 pub inline fn Graph.map_others<R>(self, id: Id, side: Side, convert: fn(Id) -> R) -> List<R> {
   ends = @ends(id, side)
-  List.filled_by(ends.size, position => convert(ends.other(position)))
+  pending = @pending.others(id, side)
+  List.filled_by(ends.size + pending.size, position => {
+    convert(if position < ends.size { ends.other(position) } else { pending[position - ends.size] })
+  })
+}
+
+// The position of an object's first holder that passes the test.
+pub inline fn Graph.find_holder(self, id: Id, test: fn(Id) -> Bool) -> Size? {
+  stored = @ends(id, holders)
+  stored.find_where(test) else stored.size + try @pending.others(id, holders).find_where(test)
 }
 
 // Adds a link, even if there's one like it. Returns false, and changes nothing, if a `twin`
 // couldn't hold its position.
-pub fn Graph.link(edit self, holder: Id, target: Id) -> Bool {
-  longer = max(@block(holder).size(targets), @block(target).size(holders))
-  @allow_position(u32.of(longer) else return false)
+pub inline fn Graph.link(edit self, holder: Id, target: Id) -> Bool {
+  if not @pending.has_room() { return @link_unbatched(holder, target) }
 
+  @pending.add(holder, target)
+  @link_count += 1
+  if not @pending.has_room() { @store_pending() }
+  true
+}
+
+fn Graph.link_unbatched(edit self, holder: Id, target: Id) -> Bool {
+  if max(@block(holder).size(targets), @block(target).size(holders)) > u32.max_value() {
+    return false
+  }
+
+  @store(holder, target)
+  @link_count += 1
+
+  // A smaller graph is in the cache anyway.
+  if @link_count >= 4 * @batch_size and @can_store_any_batch() { @pending = Batch(@batch_size) }
+  true
+}
+
+// A link that's pending can no longer be refused.
+fn Graph.can_store_any_batch(self) -> Bool { @largest.twin <= u32.max_value() - u32(@batch_size) }
+
+fn Graph.store(edit self, holder: Id, target: Id) {
   among_targets = @shards[shard_of(holder)].lengthen(holder, targets)
   among_holders = @shards[shard_of(target)].lengthen(target, holders)
-  (outward, inward) =
-    (End { other: target, twin: among_holders }, End { other: holder, twin: among_targets })
+  @allow_position(max(among_targets, among_holders))
+
+  outward = End { other: target, twin: among_holders }
+  inward = End { other: holder, twin: among_targets }
   @shards[shard_of(holder)].put(holder, targets, among_targets, outward)
   @shards[shard_of(target)].put(target, holders, among_holders, inward)
-  @link_count += 1
-  true
+}
+
+// Leaves no link pending.
+pub inline fn Graph.settle(edit self) {
+  if not @pending.is_empty() { @store_pending() }
+}
+
+fn Graph.store_pending(edit self) {
+  hint.no_inline()
+  if @is_worth_threads(@pending.size()) {
+    @allow_position(@pending.place_ends(edit @shards))
+    @pending.write_ends(edit @shards)
+  } else {
+    for number in 0..@pending.size() {
+      (holder, target) = @pending.link(number)
+      @store(holder, target)
+    }
+  }
+
+  @pending.clear()
+  if not @can_store_any_batch() { @pending = Batch.unused() }
 }
 
 // Makes sure that an end can hold this position, with any id.
@@ -64,11 +129,23 @@ inline fn Graph.allow_position(edit self, position: u32) {
 
 fn Graph.repack(edit self) {
   wider = Packing(@largest.other, @largest.twin)
-  for edit shard in @shards { shard.repack(wider) }
+  @each_shard(@link_count, (_, edit shard) => shard.repack(wider))
 }
+
+// Uses threads if there's enough work to pay for them, counted in links.
+inline fn Graph.each_shard(edit self, work: Int, action: pure fn(Int, edit Shard)) {
+  if @is_worth_threads(work) {
+    @shards.parallel_each(action)
+  } else {
+    for number, edit shard in @shards { action(number, edit shard) }
+  }
+}
+
+pub inline fn Graph.is_worth_threads(self, work: Int) -> Bool { work > @batch_size / 32 }
 
 // Removes one link from holder to target, and returns whether there was one.
 pub fn Graph.unlink(edit self, holder: Id, target: Id) -> Bool {
+  @settle()
   (among_targets, among_holders) = @find_link(holder, target) else return false
   @remove_end(holder, targets, among_targets)
   @remove_end(target, holders, among_holders)
@@ -106,6 +183,7 @@ inline fn Graph.remove_end(edit self, id: Id, side: Side, position: u32) {
 // those. `freed` has to list every linked object that isn't a survivor, and no survivor may hold
 // one.
 pub fn Graph.sweep(edit self, freed: [Id], survivors: BitSet) -> Int {
+  @settle()
   var examined = 0
   for at, id in freed {
     if freed.get(at + 8) is some(soon) { @ends(soon, targets).prefetch_start() }

@@ -56,8 +56,8 @@ inline fn Marker.reach(edit self, graph: Graph, id: Id) {
 
   @marked.add(id)
   @found.push(id)
-  @counts.frontier_links += graph.block(id).size(targets)
-  @counts.unmarked_links -= graph.block(id).size(holders)
+  @counts.frontier_links += graph.size(id, targets)
+  @counts.unmarked_links -= graph.size(id, holders)
 }
 
 // Marks the frontier's targets, and returns the number of links examined.
@@ -75,10 +75,12 @@ fn Marker.go_outward(edit self, graph: Graph) -> Int {
 
     held = graph.ends(@found[at], targets)
     for position in 0..held.size { @reach(graph, held.other(position)) }
+    pending = graph.pending.others(@found[at], targets)
+    for target in pending { @reach(graph, target) }
 
-    examined += held.size
+    examined += held.size + pending.size
     @frontier_start = at + 1
-    @counts.frontier_links -= held.size
+    @counts.frontier_links -= held.size + pending.size
     if began_cheaper and cheaper_direction(@counts) is :inward { break }
   }
 
@@ -101,12 +103,11 @@ fn Marker.go_inward(edit self, graph: Graph) -> Int {
     id = @candidates[at]
     if @marked.has(id) { continue }
 
-    holding = graph.ends(id, holders)
-    if holding.find_where(holder => @marked.has(holder)) is some(first_marked) {
+    if graph.find_holder(id, holder => @marked.has(holder)) is some(first_marked) {
       examined += first_marked + 1
       @reach(graph, id)
     } else {
-      examined += holding.size
+      examined += graph.size(id, holders)
       @candidates[kept] = id
       kept += 1
     }
@@ -118,7 +119,7 @@ fn Marker.go_inward(edit self, graph: Graph) -> Int {
 
 fn Marker.list_candidates(edit self, graph: Graph) {
   for id in 0..graph.id_count {
-    if graph.block(u32(id)).size(holders) > 0 and not @marked.has(id) { @candidates.push(u32(id)) }
+    if graph.size(u32(id), holders) > 0 and not @marked.has(id) { @candidates.push(u32(id)) }
   }
 
   @has_listed_candidates = true

@@ -1,6 +1,7 @@
 // Runs the real graph and the plain one through the same history, and compares every answer.
 import bitset { BitSet }
 import random
+import ./batch
 import ./block { holders, targets }
 import ./direction { Counts, Direction, cheaper_direction }
 import ./graph { Graph }
@@ -41,6 +42,8 @@ fn Both.link_some(edit self, count: Int) {
 
 fn Both.unlink_some(edit self, count: Int) {
   for _ in 0..count {
+    if @rng.chance(0.1) { @link_some(1) }
+
     holder = @any_id()
     linked = @rng.choice(@plain.targets[holder]).map(end => end.other)
     target = if linked is some(other) and @rng.chance(0.9) { other } else { @any_id() }
@@ -95,11 +98,12 @@ fn compare(take real: Graph, seed: u64, ids: Int, rounds: Int) {
   }
 }
 
+// With a batch of 64, one or two pending links are stored singly, and more by the threads' code.
 test "every list and every wave's figures are those of the plain version" (seed: u64) {
-  compare(Graph(), seed, 100, 4)
+  compare(Graph(each(1, 5, 64, batch.max_capacity)), seed, 100, 4)
 }
 
 test "they still are on a graph of thousands of objects" {
   set_time_limit(120s)
-  compare(Graph(), each(1, 2), 6000, 3)
+  compare(Graph(each(100, 1000)), each(1, 2), 6000, 3)
 }

@@ -8,7 +8,15 @@ pub const shard_count = 4
 // Ids are dealt to the shards 64 at a time.
 pub inline fn shard_of(id: Id) -> Int { Int((id >> 6) % shard_count) }
 
-inline fn index_of(id: Id) -> Int { (Int(id >> 6) / shard_count * 64) | Int(id % 64) }
+inline fn index_of(id: Id) -> u32 { ((id >> 6) / shard_count * 64) | (id % 64) }
+
+// One of the lists in a shard: twice its object's index there, plus its side.
+pub type ListNumber = u32
+
+pub inline fn list_number(id: Id, side: Side) -> ListNumber { index_of(id) * 2 + u32(side) }
+
+// How far ahead a loop over many lists asks for memory.
+const lookahead = 32
 
 pub type Shard {
   pub readonly packing: Packing = Packing(0, 0),
@@ -25,7 +33,7 @@ pub type Shard {
 pub fn Shard.new() -> Shard { Shard {} }
 
 // Makes room for an id of this shard's, and for those below it.
-pub fn Shard.include(edit self, id: Id) { @blocks.grow_to(index_of(id) + 1, Block()) }
+pub fn Shard.include(edit self, id: Id) { @blocks.grow_to(Int(index_of(id)) + 1, Block()) }
 
 pub inline fn Shard.block(self, id: Id) -> Block { @blocks[index_of(id)] }
 
@@ -79,9 +87,57 @@ pub inline fn Shard.lengthen(edit self, id: Id, side: Side) -> u32 {
   @blocks[index_of(id)].lengthen(side)
 }
 
+// Lengthens each of these lists, and gives it room. Sets each new end's position and slot, and
+// returns the largest position.
+pub simd fn Shard.lengthen_all(
+  edit self,
+  lists: [ListNumber],
+  edit positions: [u32],
+  edit slots: [Int],
+) -> u32 {
+  require lists.size == positions.size, lists.size == slots.size
+
+  // Until their slots are known, `slots` lists the blocks that have just overflowed.
+  var largest: u32 = 0, overflowed = 0
+  edit blocks = @blocks[..]
+  for at, list in lists {
+    if at + lookahead < lists.size { blocks.prefetch(lists[at + lookahead] / 2) }
+
+    edit block = blocks[list / 2]
+    slots[overflowed] = list / 2
+    overflowed += Int(block.filled() == block.capacity())
+    position = block.lengthen(list % 2)
+    positions[at] = position
+    largest = max(largest, position)
+  }
+
+  for at, index in slots[..overflowed] {
+    if at + 4 < overflowed { @prefetch_slots(@blocks[slots[at + 4]]) }
+    @enlarge(index)
+  }
+
+  for at, list in lists { slots[at] = @blocks[list / 2].slot(list % 2, positions[at]) }
+  largest
+}
+
+inline fn Shard.prefetch_slots(self, block: Block) {
+  for at in 0..min(block.capacity() * @packing.width, 1024) by 64 {
+    @bytes.prefetch(block.start() * @packing.width + at)
+  }
+}
+
+pub inline fn Shard.write_all(edit self, slots: [Int], end_for: fn(Int) -> End) {
+  packing = @packing
+  edit bytes = @bytes[..]
+  for at, slot in slots {
+    if at + lookahead < slots.size { bytes.prefetch(slots[at + lookahead] * packing.width) }
+    packing.store(edit bytes, slot * packing.width, end_for(at))
+  }
+}
+
 // Fills a position that `lengthen` gave.
 pub inline fn Shard.put(edit self, id: Id, side: Side, position: u32, end: End) {
-  if @block(id).filled() > @block(id).capacity() { @enlarge(id) }
+  if @block(id).filled() > @block(id).capacity() { @enlarge(index_of(id)) }
   @set_end(@block(id).slot(side, position), end)
 }
 
@@ -99,9 +155,9 @@ pub inline fn Shard.swap_remove(edit self, id: Id, side: Side, position: u32) ->
 pub fn Shard.clear(edit self, id: Id) { @vacate(replace(edit @blocks[index_of(id)], Block())) }
 
 // Moves an object's lists to a block that has room for them.
-fn Shard.enlarge(edit self, id: Id) {
+fn Shard.enlarge(edit self, index: Int) {
   hint.no_inline()
-  small = @block(id)
+  small = @blocks[index]
   var large = small
   class = class_for(max(small.filled() + small.filled() / 8, small.capacity() * 3 / 2))
   large.move_to(@allocate(class), class)
@@ -116,7 +172,7 @@ fn Shard.enlarge(edit self, id: Id) {
     high,
   )
 
-  @blocks[index_of(id)] = large
+  @blocks[index] = large
   @vacate(small)
 }
 
@@ -143,7 +199,7 @@ fn Shard.vacate(edit self, block: Block) {
 
 // Rewrites every slot in place, in a packing that's at least as wide and fits all that's been
 // stored.
-pub fn Shard.repack(edit self, wider: Packing) {
+pub simd fn Shard.repack(edit self, wider: Packing) {
   require wider.width >= @packing.width
 
   narrower = replace(edit @packing, wider)
@@ -151,7 +207,13 @@ pub fn Shard.repack(edit self, wider: Packing) {
 
   @bytes.grow_to(@slot_count * wider.width + packing.margin, 0)
   edit bytes = @bytes[..]
-  for slot in reverse 0..@slot_count {
-    wider.store(edit bytes, slot * wider.width, narrower.load(bytes, slot * narrower.width))
+
+  // Each end is read a step early, since a load that overlaps the last store would have to wait.
+  var end = narrower.load(bytes, (@slot_count - 1) * narrower.width)
+  for slot in reverse 1..@slot_count {
+    before = narrower.load(bytes, (slot - 1) * narrower.width)
+    wider.store(edit bytes, slot * wider.width, replace(edit end, before))
   }
+
+  wider.store(edit bytes, 0, end)
 }
