@@ -1,5 +1,6 @@
 // The objects' values, and the handles that find them.
 import bitset { BitSet }
+import ./generations { Generations }
 import ./packing { Id }
 
 // An id, and which of the objects that have had that id is meant.
@@ -14,38 +15,44 @@ const final_generation: u32 = 0xffff_fffd
 pub type Slots<T: Owned> {
   // A generation goes up when its slot is filled and again when it's freed, so it's odd just while
   // the slot is in use. That lets a handle be checked without touching the value.
-  generations: List<u32>,
+  generations: Generations,
   values: List<T?>,
   reusable: List<Id>,
   pub readonly size: Size,
 }
-  claim @generations.size == @values.size
+  claim @generations.size() == @values.size
 
-pub fn Slots.new() -> Slots<T> { Slots { generations: [], values: [], reusable: [], size: 0 } }
-
-// Returns none if the handle's object has been freed.
-pub fn Slots.id_of(self, handle: Handle) -> Id? {
-  claim if @was_freed(handle) { result is none }
-
-  if @generations.get(handle.id) == handle.generation { handle.id } else { none }
+pub fn Slots.new() -> Slots<T> {
+  Slots { generations: Generations(), values: [], reusable: [], size: 0 }
 }
 
-fn Slots.is_in_use(self, id: Id) -> Bool { @generations[id] % 2 == 1 }
+// Returns none if the handle's object has been freed.
+pub inline fn Slots.id_of(self, handle: Handle) -> Id? {
+  tested claim if @was_freed(handle) { result is none }
+
+  if handle.id < @generations.size() and @generations.of(handle.id) == handle.generation {
+    handle.id
+  } else {
+    none
+  }
+}
+
+fn Slots.is_in_use(self, id: Id) -> Bool { @generations.of(id) % 2 == 1 }
 
 // The ids that are in use and aren't in the set, in order.
 pub fn Slots.ids_outside(self, set: BitSet) -> List<Id> {
   var ids = List<Id>()
-  for id in set.complement(@generations.size).iter() {
+  for id in set.complement(@generations.size()).iter() {
     if @is_in_use(u32(id)) { ids.push(u32(id)) }
   }
 
   ids
 }
 
-pub fn Slots.handle_of(self, id: Id) -> Handle {
-  require id < @generations.size and @is_in_use(id)
+pub inline fn Slots.handle_of(self, id: Id) -> Handle {
+  require id < @generations.size() and @is_in_use(id)
 
-  Handle { id, generation: @generations[id] }
+  Handle { id, generation: @generations.of(id) }
 }
 
 pub fn Slots.get(self, handle: Handle) -> edit T? {
@@ -55,43 +62,43 @@ pub fn Slots.get(self, handle: Handle) -> edit T? {
 
 // Returns none if every id is taken.
 pub fn Slots.add(edit self, take value: T) -> Handle? {
-  claim (result is none) == (old @reusable.is_empty() and old @values.size >= 1 << 32)
-  claim if result is some(handle) { identical(@get(handle), some(old value)) }
-  claim every handle: Handle {
+  tested claim (result is none) == (old @reusable.is_empty() and old @values.size >= 1 << 32)
+  tested claim if result is some(handle) { identical(@get(handle), some(old value)) }
+  tested claim every handle: Handle {
     if (old self).was_freed(handle) { @was_freed(handle) }
   }
 
   if @reusable.is_empty() {
     @reusable.push(try u32.of(@values.size))
-    @generations.push(0)
+    @generations.add_slot()
     @values.push(none)
   }
 
   id = @reusable.remove(@reusable.size - 1)
-  @generations[id] += 1
+  @generations.set(id, @generations.of(id) + 1)
   @values[id] = value
   @size += 1
   @handle_of(id)
 }
 
 pub fn Slots.free(edit self, id: Id) {
-  require id < @generations.size and @is_in_use(id)
+  require id < @generations.size() and @is_in_use(id)
 
-  claim @was_freed((old self).handle_of(id))
-  claim every handle: Handle {
+  tested claim @was_freed((old self).handle_of(id))
+  tested claim every handle: Handle {
     if (old self).was_freed(handle) { @was_freed(handle) }
   }
 
-  claim every other: Handle {
+  tested claim every other: Handle {
     other.id == id or identical(@get(other), (old self).get(other))
   }
 
-  if @generations[id] < final_generation { @reusable.push(id) }
-  @generations[id] += 1
+  if @generations.of(id) < final_generation { @reusable.push(id) }
+  @generations.set(id, @generations.of(id) + 1)
   @values[id] = none
   @size -= 1
 }
 
 spec fn Slots.was_freed(self, handle: Handle) -> Bool {
-  @generations.get(handle.id) is some(current) and current > handle.generation
+  handle.id < @generations.size() and @generations.of(handle.id) > handle.generation
 }

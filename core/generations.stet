@@ -1,0 +1,48 @@
+// A counter for each slot. Every use of a handle reads one, so they're kept small enough to stay in
+// the cache: reading one takes a bit while the slot has its first object, and then a byte, until
+// the slot has been reused over a hundred times.
+import ./packing { Id }
+
+const overflowed: u8 = 255
+
+pub type Generations {
+  // Has a bit for each slot, which is set unless its counter is 1.
+  is_other: List<u64> = [],
+  // A 1, and then each slot's counter.
+  small: List<u8> = [1],
+  // Has the counters whose bytes are `overflowed`.
+  large: List<u32> = [],
+}
+
+pub fn Generations.new() -> Generations { Generations {} }
+
+pub inline fn Generations.size(self) -> Int { @small.size - 1 }
+
+// This multiplies where it could branch, since a heap may mix the two kinds of slot at random.
+pub inline fn Generations.of(self, id: Id) -> u32 {
+  small = @small[(Int(id) + 1) * Int((@is_other[id / 64] >> (id % 64)) & 1)]
+  if small < overflowed { small } else { @large[id] }
+}
+
+// Its counter starts at 0.
+pub fn Generations.add_slot(edit self) {
+  if @size() % 64 == 0 { @is_other.push(u64.max_value()) }
+  @small.push(0)
+}
+
+pub inline fn Generations.set(edit self, id: Id, generation: u32) {
+  bit = u64(1) << (id % 64)
+  @is_other[id / 64] = if generation == 1 {
+    @is_other[id / 64] & ~bit
+  } else {
+    @is_other[id / 64] | bit
+  }
+
+  if generation < overflowed {
+    @small[Int(id) + 1] = u8(generation)
+  } else {
+    @small[Int(id) + 1] = overflowed
+    @large.grow_to(Int(id) + 1, 0)
+    @large[id] = generation
+  }
+}
