@@ -126,7 +126,7 @@ pub fn LinkedHeap.collect_by(
 pub fn LinkedHeap.mark(self, in_use: [Handle], choose: fn(Counts) -> Direction) -> Marking
     fails HeapError {
   marks = marker.mark(@links, in_use.map(object => @id_of(object)), choose)
-  marked = marks.marked.iter().map(id => @objects.handle_of(u32(id)))
+  marked = marks.marked.list().map(id => @objects.handle_of(id))
   Marking { marked, waves: marks.waves }
 }
 

@@ -5,7 +5,7 @@
 // table.
 import masks
 import parallel
-import ./block { Side }
+import ./block { Side, holders, targets }
 import ./packing { End, Id }
 import ./shard { ListNumber, Shard, list_number, shard_count, shard_of }
 
@@ -82,8 +82,8 @@ pub inline fn Batch.add(edit self, holder: Id, target: Id) {
   end = @end_count
   @owners[end] = holder
   @owners[end + 1] = target
-  @earlier[end] = replace(edit @newest[bucket_of(holder, 0)], u16(end))
-  @earlier[end + 1] = replace(edit @newest[bucket_of(target, 1)], u16(end + 1))
+  @earlier[end] = replace(edit @newest[bucket_of(holder, targets)], u16(end))
+  @earlier[end + 1] = replace(edit @newest[bucket_of(target, holders)], u16(end + 1))
   @end_count = end + 2
 }
 
@@ -99,6 +99,10 @@ pub inline fn Batch.count(self, id: Id, side: Side) -> Size {
   var count = 0
   @each_from_newest(id, side, _ => { count += 1 })
   count
+}
+
+pub inline fn Batch.mentions(self, id: Id) -> Bool {
+  not @is_empty() and @count(id, targets) + @count(id, holders) > 0
 }
 
 inline fn Batch.each_from_newest(self, id: Id, side: Side, visit: fn(Id)) {

@@ -2,10 +2,10 @@
 //
 // A link has two ends: one among its holder's targets, and one among its target's holders. Each end
 // knows where the other is, so a link can be taken out of a long list without searching that list.
-import bitset { BitSet }
 import hint
 import ./batch { Batch, Capacity }
 import ./block { Block, Side, holders, targets }
+import ./id_set { IdSet }
 import ./packing { End, Id, Packing }
 import ./shard { Ends, Shard, shard_count, shard_of }
 
@@ -18,7 +18,7 @@ pub type Graph {
   largest: End = End { other: 0, twin: 0 },
   // The newest links, which come after the stored ones in each list.
   pub readonly pending: Batch = Batch.unused(),
-  batch_size: Capacity,
+  pub readonly batch_size: Capacity,
 }
 
 // Tests pass a small `batch_size`, to have a small graph behave as a large one does.
@@ -56,10 +56,10 @@ pub inline fn Graph.map_others<R>(self, id: Id, side: Side, convert: fn(Id) -> R
   })
 }
 
-// The position of an object's first holder that passes the test.
-pub inline fn Graph.find_holder(self, id: Id, test: fn(Id) -> Bool) -> Size? {
+// The position of an object's first holder that passes the test, skipping `from` stored ones.
+pub inline fn Graph.find_holder(self, id: Id, from: Size, test: fn(Id) -> Bool) -> Size? {
   stored = @ends(id, holders)
-  stored.find_where(test) else stored.size + try @pending.others(id, holders).find_where(test)
+  stored.find_where(test, from) else stored.size + try @pending.others(id, holders).find_where(test)
 }
 
 // Adds a link, even if there's one like it. Returns false, and changes nothing, if a `twin`
@@ -182,7 +182,7 @@ inline fn Graph.remove_end(edit self, id: Id, side: Side, position: u32) {
 // Removes every link that a freed object holds, and returns how many it examined, which is just
 // those. `freed` has to list every linked object that isn't a survivor, and no survivor may hold
 // one.
-pub fn Graph.sweep(edit self, freed: [Id], survivors: BitSet) -> Int {
+pub fn Graph.sweep(edit self, freed: [Id], survivors: IdSet) -> Int {
   @settle()
   var examined = 0
   for at, id in freed {

@@ -1,4 +1,4 @@
-import ./samples { graph_of, has_exactly, reachable, sample }
+import ./samples { graph_of, has_exactly, reachable, sample, set_of }
 
 test "a link that was made twice has to be removed twice" {
   var linked = graph_of(2, [(0, 1), (0, 1)])
@@ -39,7 +39,7 @@ test "both directions agree with a plain list of links" (steps: List<Step>) {
 
 test "a sweep removes each mention of a holder that linked several times" {
   var linked = graph_of(3, [(1, 0), (2, 0), (1, 0), (1, 0)])
-  expect linked.sweep([1], BitSet.of([0, 2])) == 3
+  expect linked.sweep([1], set_of(3, [0, 2])) == 3
   expect has_exactly(linked, [(2, 0)])
 }
 
@@ -50,6 +50,6 @@ test "a sweep leaves just the survivors' links, and examines just the others" (s
   kept = given.links.filter(((holder, target)) => reached.has(holder) and reached.has(target))
 
   var linked = graph_of(given.id_count, given.links)
-  expect linked.sweep(freed, BitSet.of(reached.map(id => Size(id)))) == given.links.size - kept.size
+  expect linked.sweep(freed, set_of(given.id_count, reached.keys())) == given.links.size - kept.size
   expect has_exactly(linked, kept)
 }

@@ -1,3 +1,4 @@
+import bitset { BitSet }
 import ./direction { cheaper_direction }
 import ./samples { Sample, graph_of, reachable, sample }
 
@@ -11,7 +12,7 @@ fn mark_mixed(given: Sample, mixture: u64) -> Marks {
   })
 }
 
-fn marked_ids(marks: Marks) -> Set<Id> { Set.of(marks.marked.list().map(id => u32(id))) }
+fn marked_ids(marks: Marks) -> Set<Id> { Set.of(marks.marked.list()) }
 
 test "either direction, or any mixture, marks just what can be reached" (seed: u64, mixture: u64) {
   given = sample(seed)

@@ -8,6 +8,7 @@ import ./graph { Graph }
 import ./marker
 import ./packing { Id }
 import ./plain { PlainGraph }
+import ./samples { set_of }
 
 type Both { real: Graph, plain: PlainGraph = PlainGraph {}, rng: random.Rng }
 
@@ -58,6 +59,8 @@ fn direction_of(counts: Counts, edit wave: Int, mixture: u64?) -> Direction {
   if ((bits >> (wave % 64)) & 1) == 1 { :inward } else { :outward }
 }
 
+fn ids_in(set: BitSet) -> List<Id> { set.list().map(id => u32(id)) }
+
 fn Both.mark(edit self) -> BitSet {
   roots = List.filled_by(1 + @rng.below(3), _ => @any_id())
   mixture: u64? = if @rng.chance(0.5) { @rng.next() } else { none }
@@ -65,13 +68,14 @@ fn Both.mark(edit self) -> BitSet {
   real = marker.mark(@real, roots, counts => direction_of(counts, edit real_wave, mixture))
   (marked, waves) = @plain.mark(roots, counts => direction_of(counts, edit plain_wave, mixture))
   expect real.waves == waves
-  expect real.marked.list() == marked.list()
+  expect real.marked.list() == ids_in(marked)
   marked
 }
 
 fn Both.sweep(edit self, survivors: BitSet) {
-  freed = survivors.complement(@id_count()).list().map(id => u32(id))
-  expect @real.sweep(freed, survivors) == @plain.sweep(freed, survivors)
+  freed = ids_in(survivors.complement(@id_count()))
+  expect @real.sweep(freed, set_of(@id_count(), ids_in(survivors)))
+    == @plain.sweep(freed, survivors)
 }
 
 fn Both.expect_same_lists(self) {

@@ -2,6 +2,7 @@
 import random
 import ./block { Side, holders, targets }
 import ./graph { Graph }
+import ./id_set { IdSet }
 import ./packing { End, Id }
 
 pub fn graph_of(id_count: Int, links: [(Id, Id)]) -> Graph {
@@ -9,6 +10,12 @@ pub fn graph_of(id_count: Int, links: [(Id, Id)]) -> Graph {
   if id_count > 0 { built.include(u32(id_count - 1)) }
   for (holder, target) in links { expect built.link(holder, target) }
   built
+}
+
+pub fn set_of(id_count: Int, ids: [Id]) -> IdSet {
+  var set = IdSet(id_count)
+  for id in ids { set.add(id) }
+  set
 }
 
 // Each list's owner with each object that the list mentions, in order.

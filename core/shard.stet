@@ -62,9 +62,9 @@ pub inline fn Ends.other(self, position: Size) -> Id {
 }
 
 // The first position whose other object passes the test.
-pub inline fn Ends.find_where(self, test: fn(Id) -> Bool) -> Size? {
-  var at = @first
-  for position in 0..@size {
+pub inline fn Ends.find_where(self, test: fn(Id) -> Bool, from: Size = 0) -> Size? {
+  var at = @first + from * @step
+  for position in from..@size {
     if test(@packing.load_other(@bytes, at)) { return position }
     at += @step
   }

@@ -1,6 +1,6 @@
 // The objects' values, and the handles that find them.
-import bitset { BitSet }
 import ./generations { Generations }
+import ./id_set { IdSet, each_member }
 import ./packing { Id }
 
 // An id, and which of the objects that have had that id is meant.
@@ -40,10 +40,12 @@ pub inline fn Slots.id_of(self, handle: Handle) -> Id? {
 fn Slots.is_in_use(self, id: Id) -> Bool { @generations.of(id) % 2 == 1 }
 
 // The ids that are in use and aren't in the set, in order.
-pub fn Slots.ids_outside(self, set: BitSet) -> List<Id> {
+pub fn Slots.ids_outside(self, set: IdSet) -> List<Id> {
   var ids = List<Id>()
-  for id in set.complement(@generations.size()).iter() {
-    if @is_in_use(u32(id)) { ids.push(u32(id)) }
+  for group in 0..set.group_count() {
+    each_member(group, set.missing(group, @generations.size()), id => {
+      if @is_in_use(id) { ids.push(id) }
+    })
   }
 
   ids
