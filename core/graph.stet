@@ -41,6 +41,8 @@ pub inline fn Graph.block(self, id: Id) -> Block { @shards[shard_of(id)].block(i
 
 pub inline fn Graph.ends(self, id: Id, side: Side) -> Ends { @shards[shard_of(id)].ends(id, side) }
 
+pub inline fn Graph.most_stored_ends(self, id: Id) -> Size { @shards[shard_of(id)].most_ends(id) }
+
 pub inline fn Graph.prefetch_block(self, id: Id) { @shards[shard_of(id)].prefetch_block(id) }
 
 pub inline fn Graph.size(self, id: Id, side: Side) -> Size {

@@ -1,4 +1,5 @@
 // The lists of a quarter of the objects, in one run of bytes. A thread can edit a shard by itself.
+import bitset { BitSet }
 import hint
 import ./block { Block, Class, Side, capacity_of, class_for, holders, targets }
 import ./packing { End, Id, Packing }
@@ -18,9 +19,13 @@ pub inline fn list_number(id: Id, side: Side) -> ListNumber { index_of(id) * 2 +
 // How far ahead a loop over many lists asks for memory.
 const lookahead = 32
 
+const usual_capacity = 256
+
 pub type Shard {
   pub readonly packing: Packing = Packing(0, 0),
   blocks: List<Block> = [],
+  // The indexes whose blocks have ever had more than `usual_capacity` slots.
+  large: BitSet = BitSet(),
   // Every slot belongs to an object's block or to a vacant one.
   bytes: List<u8> = [],
   slot_count: Size = 0,
@@ -36,6 +41,11 @@ pub fn Shard.new() -> Shard { Shard {} }
 pub fn Shard.include(edit self, id: Id) { @blocks.grow_to(Int(index_of(id)) + 1, Block()) }
 
 pub inline fn Shard.block(self, id: Id) -> Block { @blocks[index_of(id)] }
+
+// At least the sizes of an object's two lists together. It seldom has to read the object's block.
+pub inline fn Shard.most_ends(self, id: Id) -> Size {
+  if @large.has(index_of(id)) { @block(id).filled() } else { usual_capacity }
+}
 
 pub inline fn Shard.end(self, slot: Int) -> End { @packing.load(@bytes, slot * @packing.width) }
 
@@ -173,6 +183,7 @@ fn Shard.enlarge(edit self, index: Int) {
   )
 
   @blocks[index] = large
+  if large.capacity() > usual_capacity { @large.add(index) }
   @vacate(small)
 }
 
