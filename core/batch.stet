@@ -141,6 +141,7 @@ pub fn Batch.place_ends(edit self, edit shards: [Shard]) -> u32 {
     share.size = size
     share.largest_position = shards[number].lengthen_all(
       share.lists[..size],
+      share.others[..size],
       edit share.positions[..size],
       edit share.slots[..size],
     )

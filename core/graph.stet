@@ -29,7 +29,7 @@ pub fn Graph.new(batch_size: Capacity = batch.max_capacity) -> Graph {
 // Makes room for an id, and for all those below it.
 pub fn Graph.include(edit self, id: Id) {
   while @id_count <= id {
-    @shards[shard_of(u32(@id_count))].include(u32(@id_count))
+    @shards[shard_of(u32(@id_count))].add(u32(@id_count))
     @id_count += 1
   }
 
@@ -42,6 +42,10 @@ pub inline fn Graph.block(self, id: Id) -> Block { @shards[shard_of(id)].block(i
 pub inline fn Graph.ends(self, id: Id, side: Side) -> Ends { @shards[shard_of(id)].ends(id, side) }
 
 pub inline fn Graph.most_stored_ends(self, id: Id) -> Size { @shards[shard_of(id)].most_ends(id) }
+
+pub inline fn Graph.first_holders_from(self, first: Id) -> [Id] {
+  @shards[shard_of(first)].first_holders_from(first)
+}
 
 pub inline fn Graph.prefetch_block(self, id: Id) { @shards[shard_of(id)].prefetch_block(id) }
 
@@ -188,7 +192,7 @@ pub fn Graph.sweep(edit self, freed: [Id], survivors: IdSet) -> Int {
   @settle()
   var examined = 0
   for at, id in freed {
-    if freed.get(at + 8) is some(soon) { @ends(soon, targets).prefetch_start() }
+    if freed.get(at + 8) is some(soon) { @ends(soon, targets).prefetch_start(4) }
 
     // Each end is read only when its turn comes, since removing one can move another's twin.
     for position in 0..@block(id).size(targets) {

@@ -20,7 +20,7 @@ data Group { number: u32, waiting: u64, newly_marked: u64 = 0 }
 
 // Every unmarked object that has a holder, and maybe some others. Later waves use what the first
 // has left, so that they don't have to pass over the whole heap.
-pub type Candidates { groups: List<Group> }
+pub type Candidates { groups: List<Group>, targets_dropped: Int = 0 }
 
 pub fn Candidates.new(graph: Graph, marked: IdSet) -> Candidates {
   Candidates {
@@ -40,14 +40,39 @@ pub fn Candidates.newly_marked(self) -> List<Id> {
   ids
 }
 
-// What a wave did. The last two count the links of the objects that it marked.
-pub data Tally { examined: Int = 0, newly_marked: Int = 0, targets: Int = 0, holders: Int = 0 }
+// What a wave did.
+pub data Tally {
+  examined: Int = 0,
+  newly_marked: Int = 0,
+  // The links of the objects that it left unmarked, which are far fewer than those that it marked.
+  targets_left: Int = 0,
+  holders_left: Int = 0,
+  // The part of `targets_left` that's held by objects with no holders, which stop being candidates.
+  targets_dropped: Int = 0,
+}
 
 fn Tally.add(edit self, other: Tally) {
   @examined += other.examined
   @newly_marked += other.newly_marked
-  @targets += other.targets
-  @holders += other.holders
+  @targets_left += other.targets_left
+  @holders_left += other.holders_left
+  @targets_dropped += other.targets_dropped
+}
+
+inline fn Tally.note_marked(edit self, edit group: Group, id: Id, position: Size) {
+  @examined += position + 1
+  @newly_marked += 1
+  group.newly_marked |= bit_of(id)
+}
+
+inline fn Tally.note_left(edit self, edit group: Group, id: Id, held: Size, holding: Size) {
+  @examined += holding
+  @targets_left += held
+  @holders_left += holding
+  if holding == 0 {
+    @targets_dropped += held
+    group.waiting &= ~bit_of(id)
+  }
 }
 
 // A search that's still to be finished. `group` counts from the start of its part of the window.
@@ -61,7 +86,7 @@ pub fn Candidates.wave(edit self, graph: Graph, edit marked: IdSet, unmarked_lin
 
   @groups.retain(group => group.waiting != 0)
 
-  var tally = Tally {}
+  var tally = Tally { targets_left: @targets_dropped, targets_dropped: @targets_dropped }
   part_size = graph.batch_size.ceil_div(256)
   for start in 0..@groups.size by part_size * parts_per_window {
     edit window = @groups[start..min(start + part_size * parts_per_window, @groups.size)]
@@ -82,14 +107,18 @@ pub fn Candidates.wave(edit self, graph: Graph, edit marked: IdSet, unmarked_lin
     }
   }
 
+  @targets_dropped = tally.targets_dropped
   tally
 }
 
 fn searches_of(groups: [Group]) -> List<Search> {
   var searches = List<Search>()
-  searches.reserve(groups.sum(group => group.waiting.count_ones()))
+  searches.reserve(groups.sum(group => (group.waiting & ~group.newly_marked).count_ones()))
   for at, group in groups {
-    each_member(group.number, group.waiting, id => searches.push(Search { id, group: u32(at) }))
+    each_member(group.number, group.waiting & ~group.newly_marked, id => searches.push(Search {
+      id,
+      group: u32(at),
+    }))
   }
 
   searches
@@ -103,30 +132,30 @@ simd fn begin(
   first: Id,
   edit groups: [Group],
 ) -> (Tally, List<Search>) {
-  searches = searches_of(groups)
   var tally = Tally {}, unfinished = List<Search>()
+  for edit group in groups {
+    first_holders = graph.first_holders_from(group.number * 64)
+    var found: u64 = 0
+    each_member(0, group.waiting, at => { found |= u64(Int(marked.has(first_holders[at]))) << at })
+    group.newly_marked = found
+    tally.examined += found.count_ones()
+    tally.newly_marked += found.count_ones()
+  }
+
+  searches = searches_of(groups)
   for at, search in searches {
-    if searches.get(at + lookahead) is some(soon) { graph.ends(soon.id, holders).prefetch(0) }
+    if searches.get(at + 2 * lookahead) is some(later) { graph.prefetch_block(later.id) }
+    if searches.get(at + lookahead) is some(soon) { graph.ends(soon.id, holders).prefetch_start(2) }
 
     id = search.id
-    if graph.pending.mentions(id) {
-      unfinished.push(search)
-      continue
-    }
-
     holding = graph.ends(id, holders)
-    stop = holding.find_where(holder => marked.has(holder) | (holder -% first < id - first)) else {
-      tally.examined += holding.size
-      if holding.size == 0 { groups[search.group].waiting &= ~bit_of(id) }
-      continue
-    }
-
-    if marked.has(holding.other(stop)) {
-      groups[search.group].newly_marked |= bit_of(id)
-      held = graph.block(id).size(targets)
-      tally.add(Tally { examined: stop + 1, newly_marked: 1, targets: held, holders: holding.size })
+    stop = holding.find_where(holder => marked.has(holder) | (holder -% first < id - first))
+    if stop is some(position) and marked.has(holding.other(position)) {
+      tally.note_marked(edit groups[search.group], id, position)
+    } else if stop is none and not graph.pending.mentions(id) {
+      tally.note_left(edit groups[search.group], id, graph.block(id).size(targets), holding.size)
     } else {
-      unfinished.push(Search { ..search, from: stop })
+      unfinished.push(Search { ..search, from: stop else holding.size })
     }
   }
 
@@ -157,14 +186,10 @@ simd fn finish(
     id = search.id
     edit group = groups[search.group]
     marked.add_members(group.number, group.newly_marked & (bit_of(id) - 1))
-    holding = graph.size(id, holders)
-    if graph.find_holder(id, search.from, holder => marked.has(holder)) is some(stop) {
-      group.newly_marked |= bit_of(id)
-      held = graph.size(id, targets)
-      tally.add(Tally { examined: stop + 1, newly_marked: 1, targets: held, holders: holding })
+    if graph.find_holder(id, search.from, holder => marked.has(holder)) is some(position) {
+      tally.note_marked(edit group, id, position)
     } else {
-      tally.examined += holding
-      if holding == 0 { group.waiting &= ~bit_of(id) }
+      tally.note_left(edit group, id, graph.size(id, targets), graph.size(id, holders))
     }
   }
 

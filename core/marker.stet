@@ -20,6 +20,8 @@ pub data Marks { marked: IdSet, waves: List<Wave> }
 
 type Marker {
   counts: Counts,
+  // The links that the unmarked objects hold.
+  unmarked_targets: Int,
   marked: IdSet,
   // The frontier is the end of this list, in the order that it was found. But an inward wave leaves
   // its frontier with the candidates, since the next wave seldom needs it.
@@ -31,7 +33,7 @@ type Marker {
 
 pub fn mark(graph: Graph, roots: [Id], choose: fn(Counts) -> Direction) -> Marks {
   counts = Counts { frontier_links: 0, unmarked_links: graph.link_count }
-  var marker = Marker { counts, marked: IdSet(graph.id_count) }
+  var marker = Marker { counts, unmarked_targets: graph.link_count, marked: IdSet(graph.id_count) }
   for root in roots { marker.reach(root) }
   marker.count_links(graph, 0)
 
@@ -73,7 +75,7 @@ simd fn Marker.go_outward(edit self, graph: Graph) -> Wave {
   var examined = 0, counted = frontier_end, most_uncounted = 0
   for at in @frontier_start..frontier_end {
     if @found.get(at + 2 * lookahead) is some(later) { graph.prefetch_block(later) }
-    if @found.get(at + lookahead) is some(soon) { graph.ends(soon, targets).prefetch_start() }
+    if @found.get(at + lookahead) is some(soon) { graph.ends(soon, targets).prefetch_start(4) }
 
     held = @follow(graph, @found[at], id => { most_uncounted += graph.most_stored_ends(id) })
     examined += held
@@ -137,6 +139,7 @@ fn Marker.count_links(edit self, graph: Graph, from: Size) {
   }
 
   @counts.frontier_links += held
+  @unmarked_targets -= held
   @counts.unmarked_links -= holding
 }
 
@@ -162,8 +165,9 @@ fn Marker.go_inward(edit self, graph: Graph) -> Wave {
   @found.clear()
   @frontier_start = 0
   @unlisted_frontier = tally.newly_marked
-  @counts.frontier_links = tally.targets
-  @counts.unmarked_links -= tally.holders
+  @counts.frontier_links = @unmarked_targets - tally.targets_left
+  @counts.unmarked_links = tally.holders_left
+  @unmarked_targets = tally.targets_left
   Wave {
     counts,
     direction: :inward,

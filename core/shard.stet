@@ -24,6 +24,9 @@ const usual_capacity = 256
 pub type Shard {
   pub readonly packing: Packing = Packing(0, 0),
   blocks: List<Block> = [],
+  // A copy of each object's first holder, or its own id if it has none. That's usually all that an
+  // inward wave needs, and it can read these in order.
+  first_holders: List<Id> = [],
   // The indexes whose blocks have ever had more than `usual_capacity` slots.
   large: BitSet = BitSet(),
   // Every slot belongs to an object's block or to a vacant one.
@@ -37,14 +40,24 @@ pub type Shard {
 
 pub fn Shard.new() -> Shard { Shard {} }
 
-// Makes room for an id of this shard's, and for those below it.
-pub fn Shard.include(edit self, id: Id) { @blocks.grow_to(Int(index_of(id)) + 1, Block()) }
+// Adds the next of this shard's ids.
+pub fn Shard.add(edit self, id: Id) {
+  require index_of(id) == @blocks.size
+
+  @blocks.push(Block())
+  @first_holders.push(id)
+}
 
 pub inline fn Shard.block(self, id: Id) -> Block { @blocks[index_of(id)] }
 
 // At least the sizes of an object's two lists together. It seldom has to read the object's block.
 pub inline fn Shard.most_ends(self, id: Id) -> Size {
   if @large.has(index_of(id)) { @block(id).filled() } else { usual_capacity }
+}
+
+// For the 64 ids from this one on, or as many of them as there are.
+pub inline fn Shard.first_holders_from(self, first: Id) -> [Id] {
+  @first_holders.chunk_up_to(index_of(first) / 64, 64)
 }
 
 pub inline fn Shard.end(self, slot: Int) -> End { @packing.load(@bytes, slot * @packing.width) }
@@ -85,12 +98,16 @@ pub inline fn Ends.find_where(self, test: fn(Id) -> Bool, from: Size = 0) -> Siz
 // Asks for the cache line that has this position.
 pub inline fn Ends.prefetch(self, position: Int) { @bytes.prefetch(@first + position * @step) }
 
-// Asks for a list's first few cache lines. If it has more, the processor notices by itself.
-pub inline fn Ends.prefetch_start(self) {
-  for position in [0, 12, 24, 36] { @prefetch(min(position, @size - 1)) }
+// Asks for a list's first few cache lines, of about 12 ends each. If it has more, the processor
+// notices by itself.
+pub inline fn Ends.prefetch_start(self, lines: Int) {
+  for line in 0..lines { @prefetch(min(12 * line, @size - 1)) }
 }
 
 pub inline fn Shard.prefetch_block(self, id: Id) { @blocks.prefetch(index_of(id)) }
+
+// This is one test, since the side alone would be hard to predict.
+inline fn is_first_holder(side: Side, position: u32) -> Bool { 2 * Int(position) + side == holders }
 
 // Gives a list one more position, which `put` has to fill before the list is read.
 pub inline fn Shard.lengthen(edit self, id: Id, side: Side) -> u32 {
@@ -102,10 +119,11 @@ pub inline fn Shard.lengthen(edit self, id: Id, side: Side) -> u32 {
 pub simd fn Shard.lengthen_all(
   edit self,
   lists: [ListNumber],
+  others: [Id],
   edit positions: [u32],
   edit slots: [Int],
 ) -> u32 {
-  require lists.size == positions.size, lists.size == slots.size
+  require lists.size == others.size, lists.size == positions.size, lists.size == slots.size
 
   // Until their slots are known, `slots` lists the blocks that have just overflowed.
   var largest: u32 = 0, overflowed = 0
@@ -126,7 +144,11 @@ pub simd fn Shard.lengthen_all(
     @enlarge(index)
   }
 
-  for at, list in lists { slots[at] = @blocks[list / 2].slot(list % 2, positions[at]) }
+  for at, list in lists {
+    slots[at] = @blocks[list / 2].slot(list % 2, positions[at])
+    if is_first_holder(list % 2, positions[at]) { @first_holders[list / 2] = others[at] }
+  }
+
   largest
 }
 
@@ -149,6 +171,7 @@ pub inline fn Shard.write_all(edit self, slots: [Int], end_for: fn(Int) -> End) 
 pub inline fn Shard.put(edit self, id: Id, side: Side, position: u32, end: End) {
   if @block(id).filled() > @block(id).capacity() { @enlarge(index_of(id)) }
   @set_end(@block(id).slot(side, position), end)
+  if is_first_holder(side, position) { @first_holders[index_of(id)] = end.other }
 }
 
 // Removes an end, and fills the gap with the list's last one, which it returns. If that has moved,
@@ -158,11 +181,18 @@ pub inline fn Shard.swap_remove(edit self, id: Id, side: Side, position: u32) ->
   block = @block(id)
   last = @end(block.slot(side, block.size(side)))
   @set_end(block.slot(side, position), last)
+  if is_first_holder(side, position) {
+    @first_holders[index_of(id)] = if block.size(side) == 0 { id } else { last.other }
+  }
+
   last
 }
 
 // Empties both of an object's lists, and gives up its block.
-pub fn Shard.clear(edit self, id: Id) { @vacate(replace(edit @blocks[index_of(id)], Block())) }
+pub fn Shard.clear(edit self, id: Id) {
+  @vacate(replace(edit @blocks[index_of(id)], Block()))
+  @first_holders[index_of(id)] = id
+}
 
 // Moves an object's lists to a block that has room for them.
 fn Shard.enlarge(edit self, index: Int) {
