@@ -8,6 +8,7 @@ import ./block { Block, Side, holders, targets }
 import ./id_set { IdSet }
 import ./packing { End, Id, Packing }
 import ./shard { Ends, Shard, shard_count, shard_of }
+import ./sweep
 
 pub type Graph {
   shards: [Shard; shard_count],
@@ -190,20 +191,8 @@ inline fn Graph.remove_end(edit self, id: Id, side: Side, position: u32) {
 // one.
 pub fn Graph.sweep(edit self, freed: [Id], survivors: IdSet) -> Int {
   @settle()
-  var examined = 0
-  for at, id in freed {
-    if freed.get(at + 8) is some(soon) { @ends(soon, targets).prefetch_start(4) }
-
-    // Each end is read only when its turn comes, since removing one can move another's twin.
-    for position in 0..@block(id).size(targets) {
-      End { other, twin } = @ends(id, targets).end(position)
-      examined += 1
-      if survivors.has(other) { @remove_end(other, holders, twin) }
-    }
-
-    @shards[shard_of(id)].clear(id)
-  }
-
+  use_threads = @is_worth_threads(freed.size)
+  examined = sweep.sweep(edit @shards, freed, survivors, use_threads)
   @link_count -= examined
   examined
 }
