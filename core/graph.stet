@@ -126,10 +126,20 @@ fn Graph.store_pending(edit self) {
 
   @pending.clear()
   if not @can_store_any_batch() { @pending = Batch.unused() }
+  if @is_worth_compacting(12) and @shards.any(shard => shard.is_full()) {
+    @each_shard(@link_count, (_, edit shard) => shard.compact())
+  }
+}
+
+// Whether more than one slot in so many is vacant. Compacting also visits every id, and a small
+// graph isn't worth the trouble, so those count as slots too.
+fn Graph.is_worth_compacting(self, one_in: Int) -> Bool {
+  slots = @shards.sum(shard => shard.slot_count) + @id_count + @batch_size
+  @shards.sum(shard => shard.vacant_slots) * one_in > slots
 }
 
 // Makes sure that an end can hold this position, with any id.
-inline fn Graph.allow_position(edit self, position: u32) {
+pub inline fn Graph.allow_position(edit self, position: u32) {
   @largest.twin = max(@largest.twin, position)
   if not @shards[0].packing.fits(@largest) { @repack() }
 }
@@ -194,5 +204,12 @@ pub fn Graph.sweep(edit self, freed: [Id], survivors: IdSet) -> Int {
   use_threads = @is_worth_threads(freed.size)
   examined = sweep.sweep(edit @shards, freed, survivors, use_threads)
   @link_count -= examined
+  if @is_worth_compacting(2) {
+    @each_shard(examined, (_, edit shard) => shard.compact())
+
+    // Shrinking copies, so it's done a shard at a time.
+    for edit shard in @shards { shard.shrink() }
+  }
+
   examined
 }

@@ -53,3 +53,13 @@ test "a sweep leaves just the survivors' links, and examines just the others" (s
   expect linked.sweep(freed, set_of(given.id_count, reached.keys())) == given.links.size - kept.size
   expect has_exactly(linked, kept)
 }
+
+test "lists that all grow together don't leave most of the slots vacant" {
+  var linked = Graph(16)
+  linked.include(299)
+  for step in 0..30_000 { expect linked.link(u32(step % 300), u32(step * 7 % 300)) }
+  expect linked.shards.sum(shard => shard.slot_count) < 2 * 2 * 30_000
+
+  expect linked.sweep(List.filled_by(300, id => u32(id)), set_of(300, [])) == 30_000
+  expect linked.shards.sum(shard => shard.slot_count) == 0
+}

@@ -95,6 +95,11 @@ fn compare(take real: Graph, seed: u64, ids: Int, rounds: Int) {
     both.expect_same_lists()
     _ = both.mark()
 
+    // As if some list had got very long, which changes the packing.
+    if both.rng.chance(0.5) {
+      both.real.allow_position(u32.max_value() >> both.rng.below(12))
+    }
+
     both.unlink_some(both.rng.below(ids))
     both.link_some(both.rng.below(ids))
     both.sweep(both.mark())

@@ -2,6 +2,7 @@
 import bitset { BitSet }
 import hint
 import ./block { Block, Class, Side, capacity_of, class_for, holders, targets }
+import ./gaps { Gaps }
 import ./packing { End, Id, Packing }
 
 pub const shard_count = 4
@@ -31,7 +32,10 @@ pub type Shard {
   large: BitSet = BitSet(),
   // Every slot belongs to an object's block or to a vacant one.
   bytes: List<u8> = [],
-  slot_count: Size = 0,
+  pub readonly slot_count: Size = 0,
+  pub readonly vacant_slots: Size = 0,
+  // How many slots there were before compacting, whose memory is still there to be used.
+  former_slot_count: Size = 0,
   // The first slots of the vacant blocks, by class.
   vacant: List<List<Size>> = [],
   // Keeps two threads' shards out of the same cache line.
@@ -199,7 +203,7 @@ fn Shard.enlarge(edit self, index: Int) {
   hint.no_inline()
   small = @blocks[index]
   var large = small
-  class = class_for(max(small.filled() + small.filled() / 8, small.capacity() * 3 / 2))
+  class = class_for(max(small.filled() + small.filled() / 8, small.capacity() * 4 / 3))
   large.move_to(@allocate(class), class)
 
   // The sizes count positions that aren't filled yet, so this may copy some slots for nothing.
@@ -219,12 +223,15 @@ fn Shard.enlarge(edit self, index: Int) {
 
 inline fn Shard.copy_slots(edit self, from: Int, to: Int, count: Int) {
   width = @packing.width
-  if count > 0 { @bytes.copy_items(from * width, to * width, count * width) }
+  if count > 0 and from != to { @bytes.copy_items(from * width, to * width, count * width) }
 }
 
 // Returns the first slot of a block that no object has.
 fn Shard.allocate(edit self, class: Class) -> Size {
-  if edit @vacant.get(class) is some(starts) and starts.pop() is some(start) { return start }
+  if edit @vacant.get(class) is some(starts) and starts.pop() is some(start) {
+    @vacant_slots -= capacity_of(class)
+    return start
+  }
 
   @slot_count += capacity_of(class)
   @bytes.grow_to(@slot_count * @packing.width + packing.margin, 0)
@@ -236,6 +243,38 @@ fn Shard.vacate(edit self, block: Block) {
 
   @vacant.grow_to(Int(block.class()) + 1, [])
   @vacant[block.class()].push(block.start())
+  @vacant_slots += block.capacity()
+}
+
+// Whether any more slots would take more memory than the shard has already.
+pub fn Shard.is_full(self) -> Bool { @slot_count >= @former_slot_count }
+
+// Slides the blocks together, so that the vacant ones' room can be used for any class.
+pub simd fn Shard.compact(edit self) {
+  if @vacant_slots == 0 { return }
+
+  var vacant_pairs = BitSet()
+  for class, starts in @vacant.take() {
+    for start in starts {
+      _ = vacant_pairs.add_range(start / 2, (start + capacity_of(u8(class))) / 2)
+    }
+  }
+
+  gaps = Gaps(vacant_pairs, @slot_count)
+  gaps.each_run(@slot_count, (start, end) => @copy_slots(start, gaps.closed(start), end - start))
+  for edit block in @blocks { block.move_to(gaps.closed(block.start()), block.class()) }
+  @former_slot_count = max(@former_slot_count, @slot_count)
+  @slot_count -= replace(edit @vacant_slots, 0)
+
+  // New slots have to start as zeros, since `repack` reads even those that were never filled.
+  @bytes.truncate(@slot_count * @packing.width)
+  @bytes.grow_by(packing.margin, 0)
+}
+
+// Gives back the memory that's beyond the last slot.
+pub fn Shard.shrink(edit self) {
+  @bytes.shrink_to_fit()
+  @former_slot_count = 0
 }
 
 // Rewrites every slot in place, in a packing that's at least as wide and fits all that's been
