@@ -120,6 +120,12 @@ fn Graph.store_pending(edit self) {
   } else {
     for number in 0..@pending.size() {
       (holder, target) = @pending.link(number)
+      @prefetch_block(holder)
+      @prefetch_block(target)
+    }
+
+    for number in 0..@pending.size() {
+      (holder, target) = @pending.link(number)
       @store(holder, target)
     }
   }
@@ -162,7 +168,9 @@ pub inline fn Graph.is_worth_threads(self, work: Int) -> Bool { work > @batch_si
 
 // Removes one link from holder to target, and returns whether there was one.
 pub fn Graph.unlink(edit self, holder: Id, target: Id) -> Bool {
-  @settle()
+  // Pending links can go on waiting, unless they belong in one of these two lists.
+  if @pending.count(holder, targets) + @pending.count(target, holders) > 0 { @store_pending() }
+
   (among_targets, among_holders) = @find_link(holder, target) else return false
   @remove_end(holder, targets, among_targets)
   @remove_end(target, holders, among_holders)
@@ -174,10 +182,13 @@ pub fn Graph.unlink(edit self, holder: Id, target: Id) -> Bool {
 // source may have millions of holders.
 inline fn Graph.find_link(self, holder: Id, target: Id) -> (u32, u32)? {
   (held, holding) = (@ends(holder, targets), @ends(target, holders))
+  if held.size == 0 or holding.size == 0 { return none }
 
-  // Removing the link will move each list's last end.
-  held.prefetch(held.size - 1)
-  holding.prefetch(holding.size - 1)
+  // Removing the link will move each list's last end, whose twin then has to be found.
+  held.prefetch(0)
+  holding.prefetch(0)
+  @prefetch_block(held.other(held.size - 1))
+  @prefetch_block(holding.other(holding.size - 1))
   if held.size <= holding.size {
     position = try held.find_where(other => other == target)
     (u32(position), held.end(position).twin)

@@ -48,6 +48,13 @@ pub fn Shard.new() -> Shard { Shard {} }
 pub fn Shard.add(edit self, id: Id) {
   require index_of(id) == @blocks.size
 
+  // A small heap would otherwise spend much of its time growing these.
+  if @blocks.is_empty() {
+    @blocks.reserve(16)
+    @first_holders.reserve(16)
+    @bytes.reserve(512)
+  }
+
   @blocks.push(Block())
   @first_holders.push(id)
 }
@@ -203,7 +210,7 @@ fn Shard.enlarge(edit self, index: Int) {
   hint.no_inline()
   small = @blocks[index]
   var large = small
-  class = class_for(max(small.filled() + small.filled() / 8, small.capacity() * 4 / 3))
+  class = class_for(max(max(small.filled() + small.filled() / 8, 4), small.capacity() * 4 / 3))
   large.move_to(@allocate(class), class)
 
   // The sizes count positions that aren't filled yet, so this may copy some slots for nothing.
