@@ -7,7 +7,7 @@ import ./batch { Batch, Capacity }
 import ./block { Block, Side, holders, targets }
 import ./id_set { IdSet }
 import ./packing { End, Id, Packing }
-import ./shard { Ends, Shard, shard_count, shard_of }
+import ./shard { Ends, Shard, id_at, shard_count, shard_of }
 import ./sweep
 
 pub type Graph {
@@ -42,10 +42,21 @@ pub inline fn Graph.block(self, id: Id) -> Block { @shards[shard_of(id)].block(i
 
 pub inline fn Graph.ends(self, id: Id, side: Side) -> Ends { @shards[shard_of(id)].ends(id, side) }
 
-pub inline fn Graph.most_stored_ends(self, id: Id) -> Size { @shards[shard_of(id)].most_ends(id) }
-
 pub inline fn Graph.first_holders_from(self, first: Id) -> [Id] {
   @shards[shard_of(first)].first_holders_from(first)
+}
+
+// Every object that has more than `usual_capacity` stored ends, with how many, and some others.
+pub fn Graph.large_objects(self) -> List<(Id, Size)> {
+  var large = List<(Id, Size)>()
+  for number, shard in @shards {
+    for index in shard.large.iter() {
+      id = id_at(number, index)
+      large.push((id, shard.block(id).filled()))
+    }
+  }
+
+  large
 }
 
 pub inline fn Graph.prefetch_block(self, id: Id) { @shards[shard_of(id)].prefetch_block(id) }

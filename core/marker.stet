@@ -2,13 +2,14 @@
 //
 // Any mixture of waves marks the same objects, because both kinds keep two things true: whatever is
 // marked can be reached, and only the frontier can link a marked object to an unmarked one.
-import parallel
-import ./block { holders, targets }
+import ./block { targets }
 import ./direction { Counts, Direction, cheaper_direction }
 import ./graph { Graph }
 import ./id_set { IdSet, each_member }
 import ./inward { Candidates }
+import ./outward { links_of }
 import ./packing { Id }
+import ./shard { usual_capacity }
 
 // A wave mostly waits for memory, so it asks for an object's list this many objects early.
 const lookahead = 16
@@ -29,12 +30,14 @@ type Marker {
   frontier_start: Size = 0,
   unlisted_frontier: Size = 0,
   candidates: Candidates? = none,
+  // The unmarked objects that may have more than `usual_capacity` ends, and how many they have.
+  large: List<(Id, Size)>? = none,
 }
 
 pub fn mark(graph: Graph, roots: [Id], choose: fn(Counts) -> Direction) -> Marks {
   counts = Counts { frontier_links: 0, unmarked_links: graph.link_count }
   var marker = Marker { counts, unmarked_targets: graph.link_count, marked: IdSet(graph.id_count) }
-  for root in roots { marker.reach(root) }
+  marker.reach_all(roots.size, at => roots[at])
   marker.count_links(graph, 0)
 
   var waves = List<Wave>()
@@ -48,11 +51,14 @@ pub fn mark(graph: Graph, roots: [Id], choose: fn(Counts) -> Direction) -> Marks
   Marks { marked: marker.marked, waves }
 }
 
-// Marks an object and puts it on the frontier, unless it's marked already.
-inline fn Marker.reach(edit self, id: Id) -> ignorable Bool {
-  is_new = @marked.add(id)
-  if is_new { @found.push(id) }
-  is_new
+// Marks those of these objects that aren't marked yet, and puts them on the frontier. Which ones
+// those are is a coin's toss, so this gathers the answers as bits, without a branch.
+inline fn Marker.reach_all(edit self, count: Size, id_at: fn(Size) -> Id) {
+  for first in 0..count by 64 {
+    var new: u64 = 0
+    for at in 0..min(count - first, 64) { new |= u64(Int(@marked.add(id_at(first + at)))) << at }
+    each_member(0, new, at => @found.push(id_at(first + at)))
+  }
 }
 
 // Marks the frontier's targets.
@@ -60,9 +66,6 @@ inline fn Marker.reach(edit self, id: Id) -> ignorable Bool {
 // The wave ends early if it marks so much that inward becomes the cheaper direction, and leaves the
 // rest of its frontier to the next wave. Otherwise one that began just short of that point would go
 // on to examine half of a dense heap's links.
-//
-// Counting a new object's links misses the cache. So that's put off, and done for many at once, for
-// as long as even the most links that they could have wouldn't tip the counts.
 simd fn Marker.go_outward(edit self, graph: Graph) -> Wave {
   if @unlisted_frontier > 0 and @candidates is some(candidates) {
     @found = candidates.newly_marked()
@@ -72,27 +75,17 @@ simd fn Marker.go_outward(edit self, graph: Graph) -> Wave {
   counts = @counts
   began_cheaper = cheaper_direction(counts) is :outward
   frontier_end = @found.size
-  var examined = 0, counted = frontier_end, most_uncounted = 0
+  var examined = 0
+  while @leap(graph, frontier_end, began_cheaper) is some(links) { examined += links }
+
   for at in @frontier_start..frontier_end {
     if @found.get(at + 2 * lookahead) is some(later) { graph.prefetch_block(later) }
-    if @found.get(at + lookahead) is some(soon) { graph.ends(soon, targets).prefetch_start(4) }
+    if @found.get(at + lookahead) is some(soon) { graph.ends(soon, targets).prefetch_start(3) }
 
-    held = @follow(graph, @found[at], id => { most_uncounted += graph.most_stored_ends(id) })
-    examined += held
-    @frontier_start = at + 1
-    @counts.frontier_links -= held
-
-    most_frontier_links = @counts.frontier_links + most_uncounted + 2 * graph.pending.size()
-    if began_cheaper
-        and cheaper_direction(Counts { ..@counts, frontier_links: most_frontier_links })
-          is :inward {
-      @count_links(graph, replace(edit counted, @found.size))
-      most_uncounted = 0
-      if cheaper_direction(@counts) is :inward { break }
-    }
+    examined += @step(graph)
+    if began_cheaper and cheaper_direction(@counts) is :inward { break }
   }
 
-  @count_links(graph, counted)
   Wave {
     counts,
     direction: :outward,
@@ -101,58 +94,56 @@ simd fn Marker.go_outward(edit self, graph: Graph) -> Wave {
   }
 }
 
-// Marks an object's targets, and returns how many it has. Their links are still to be counted.
-inline fn Marker.follow(edit self, graph: Graph, holder: Id, on_new: fn(Id)) -> Size {
+// Follows the links of the frontier's first object, and returns how many it has.
+inline fn Marker.step(edit self, graph: Graph) -> Size {
+  holder = @found[@frontier_start]
+  first_new = @found.size
   stored = graph.ends(holder, targets)
-
-  // Whether a target is new is a coin's toss, so this gathers the answers as bits, without a
-  // branch.
-  for first in 0..stored.size by 64 {
-    var new: u64 = 0
-    for at in 0..min(stored.size - first, 64) {
-      new |= u64(Int(@marked.add(stored.other(first + at)))) << at
-    }
-
-    each_member(0, new, at => {
-      target = stored.other(first + at)
-      @found.push(target)
-      on_new(target)
-    })
-  }
-
   pending = graph.pending.others(holder, targets)
-  for target in pending {
-    if @reach(target) { on_new(target) }
-  }
-
+  @reach_all(stored.size, position => stored.other(position))
+  @reach_all(pending.size, position => pending[position])
+  @count_links(graph, first_new)
+  @frontier_start += 1
+  @counts.frontier_links -= stored.size + pending.size
   stored.size + pending.size
 }
 
-// Brings the counts up to date with the objects that were found from this position on.
-fn Marker.count_links(edit self, graph: Graph, from: Size) {
-  ids = @found[from..]
-  (held, holding) = if graph.is_worth_threads(ids.size) {
-    parts = parallel.map(ids.chunks(ids.size.ceil_div(4)).list(), part => links_of(graph, part))
-    (parts.sum(part => part.0), parts.sum(part => part.1))
-  } else {
-    links_of(graph, ids)
+// Has threads follow a stretch of the frontier that's too short to tip the counts, and returns the
+// number of links examined. Returns none if that stretch wouldn't be worth it.
+simd fn Marker.leap(edit self, graph: Graph, frontier_end: Size, may_tip: Bool) -> Int? {
+  if not graph.is_worth_threads(frontier_end - @frontier_start) { return none }
+
+  var budget = 4 * graph.batch_size, overhead = 0
+  if may_tip {
+    // Each link marks at most one object, and only a large one has more ends than usual.
+    var large = @large.take() else graph.large_objects()
+    large.retain(((id, _)) => not @marked.has(id))
+    margin = @counts.unmarked_links - @counts.frontier_links - 2 * graph.pending.size()
+    budget = min(budget, (margin - large.sum(((_, ends)) => ends)).floor_div(usual_capacity))
+    overhead = large.size
+    @large = large
   }
 
-  @counts.frontier_links += held
-  @unmarked_targets -= held
-  @counts.unmarked_links -= holding
+  (count, examined) = outward.within_budget(graph, @found[@frontier_start..frontier_end], budget)
+  if not graph.is_worth_threads(examined - overhead) { return none }
+
+  first_new = @found.size
+  for ids in outward.targets_of(graph, @found[@frontier_start..][..count]) {
+    @reach_all(ids.size, at => ids[at])
+  }
+
+  @count_links(graph, first_new)
+  @frontier_start += count
+  @counts.frontier_links -= examined
+  examined
 }
 
-// How many targets these objects have, and how many holders.
-fn links_of(graph: Graph, ids: [Id]) -> (Int, Int) {
-  var held = 0, holding = 0
-  for at, id in ids {
-    if ids.get(at + 2 * lookahead) is some(soon) { graph.prefetch_block(soon) }
-    held += graph.size(id, targets)
-    holding += graph.size(id, holders)
-  }
-
-  (held, holding)
+// Brings the counts up to date with the objects that were found from this position on.
+inline fn Marker.count_links(edit self, graph: Graph, from: Size) {
+  newly_marked = links_of(graph, @found[from..])
+  @counts.frontier_links += newly_marked.held
+  @unmarked_targets -= newly_marked.held
+  @counts.unmarked_links -= newly_marked.holding
 }
 
 fn Marker.go_inward(edit self, graph: Graph) -> Wave {

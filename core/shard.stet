@@ -12,6 +12,10 @@ pub inline fn shard_of(id: Id) -> Int { Int((id >> 6) % shard_count) }
 
 inline fn index_of(id: Id) -> u32 { ((id >> 6) / shard_count * 64) | (id % 64) }
 
+pub fn id_at(shard: Int, index: Int) -> Id {
+  u32((index / 64 * shard_count + shard) * 64 + index % 64)
+}
+
 // One of the lists in a shard: twice its object's index there, plus its side.
 pub type ListNumber = u32
 
@@ -20,7 +24,7 @@ pub inline fn list_number(id: Id, side: Side) -> ListNumber { index_of(id) * 2 +
 // How far ahead a loop over many lists asks for memory.
 const lookahead = 32
 
-const usual_capacity = 256
+pub const usual_capacity = 256
 
 pub type Shard {
   pub readonly packing: Packing = Packing(0, 0),
@@ -29,7 +33,7 @@ pub type Shard {
   // inward wave needs, and it can read these in order.
   first_holders: List<Id> = [],
   // The indexes whose blocks have ever had more than `usual_capacity` slots.
-  large: BitSet = BitSet(),
+  pub readonly large: BitSet = BitSet(),
   // Every slot belongs to an object's block or to a vacant one.
   bytes: List<u8> = [],
   pub readonly slot_count: Size = 0,
@@ -60,11 +64,6 @@ pub fn Shard.add(edit self, id: Id) {
 }
 
 pub inline fn Shard.block(self, id: Id) -> Block { @blocks[index_of(id)] }
-
-// At least the sizes of an object's two lists together. It seldom has to read the object's block.
-pub inline fn Shard.most_ends(self, id: Id) -> Size {
-  if @large.has(index_of(id)) { @block(id).filled() } else { usual_capacity }
-}
 
 // For the 64 ids from this one on, or as many of them as there are.
 pub inline fn Shard.first_holders_from(self, first: Id) -> [Id] {
