@@ -73,7 +73,7 @@ pub fn LinkedHeap.get(self, object: Handle) -> edit T? { try @objects.get(object
 // Adds a link, in constant time (amortized). Links are counted as pointers would be, so one that's
 // made twice has to be removed twice.
 pub inline fn LinkedHeap.link(edit self, holder: Handle, target: Handle) fails HeapError {
-  tested claim if fails { identical(self, old self) }
+  claim if fails { identical(self, old self) }
 
   if not @links.link(@id_of(holder), @id_of(target)) { fail :too_many_links }
 }
@@ -82,7 +82,7 @@ pub inline fn LinkedHeap.link(edit self, holder: Handle, target: Handle) fails H
 // target's holders, whichever are fewer.
 pub fn LinkedHeap.unlink(edit self, holder: Handle, target: Handle) -> ignorable Bool
     fails HeapError {
-  tested claim if fails { identical(self, old self) }
+  claim if fails { identical(self, old self) }
 
   @links.unlink(@id_of(holder), @id_of(target))
 }
@@ -109,7 +109,7 @@ pub fn LinkedHeap.collect_by(
   in_use: [Handle],
   choose: fn(Counts) -> Direction,
 ) -> ignorable Collection fails HeapError {
-  tested claim if fails { identical(self, old self) }
+  claim if fails { identical(self, old self) }
 
   roots = in_use.map(object => @id_of(object))
   @links.settle()

@@ -13,6 +13,9 @@ pub type Generations {
   // Has the counters whose bytes are `overflowed`.
   large: List<u32> = [],
 }
+  claim @small.size >= 1 and @small[0] == 1
+  claim @is_other.size == (@small.size + 62) / 64
+  claim every at in 1..@small.size { @small[at] < overflowed or at <= @large.size }
 
 pub fn Generations.new() -> Generations { Generations {} }
 

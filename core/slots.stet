@@ -28,7 +28,7 @@ pub fn Slots.new() -> Slots<T> {
 
 // Returns none if the handle's object has been freed.
 pub inline fn Slots.id_of(self, handle: Handle) -> Id? {
-  tested claim if @was_freed(handle) { result is none }
+  claim if @was_freed(handle) { result is none }
 
   if handle.id < @generations.size() and @generations.of(handle.id) == handle.generation {
     handle.id
@@ -64,9 +64,9 @@ pub fn Slots.get(self, handle: Handle) -> edit T? {
 
 // Returns none if every id is taken.
 pub fn Slots.add(edit self, take value: T) -> Handle? {
-  tested claim (result is none) == (old @reusable.is_empty() and old @values.size >= 1 << 32)
-  tested claim if result is some(handle) { identical(@get(handle), some(old value)) }
-  tested claim every handle: Handle {
+  claim (result is none) == (old @reusable.is_empty() and old @values.size >= 1 << 32)
+  claim if result is some(handle) { identical(@get(handle), some(old value)) }
+  claim every handle: Handle {
     if (old self).was_freed(handle) { @was_freed(handle) }
   }
 
@@ -86,12 +86,12 @@ pub fn Slots.add(edit self, take value: T) -> Handle? {
 pub fn Slots.free(edit self, id: Id) {
   require id < @generations.size() and @is_in_use(id)
 
-  tested claim @was_freed((old self).handle_of(id))
-  tested claim every handle: Handle {
+  claim @was_freed((old self).handle_of(id))
+  claim every handle: Handle {
     if (old self).was_freed(handle) { @was_freed(handle) }
   }
 
-  tested claim every other: Handle {
+  claim every other: Handle {
     other.id == id or identical(@get(other), (old self).get(other))
   }
 
