@@ -99,8 +99,8 @@ fn Graph.link_unbatched(edit self, holder: Id, target: Id) -> Bool {
   @store(holder, target)
   @link_count += 1
 
-  // A smaller graph is in the cache anyway.
-  if @link_count >= 4 * @batch_size and @can_store_any_batch() { @pending = Batch(@batch_size) }
+  // A smaller graph is mostly in the cache, and would take less memory than the batch.
+  if @link_count >= 16 * @batch_size and @can_store_any_batch() { @pending = Batch(@batch_size) }
   true
 }
 
