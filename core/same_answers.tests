@@ -107,12 +107,28 @@ fn compare(take real: Graph, seed: u64, ids: Int, rounds: Int) {
   }
 }
 
-// With a batch of 64, one or two pending links are stored singly, and more by the threads' code.
+// With a batch of 32, one pending link is stored by itself, and more by the threads' code.
 test "every list and every wave's figures are those of the plain version" (seed: u64) {
-  compare(Graph(each(1, 5, 64, batch.max_capacity)), seed, 100, 4)
+  compare(Graph(each(1, 5, 32, batch.max_capacity)), seed, 100, 4)
 }
 
 test "they still are on a graph of thousands of objects" {
   set_time_limit(120s)
   compare(Graph(each(100, 1000)), each(1, 2), 6000, 3)
+}
+
+// The root's targets all hold one object, whose own links tip the counts as soon as it's marked.
+test "an outward wave doesn't run on past a large object that tips it" {
+  large = each(u32(20), 70, 400)
+  var both = Both { real: Graph(1), rng: random.new(1) }
+  both.add_ids(401)
+  for _ in 0..3000 { both.link(large, large) }
+  for id in 1..9 {
+    both.link(0, u32(id))
+    both.link(u32(id), large)
+  }
+
+  waves = marker.mark(both.real, [0], cheaper_direction).waves
+  expect waves == both.plain.mark([0], cheaper_direction).1
+  expect waves[1].links_examined == 1
 }
