@@ -1,14 +1,15 @@
 // An inward wave: each unmarked object, in order of id, looks for its first marked holder.
 //
 // A holder that this very wave has marked counts too, so an object's search can depend on those
-// before it. Threads still do most of the work. They take a window of objects at a time, and give
-// up on a search when it meets an unmarked holder that comes earlier in the window. Those searches
-// are then finished in order. So the wave examines just the links that one thread would.
+// before it. Threads still do most of the work. They share a window of objects at a time, and put
+// off a search that meets an earlier object of the window whose answer they don't know. Those are
+// then finished in order. So the wave examines just the links that one thread would.
 import parallel
 import ./block { holders, targets }
 import ./graph { Graph }
 import ./id_set { IdSet, bit_of, each_member }
 import ./packing { Id }
+import ./shard { Ends }
 
 // A search mostly waits for memory, so it's asked for this many objects early.
 const lookahead = 16
@@ -16,7 +17,7 @@ const lookahead = 16
 const parts_per_window = 4
 
 // 64 ids in a row, of which some are `waiting` to find a marked holder.
-data Group { number: u32, waiting: u64, newly_marked: u64 = 0 }
+data Group { number: u32, waiting: u64, newly_marked: u64 = 0, unfinished: u64 = 0 }
 
 // Every unmarked object that has a holder, and maybe some others. Later waves use what the first
 // has left, so that they don't have to pass over the whole heap.
@@ -82,12 +83,13 @@ pub fn Candidates.wave(edit self, graph: Graph, edit marked: IdSet, unmarked_lin
   for edit group in @groups {
     group.waiting &= marked.missing(group.number, graph.id_count)
     group.newly_marked = 0
+    group.unfinished = 0
   }
 
   @groups.retain(group => group.waiting != 0)
 
   var tally = Tally { targets_left: @targets_dropped, targets_dropped: @targets_dropped }
-  part_size = graph.batch_size.ceil_div(256)
+  part_size = graph.batch_size.ceil_div(512)
   for start in 0..@groups.size by part_size * parts_per_window {
     edit window = @groups[start..min(start + part_size * parts_per_window, @groups.size)]
     if window.size <= part_size or not graph.is_worth_threads(unmarked_links) {
@@ -149,17 +151,48 @@ simd fn begin(
 
     id = search.id
     holding = graph.ends(id, holders)
-    stop = holding.find_where(holder => marked.has(holder) | (holder -% first < id - first))
-    if stop is some(position) and marked.has(holding.other(position)) {
-      tally.note_marked(edit groups[search.group], id, position)
-    } else if stop is none and not graph.pending.mentions(id) {
-      tally.note_left(edit groups[search.group], id, graph.block(id).size(targets), holding.size)
-    } else {
-      unfinished.push(Search { ..search, from: stop else holding.size })
+    match try_search(holding, marked, first, groups[..search.group + 1], id) {
+      :found(position) => tally.note_marked(edit groups[search.group], id, position)
+      :not_found if not graph.pending.mentions(id) => {
+        tally.note_left(edit groups[search.group], id, graph.block(id).size(targets), holding.size)
+      }
+      :not_found => unfinished.push(groups[search.group].put_off(search, holding.size))
+      :unsure(position) => unfinished.push(groups[search.group].put_off(search, position))
     }
   }
 
   (tally, unfinished)
+}
+
+inline fn Group.put_off(edit self, search: Search, from: Size) -> Search {
+  @unfinished |= bit_of(search.id)
+  Search { ..search, from }
+}
+
+type Outcome = found(Size) | not_found | unsure(Size)
+
+// Searches an object's stored holders. Of the window's earlier objects, it knows the answers of
+// those in `own`, which are this thread's groups so far.
+inline fn try_search(holding: Ends, marked: IdSet, first: Id, own: [Group], id: Id) -> Outcome {
+  var from = 0
+  loop {
+    // The subtraction wraps for a holder that's before the window.
+    position = holding.find_where(
+      holder => marked.has(holder) | (holder -% first < id - first),
+      from,
+    ) else return :not_found
+    holder = holding.other(position)
+    if marked.has(holder) { return :found(position) }
+    if holder / 64 < own[0].number { return :unsure(position) }
+
+    group = own.last_where(group => group.number <= holder / 64) else panic("the first is one")
+    if group.number == holder / 64 {
+      if (group.unfinished & bit_of(holder)) != 0 { return :unsure(position) }
+      if (group.newly_marked & bit_of(holder)) != 0 { return :found(position) }
+    }
+
+    from = position + 1
+  }
 }
 
 // Finishes the searches, and marks all that these groups have found. A search mustn't see the marks
@@ -175,7 +208,9 @@ simd fn finish(
   for at, search in searches {
     if searches.get(at + 2 * lookahead) is some(later) { graph.prefetch_block(later.id) }
     if searches.get(at + lookahead) is some(soon) {
-      graph.ends(soon.id, holders).prefetch(soon.from)
+      holding = graph.ends(soon.id, holders)
+      holding.prefetch(soon.from)
+      holding.prefetch(min(soon.from + 12, holding.size - 1))
     }
 
     while added < search.group {

@@ -114,7 +114,7 @@ test "every list and every wave's figures are those of the plain version" (seed:
 
 test "they still are on a graph of thousands of objects" {
   set_time_limit(120s)
-  compare(Graph(each(100, 1000)), each(1, 2), 6000, 3)
+  compare(Graph(each(100, 1000, 4000)), each(1, 2), 6000, 3)
 }
 
 // The root's targets all hold one object, whose own links tip the counts as soon as it's marked.
