@@ -25,4 +25,5 @@
 - An inward wave accepts a holder that it has only just marked, so waves aren't distances from the roots.
 - An object may link to itself, and may be named more than once among those in use.
 - With nothing in use, a collection frees everything.
-- Freed objects' slots are reused, but the table of slots never shrinks.
+- Freed objects' slots are reused, but the table of slots never shrinks. The links' memory is given
+  back when a collection leaves more than about half of it vacant.

@@ -46,18 +46,29 @@ A wave goes inward only when that's sure to be cheaper. So `collect` never exami
 marking than ordinary marking would, and its sweep examines only the links that freed objects held.
 
 These are for a made-up archive of a million people, with 1.4 million objects and 22 million links, in
-620 MB, on one core. To repeat a row: `stet build bench/main.stet -o tmp/bench && tmp/bench 1000000 2`.
+330 MB, on four cores. To repeat a row: `stet build bench/main.stet -o tmp/bench && tmp/bench 1000000 2`.
 
 | Garbage | Ordinary marking | Switching | Switching, and the sweep |
 |-:|-:|-:|-:|
-| 0% | 22.0M links, 260 ms | 1.7M, 90 ms | 1.7M, 90 ms |
-| 2% | 21.6M links, 260 ms | 2.4M, 100 ms | 2.9M, 110 ms |
-| 10% | 19.8M links, 230 ms | 5.3M, 110 ms | 7.5M, 200 ms |
-| 30% | 15.4M links, 190 ms | 11.8M, 130 ms | 18.4M, 320 ms |
-| 50% | 11.0M links, 100 ms | 11.0M, 90 ms | 22.0M, 400 ms |
+| 0% | 22.0M links, 200 ms | 1.7M, 30 ms | 1.7M, 15 ms |
+| 2% | 21.6M links, 180 ms | 2.4M, 40 ms | 2.9M, 25 ms |
+| 10% | 19.8M links, 175 ms | 5.3M, 50 ms | 7.5M, 45 ms |
+| 30% | 15.4M links, 160 ms | 11.8M, 85 ms | 18.4M, 90 ms |
+| 50% | 11.0M links, 100 ms | 11.0M, 90 ms | 22.0M, 115 ms |
 
 The gain shrinks as garbage grows, because an inward wave has to read all of a dead object's holders.
-Ten times the archive takes about ten times the time and memory.
+Ten times the archive takes a little over ten times the time and memory. The first two columns time
+`mark`, which is slower than `collect` just after linking, as it has to look up the newest links in
+their batch.
+
+bench/load.stet builds such an archive, and then adds, unlinks, reads and collects for 50 rounds. That
+takes 7.9 s and 460 MB, including the caller's own work, or 10 s on one core. bench/shapes.stet times
+tiny and unusual heaps. Making, linking and collecting a heap of ten objects takes about 2 µs.
+
+A large heap uses up to four threads to store links, mark and sweep. They only work during your calls,
+and every answer is the same on any number of cores. New links are stored 16,384 at a time, so most
+calls of `link` are very quick and a few take about half a millisecond. Rarely, one takes tens of
+milliseconds at this size, to repack the heap's links.
 
 ## What's proved, and what's tested
 Proved:
@@ -75,7 +86,10 @@ The marker, the links and the sweep are only tested, against plain versions on g
 - Survivors keep their values and links, everything else is freed, and no survivor's holders mention
   a freed object.
 - Each wave's counts and links examined are right, and the two bounds under "What it costs" hold.
+- The order of every list, and every wave's figures, are those of the simple version in
+  core/plain.tests, however the links are batched, packed and shared among threads.
 
-test/large.stet collects an archive, a chain and a star of a million objects. Indexes and arithmetic
-that aren't proved safe are checked at run time. The failures at 2^32 objects, or 2^32 links at one
-object, take too much memory to test.
+test/large.stet collects an archive, a chain and a star of a million objects, and test/workload.stet
+checks the answers of bench/load.stet. Only those two run on real threads. Indexes and arithmetic that
+aren't proved safe are checked at run time. The failures at 2^32 objects, or 2^32 links at one object,
+take too much memory to test.
