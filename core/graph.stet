@@ -2,7 +2,6 @@
 //
 // A link has two ends: one among its holder's targets, and one among its target's holders. Each end
 // knows where the other is, so a link can be taken out of a long list without searching that list.
-import hint
 import ./batch { Batch, Capacity }
 import ./block { Block, Side, holders, targets }
 import ./id_set { IdSet }
@@ -124,7 +123,6 @@ pub inline fn Graph.settle(edit self) {
 }
 
 fn Graph.store_pending(edit self) {
-  hint.no_inline()
   if @is_worth_threads(@pending.size()) {
     @allow_position(@pending.place_ends(edit @shards))
     @pending.write_ends(edit @shards)

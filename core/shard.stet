@@ -1,6 +1,5 @@
 // The lists of a quarter of the objects, in one run of bytes. A thread can edit a shard by itself.
 import bitset { BitSet }
-import hint
 import ./block { Block, Class, Side, capacity_of, class_for, holders, targets }
 import ./gaps { Gaps }
 import ./packing { End, Id, Packing }
@@ -206,7 +205,6 @@ pub fn Shard.clear(edit self, id: Id) {
 
 // Moves an object's lists to a block that has room for them.
 fn Shard.enlarge(edit self, index: Int) {
-  hint.no_inline()
   small = @blocks[index]
   var large = small
   class = class_for(max(max(small.filled() + small.filled() / 8, 4), small.capacity() * 4 / 3))
