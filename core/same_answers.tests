@@ -132,3 +132,26 @@ test "an outward wave doesn't run on past a large object that tips it" {
   expect waves == both.plain.mark([0], cheaper_direction).1
   expect waves[1].links_examined == 1
 }
+
+// Each of the 80 roots holds an object that has nearly the usual number of ends, which leaves a
+// stretch little to spare. The first of those also has 4,000 ends that are still pending.
+test "an outward wave doesn't run on past pending links that tip it" {
+  var both = Both { real: Graph(2048), rng: random.new(1) }
+  (root_count, id_count) = (80, each(224, 236))
+  both.add_ids(id_count)
+  roots = List.filled_by(root_count, id => u32(id))
+  for root in roots { both.link(root, root + u32(root_count)) }
+  for id in root_count..id_count {
+    for _ in 0..111 { both.link(u32(id), u32(id)) }
+  }
+
+  // A graph only starts batching once it has been large.
+  for _ in 0..16 * 2048 { both.link(0, 0) }
+  for _ in 0..16 * 2048 { expect both.real.unlink(0, 0) and both.plain.unlink(0, 0) }
+  for _ in 0..2000 { both.link(u32(root_count), u32(root_count)) }
+  expect both.real.pending.size() == 2000
+
+  waves = marker.mark(both.real, roots, cheaper_direction).waves
+  expect waves == both.plain.mark(roots, cheaper_direction).1
+  expect waves[0].direction == :outward and waves[0].links_examined < root_count
+}
