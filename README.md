@@ -87,7 +87,7 @@ The marker, the links and the sweep are only tested, against plain versions on g
   a freed object.
 - Each wave's counts and links examined are right, and the two bounds under "What it costs" hold.
 - The order of every list, and every wave's figures, are those of the simple version in
-  core/plain.tests, however the links are batched, packed and shared among threads.
+  model/plain.stet, however the links are batched, packed and shared among threads.
 
 test/large.stet collects an archive, a chain and a star of a million objects, and test/workload.stet
 checks the answers of bench/load.stet. Only those two run on real threads. Indexes and arithmetic that

@@ -1,13 +1,13 @@
 // Runs the real graph and the plain one through the same history, and compares every answer.
 import bitset { BitSet }
 import random
+import ../model/plain { PlainGraph }
 import ./batch
 import ./block { holders, targets }
 import ./direction { Counts, Direction, cheaper_direction }
 import ./graph { Graph }
 import ./marker
 import ./packing { Id }
-import ./plain { PlainGraph }
 import ./samples { set_of }
 
 type Both { real: Graph, plain: PlainGraph = PlainGraph {}, rng: random.Rng }

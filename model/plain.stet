@@ -2,8 +2,8 @@
 // tuned, less its prefetches. The real ones have to give just the same answers, down to the order
 // of each list and each wave's figures, so don't share code between the two.
 import bitset { BitSet }
-import ./direction { Counts, Direction }
-import ./marker { Wave }
+import ../core/direction { Counts, Direction }
+import ../core/marker { Wave }
 
 // `other` is the object at the link's far end, and `twin` is the far end's position in its list.
 pub data PlainEnd { other: u32, twin: u32 }
