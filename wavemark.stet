@@ -50,8 +50,16 @@ HeapError is Shown {
 // Each object has a value. A link goes from a holder to a target, and keeps the target alive for as
 // long as the holder is. A handle that's only stored in a value keeps nothing alive.
 pub type LinkedHeap<T: Owned> { objects: Slots<T>, links: Graph }
+  claim every method except [get] { @limits() == (old self).limits() }
 
-pub fn LinkedHeap.new() -> LinkedHeap<T> { LinkedHeap { objects: Slots<T>.new(), links: Graph() } }
+pub fn LinkedHeap.new() -> LinkedHeap<T> {
+  claim result.limits() == (1 << 32, 1 << 32)
+
+  LinkedHeap { objects: Slots<T>.new(), links: Graph() }
+}
+
+// How many slots there may be for objects, and how many links in one list.
+spec fn LinkedHeap.limits(self) -> (Int, Int) { (@objects.limit, @links.last_position + 1) }
 
 pub fn LinkedHeap.object_count(self) -> Int { @objects.size }
 
@@ -59,6 +67,9 @@ pub fn LinkedHeap.link_count(self) -> Int { @links.link_count }
 
 // Adds an object that has no links yet.
 pub fn LinkedHeap.add(edit self, take value: T) -> Handle fails HeapError {
+  claim if (old @objects).is_full() { fails :too_many_objects } else { succeeds }
+  claim if fails { identical(self, old self) }
+
   object = @objects.add(value) else fail :too_many_objects
   @links.include(@objects.id_of(object) else panic("the object was just added"))
   object
@@ -73,6 +84,13 @@ pub fn LinkedHeap.get(self, object: Handle) -> edit T? { try @objects.get(object
 // Adds a link, in constant time (amortized). Links are counted as pointers would be, so one that's
 // made twice has to be removed twice.
 pub inline fn LinkedHeap.link(edit self, holder: Handle, target: Handle) fails HeapError {
+  claim (fails :freed_object) == not (old self).has_all([holder, target])
+  claim if fails and (old self).has_all([holder, target]) {
+    fails :too_many_links
+      and (@links.is_full(@id_of(holder), block.targets)
+        or @links.is_full(@id_of(target), block.holders))
+  }
+
   claim if fails { identical(self, old self) }
 
   if not @links.link(@id_of(holder), @id_of(target)) { fail :too_many_links }
@@ -82,6 +100,7 @@ pub inline fn LinkedHeap.link(edit self, holder: Handle, target: Handle) fails H
 // target's holders, whichever are fewer.
 pub fn LinkedHeap.unlink(edit self, holder: Handle, target: Handle) -> ignorable Bool
     fails HeapError {
+  claim if (old self).has_all([holder, target]) { succeeds } else { fails :freed_object }
   claim if fails { identical(self, old self) }
 
   @links.unlink(@id_of(holder), @id_of(target))
@@ -89,16 +108,23 @@ pub fn LinkedHeap.unlink(edit self, holder: Handle, target: Handle) -> ignorable
 
 // What this object links to, once for each link, in no particular order.
 pub fn LinkedHeap.targets(self, holder: Handle) -> List<Handle> fails HeapError {
+  claim if @has(holder) { succeeds } else { fails :freed_object }
+
   @links.map_others(@id_of(holder), block.targets, id => @objects.handle_of(id))
 }
 
 // What links to this object, once for each link, in no particular order.
 pub fn LinkedHeap.holders(self, target: Handle) -> List<Handle> fails HeapError {
+  claim if @has(target) { succeeds } else { fails :freed_object }
+
   @links.map_others(@id_of(target), block.holders, id => @objects.handle_of(id))
 }
 
 // Frees every object that can't be reached from those in use, and drops its value.
 pub fn LinkedHeap.collect(edit self, in_use: [Handle]) -> ignorable Collection fails HeapError {
+  claim if (old self).has_all(in_use) { succeeds } else { fails :freed_object }
+  claim if fails { identical(self, old self) }
+
   @collect_by(in_use, cheaper_direction)
 }
 
@@ -109,6 +135,7 @@ pub fn LinkedHeap.collect_by(
   in_use: [Handle],
   choose: fn(Counts) -> Direction,
 ) -> ignorable Collection fails HeapError {
+  claim if (old self).has_all(in_use) { succeeds } else { fails :freed_object }
   claim if fails { identical(self, old self) }
 
   roots = in_use.map(object => @id_of(object))
@@ -125,9 +152,15 @@ pub fn LinkedHeap.collect_by(
 // Finds what can be reached from the objects in use, and frees nothing.
 pub fn LinkedHeap.mark(self, in_use: [Handle], choose: fn(Counts) -> Direction) -> Marking
     fails HeapError {
+  claim if @has_all(in_use) { succeeds } else { fails :freed_object }
+
   marks = marker.mark(@links, in_use.map(object => @id_of(object)), choose)
   marked = marks.marked.list().map(id => @objects.handle_of(id))
   Marking { marked, waves: marks.waves }
+}
+
+spec fn LinkedHeap.has_all(self, objects: [Handle]) -> Bool {
+  every object in objects { @has(object) }
 }
 
 fn LinkedHeap.id_of(self, object: Handle) -> Id fails HeapError {

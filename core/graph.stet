@@ -19,11 +19,16 @@ pub type Graph {
   // The newest links, which come after the stored ones in each list.
   pub readonly pending: Batch = Batch.unused(),
   pub readonly batch_size: Capacity,
+  // The last position that a list may have.
+  pub readonly last_position: u32,
 }
 
-// Tests pass a small `batch_size`, to have a small graph behave as a large one does.
-pub fn Graph.new(batch_size: Capacity = batch.max_capacity) -> Graph {
-  Graph { shards: [Shard(), Shard(), Shard(), Shard()], batch_size }
+// Tests pass small numbers, to have a small graph behave as a large one does.
+pub fn Graph.new(
+  batch_size: Capacity = batch.max_capacity,
+  last_position: u32 = 0xffff_ffff,
+) -> Graph {
+  Graph { shards: [Shard(), Shard(), Shard(), Shard()], batch_size, last_position }
 }
 
 // Makes room for an id, and for all those below it.
@@ -79,8 +84,12 @@ pub inline fn Graph.find_holder(self, id: Id, from: Size, test: fn(Id) -> Bool) 
   stored.find_where(test, from) else stored.size + try @pending.others(id, holders).find_where(test)
 }
 
-// Adds a link, even if there's one like it. Returns false, and changes nothing, if a `twin`
-// couldn't hold its position.
+pub spec fn Graph.is_full(self, id: Id, side: Side) -> Bool {
+  @block(id).size(side) > @last_position
+}
+
+// Adds a link, even if there's one like it. Returns false, and changes nothing, if either list is
+// full.
 pub inline fn Graph.link(edit self, holder: Id, target: Id) -> Bool {
   if not @pending.has_room() { return @link_unbatched(holder, target) }
 
@@ -91,7 +100,7 @@ pub inline fn Graph.link(edit self, holder: Id, target: Id) -> Bool {
 }
 
 fn Graph.link_unbatched(edit self, holder: Id, target: Id) -> Bool {
-  if max(@block(holder).size(targets), @block(target).size(holders)) > u32.max_value() {
+  if max(@block(holder).size(targets), @block(target).size(holders)) > @last_position {
     return false
   }
 
@@ -104,7 +113,7 @@ fn Graph.link_unbatched(edit self, holder: Id, target: Id) -> Bool {
 }
 
 // A link that's pending can no longer be refused.
-fn Graph.can_store_any_batch(self) -> Bool { @largest.twin <= u32.max_value() - u32(@batch_size) }
+fn Graph.can_store_any_batch(self) -> Bool { Int(@largest.twin) + @batch_size <= @last_position }
 
 fn Graph.store(edit self, holder: Id, target: Id) {
   among_targets = @shards[shard_of(holder)].lengthen(holder, targets)

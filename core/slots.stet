@@ -12,6 +12,10 @@ pub Handle is Equal
 // handles.
 const final_generation: u32 = 0xffff_fffd
 
+// There's a slot for each id.
+const max_slots = 1 << 32
+type SlotCount = Int where 0 <= it <= max_slots
+
 pub type Slots<T: Owned> {
   // A generation goes up when its slot is filled and again when it's freed, so it's odd just while
   // the slot is in use. That lets a handle be checked without touching the value.
@@ -19,11 +23,13 @@ pub type Slots<T: Owned> {
   values: List<T?>,
   reusable: List<Id>,
   pub readonly size: Size,
+  pub readonly limit: SlotCount,
 }
   claim @generations.size() == @values.size
 
-pub fn Slots.new() -> Slots<T> {
-  Slots { generations: Generations(), values: [], reusable: [], size: 0 }
+// Tests pass a small `limit`, which they can reach.
+pub fn Slots.new(limit: SlotCount = max_slots) -> Slots<T> {
+  Slots { generations: Generations(), values: [], reusable: [], size: 0, limit }
 }
 
 // Returns none if the handle's object has been freed.
@@ -64,14 +70,17 @@ pub fn Slots.get(self, handle: Handle) -> edit T? {
 
 // Returns none if every id is taken.
 pub fn Slots.add(edit self, take value: T) -> Handle? {
-  claim (result is none) == (old @reusable.is_empty() and old @values.size >= 1 << 32)
+  claim (result is none) == (old self).is_full()
+  claim if result is none { identical(self, old self) }
   claim if result is some(handle) { identical(@get(handle), some(old value)) }
   claim every handle: Handle {
     if (old self).was_freed(handle) { @was_freed(handle) }
   }
 
   if @reusable.is_empty() {
-    @reusable.push(try u32.of(@values.size))
+    if @values.size >= @limit { return none }
+
+    @reusable.push(u32(@values.size))
     @generations.add_slot()
     @values.push(none)
   }
@@ -100,6 +109,8 @@ pub fn Slots.free(edit self, id: Id) {
   @values[id] = none
   @size -= 1
 }
+
+pub spec fn Slots.is_full(self) -> Bool { @reusable.is_empty() and @values.size >= @limit }
 
 spec fn Slots.was_freed(self, handle: Handle) -> Bool {
   handle.id < @generations.size() and @generations.of(handle.id) > handle.generation
