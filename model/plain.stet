@@ -2,13 +2,27 @@
 // tuned, less its prefetches. The real ones have to give just the same answers, down to the order
 // of each list and each wave's figures, so don't share code between the two.
 import bitset { BitSet }
+import ../core/block
 import ../core/direction { Counts, Direction }
+import ../core/lists {
+  Lists, closed_set_has_all, held_is_reached, mirrored_both_ways, roots_are_reached,
+  targets_are_reached,
+}
 import ../core/marker { Wave }
 
 // `other` is the object at the link's far end, and `twin` is the far end's position in its list.
 pub data PlainEnd { other: u32, twin: u32 }
 
 pub data PlainGraph { targets: List<List<PlainEnd>> = [], holders: List<List<PlainEnd>> = [] }
+
+pub spec fn PlainGraph.lists(self) -> Lists {
+  Lists {
+    all_targets: @targets.map(ends => others(ends)),
+    all_holders: @holders.map(ends => others(ends)),
+  }
+}
+
+spec fn others(ends: [PlainEnd]) -> [u32] { ends.map(end => end.other) }
 
 pub fn PlainGraph.link_count(self) -> Int { @targets.sum(ends => ends.size) }
 
@@ -69,32 +83,67 @@ type PlainMarker {
   frontier_start: Size = 0,
 }
 
+// Whatever is marked can be reached, and only the frontier links a marked object to an unmarked
+// one.
+spec fn PlainMarker.is_on_track(self, lists: Lists, roots: [u32]) -> Bool {
+  @frontier_start <= @found.size
+    and (every id: u32 { @marked.has(id) == @found.has(id) })
+    and (every id in @found { lists.reaches(roots, id) })
+    and every at in 0..@frontier_start {
+      every target in lists.of(@found[at], block.targets) { @marked.has(target) }
+    }
+}
+
 pub fn PlainGraph.mark(
   self,
   roots: [u32],
   choose: fn(Counts) -> Direction,
 ) -> (BitSet, List<Wave>) {
+  spec lists = @lists()
+  claim if lists.are_mirrored() {
+    every id: u32 { result.0.has(id) == lists.reaches(roots, id) }
+  }
+
+  proof roots_are_reached(lists, roots)
   var marker = PlainMarker { counts: Counts { frontier_links: 0, unmarked_links: @link_count() } }
-  for root in roots { marker.reach(self, root) }
+  for done, root in roots {
+    invariant marker.is_on_track(lists, roots) and marker.frontier_start == 0
+    invariant every at in 0..done { marker.marked.has(roots[at]) }
+
+    marker.reach(self, root)
+  }
 
   var waves = List<Wave>()
   while marker.frontier_start < marker.found.size {
+    invariant if lists.are_mirrored() { marker.is_on_track(lists, roots) }
+    invariant every root in roots { marker.marked.has(root) }
+
     counts = marker.counts
     found_before = marker.found.size
     direction = choose(counts)
     links_examined = match direction {
-      :outward => marker.go_outward(self)
-      :inward => marker.go_inward(self)
+      :outward => marker.go_outward(self, proof_only(roots))
+      :inward => marker.go_inward(self, proof_only(roots))
     }
 
     newly_marked = marker.found.size - found_before
     waves.push(Wave { counts, direction, links_examined, newly_marked })
   }
 
+  proof if lists.are_mirrored() {
+    closed_set_has_all(lists, roots, id => marker.marked.has(id))
+  }
+
   (marker.marked, waves)
 }
 
 fn PlainMarker.reach(edit self, graph: PlainGraph, id: u32) {
+  claim every other: u32 {
+    @marked.has(other) == (other == id or (old @marked).has(other))
+  }
+
+  claim @found == if (old @marked).has(id) { old @found } else { old @found + [id] }
+
   if not @marked.add(id) { return }
 
   @found.push(id)
@@ -104,13 +153,39 @@ fn PlainMarker.reach(edit self, graph: PlainGraph, id: u32) {
 
 fn PlainMarker.has_tipped(self) -> Bool { @counts.frontier_links > @counts.unmarked_links }
 
-fn PlainMarker.go_outward(edit self, graph: PlainGraph) -> Int {
+fn PlainMarker.go_outward(edit self, graph: PlainGraph, roots: ProofOnly<[u32]>) -> Int {
+  spec lists = graph.lists()
+  spec was_on_track = (old self).is_on_track(lists, roots)
+  claim if was_on_track { @is_on_track(lists, roots) }
+  claim every id: u32 {
+    if (old @marked).has(id) { @marked.has(id) }
+  }
+
   had_tipped = @has_tipped()
   frontier_end = @found.size
   var examined = 0
   for at in @frontier_start..frontier_end {
+    invariant if was_on_track { @is_on_track(lists, roots) and @frontier_start == at }
+    invariant every id: u32 {
+      if (old @marked).has(id) { @marked.has(id) }
+    }
+
+    spec holder = @found[at]
     targets = graph.targets[@found[at]]
-    for target in targets { @reach(graph, target.other) }
+    prove lists.of(holder, block.targets) == others(targets)
+    proof targets_are_reached(lists, roots, holder)
+    for done, target in targets {
+      invariant if was_on_track { @is_on_track(lists, roots) }
+      invariant at < @found.size and @found[at] == holder
+      invariant every id: u32 {
+        if (old @marked).has(id) { @marked.has(id) }
+      }
+
+      invariant every position in 0..done { @marked.has(targets[position].other) }
+
+      prove lists.of(holder, block.targets)[done] == target.other
+      @reach(graph, target.other)
+    }
 
     examined += targets.size
     @frontier_start = at + 1
@@ -121,21 +196,47 @@ fn PlainMarker.go_outward(edit self, graph: PlainGraph) -> Int {
   examined
 }
 
-fn PlainMarker.go_inward(edit self, graph: PlainGraph) -> Int {
+fn PlainMarker.go_inward(edit self, graph: PlainGraph, roots: ProofOnly<[u32]>) -> Int {
+  spec lists = graph.lists()
+  spec was_on_track = lists.are_mirrored() and (old self).is_on_track(lists, roots)
+  claim if was_on_track { @is_on_track(lists, roots) }
+  claim every id: u32 {
+    if (old @marked).has(id) { @marked.has(id) }
+  }
+
   @frontier_start = @found.size
   @counts.frontier_links = 0
 
   var examined = 0
   for id, holders in graph.holders {
+    invariant @found.size >= old @found.size and @found[..old @found.size] == old @found
+    invariant every other: u32 {
+      if (old @marked).has(other) { @marked.has(other) }
+    }
+
+    invariant if was_on_track {
+      (every other: u32 { @marked.has(other) == @found.has(other) })
+        and every other in @found { lists.reaches(roots, other) }
+    }
+
+    invariant every earlier in 0..id {
+      @marked.has(earlier)
+        or every holder in lists.of(earlier, block.holders) { not (old @marked).has(holder) }
+    }
+
     if @marked.has(id) { continue }
 
     if holders.find_where(holder => @marked.has(holder.other)) is some(first_marked) {
       examined += first_marked + 1
       @reach(graph, u32(id))
+      prove lists.of(id, block.holders)[first_marked] == holders[first_marked].other
+      proof held_is_reached(lists, roots, u32(id), holders[first_marked].other)
     } else {
       examined += holders.size
     }
   }
+
+  proof mirrored_both_ways(lists)
 
   examined
 }
