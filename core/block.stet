@@ -16,10 +16,16 @@ const capacities: List<Size> = List.filled_by(256, class => {
   if class < 8 { 2 * class } else { (8 + class % 8) << (class / 8) }
 })
 
-pub inline fn capacity_of(class: Class) -> Size { capacities[class] }
+pub inline fn capacity_of(class: Class) -> Size {
+  claim result % 2 == 0
+
+  capacities[class]
+}
 
 // The smallest class with this many slots.
 pub fn class_for(slots: Size) -> Class {
+  claim capacity_of(result) >= slots
+
   if slots <= 32 { return u8(slots.ceil_div(2)) }
 
   doublings = u64(slots - 1).bit_width() - 4
@@ -47,21 +53,41 @@ pub inline fn Block.capacity(self) -> Size { capacity_of(@class()) }
 
 pub inline fn Block.filled(self) -> Size { @size(targets) + @size(holders) }
 
+pub spec fn Block.slot_at(self, side: Side, position: Int) -> Int {
+  if side == targets { @start() + position } else { @start() + @capacity() - 1 - position }
+}
+
+pub spec fn Block.is_placed_as(self, other: Block) -> Bool {
+  @start() == other.start() and @class() == other.class()
+}
+
 pub inline fn Block.slot(self, side: Side, position: Size) -> Int {
+  claim result == @slot_at(side, position)
+
   @start() + position + side * (@capacity() - 1 - 2 * position)
 }
 
 // Lengthens a list by one, and returns the new position. The block may now be too small.
 pub inline fn Block.lengthen(edit self, side: Side) -> u32 {
+  claim result == (old self).size(side) and @size(side) == Int(result) + 1
+  claim @size(1 - side) == (old self).size(1 - side) and @is_placed_as(old self)
+
   position = u32(@size(side))
   @words[side] += 1 << size_shift
   position
 }
 
-pub inline fn Block.shorten(edit self, side: Side) { @words[side] -= 1 << size_shift }
+pub inline fn Block.shorten(edit self, side: Side) {
+  claim @size(side) == (old self).size(side) - 1
+  claim @size(1 - side) == (old self).size(1 - side) and @is_placed_as(old self)
+
+  @words[side] -= 1 << size_shift
+}
 
 pub inline fn Block.move_to(edit self, start: Size, class: Class) {
   require start < 1 << 54
+  claim @start() == start and @class() == class
+  claim @size(targets) == (old self).size(targets) and @size(holders) == (old self).size(holders)
 
   @words[0] = (@words[0] & ~rest) | (u64(start) & rest)
   @words[1] = (@words[1] & ~rest) | (u64(start) >> size_shift << 8) | u64(class)

@@ -1,6 +1,6 @@
 // The vacant parts of a shard's slots, as needed to slide the rest together.
 import bitset { BitSet }
-import ./id_set { each_member }
+import ./id_set { members_of }
 
 // Every block has an even number of slots, so each bit stands for two. `before` counts the bits in
 // the earlier words.
@@ -25,11 +25,11 @@ pub inline fn Gaps.each_run(self, slot_count: Size, visit: fn(Size, Size)) {
   var start = 0, is_in_gap = false
   for number, word in @words {
     edges = word ^ ((word <<% 1) | u64(Int(is_in_gap)))
-    each_member(0, edges, bit => {
+    for bit in members_of(0, edges) {
       slot = 128 * number + 2 * Int(bit)
       if is_in_gap { start = slot } else { visit(start, slot) }
       is_in_gap = not is_in_gap
-    })
+    }
   }
 
   visit(start, slot_count)

@@ -7,7 +7,7 @@
 import parallel
 import ./block { holders, targets }
 import ./graph { Graph }
-import ./id_set { IdSet, bit_of, each_member }
+import ./id_set { IdSet, bit_of, members_of }
 import ./packing { Id }
 import ./shard { Ends }
 
@@ -35,7 +35,7 @@ pub fn Candidates.new(graph: Graph, marked: IdSet) -> Candidates {
 pub fn Candidates.newly_marked(self) -> List<Id> {
   var ids = List<Id>()
   for group in @groups {
-    each_member(group.number, group.newly_marked, id => ids.push(id))
+    for id in members_of(group.number, group.newly_marked) { ids.push(id) }
   }
 
   ids
@@ -117,10 +117,9 @@ fn searches_of(groups: [Group]) -> List<Search> {
   var searches = List<Search>()
   searches.reserve(groups.sum(group => (group.waiting & ~group.newly_marked).count_ones()))
   for at, group in groups {
-    each_member(group.number, group.waiting & ~group.newly_marked, id => searches.push(Search {
-      id,
-      group: u32(at),
-    }))
+    for id in members_of(group.number, group.waiting & ~group.newly_marked) {
+      searches.push(Search { id, group: u32(at) })
+    }
   }
 
   searches
@@ -138,7 +137,10 @@ simd fn begin(
   for edit group in groups {
     first_holders = graph.first_holders_from(group.number * 64)
     var found: u64 = 0
-    each_member(0, group.waiting, at => { found |= u64(Int(marked.has(first_holders[at]))) << at })
+    for at in members_of(0, group.waiting) {
+      found |= u64(Int(marked.has(first_holders[at]))) << at
+    }
+
     group.newly_marked = found
     tally.examined += found.count_ones()
     tally.newly_marked += found.count_ones()

@@ -5,7 +5,7 @@
 import ./block { targets }
 import ./direction { Counts, Direction, cheaper_direction }
 import ./graph { Graph }
-import ./id_set { IdSet, each_member }
+import ./id_set { IdSet, members_of }
 import ./inward { Candidates }
 import ./outward { links_of }
 import ./packing { Id }
@@ -57,7 +57,7 @@ inline fn Marker.reach_all(edit self, count: Size, id_at: fn(Size) -> Id) {
   for first in 0..count by 64 {
     var new: u64 = 0
     for at in 0..min(count - first, 64) { new |= u64(Int(@marked.add(id_at(first + at)))) << at }
-    each_member(0, new, at => @found.push(id_at(first + at)))
+    for at in members_of(0, new) { @found.push(id_at(first + at)) }
   }
 }
 

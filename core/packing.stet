@@ -12,6 +12,18 @@ type Bits = Int where 0 <= it <= 32
 
 // An end takes `width` bytes. Its low `id_bits` are the other object, and the rest are the twin.
 pub type Packing { pub readonly width: Width, id_bits: Bits, id_mask: u32, twin_mask: u32 }
+  claim 8 * @width - 32 <= @id_bits
+  claim @id_mask == (1 << @id_bits) - 1 and @twin_mask == (1 << (8 * @width - @id_bits)) - 1
+
+// The end that's stored in a slot of these bytes.
+pub spec fn Packing.end_in(self, bytes: [u8], slot: Int) -> End {
+  opaque
+  if 0 <= slot and slot * @width + 8 <= bytes.size {
+    @load(bytes, slot * @width)
+  } else {
+    End { other: 0, twin: 0 }
+  }
+}
 
 // An end is read as eight bytes, so storage has to go on for this many after its last one.
 pub const margin = 4
@@ -19,6 +31,8 @@ pub const margin = 4
 // The narrowest packing for these. Twins get most of any spare bits, since a list can double much
 // sooner than the heap does.
 pub fn Packing.new(last_id: Id, last_twin: u32) -> Packing {
+  claim result.fits(End { other: last_id, twin: last_twin })
+
   needed = last_id.bit_width() + last_twin.bit_width()
   width = max(4, needed.ceil_div(8))
   id_bits = (last_id.bit_width() + (8 * width - needed) / 4).clamp(8 * width - 32, 32)
@@ -33,19 +47,79 @@ pub inline fn Packing.fits(self, end: End) -> Bool {
 
 // Reads just the other object, from the end that starts at this byte.
 pub inline fn Packing.load_other(self, bytes: [u8], at: Int) -> Id {
+  claim if at + 8 <= bytes.size { result == @load(bytes, at).other }
+
   bytes.load_le32(at) & @id_mask
 }
 
-pub inline fn Packing.load(self, bytes: [u8], at: Int) -> End {
-  word = bytes.load_le64(at)
+pub inline fn Packing.load(self, bytes: [u8], at: Int) -> End { @unpacked(bytes.load_le64(at)) }
+
+inline fn Packing.unpacked(self, word: u64) -> End {
   End { other: u32.wrap(word) & @id_mask, twin: u32.wrap(word >> @id_bits) & @twin_mask }
 }
 
-// Two stores that overlap cover any width, without reading or touching the next end.
-pub inline fn Packing.store(self, edit bytes: [u8], at: Int, end: End) {
-  require @fits(end)
+inline fn Packing.packed(self, end: End) -> u64 {
+  claim if @fits(end) { @unpacked(result) == end } by {
+    halves_come_back(end.other, end.twin, @id_bits)
+    mask_keeps(end.twin, @twin_mask, 8 * @width - @id_bits)
+  }
 
-  word = u64(end.other) | (u64(end.twin) << @id_bits)
+  u64(end.other) | (u64(end.twin) <<% @id_bits)
+}
+
+proof fn halves_come_back(low: u32, high: u32, bits: Bits) {
+  require low < 1 << bits
+
+  spec word = u64(low) | (u64(high) <<% bits)
+  claim u32.wrap(word >> bits) == high by { cases bits }
+  claim u32.wrap(word) & u32((1 << bits) - 1) == low by { cases bits }
+}
+
+proof fn mask_keeps(number: u32, mask: u32, bits: Bits) {
+  require mask == (1 << bits) - 1, number <= mask
+  claim number & mask == number by { cases bits }
+}
+
+// Two stores that overlap cover any width, without reading or touching the next end.
+pub inline fn Packing.store(self, edit bytes: [u8], slot: Int, end: End) {
+  require @fits(end)
+  claim bytes.size == old bytes.size
+  claim if slot * @width + 8 <= bytes.size { @end_in(bytes, slot) == end }
+  claim every byte in 0..bytes.size {
+    byte / @width == slot or bytes[byte] == (old bytes)[byte]
+  } by {
+    cases @width
+  }
+
+  (at, word) = (slot * @width, @packed(end))
   bytes.store_le32(at, u32.wrap(word))
   bytes.store_le32(at + @width - 4, u32.wrap(word >> (8 * (@width - 4))))
+  proof if at + 8 <= bytes.size {
+    prove @low_bytes(bytes.load_le64(at)) == @low_bytes(word) by { cases @width }
+    low_bytes_decide(self, bytes.load_le64(at), word)
+    unfold @end_in(bytes, slot)
+  }
+}
+
+spec fn Packing.low_bytes(self, word: u64) -> u64 { word & (u64.max_value() >> (64 - 8 * @width)) }
+
+proof fn low_bytes_decide(packing: Packing, one: u64, other: u64) {
+  require packing.low_bytes(one) == packing.low_bytes(other)
+  claim packing.unpacked(one) == packing.unpacked(other) by { cases packing.width, packing.id_bits }
+}
+
+// Reading an end takes in some of the next one's bytes, but they make no difference.
+pub proof fn only_own_bytes_matter(packing: Packing, one: [u8], from: Int, other: [u8], to: Int) {
+  spec width = packing.width
+
+  require 0 <= from, from * width + 8 <= one.size, 0 <= to, to * width + 8 <= other.size
+  require every byte in 0..width { one[from * width + byte] == other[to * width + byte] }
+
+  claim packing.end_in(one, from) == packing.end_in(other, to)
+
+  spec (a, b) = (one.load_le64(from * width), other.load_le64(to * width))
+  prove packing.low_bytes(a) == packing.low_bytes(b) by { cases width }
+  low_bytes_decide(packing, a, b)
+  unfold packing.end_in(one, from)
+  unfold packing.end_in(other, to)
 }

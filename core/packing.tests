@@ -6,8 +6,8 @@ test "an end reads back as it was stored, and leaves its neighbors alone" (end: 
 
   var bytes = List.filled(3 * packing.width + margin, u8(0))
   packing.store(edit bytes, 0, last)
-  packing.store(edit bytes, 2 * packing.width, last)
-  packing.store(edit bytes, packing.width, small)
+  packing.store(edit bytes, 2, last)
+  packing.store(edit bytes, 1, small)
   expect [0, 1, 2].map(slot => packing.load(bytes, slot * packing.width)) == [last, small, last]
   expect packing.load_other(bytes, packing.width) == small.other
 }

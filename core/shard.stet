@@ -72,7 +72,7 @@ pub inline fn Shard.first_holders_from(self, first: Id) -> [Id] {
 pub inline fn Shard.end(self, slot: Int) -> End { @packing.load(@bytes, slot * @packing.width) }
 
 pub inline fn Shard.set_end(edit self, slot: Int, end: End) {
-  @packing.store(edit @bytes, slot * @packing.width, end)
+  @packing.store(edit @bytes, slot, end)
 }
 
 // One list, for reading.
@@ -172,7 +172,7 @@ pub inline fn Shard.write_all(edit self, slots: [Int], end_for: fn(Int) -> End) 
   edit bytes = @bytes[..]
   for at, slot in slots {
     if at + lookahead < slots.size { bytes.prefetch(slots[at + lookahead] * packing.width) }
-    packing.store(edit bytes, slot * packing.width, end_for(at))
+    packing.store(edit bytes, slot, end_for(at))
   }
 }
 
@@ -296,7 +296,7 @@ pub simd fn Shard.repack(edit self, wider: Packing) {
   var end = narrower.load(bytes, (@slot_count - 1) * narrower.width)
   for slot in reverse 1..@slot_count {
     before = narrower.load(bytes, (slot - 1) * narrower.width)
-    wider.store(edit bytes, slot * wider.width, replace(edit end, before))
+    wider.store(edit bytes, slot, replace(edit end, before))
   }
 
   wider.store(edit bytes, 0, end)

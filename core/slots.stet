@@ -1,6 +1,6 @@
 // The objects' values, and the handles that find them.
 import ./generations { Generations }
-import ./id_set { IdSet, each_member }
+import ./id_set { IdSet, members_of }
 import ./packing { Id }
 
 // An id, and which of the objects that have had that id is meant.
@@ -49,9 +49,9 @@ fn Slots.is_in_use(self, id: Id) -> Bool { @generations.of(id) % 2 == 1 }
 pub fn Slots.ids_outside(self, set: IdSet) -> List<Id> {
   var ids = List<Id>()
   for group in 0..set.group_count() {
-    each_member(group, set.missing(group, @generations.size()), id => {
+    for id in members_of(group, set.missing(group, @generations.size())) {
       if @is_in_use(id) { ids.push(id) }
-    })
+    }
   }
 
   ids
