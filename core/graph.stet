@@ -28,7 +28,7 @@ pub fn Graph.new(
   batch_size: Capacity = batch.max_capacity,
   last_position: u32 = 0xffff_ffff,
 ) -> Graph {
-  Graph { shards: [Shard(), Shard(), Shard(), Shard()], batch_size, last_position }
+  Graph { shards: [Shard(0), Shard(1), Shard(2), Shard(3)], batch_size, last_position }
 }
 
 // Makes room for an id, and for all those below it.
@@ -116,14 +116,11 @@ fn Graph.link_unbatched(edit self, holder: Id, target: Id) -> Bool {
 fn Graph.can_store_any_batch(self) -> Bool { Int(@largest.twin) + @batch_size <= @last_position }
 
 fn Graph.store(edit self, holder: Id, target: Id) {
-  among_targets = @shards[shard_of(holder)].lengthen(holder, targets)
-  among_holders = @shards[shard_of(target)].lengthen(target, holders)
+  among_targets = u32(@block(holder).size(targets))
+  among_holders = u32(@block(target).size(holders))
   @allow_position(max(among_targets, among_holders))
-
-  outward = End { other: target, twin: among_holders }
-  inward = End { other: holder, twin: among_targets }
-  @shards[shard_of(holder)].put(holder, targets, among_targets, outward)
-  @shards[shard_of(target)].put(target, holders, among_holders, inward)
+  @shards[shard_of(holder)].push(holder, targets, End { other: target, twin: among_holders })
+  @shards[shard_of(target)].push(target, holders, End { other: holder, twin: among_targets })
 }
 
 // Leaves no link pending.
@@ -221,8 +218,10 @@ inline fn Graph.remove_end(edit self, id: Id, side: Side, position: u32) {
   moved = @shards[shard_of(id)].swap_remove(id, side, position)
   if position == @block(id).size(side) { return }
 
-  edit far = @shards[shard_of(moved.other)]
-  far.set_end(far.block(moved.other).slot(1 - side, moved.twin), End { other: id, twin: position })
+  @shards[shard_of(moved.other)].set_end(moved.other, 1 - side, moved.twin, End {
+    other: id,
+    twin: position,
+  })
 }
 
 // Removes every link that a freed object holds, and returns how many it examined, which is just

@@ -85,10 +85,15 @@ pub inline fn Packing.store(self, edit bytes: [u8], slot: Int, end: End) {
   require @fits(end)
   claim bytes.size == old bytes.size
   claim if slot * @width + 8 <= bytes.size { @end_in(bytes, slot) == end }
-  claim every byte in 0..bytes.size {
-    byte / @width == slot or bytes[byte] == (old bytes)[byte]
+  claim every other: Int {
+    other == slot or @end_in(bytes, other) == @end_in(old bytes, other)
   } by {
-    cases @width
+    unfold @end_in(bytes, other)
+    unfold @end_in(old bytes, other)
+    if 0 <= other and other * @width + 8 <= bytes.size {
+      prove other * @width + @width <= slot * @width or slot * @width + @width <= other * @width
+      only_own_bytes_matter(self, bytes, other, old bytes, other)
+    }
   }
 
   (at, word) = (slot * @width, @packed(end))

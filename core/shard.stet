@@ -2,14 +2,22 @@
 import bitset { BitSet }
 import ./block { Block, Class, Side, capacity_of, class_for, holders, targets }
 import ./gaps { Gaps }
-import ./packing { End, Id, Packing }
+import ./packing { End, Id, Packing, only_own_bytes_matter }
+
+part proofs/shard
 
 pub const shard_count = 4
+pub type ShardNumber = Int where 0 <= it < shard_count
 
 // Ids are dealt to the shards 64 at a time.
-pub inline fn shard_of(id: Id) -> Int { Int((id >> 6) % shard_count) }
+pub inline fn shard_of(id: Id) -> ShardNumber { Int((id >> 6) % shard_count) }
 
-inline fn index_of(id: Id) -> u32 { ((id >> 6) / shard_count * 64) | (id % 64) }
+// An id's position among those of its shard.
+pub inline fn index_of(id: Id) -> u32 {
+  claim result == id / 256 * 64 + id % 64
+
+  ((id >> 6) / shard_count * 64) | (id % 64)
+}
 
 pub fn id_at(shard: Int, index: Int) -> Id {
   u32((index / 64 * shard_count + shard) * 64 + index % 64)
@@ -26,6 +34,7 @@ const lookahead = 32
 pub const usual_capacity = 256
 
 pub type Shard {
+  pub readonly number: ShardNumber,
   pub readonly packing: Packing = Packing(0, 0),
   blocks: List<Block> = [],
   // A copy of each object's first holder, or its own id if it has none. That's usually all that an
@@ -43,13 +52,85 @@ pub type Shard {
   vacant: List<List<Size>> = [],
   // Keeps two threads' shards out of the same cache line.
   padding: [u64; 16] = [0; 16],
+} where first_holders.size == blocks.size
+
+pub spec fn Shard.id_count(self) -> Int { @blocks.size }
+
+// The size of a list. An index that's out of range has empty lists.
+pub spec fn Shard.size_at(self, index: Int, side: Side) -> Int {
+  if 0 <= index < @blocks.size { @blocks[index].size(side) } else { 0 }
 }
 
-pub fn Shard.new() -> Shard { Shard {} }
+pub spec fn Shard.capacity_at(self, index: Int) -> Int {
+  if 0 <= index < @blocks.size { @blocks[index].capacity() } else { 0 }
+}
+
+pub spec fn Shard.slot_at(self, index: Int, side: Side, position: Int) -> Int {
+  if 0 <= index < @blocks.size { @blocks[index].slot_at(side, position) } else { -1 }
+}
+
+// The end at a position of a list, or whatever its block has there if the list is shorter.
+pub spec fn Shard.end_at(self, index: Int, side: Side, position: Int) -> End {
+  @end_in(@slot_at(index, side, position))
+}
+
+pub spec fn Shard.first_holder_at(self, index: Int) -> Id {
+  if 0 <= index < @blocks.size { @first_holders[index] } else { 0 }
+}
+
+pub spec fn Shard.owns(self, id: Id) -> Bool { shard_of(id) == @number }
+
+// Each list has slots of its own, and the copies of the first holders are right.
+pub spec fn Shard.is_sound(self) -> Bool {
+  @is_laid_out() and @has_room_for_lists() and @knows_first_holders()
+}
+
+pub spec fn Shard.has_room_for_lists(self) -> Bool {
+  every index in 0..@id_count() {
+    @size_at(index, targets) + @size_at(index, holders) <= @capacity_at(index)
+  }
+}
+
+pub spec fn Shard.knows_first_holders(self) -> Bool {
+  every index in 0..@id_count() {
+    first = @first_holder_at(index)
+    if @size_at(index, holders) > 0 {
+      first == @end_at(index, holders, 0).other
+    } else {
+      @owns(first) and index_of(first) == index
+    }
+  }
+}
+
+pub spec fn Shard.has_sizes_of(self, other: Shard) -> Bool {
+  every index: Int {
+    every side: Side { @size_at(index, side) == other.size_at(index, side) }
+  }
+}
+
+// Whether each of the other's lists is the start of this one's.
+pub spec fn Shard.has_ends_of(self, other: Shard) -> Bool {
+  every index: Int {
+    every side: Side {
+      every position in 0..other.size_at(index, side) {
+        @end_at(index, side, position) == other.end_at(index, side, position)
+      }
+    }
+  }
+}
+
+pub fn Shard.new(number: ShardNumber) -> Shard {
+  claim result.is_sound() and result.number == number and result.id_count() == 0
+
+  Shard { number }
+}
 
 // Adds the next of this shard's ids.
 pub fn Shard.add(edit self, id: Id) {
   require index_of(id) == @blocks.size
+  proved require @is_sound() and @owns(id)
+  claim @is_sound() and @has_sizes_of(old self) and @has_ends_of(old self)
+  claim @id_count() == (old self).id_count() + 1
 
   // A small heap would otherwise spend much of its time growing these.
   if @blocks.is_empty() {
@@ -69,9 +150,42 @@ pub inline fn Shard.first_holders_from(self, first: Id) -> [Id] {
   @first_holders.chunk_up_to(index_of(first) / 64, 64)
 }
 
-pub inline fn Shard.end(self, slot: Int) -> End { @packing.load(@bytes, slot * @packing.width) }
+pub inline fn Shard.end(self, slot: Int) -> End {
+  claim result == @end_in(slot) by { unfold @packing.end_in(@bytes, slot) }
 
-pub inline fn Shard.set_end(edit self, slot: Int, end: End) {
+  @packing.load(@bytes, slot * @packing.width)
+}
+
+// Writes at any position of an object's block, even one that's past the end of its list.
+pub inline fn Shard.set_end(edit self, id: Id, side: Side, position: Size, end: End) {
+  spec at = index_of(id)
+  proved require @is_laid_out() and position < @capacity_at(at)
+  claim @is_laid_out()
+  claim every index: Int {
+    every list_side: Side {
+      every other in 0..@capacity_at(index) {
+        is_same_slot = other
+          == if list_side == side { position } else { @capacity_at(at) - 1 - position }
+        @end_at(index, list_side, other)
+          == if index == at and is_same_slot {
+            end
+          } else {
+            (old self).end_at(index, list_side, other)
+          }
+      }
+    }
+  }
+
+  @write(@block(id).slot(side, position), end)
+}
+
+inline fn Shard.write(edit self, slot: Int, end: End) {
+  proved require @has_bytes() and 0 <= slot < @slot_count
+  claim @bytes.size == old @bytes.size
+  claim every other in 0..@slot_count {
+    @end_in(other) == if other == slot { end } else { (old self).end_in(other) }
+  }
+
   @packing.store(edit @bytes, slot, end)
 }
 
@@ -117,11 +231,6 @@ pub inline fn Shard.prefetch_block(self, id: Id) { @blocks.prefetch(index_of(id)
 
 // This is one test, since the side alone would be hard to predict.
 inline fn is_first_holder(side: Side, position: u32) -> Bool { 2 * Int(position) + side == holders }
-
-// Gives a list one more position, which `put` has to fill before the list is read.
-pub inline fn Shard.lengthen(edit self, id: Id, side: Side) -> u32 {
-  @blocks[index_of(id)].lengthen(side)
-}
 
 // Lengthens each of these lists, and gives it room. Sets each new end's position and slot, and
 // returns the largest position.
@@ -176,20 +285,68 @@ pub inline fn Shard.write_all(edit self, slots: [Int], end_for: fn(Int) -> End) 
   }
 }
 
-// Fills a position that `lengthen` gave.
-pub inline fn Shard.put(edit self, id: Id, side: Side, position: u32, end: End) {
+// Adds an end to a list.
+pub inline fn Shard.push(edit self, id: Id, side: Side, end: End) {
+  spec at = index_of(id)
+  proved require @is_sound()
+  claim @is_sound() and @id_count() == (old self).id_count() and at < @id_count()
+  claim every index: Int {
+    every list_side: Side {
+      @size_at(index, list_side)
+        == (old self).size_at(index, list_side) + Int(index == at and list_side == side)
+    }
+  }
+
+  claim @has_ends_of(old self) and @end_at(at, side, (old self).size_at(at, side)) == end
+
+  position = @blocks[index_of(id)].lengthen(side)
+  prove @is_laid_out() and @has_ends_of(old self)
   if @block(id).filled() > @block(id).capacity() { @enlarge(index_of(id)) }
-  @set_end(@block(id).slot(side, position), end)
+  prove @has_room_for_lists() and @has_ends_of(old self)
+  prove @size_at(at, side) == Int(position) + 1
+    and position + @size_at(at, 1 - side) < @capacity_at(at)
+  @set_end(id, side, position, end)
+  prove @has_ends_of(old self) and @end_at(at, side, position) == end
   if is_first_holder(side, position) { @first_holders[index_of(id)] = end.other }
+  prove @has_room_for_lists()
+  prove every index in 0..@id_count() {
+    (old self).size_at(index, holders) == 0
+      or @end_at(index, holders, 0) == (old self).end_at(index, holders, 0)
+  }
+
+  prove @knows_first_holders()
 }
 
 // Removes an end, and fills the gap with the list's last one, which it returns. If that has moved,
 // its twin has to be told.
 pub inline fn Shard.swap_remove(edit self, id: Id, side: Side, position: u32) -> End {
+  spec at = index_of(id)
+  spec before = old self
+  proved require @is_sound() and @owns(id) and position < before.size_at(at, side)
+  claim @is_sound() and @id_count() == before.id_count()
+  claim result == before.end_at(at, side, before.size_at(at, side) - 1)
+  claim every index: Int {
+    @capacity_at(index) == before.capacity_at(index) and every list_side: Side {
+      @size_at(index, list_side)
+        == before.size_at(index, list_side) - Int(index == at and list_side == side)
+    }
+  }
+
+  // The slots that the list has given up are left alone too.
+  claim every index: Int {
+    every list_side: Side {
+      every other in 0..@capacity_at(index) - before.size_at(index, 1 - list_side) {
+        is_gap = index == at and list_side == side and other == position
+        @end_at(index, list_side, other)
+          == if is_gap { result } else { before.end_at(index, list_side, other) }
+      }
+    }
+  }
+
   @blocks[index_of(id)].shorten(side)
   block = @block(id)
   last = @end(block.slot(side, block.size(side)))
-  @set_end(block.slot(side, position), last)
+  @set_end(id, side, position, last)
   if is_first_holder(side, position) {
     @first_holders[index_of(id)] = if block.size(side) == 0 { id } else { last.other }
   }
@@ -199,12 +356,37 @@ pub inline fn Shard.swap_remove(edit self, id: Id, side: Side, position: u32) ->
 
 // Empties both of an object's lists, and gives up its block.
 pub fn Shard.clear(edit self, id: Id) {
+  proved require @is_sound() and @owns(id)
+  claim @is_sound() and @id_count() == (old self).id_count() and (old self).has_ends_of(self)
+  claim every index: Int {
+    every side: Side {
+      @size_at(index, side)
+        == if index == index_of(id) { 0 } else { (old self).size_at(index, side) }
+    }
+  }
+
   @vacate(replace(edit @blocks[index_of(id)], Block()))
   @first_holders[index_of(id)] = id
 }
 
 // Moves an object's lists to a block that has room for them.
 fn Shard.enlarge(edit self, index: Int) {
+  spec before = old self
+  proved require @is_laid_out()
+  claim @is_laid_out() and @has_sizes_of(before) and @id_count() == before.id_count()
+  claim @size_at(index, targets) + @size_at(index, holders) <= @capacity_at(index)
+  claim every other: Int {
+    other == index or @capacity_at(other) == before.capacity_at(other)
+  }
+
+  claim every other: Int {
+    every side: Side {
+      every position in 0..min(@size_at(other, side), before.capacity_at(other)) {
+        @end_at(other, side, position) == before.end_at(other, side, position)
+      }
+    }
+  }
+
   small = @blocks[index]
   var large = small
   class = class_for(max(max(small.filled() + small.filled() / 8, 4), small.capacity() * 4 / 3))
@@ -226,12 +408,29 @@ fn Shard.enlarge(edit self, index: Int) {
 }
 
 inline fn Shard.copy_slots(edit self, from: Int, to: Int, count: Int) {
+  proved require @has_bytes()
+  proved require count <= 0 or (0 <= min(from, to) and max(from, to) + count <= @slot_count)
+  claim @bytes.size == old @bytes.size
+  claim every slot in 0..@slot_count {
+    @end_in(slot)
+      == (old self).end_in(if to <= slot < to + count { slot - to + from } else { slot })
+  } by {
+    source = if to <= slot < to + count { slot - to + from } else { slot }
+    only_own_bytes_matter(@packing, @bytes, slot, old @bytes, source)
+  }
+
   width = @packing.width
   if count > 0 and from != to { @bytes.copy_items(from * width, to * width, count * width) }
 }
 
 // Returns the first slot of a block that no object has.
 fn Shard.allocate(edit self, class: Class) -> Size {
+  proved require @is_laid_out()
+  claim @is_laid_out() and @is_spare(result, capacity_of(class)) and @slot_count >= old @slot_count
+  claim every slot in 0..old @slot_count { @end_in(slot) == (old self).end_in(slot) } by {
+    only_own_bytes_matter(@packing, @bytes, slot, old @bytes, slot)
+  }
+
   if edit @vacant.get(class) is some(starts) and starts.pop() is some(start) {
     @vacant_slots -= capacity_of(class)
     return start
@@ -243,6 +442,9 @@ fn Shard.allocate(edit self, class: Class) -> Size {
 }
 
 fn Shard.vacate(edit self, block: Block) {
+  proved require @is_laid_out() and @is_spare(block.start(), block.capacity())
+  claim @is_laid_out()
+
   if block.capacity() == 0 { return }
 
   @vacant.grow_to(Int(block.class()) + 1, [])

@@ -1,9 +1,9 @@
 fn Shard.append(edit self, id: Id, count: Int, end: End) {
-  for _ in 0..count { @put(id, targets, @lengthen(id, targets), end) }
+  for _ in 0..count { @push(id, targets, end) }
 }
 
 test "what a compaction leaves behind doesn't upset a later change of packing" {
-  var shard = Shard()
+  var shard = Shard(0)
   for id in 0..2 { shard.add(u32(id)) }
 
   last = End { other: 0xffff, twin: 0xffff }

@@ -100,7 +100,7 @@ simd fn cut(edit shard: Shard, cuts: [End], survivors: IdSet, edit moves: Errand
 
     moved = shard.swap_remove(id, holders, position)
     to = End { other: id, twin: position }
-    shard.set_end(block.slot(holders, block.size(holders) - 1), to)
+    shard.set_end(id, holders, block.size(holders) - 1, to)
     if survivors.has(moved.other) {
       moves.by_shard[shard_of(moved.other)].push(Move { twin: moved, to })
     }
@@ -114,6 +114,6 @@ fn tell_twins(edit shard: Shard, moves: [Move]) {
       shard.ends(soon.twin.other, targets).prefetch(soon.twin.twin)
     }
 
-    shard.set_end(shard.block(twin.other).slot(targets, twin.twin), to)
+    shard.set_end(twin.other, targets, twin.twin, to)
   }
 }
