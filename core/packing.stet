@@ -54,6 +54,12 @@ pub inline fn Packing.load_other(self, bytes: [u8], at: Int) -> Id {
 
 pub inline fn Packing.load(self, bytes: [u8], at: Int) -> End { @unpacked(bytes.load_le64(at)) }
 
+pub inline fn Packing.end(self, bytes: [u8], slot: Int) -> End {
+  claim result == @end_in(bytes, slot) by { unfold @end_in(bytes, slot) }
+
+  @load(bytes, slot * @width)
+}
+
 inline fn Packing.unpacked(self, word: u64) -> End {
   End { other: u32.wrap(word) & @id_mask, twin: u32.wrap(word >> @id_bits) & @twin_mask }
 }
@@ -84,6 +90,7 @@ proof fn mask_keeps(number: u32, mask: u32, bits: Bits) {
 pub inline fn Packing.store(self, edit bytes: [u8], slot: Int, end: End) {
   require @fits(end)
   claim bytes.size == old bytes.size
+  claim every byte in 0..slot * @width { bytes[byte] == (old bytes)[byte] }
   claim if slot * @width + 8 <= bytes.size { @end_in(bytes, slot) == end }
   claim every other: Int {
     other == slot or @end_in(bytes, other) == @end_in(old bytes, other)
@@ -104,6 +111,37 @@ pub inline fn Packing.store(self, edit bytes: [u8], slot: Int, end: End) {
     low_bytes_decide(self, bytes.load_le64(at), word)
     unfold @end_in(bytes, slot)
   }
+}
+
+// Rewrites the first `count` ends in place, from the last one down.
+pub inline fn Packing.widen(self, wider: Packing, edit bytes: [u8], count: Size) {
+  spec fits = @width <= wider.width and count * wider.width + margin <= old bytes.size
+  require count > 0
+  claim bytes.size == old bytes.size
+  claim if fits {
+    every slot in 0..count { wider.end_in(bytes, slot) == @end_in(old bytes, slot) }
+  }
+
+  // Each end is read a step early, since a load that overlaps the last store would have to wait.
+  var end = @end(bytes, count - 1)
+  for slot in reverse 1..count {
+    invariant bytes.size == old bytes.size
+    invariant if fits {
+      end == @end_in(old bytes, slot - 1)
+        and (every byte in 0..slot * wider.width { bytes[byte] == (old bytes)[byte] })
+        and every later in slot..count { wider.end_in(bytes, later) == @end_in(old bytes, later) }
+    }
+
+    before = @end(bytes, slot - 1)
+    proof if fits {
+      prove slot * @width <= slot * wider.width and (slot + 1) * wider.width <= count * wider.width
+      only_own_bytes_matter(self, bytes, slot - 1, old bytes, slot - 1)
+    }
+
+    wider.store(edit bytes, slot, replace(edit end, before))
+  }
+
+  wider.store(edit bytes, 0, end)
 }
 
 spec fn Packing.low_bytes(self, word: u64) -> u64 { word & (u64.max_value() >> (64 - 8 * @width)) }

@@ -1,7 +1,7 @@
 // The lists of a quarter of the objects, in one run of bytes. A thread can edit a shard by itself.
 import bitset { BitSet }
 import ./block { Block, Class, Side, capacity_of, class_for, holders, targets }
-import ./gaps { Gaps }
+import ./gaps { Gaps, Vacancies, closing_keeps_order }
 import ./packing { End, Id, Packing, only_own_bytes_matter }
 
 part proofs/shard
@@ -126,7 +126,7 @@ pub fn Shard.new(number: ShardNumber) -> Shard {
 }
 
 // Adds the next of this shard's ids.
-pub fn Shard.add(edit self, id: Id) {
+internal fn Shard.add(edit self, id: Id) {
   require index_of(id) == @blocks.size
   proved require @is_sound() and @owns(id)
   claim @is_sound() and @has_sizes_of(old self) and @has_ends_of(old self)
@@ -151,13 +151,13 @@ pub inline fn Shard.first_holders_from(self, first: Id) -> [Id] {
 }
 
 pub inline fn Shard.end(self, slot: Int) -> End {
-  claim result == @end_in(slot) by { unfold @packing.end_in(@bytes, slot) }
+  claim result == @end_in(slot)
 
-  @packing.load(@bytes, slot * @packing.width)
+  @packing.end(@bytes, slot)
 }
 
 // Writes at any position of an object's block, even one that's past the end of its list.
-pub inline fn Shard.set_end(edit self, id: Id, side: Side, position: Size, end: End) {
+internal inline fn Shard.set_end(edit self, id: Id, side: Side, position: Size, end: End) {
   spec at = index_of(id)
   proved require @is_laid_out() and position < @capacity_at(at)
   claim @is_laid_out()
@@ -286,7 +286,7 @@ pub inline fn Shard.write_all(edit self, slots: [Int], end_for: fn(Int) -> End) 
 }
 
 // Adds an end to a list.
-pub inline fn Shard.push(edit self, id: Id, side: Side, end: End) {
+internal inline fn Shard.push(edit self, id: Id, side: Side, end: End) {
   spec at = index_of(id)
   proved require @is_sound()
   claim @is_sound() and @id_count() == (old self).id_count() and at < @id_count()
@@ -319,7 +319,7 @@ pub inline fn Shard.push(edit self, id: Id, side: Side, end: End) {
 
 // Removes an end, and fills the gap with the list's last one, which it returns. If that has moved,
 // its twin has to be told.
-pub inline fn Shard.swap_remove(edit self, id: Id, side: Side, position: u32) -> End {
+internal inline fn Shard.swap_remove(edit self, id: Id, side: Side, position: u32) -> End {
   spec at = index_of(id)
   spec before = old self
   proved require @is_sound() and @owns(id) and position < before.size_at(at, side)
@@ -355,7 +355,7 @@ pub inline fn Shard.swap_remove(edit self, id: Id, side: Side, position: u32) ->
 }
 
 // Empties both of an object's lists, and gives up its block.
-pub fn Shard.clear(edit self, id: Id) {
+internal fn Shard.clear(edit self, id: Id) {
   proved require @is_sound() and @owns(id)
   claim @is_sound() and @id_count() == (old self).id_count() and (old self).has_ends_of(self)
   claim every index: Int {
@@ -455,51 +455,134 @@ fn Shard.vacate(edit self, block: Block) {
 // Whether any more slots would take more memory than the shard has already.
 pub fn Shard.is_full(self) -> Bool { @slot_count >= @former_slot_count }
 
+// Whether this has just the same lists, wherever it keeps them.
+pub spec fn Shard.is_same_as(self, other: Shard) -> Bool {
+  @is_sound()
+    and @number == other.number
+    and @id_count() == other.id_count()
+    and @has_sizes_of(other)
+    and @has_ends_of(other)
+}
+
 // Slides the blocks together, so that the vacant ones' room can be used for any class.
-pub simd fn Shard.compact(edit self) {
+internal simd fn Shard.compact(edit self) {
+  spec before = old self
+  proved require @is_sound()
+  claim @is_same_as(before)
+
   if @vacant_slots == 0 { return }
 
-  var vacant_pairs = BitSet()
-  for class, starts in @vacant.take() {
-    for start in starts {
-      _ = vacant_pairs.add_range(start / 2, (start + capacity_of(u8(class))) / 2)
+  gaps = Gaps(@vacancies())
+  @vacant = []
+  @slide_slots(gaps)
+  spec slid = self
+  for index, edit block in @blocks {
+    invariant @blocks.size == before.blocks.size
+    invariant every other in 0..index {
+      is_moved(@blocks[other], before.blocks[other], gaps.vacancies)
     }
+
+    invariant every other in index..@blocks.size { @blocks[other] == before.blocks[other] }
+
+    block.move_to(gaps.closed(block.start()), block.class())
   }
 
-  gaps = Gaps(vacant_pairs, @slot_count)
-  gaps.each_run(@slot_count, (start, end) => @copy_slots(start, gaps.closed(start), end - start))
-  for edit block in @blocks { block.move_to(gaps.closed(block.start()), block.class()) }
   @former_slot_count = max(@former_slot_count, @slot_count)
-  @slot_count -= replace(edit @vacant_slots, 0)
+  @slot_count = gaps.closed(@slot_count)
+  @vacant_slots = 0
 
   // New slots have to start as zeros, since `repack` reads even those that were never filled.
   @bytes.truncate(@slot_count * @packing.width)
   @bytes.grow_by(packing.margin, 0)
+  prove every slot in 0..@slot_count { @end_in(slot) == slid.end_in(slot) } by {
+    only_own_bytes_matter(@packing, @bytes, slot, slid.bytes, slot)
+  }
+
+  proof compacting_keeps_lists(before, self, gaps.vacancies)
+}
+
+fn Shard.vacancies(self) -> Vacancies {
+  proved require @is_laid_out()
+  claim @has_no_object_in(result)
+
+  var vacancies = Vacancies(@slot_count)
+  for class, starts in @vacant {
+    invariant @has_no_object_in(vacancies)
+
+    for start in starts {
+      invariant @has_no_object_in(vacancies)
+
+      prove @is_clear_of_objects(start, vacant_size(class)) and start % 2 == 0
+      vacancies.add(start, start + capacity_of(u8(class)))
+    }
+  }
+
+  vacancies
+}
+
+// Copies each run of slots between the gaps to where it ends up.
+inline fn Shard.slide_slots(edit self, gaps: Gaps) {
+  spec vacancies = gaps.vacancies
+  proved require @has_bytes() and @slot_count % 2 == 0
+  claim @has_bytes() and @has_slid(old self, vacancies, @slot_count)
+
+  var done: Size = 0
+  while done < @slot_count {
+    invariant @has_bytes() and done % 2 == 0 and done <= @slot_count
+    invariant @has_slid(old self, vacancies, done)
+    invariant every slot in done..@slot_count { @end_in(slot) == (old self).end_in(slot) }
+    decreases @slot_count - done
+
+    start = gaps.vacancies.next(done, false, @slot_count)
+    end = gaps.vacancies.next(start, true, @slot_count)
+    @copy_slots(start, gaps.closed(start), end - start)
+    prove every slot in 0..done {
+      vacancies.holds(slot) or vacancies.closed(slot) < vacancies.closed(start)
+    } by {
+      closing_keeps_order(vacancies, slot + 1, start)
+    }
+
+    prove every slot in start..end {
+      vacancies.closed(slot) == vacancies.closed(start) + slot - start
+    } by {
+      closing_keeps_order(vacancies, start, slot)
+    }
+
+    done = end
+  }
 }
 
 // Gives back the memory that's beyond the last slot.
-pub fn Shard.shrink(edit self) {
+internal fn Shard.shrink(edit self) {
+  claim identical(self, Shard { ..old self, former_slot_count: 0 })
+
   @bytes.shrink_to_fit()
   @former_slot_count = 0
 }
 
+// Whether this has just the same blocks, with the same ends in all of their slots.
+pub spec fn Shard.is_repacked(self, before: Shard) -> Bool {
+  identical(self, Shard { ..before, packing: @packing, bytes: @bytes })
+    and @has_bytes()
+    and every slot in 0..@slot_count { @end_in(slot) == before.end_in(slot) }
+}
+
 // Rewrites every slot in place, in a packing that's at least as wide and fits all that's been
 // stored.
-pub simd fn Shard.repack(edit self, wider: Packing) {
+internal simd fn Shard.repack(edit self, wider: Packing) {
   require wider.width >= @packing.width
+  proved require @is_laid_out()
+  claim @is_repacked(old self)
 
   narrower = replace(edit @packing, wider)
   if @slot_count == 0 { return }
 
   @bytes.grow_to(@slot_count * wider.width + packing.margin, 0)
-  edit bytes = @bytes[..]
-
-  // Each end is read a step early, since a load that overlaps the last store would have to wait.
-  var end = narrower.load(bytes, (@slot_count - 1) * narrower.width)
-  for slot in reverse 1..@slot_count {
-    before = narrower.load(bytes, (slot - 1) * narrower.width)
-    wider.store(edit bytes, slot, replace(edit end, before))
+  prove every slot in 0..@slot_count {
+    narrower.end_in(@bytes, slot) == (old self).end_in(slot)
+  } by {
+    only_own_bytes_matter(narrower, @bytes, slot, old @bytes, slot)
   }
 
-  wider.store(edit bytes, 0, end)
+  narrower.widen(wider, edit @bytes, @slot_count)
 }

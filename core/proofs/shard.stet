@@ -59,3 +59,72 @@ spec fn Shard.is_spare(self, start: Int, size: Int) -> Bool {
     every other in starts { are_apart(start, size, other, vacant_size(class)) }
   }
 }
+
+spec fn Shard.has_no_object_in(self, vacancies: Vacancies) -> Bool {
+  every block in @blocks {
+    every slot in block.start()..block.start() + block.capacity() { not vacancies.holds(slot) }
+  }
+}
+
+// Whether the slots below `done` have been copied to where they end up.
+spec fn Shard.has_slid(self, before: Shard, vacancies: Vacancies, done: Int) -> Bool {
+  every slot in 0..done {
+    vacancies.holds(slot) or @end_in(vacancies.closed(slot)) == before.end_in(slot)
+  }
+}
+
+spec fn is_moved(block: Block, before: Block, vacancies: Vacancies) -> Bool {
+  block.start() == vacancies.closed(before.start())
+    and block.start() % 2 == 0
+    and block.class() == before.class()
+    and block.size(targets) == before.size(targets)
+    and block.size(holders) == before.size(holders)
+}
+
+proof fn compacting_keeps_lists(before: Shard, after: Shard, vacancies: Vacancies) {
+  require before.is_sound(), before.has_no_object_in(vacancies)
+  require after.number == before.number,
+    after.first_holders == before.first_holders,
+    after.vacant.is_empty()
+  require every index, block in after.blocks { is_moved(block, before.blocks[index], vacancies) }
+  require after.slot_count == vacancies.closed(before.slot_count),
+    after.slot_count % 2 == 0,
+    after.has_bytes()
+  require every slot in 0..before.slot_count {
+    vacancies.holds(slot)
+      or vacancies.closed(slot) >= after.slot_count
+      or after.end_in(vacancies.closed(slot)) == before.end_in(slot)
+  }
+
+  claim after.is_same_as(before)
+
+  prove every index, block in before.blocks {
+    vacancies.closed(block.start() + block.capacity())
+        == after.blocks[index].start() + block.capacity()
+      and after.blocks[index].start() + block.capacity() <= after.slot_count
+  } by {
+    closing_keeps_order(vacancies, block.start(), block.start() + block.capacity())
+    closing_keeps_order(vacancies, block.start() + block.capacity(), before.slot_count)
+  }
+
+  prove every index, block in before.blocks {
+    every other_index, other in before.blocks {
+      if block.start() + block.capacity() <= other.start() {
+        after.blocks[index].start() + block.capacity() <= after.blocks[other_index].start()
+      }
+    }
+  } by {
+    closing_keeps_order(vacancies, block.start() + block.capacity(), other.start())
+  }
+
+  prove after.is_laid_out()
+  prove every index, block in before.blocks {
+    every offset in 0..block.capacity() {
+      after.end_in(after.blocks[index].start() + offset) == before.end_in(block.start() + offset)
+    }
+  } by {
+    closing_keeps_order(vacancies, block.start(), block.start() + offset)
+  }
+
+  prove after.has_ends_of(before)
+}
