@@ -9,6 +9,8 @@ import ./block { Side, holders, targets }
 import ./packing { End, Id }
 import ./shard { ListNumber, Shard, list_number, shard_count, shard_of }
 
+part proofs/batch
+
 // The most links that a batch can hold, since its ends are numbered by u16s.
 pub const max_capacity = 1 << 14
 pub type Capacity = Int where 1 <= it <= max_capacity
@@ -27,6 +29,34 @@ pub type Batch {
   shares: List<Share> = [],
   // A box for each pair of shards, in which the first tells the second its ends' positions.
   mail: List<u32> = [],
+}
+  where end_count % 2 == 0,
+    earlier.size % 2 == 0,
+    end_count <= earlier.size <= 2 * max_capacity,
+    owners.size == earlier.size.round_up(64),
+    earlier.size == 0 or newest.size == 1 << bucket_bits
+  claim are_chained(@ends(), @newest, @earlier)
+
+// The owner of each end, oldest first.
+pub spec fn Batch.ends(self) -> [Id] { @owners[..@end_count] }
+
+pub spec fn twin_of(end: Int) -> Int { end + 1 - 2 * (end % 2) }
+
+pub spec fn is_in_list(ends: [Id], end: Int, id: Int, side: Side) -> Bool {
+  0 <= end < ends.size and ends[end] == id and end % 2 == side
+}
+
+// The objects that the ends below `limit` add to a list, in order.
+pub spec fn added_to(ends: [Id], id: Int, side: Side, limit: Int) -> [Id] {
+  if limit <= 0 { return [] }
+
+  last = limit - 1
+  is_added = is_in_list(ends, last, id, side) and twin_of(last) < ends.size
+  added_to(ends, id, side, last) + if is_added { [ends[twin_of(last)]] } else { [] }
+}
+
+pub spec fn Batch.list(self, id: Int, side: Side) -> [Id] {
+  added_to(@ends(), id, side, @end_count)
 }
 
 // A shard's ends of a batch, oldest first.
@@ -55,9 +85,15 @@ fn Share.new(room: Size) -> Share {
 }
 
 // A batch that has no room, and takes no memory.
-pub fn Batch.unused() -> Batch { Batch {} }
+pub fn Batch.unused() -> Batch {
+  claim result.is_empty() and not result.has_room()
+
+  Batch {}
+}
 
 pub fn Batch.new(capacity: Capacity) -> Batch {
+  claim result.is_empty()
+
   Batch {
     owners: List.filled((2 * capacity).round_up(64), 0),
     newest: List.filled(1 << bucket_bits, no_end),
@@ -75,54 +111,114 @@ pub inline fn Batch.has_room(self) -> Bool { @end_count < @earlier.size }
 
 // The hash keeps an object's two lists side by side.
 inline fn bucket_of(id: Id, side: Side) -> Int {
+  claim 0 <= result < 1 << bucket_bits
+
   Int((id *% 0x9e37_79b1) >> (32 - bucket_bits)) ^ side
 }
 
 pub inline fn Batch.add(edit self, holder: Id, target: Id) {
+  require @has_room()
+  claim @ends() == (old self).ends() + [holder, target]
+
   end = @end_count
   @owners[end] = holder
   @owners[end + 1] = target
   @earlier[end] = replace(edit @newest[bucket_of(holder, targets)], u16(end))
+  spec (ends, newest, earlier) = ((old self).ends(), @newest, @earlier)
+  proof chain_grows(ends, old @newest, old @earlier, holder, newest, earlier)
   @earlier[end + 1] = replace(edit @newest[bucket_of(target, holders)], u16(end + 1))
+  proof chain_grows(ends + [holder], newest, earlier, target, @newest, @earlier)
   @end_count = end + 2
+  prove @owners[..@end_count] == ends + [holder] + [target]
 }
 
 // The objects that these links add to a list, in order.
 pub inline fn Batch.others(self, id: Id, side: Side) -> List<Id> {
-  var others = List<Id>()
-  @each_from_newest(id, side, other => others.push(other))
+  claim result == @list(id, side)
+
+  var others = List<Id>(), end = @newest_end(id, side)
+  while end != no_end {
+    invariant @is_on_chain(end, id, side)
+    invariant added_to(@ends(), id, side, after(end)) + others.reversed() == @list(id, side)
+    decreases after(end)
+
+    spec later = others
+    prove end ^ 1 == twin_of(end)
+    proof unfold added_to(@ends(), id, side, after(end))
+    if @owners[end] == id { others.push(@owners[end ^ 1]) }
+    prove @owners[end] != id or others.reversed() == [@ends()[twin_of(end)]] + later.reversed()
+    end = @earlier_end(end, id, side)
+  }
+
   others.reverse()
   others
 }
 
 pub inline fn Batch.count(self, id: Id, side: Side) -> Size {
-  var count = 0
-  @each_from_newest(id, side, _ => { count += 1 })
+  claim result == @list(id, side).size
+
+  var count = 0, end = @newest_end(id, side)
+  while end != no_end {
+    invariant @is_on_chain(end, id, side) and 0 <= count <= @end_count - after(end)
+    invariant added_to(@ends(), id, side, after(end)).size + count == @list(id, side).size
+    decreases after(end)
+
+    count += Int(@owners[end] == id)
+    end = @earlier_end(end, id, side)
+  }
+
   count
 }
 
 pub inline fn Batch.mentions(self, id: Id) -> Bool {
+  claim result == (@list(id, targets).size + @list(id, holders).size > 0)
+
   not @is_empty() and @count(id, targets) + @count(id, holders) > 0
 }
 
-inline fn Batch.each_from_newest(self, id: Id, side: Side, visit: fn(Id)) {
-  if @is_empty() { return }
-
-  var end = @newest[bucket_of(id, side)]
-  while end != no_end {
-    if @owners[end] == id { visit(@owners[end ^ 1]) }
-    end = @earlier[end]
+// Where the chain that has a list's ends begins.
+inline fn Batch.newest_end(self, id: Id, side: Side) -> u16 {
+  claim @is_on_chain(result, id, side)
+  claim added_to(@ends(), id, side, after(result)) == @list(id, side) by {
+    chain_skips_nothing(@ends(), id, side, after(result), @end_count)
   }
+
+  if @is_empty() { no_end } else { @newest[bucket_of(id, side)] }
+}
+
+inline fn Batch.earlier_end(self, end: u16, id: Id, side: Side) -> u16 {
+  proved require end != no_end and @is_on_chain(end, id, side)
+  claim @is_on_chain(result, id, side) and after(result) <= end
+  claim added_to(@ends(), id, side, after(result)) == added_to(@ends(), id, side, end) by {
+    chain_skips_nothing(@ends(), id, side, after(result), end)
+  }
+
+  claim (@owners[end] == id) == is_in_list(@ends(), end, id, side)
+
+  @earlier[end]
 }
 
 // The holder and the target of a link, counting from the oldest.
-pub fn Batch.link(self, number: Size) -> (Id, Id) { (@owners[2 * number], @owners[2 * number + 1]) }
+pub fn Batch.link(self, number: Size) -> (Id, Id) {
+  require number < @size()
+
+  (@owners[2 * number], @owners[2 * number + 1])
+}
 
 pub fn Batch.clear(edit self) {
+  claim @is_empty()
+
   if @end_count > @newest.size / 32 {
     @newest.fill(no_end)
   } else {
-    for end, owner in @owners[..@end_count] { @newest[bucket_of(owner, end % 2)] = no_end }
+    for end, owner in @owners[..@end_count] {
+      invariant @newest.size == old @newest.size
+      invariant every bucket, newest in @newest {
+        newest == no_end or (newest == (old @newest)[bucket] and newest >= end)
+      }
+
+      @newest[bucket_of(owner, end % 2)] = no_end
+    }
   }
 
   @end_count = 0
