@@ -312,5 +312,11 @@ pub fn Batch.write_ends(self, edit shards: [Shard]) {
 
 simd fn Share.write(self, mail: [u32], edit shard: Shard) {
   (others, inboxes) = (@others[..@size], @inboxes[..@size])
-  shard.write_all(@slots[..@size], at => End { other: others[at], twin: mail[inboxes[at]] })
+  shard.write_all(
+    @slots[..@size],
+    others,
+    at => mail[inboxes[at]],
+    proof_only(shard),
+    proof_only(@lists[..@size]),
+  )
 }

@@ -232,42 +232,154 @@ pub inline fn Shard.prefetch_block(self, id: Id) { @blocks.prefetch(index_of(id)
 // This is one test, since the side alone would be hard to predict.
 inline fn is_first_holder(side: Side, position: u32) -> Bool { 2 * Int(position) + side == holders }
 
+// The position that the end for `lists[at]` gets, when each of those lists is given one more.
+pub spec fn Shard.position_for(self, lists: [ListNumber], at: Int) -> Int {
+  if 0 <= at < lists.size {
+    @size_at(lists[at] / 2, lists[at] % 2) + count_in(lists, lists[at], at)
+  } else {
+    0
+  }
+}
+
+// How many times a list is named below `limit`.
+pub spec fn count_in(lists: [ListNumber], list: Int, limit: Int) -> Int {
+  claim 0 <= result <= max(limit, 0)
+
+  if limit <= 0 {
+    0
+  } else {
+    count_in(lists, list, limit - 1) + Int(limit <= lists.size and lists[limit - 1] == list)
+  }
+}
+
+// Whether each of these lists has one more position than before, and still has its old ends.
+pub spec fn Shard.is_lengthened(self, before: Shard, lists: [ListNumber]) -> Bool {
+  @number == before.number
+    and @id_count() == before.id_count()
+    and @has_ends_of(before)
+    and (every list in lists { list / 2 < @id_count() })
+    and every index: Int {
+      every side: Side {
+        @size_at(index, side)
+          == before.size_at(index, side) + count_in(lists, 2 * index + side, lists.size)
+      }
+    }
+}
+
+// Whether all that's left is to write ends for these others in these slots.
+pub spec fn Shard.is_ready(
+  self,
+  before: Shard,
+  lists: [ListNumber],
+  others: [Id],
+  slots: [Int],
+) -> Bool {
+  opaque
+  before.is_sound()
+    and @is_laid_out()
+    and @has_room_for_lists()
+    and @is_lengthened(before, lists)
+    and others.size == lists.size
+    and slots.size == lists.size
+    and @has_noted(before, lists, others, slots, lists.size)
+}
+
 // Lengthens each of these lists, and gives it room. Sets each new end's position and slot, and
 // returns the largest position.
-pub simd fn Shard.lengthen_all(
+internal simd fn Shard.lengthen_all(
   edit self,
   lists: [ListNumber],
   others: [Id],
   edit positions: [u32],
   edit slots: [Int],
 ) -> u32 {
+  spec before = old self
   require lists.size == others.size, lists.size == positions.size, lists.size == slots.size
+  proved require @is_sound()
+  claim @is_ready(before, lists, others, slots)
+  claim every at, position in positions { position == before.position_for(lists, at) }
 
   // Until their slots are known, `slots` lists the blocks that have just overflowed.
-  var largest: u32 = 0, overflowed = 0
-  edit blocks = @blocks[..]
+  (largest, overflowed) = lengthen_blocks(edit @blocks, lists, edit positions, edit slots)
+  prove every index: Int {
+    every side: Side {
+      0 <= index < @id_count() or count_in(lists, 2 * index + side, lists.size) == 0
+    }
+  } by {
+    unnamed_list_has_no_count(lists, 2 * index + side, lists.size)
+  }
+
+  prove @is_laid_out() and @is_lengthened(before, lists)
+  @enlarge_all(slots[..overflowed], proof_only(before))
+  prove @is_lengthened(before, lists)
+
   for at, list in lists {
+    invariant @first_holders.size == @blocks.size and @has_noted(before, lists, others, slots, at)
+
+    slots[at] = @blocks[list / 2].slot(list % 2, positions[at])
+    if is_first_holder(list % 2, positions[at]) { @first_holders[list / 2] = others[at] }
+  }
+
+  prove @is_laid_out() and @has_room_for_lists() and @is_lengthened(before, lists)
+  proof unfold @is_ready(before, lists, others, slots)
+  largest
+}
+
+// Returns the largest position, and how many blocks it has listed as too small.
+inline fn lengthen_blocks(
+  edit blocks: [Block],
+  lists: [ListNumber],
+  edit positions: [u32],
+  edit too_small: [Int],
+) -> (u32, Size) {
+  require lists.size == positions.size, lists.size == too_small.size
+  claim result.1 <= lists.size
+    and are_lengthened(blocks, old blocks, lists, lists.size, too_small[..result.1])
+  claim every at, list in lists {
+    list / 2 < blocks.size
+      and positions[at] == (old blocks)[list / 2].size(list % 2) + count_in(lists, list, at)
+  }
+
+  var largest: u32 = 0, overflowed = 0
+  for at, list in lists {
+    invariant 0 <= overflowed <= at
+      and are_lengthened(blocks, old blocks, lists, at, too_small[..overflowed])
+    invariant every done in 0..at {
+      lists[done] / 2 < blocks.size
+        and positions[done]
+          == (old blocks)[lists[done] / 2].size(lists[done] % 2)
+            + count_in(lists, lists[done], done)
+    }
+
     if at + lookahead < lists.size { blocks.prefetch(lists[at + lookahead] / 2) }
 
+    spec listed = too_small[..overflowed]
     edit block = blocks[list / 2]
-    slots[overflowed] = list / 2
+    too_small[overflowed] = list / 2
     overflowed += Int(block.filled() == block.capacity())
+    prove too_small[..overflowed]
+      == if block.filled() == block.capacity() { listed + [list / 2] } else { listed }
     position = block.lengthen(list % 2)
     positions[at] = position
     largest = max(largest, position)
   }
 
-  for at, index in slots[..overflowed] {
-    if at + 4 < overflowed { @prefetch_slots(@blocks[slots[at + 4]]) }
+  (largest, overflowed)
+}
+
+// `before` is the shard as it was before its lists were lengthened.
+inline fn Shard.enlarge_all(edit self, indexes: [Int], before: ProofOnly<Shard>) {
+  proved require @is_laid_out() and @has_ends_of(before) and @is_roomy_but_for(indexes, 0, before)
+  claim @is_laid_out() and @has_ends_of(before) and @has_room_for_lists()
+  claim @has_sizes_of(old self) and @id_count() == (old self).id_count()
+
+  for at, index in indexes {
+    invariant @is_laid_out() and @has_ends_of(before) and @is_roomy_but_for(indexes, at, before)
+    invariant @has_sizes_of(old self) and @id_count() == (old self).id_count()
+
+    if at + 4 < indexes.size { @prefetch_slots(@blocks[indexes[at + 4]]) }
     @enlarge(index)
   }
-
-  for at, list in lists {
-    slots[at] = @blocks[list / 2].slot(list % 2, positions[at])
-    if is_first_holder(list % 2, positions[at]) { @first_holders[list / 2] = others[at] }
-  }
-
-  largest
 }
 
 inline fn Shard.prefetch_slots(self, block: Block) {
@@ -276,13 +388,43 @@ inline fn Shard.prefetch_slots(self, block: Block) {
   }
 }
 
-pub inline fn Shard.write_all(edit self, slots: [Int], end_for: fn(Int) -> End) {
+// Writes the ends that `lengthen_all` made room for, given the shard as it was before that.
+internal inline fn Shard.write_all(
+  edit self,
+  slots: [Int],
+  others: [Id],
+  twin_for: fn(Size) -> u32,
+  before: ProofOnly<Shard>,
+  lists: ProofOnly<[ListNumber]>,
+) {
+  require slots.size == others.size
+  proved require @is_ready(before, lists, others, slots)
+  claim @is_sound() and @is_lengthened(before, lists)
+  claim every at, list in lists {
+    at < others.size
+      and @end_at(list / 2, list % 2, before.position_for(lists, at))
+        == End { other: others[at], twin: twin_for(at) }
+  }
+
+  proof new_slots_are_free(self, before, lists, others, slots)
   packing = @packing
   edit bytes = @bytes[..]
   for at, slot in slots {
+    invariant bytes.size == old @bytes.size
+    invariant every done in 0..at {
+      packing.end_in(bytes, slots[done]) == End { other: others[done], twin: twin_for(done) }
+    }
+
+    invariant every other: Int {
+      slots.has(other) or packing.end_in(bytes, other) == (old self).end_in(other)
+    }
+
     if at + lookahead < slots.size { bytes.prefetch(slots[at + lookahead] * packing.width) }
-    packing.store(edit bytes, slot, end_for(at))
+    prove slot * packing.width + 8 <= bytes.size
+    packing.store(edit bytes, slot, End { other: others[at], twin: twin_for(at) })
   }
+
+  proof writing_makes_sound(old self, self, before, lists, others, slots)
 }
 
 // Adds an end to a list.

@@ -128,3 +128,206 @@ proof fn compacting_keeps_lists(before: Shard, after: Shard, vacancies: Vacancie
 
   prove after.has_ends_of(before)
 }
+
+spec fn are_lengthened(
+  blocks: [Block],
+  before: [Block],
+  lists: [ListNumber],
+  done: Int,
+  too_small: [Int],
+) -> Bool {
+  blocks.size == before.size and every index, block in blocks {
+    was = before[index]
+    block.is_placed_as(was)
+      and block.size(targets) == was.size(targets) + count_in(lists, 2 * index, done)
+      and block.size(holders) == was.size(holders) + count_in(lists, 2 * index + 1, done)
+      and (block.filled() <= block.capacity()
+        or was.filled() > was.capacity()
+        or too_small.has(index))
+  }
+}
+
+// Every block has room for its old lists, and for its new ones unless it's still to be enlarged.
+spec fn Shard.is_roomy_but_for(self, indexes: [Int], done: Int, before: Shard) -> Bool {
+  (every index: Int {
+    every side: Side {
+      before.size_at(index, side) <= min(@size_at(index, side), @capacity_at(index))
+    }
+  })
+    and every index in 0..@id_count() {
+      @size_at(index, targets) + @size_at(index, holders) <= @capacity_at(index)
+        or any at in max(done, 0)..indexes.size { indexes[at] == index }
+    }
+}
+
+// Whether the slots and the first holders are up to date for the new ends below `done`.
+spec fn Shard.has_noted(
+  self,
+  before: Shard,
+  lists: [ListNumber],
+  others: [Id],
+  slots: [Int],
+  done: Int,
+) -> Bool {
+  done <= min(lists.size, min(others.size, slots.size))
+    and (every at in 0..done {
+      slots[at] == @slot_at(lists[at] / 2, lists[at] % 2, before.position_for(lists, at))
+    })
+    and every index in 0..@id_count() {
+      if before.size_at(index, holders) > 0 or count_in(lists, 2 * index + 1, done) == 0 {
+        @first_holder_at(index) == before.first_holder_at(index)
+      } else {
+        any at in 0..done {
+          lists[at] == 2 * index + 1
+            and before.position_for(lists, at) == 0
+            and @first_holder_at(index) == others[at]
+        }
+      }
+    }
+}
+
+proof fn count_rises(lists: [ListNumber], at: Int, limit: Int) {
+  require 0 <= at < limit <= lists.size
+  decreases limit
+  claim count_in(lists, lists[at], at) < count_in(lists, lists[at], limit)
+
+  if at + 1 < limit { count_rises(lists, at, limit - 1) }
+}
+
+proof fn unnamed_list_has_no_count(lists: [ListNumber], list: Int, limit: Int) {
+  require every other in lists { other != list }
+  claim count_in(lists, list, limit) == 0
+}
+
+// Each new end has a slot to itself, which no old end has.
+proof fn new_slots_are_free(
+  shard: Shard,
+  before: Shard,
+  lists: [ListNumber],
+  others: [Id],
+  slots: [Int],
+) {
+  require shard.is_ready(before, lists, others, slots)
+  claim shard.has_bytes()
+    and slots.size == lists.size
+    and every slot in slots { 0 <= slot < shard.slot_count }
+  claim every at in 0..slots.size {
+    every earlier in 0..at { slots[earlier] != slots[at] }
+  }
+
+  claim every index: Int {
+    every side: Side {
+      every position in 0..before.size_at(index, side) {
+        every slot in slots { slot != shard.slot_at(index, side, position) }
+      }
+    }
+  }
+
+  unfold shard.is_ready(before, lists, others, slots)
+  prove every at, list in lists {
+    before.size_at(list / 2, list % 2)
+      <= before.position_for(lists, at)
+      < shard.size_at(list / 2, list % 2)
+  } by {
+    count_rises(lists, at, lists.size)
+  }
+
+  prove every at in 0..slots.size {
+    every earlier in 0..at { slots[earlier] != slots[at] }
+  } by {
+    count_rises(lists, earlier, at)
+    slots_differ(
+      shard,
+      lists[at] / 2,
+      lists[at] % 2,
+      before.position_for(lists, at),
+      lists[earlier] / 2,
+      lists[earlier] % 2,
+      before.position_for(lists, earlier),
+    )
+  }
+
+  prove every index: Int {
+    every side: Side {
+      every position in 0..before.size_at(index, side) {
+        every at, slot in slots { slot != shard.slot_at(index, side, position) }
+      }
+    }
+  } by {
+    slots_differ(
+      shard,
+      lists[at] / 2,
+      lists[at] % 2,
+      before.position_for(lists, at),
+      index,
+      side,
+      position,
+    )
+  }
+}
+
+proof fn slots_differ(
+  shard: Shard,
+  index: Int,
+  side: Side,
+  position: Int,
+  other: Int,
+  other_side: Side,
+  other_position: Int,
+) {
+  require shard.is_laid_out(), shard.has_room_for_lists()
+  require 0 <= position < shard.size_at(index, side),
+    0 <= other_position < shard.size_at(other, other_side)
+  claim (index, side, position) == (other, other_side, other_position)
+    or shard.slot_at(index, side, position) != shard.slot_at(other, other_side, other_position)
+}
+
+proof fn writing_makes_sound(
+  ready: Shard,
+  shard: Shard,
+  before: Shard,
+  lists: [ListNumber],
+  others: [Id],
+  slots: [Int],
+) {
+  require ready.is_ready(before, lists, others, slots), slots.size == others.size
+  require identical(shard, Shard { ..ready, bytes: shard.bytes }),
+    shard.bytes.size == ready.bytes.size
+  require every at, slot in slots { shard.end_in(slot).other == others[at] }
+  require every slot: Int { slots.has(slot) or shard.end_in(slot) == ready.end_in(slot) }
+  claim shard.is_sound() and shard.is_lengthened(before, lists)
+  claim every at, list in lists {
+    at < slots.size
+      and slots[at] == shard.slot_at(list / 2, list % 2, before.position_for(lists, at))
+  }
+
+  unfold ready.is_ready(before, lists, others, slots)
+  new_slots_are_free(ready, before, lists, others, slots)
+  prove shard.is_laid_out() and shard.has_room_for_lists()
+  prove shard.has_ends_of(before)
+  prove shard.knows_first_holders()
+}
+
+pub proof fn repacking_keeps_lists(before: Shard, shard: Shard) {
+  require before.is_sound(), shard.is_repacked(before)
+  claim shard.is_same_as(before)
+}
+
+pub proof fn repacking_keeps_ready(
+  ready: Shard,
+  shard: Shard,
+  before: Shard,
+  lists: [ListNumber],
+  others: [Id],
+  slots: [Int],
+) {
+  require ready.is_ready(before, lists, others, slots)
+  claim ready.is_laid_out()
+  claim if shard.is_repacked(ready) { shard.is_ready(before, lists, others, slots) } by {
+    unfold shard.is_ready(before, lists, others, slots)
+    prove shard.is_laid_out() and shard.has_room_for_lists()
+    prove shard.has_ends_of(before)
+  }
+
+  unfold ready.is_ready(before, lists, others, slots)
+}
