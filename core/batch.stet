@@ -6,10 +6,14 @@
 import masks
 import parallel
 import ./block { Side, holders, targets }
+import ./id_set { bits_from }
 import ./packing { End, Id }
-import ./shard { ListNumber, Shard, list_number, shard_count, shard_of }
+import ./shard {
+  ListNumber, Shard, ShardNumber, count_in, index_of, list_number, shard_count, shard_of,
+}
+import ./shards { Shards, are_sound, end_in, have_ends_of, have_same_ids, size_in }
 
-part proofs/batch
+part proofs/batch, proofs/placing
 
 // The most links that a batch can hold, since its ends are numbered by u16s.
 pub const max_capacity = 1 << 14
@@ -72,6 +76,11 @@ type Share {
   // Keeps two threads' shares out of the same cache line.
   padding: [u64; 16] = [0; 16],
 }
+  where size <= lists.size,
+    others.size == lists.size,
+    positions.size == lists.size,
+    slots.size == lists.size,
+    inboxes.size == lists.size
 
 fn Share.new(room: Size) -> Share {
   zeros = List.filled(room, u32(0))
@@ -224,49 +233,126 @@ pub fn Batch.clear(edit self) {
   @end_count = 0
 }
 
+// The position that an end gets in its list, given the shards as they were before the batch.
+pub spec fn position_of(before: Shards, ends: [Id], end: Int) -> Int {
+  if 0 <= end < ends.size {
+    size_in(before, ends[end], end % 2) + added_to(ends, ends[end], end % 2, end).size
+  } else {
+    0
+  }
+}
+
+// Whether the shards have gained just these ends, each after the older ones and pointing at its
+// twin.
+pub spec fn have_stored(shards: Shards, before: Shards, ends: [Id]) -> Bool {
+  are_sound(shards)
+    and have_same_ids(shards, before)
+    and have_ends_of(shards, before)
+    and ends.size % 2 == 0
+    and (every id: Id {
+      every side: Side {
+        size_in(shards, id, side)
+          == size_in(before, id, side) + added_to(ends, id, side, ends.size).size
+      }
+    })
+    and every end, owner in ends {
+      stored = end_in(shards, owner, end % 2, position_of(before, ends, end))
+      stored.other == ends[twin_of(end)] and stored.twin == position_of(before, ends, twin_of(end))
+    }
+}
+
 // The first half of storing a batch: makes room for each end, and returns the largest position.
-pub fn Batch.place_ends(edit self, edit shards: [Shard]) -> u32 {
+internal fn Batch.place_ends(edit self, edit shards: Shards) -> u32 {
+  spec ends = (old self).ends()
+  require @shares.size == shard_count, @mail.size == shard_count * shard_count * @box_size()
+  proved require are_sound(shards)
+  claim @is_placed(shards, old shards)
+
   owners = @owners[..]
   end_count = @end_count
-  box_size = @mail.size / (shard_count * shard_count)
+  box_size = @box_size()
   edit shares = @shares[..]
   edit mail = @mail[..]
   parallel.each_index(shard_count, number => {
-    edit share = shares[number]
-    size = select_ends(owners, end_count, number, edit share.lists, edit share.others)
-    share.size = size
-    share.largest_position = shards[number].lengthen_all(
-      share.lists[..size],
-      share.others[..size],
-      edit share.positions[..size],
-      edit share.slots[..size],
-    )
+    invariant shares.size == shard_count and mail.size == old @mail.size
+    invariant every later in number..shard_count { identical(shards[later], (old shards)[later]) }
+    invariant every done in 0..number {
+      shares[done].is_placed(ends, done, shards[done], (old shards)[done])
+        and shares[done].has_posted(
+          ends,
+          done,
+          (old shards)[done],
+          outboxes_of(mail, done, box_size),
+          box_size,
+        )
+    }
 
+    spec earlier_mail = mail
     edit outboxes = mail.chunk(number, shard_count * box_size)
-    post(
-      share.others[..size],
-      share.positions[..size],
-      number,
-      edit outboxes,
-      edit share.inboxes[..size],
-    )
+    shares[number].place(owners, end_count, edit shards[number], edit outboxes, box_size)
+    prove every done in 0..number {
+      outboxes_of(mail, done, box_size) == outboxes_of(earlier_mail, done, box_size)
+    } by {
+      cases number, done
+    }
   })
 
   shares.map(share => share.largest_position).max() else 0
+}
+
+// A box has room for every end, and keeps clear of the next one's cache lines.
+inline fn Batch.box_size(self) -> Size { @earlier.size + 80 }
+
+inline fn Share.place(
+  edit self,
+  owners: [Id],
+  end_count: Size,
+  edit shard: Shard,
+  edit outboxes: [u32],
+  box_size: Size,
+) {
+  spec ends = owners[..end_count]
+  require end_count <= min(owners.size, box_size), end_count <= 2 * max_capacity
+  proved require shard.is_sound() and end_count % 2 == 0
+  claim @is_placed(ends, old shard.number, shard, old shard)
+  claim @has_posted(ends, old shard.number, old shard, outboxes, box_size)
+
+  number = shard.number
+  size = select_ends(owners, end_count, number, edit @lists, edit @others)
+  @size = size
+  @largest_position = shard.lengthen_all(
+    @lists[..size],
+    @others[..size],
+    edit @positions[..size],
+    edit @slots[..size],
+  )
+  post(@others[..size], @positions[..size], number, edit outboxes, box_size, edit @inboxes[..size])
+  proof {
+    unfold @is_placed(ends, number, shard, old shard)
+    posting_covers_ends(self, ends, number, old shard, outboxes, box_size)
+  }
 }
 
 // Picks out a shard's ends, and returns how many it has.
 simd fn select_ends(
   owners: [Id],
   end_count: Size,
-  shard: Int,
+  shard: ShardNumber,
   edit lists: [ListNumber],
   edit others: [Id],
 ) -> Size {
-  require lists.size == others.size
+  spec ends = owners[..end_count]
+  require lists.size == others.size, end_count <= owners.size
+  proved require end_count % 2 == 0
+  claim result <= lists.size
+    and result <= end_count
+    and are_picked(ends, shard, end_count, lists[..result], others[..result])
 
-  var size = 0
-  for first in 0..end_count by 64 {
+  var size: Size = 0, first: Size = 0
+  while first < end_count {
+    invariant first % 64 == 0 and size <= lists.size and size <= min(first, end_count)
+    invariant are_picked(ends, shard, min(first, end_count), lists[..size], others[..size])
+
     owners.prefetch(first + 256)
     owners.prefetch(first + 272)
     owners.prefetch(first + 288)
@@ -274,14 +360,57 @@ simd fn select_ends(
     group = owners[first..first + 64]
     wanted = u32(shard)
     var mask = masks.bitmask_x64(at => u32(shard_of(group[at])) == wanted)
-    if end_count - first < 64 { mask &= (u64(1) << (end_count - first)) - 1 }
+    mask &= ~bits_from(end_count - first)
+    spec var next = 0
     while mask != 0 {
+      invariant 0 <= next <= 64
+        and first + next <= end_count
+        and size <= lists.size
+        and size <= first + next
+      invariant every at in 0..64 {
+        has_bit(mask, at) == (at >= next and is_in_shard(ends, first + at, shard))
+      }
+
+      invariant are_picked(ends, shard, first + next, lists[..size], others[..size])
+
       at = masks.first_set_bit(mask)
+      prove is_in_shard(ends, first + at, shard) and at >= next
+      prove every end in first + next..first + at {
+        not has_bit(mask, end - first) and not is_in_shard(ends, end, shard)
+      }
+
+      proof picking_skips(ends, shard, first + next, first + at, lists[..size], others[..size])
+      spec (picked_lists, picked_others) = (lists[..size], others[..size])
+      prove first + (at ^ 1) == twin_of(first + at)
       lists[size] = list_number(group[at], at % 2)
       others[size] = group[at ^ 1]
       size += 1
+      proof picking_grows(
+        ends,
+        shard,
+        first + at,
+        picked_lists,
+        picked_others,
+        lists[..size],
+        others[..size],
+      )
       mask = masks.clear_first_set_bit(mask)
+      spec next = at + 1
     }
+
+    prove every end in first + next..min(first + 64, end_count) {
+      not has_bit(mask, end - first) and not is_in_shard(ends, end, shard)
+    }
+
+    proof picking_skips(
+      ends,
+      shard,
+      first + next,
+      min(first + 64, end_count),
+      lists[..size],
+      others[..size],
+    )
+    first += 64
   }
 
   size
@@ -291,32 +420,83 @@ simd fn select_ends(
 //
 // Two shards list the links between them in the same order, so the nth message one way answers the
 // nth the other way. A link within one shard sends two messages, which end up side by side.
-simd fn post(others: [Id], positions: [u32], from: Int, edit outboxes: [u32], edit inboxes: [u32]) {
-  require others.size == positions.size, others.size == inboxes.size, 0 <= from < shard_count
+simd fn post(
+  others: [Id],
+  positions: [u32],
+  from: ShardNumber,
+  edit outboxes: [u32],
+  box_size: Size,
+  edit inboxes: [u32],
+) {
+  require others.size == positions.size, others.size == inboxes.size
+  require others.size <= box_size <= 0xffff, outboxes.size == shard_count * box_size
+  claim are_posted(others, positions, from, outboxes, box_size, inboxes, others.size)
 
-  box_size = u32(outboxes.size / shard_count)
   var sent: u64 = 0  // 16 bits for each shard, which keeps the counts in a register.
   for at, other in others {
+    invariant sent
+      == sent_to(others, 0, at)
+        + (sent_to(others, 1, at) << 16)
+        + (sent_to(others, 2, at) << 32)
+        + (sent_to(others, 3, at) << 48)
+    invariant outboxes.size == shard_count * box_size and inboxes.size == others.size
+    invariant are_posted(others, positions, from, outboxes, box_size, inboxes, at)
+
     to = shard_of(other)
     count = Int(u16.wrap(sent >> (16 * to)))
+    prove count == sent_to(others, to, at) by { cases to }
+    prove every done in 0..at { outbox_for(others, done, box_size) != to * box_size + count } by {
+      sending_rises(others, done, at)
+      cases to, shard_of(others[done])
+    }
+
     sent += u64(1) << (16 * to)
     outboxes[to * box_size + count] = positions[at]
+    prove count ^ Int(to == from) == if to == from { twin_of(count) } else { count }
     inboxes[at] = u32((to * shard_count + from) * box_size + (count ^ Int(to == from)))
+    prove sent
+        == sent_to(others, 0, at + 1)
+          + (sent_to(others, 1, at + 1) << 16)
+          + (sent_to(others, 2, at + 1) << 32)
+          + (sent_to(others, 3, at + 1) << 48) by {
+      cases to
+    }
   }
 }
 
 // The second half: writes each end, now that its twin's position is known.
-pub fn Batch.write_ends(self, edit shards: [Shard]) {
-  parallel.each_index(shard_count, number => @shares[number].write(@mail, edit shards[number]))
+internal fn Batch.write_ends(self, edit shards: Shards, before: ProofOnly<Shards>) {
+  require @shares.size == shard_count
+  proved require @is_placed(shards, before)
+  claim have_stored(shards, before, @ends())
+
+  parallel.each_index(shard_count, number => {
+    invariant every later in number..shard_count { identical(shards[later], (old shards)[later]) }
+    invariant every done in 0..number {
+      @shares[done].is_written(@mail, shards[done], before[done])
+    }
+
+    proof unfold @shares[number].is_placed(@ends(), number, shards[number], before[number])
+    @shares[number].write(@mail, edit shards[number], shard_in(before, number))
+  })
+
+  proof written_is_stored(self, old shards, shards, before)
 }
 
-simd fn Share.write(self, mail: [u32], edit shard: Shard) {
+simd fn Share.write(self, mail: [u32], edit shard: Shard, before: ProofOnly<Shard>) {
+  proved require shard.is_ready(before, @lists[..@size], @others[..@size], @slots[..@size])
+  claim @is_written(mail, shard, before) by { unfold @is_written(mail, shard, before) }
+
   (others, inboxes) = (@others[..@size], @inboxes[..@size])
   shard.write_all(
     @slots[..@size],
     others,
     at => mail[inboxes[at]],
-    proof_only(shard),
+    before,
     proof_only(@lists[..@size]),
   )
+}
+
+fn shard_in(shards: ProofOnly<Shards>, number: ShardNumber) -> ProofOnly<Shard> {
+  proof_only(shards[number])
 }

@@ -1,5 +1,6 @@
 // The vacant parts of a shard's slots, as needed to slide the rest together.
 import masks
+import ./id_set { bits_from }
 
 // Every block has an even number of slots, so each bit stands for two.
 pub type Vacancies { words: List<u64> }
@@ -34,12 +35,6 @@ pub fn Vacancies.add(edit self, start: Size, end: Size) {
 
     @words[number] |= bits_from(start / 2 - 64 * number) & ~bits_from(end / 2 - 64 * number)
   }
-}
-
-inline fn bits_from(first: Int) -> u64 {
-  claim every bit in 0..64 { has_bit(result, bit) == (bit >= first) }
-
-  if first >= 64 { 0 } else { u64.max_value() <<% max(first, 0) }
 }
 
 // The first slot from this one on that is vacant, or that isn't, or else the limit.

@@ -131,7 +131,7 @@ pub inline fn Graph.settle(edit self) {
 fn Graph.store_pending(edit self) {
   if @is_worth_threads(@pending.size()) {
     @allow_position(@pending.place_ends(edit @shards))
-    @pending.write_ends(edit @shards)
+    @pending.write_ends(edit @shards, proof_only(old @shards))
   } else {
     for number in 0..@pending.size() {
       (holder, target) = @pending.link(number)

@@ -33,6 +33,13 @@ pub inline fn bit_of(id: Id) -> u64 {
   u64(1) << (id % 64)
 }
 
+// A word with the bits from this one up.
+pub inline fn bits_from(first: Int) -> u64 {
+  claim every bit in 0..64 { has_bit(result, bit) == (bit >= first) }
+
+  if first >= 64 { 0 } else { u64.max_value() <<% max(first, 0) }
+}
+
 pub inline fn IdSet.has(self, id: Id) -> Bool {
   claim result == @holds(id)
 
@@ -68,8 +75,7 @@ pub inline fn IdSet.missing(self, group: Size, id_count: Size) -> u64 {
     has_bit(result, bit) == (64 * group + bit < id_count and not @holds(64 * group + bit))
   }
 
-  beyond = if id_count - 64 * group < 64 { u64.max_value() <<% (id_count - 64 * group) } else { 0 }
-  ~(@words[group] | beyond)
+  ~(@words[group] | bits_from(id_count - 64 * group))
 }
 
 pub fn IdSet.list(self) -> List<Id> {
