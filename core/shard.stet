@@ -150,10 +150,11 @@ pub inline fn Shard.first_holders_from(self, first: Id) -> [Id] {
   @first_holders.chunk_up_to(index_of(first) / 64, 64)
 }
 
-pub inline fn Shard.end(self, slot: Int) -> End {
-  claim result == @end_in(slot)
+// Reads any position of an object's block, even one that's past the end of its list.
+pub inline fn Shard.end(self, id: Id, side: Side, position: Size) -> End {
+  claim result == @end_at(index_of(id), side, position)
 
-  @packing.end(@bytes, slot)
+  @packing.end(@bytes, @block(id).slot(side, position))
 }
 
 // Writes at any position of an object's block, even one that's past the end of its list.
@@ -190,29 +191,89 @@ inline fn Shard.write(edit self, slot: Int, end: End) {
 }
 
 // One list, for reading.
-pub type Ends { pub readonly size: Size, bytes: [u8], packing: Packing, first: Int, step: Int }
+pub type Ends {
+  pub readonly size: Size,
+  bytes: [u8],
+  packing: Packing,
+  first: Int,
+  step: Int,
+  first_slot: ProofOnly<Int>,
+  side: ProofOnly<Side>,
+}
+  claim @first == @first_slot * @packing.width and @step == (1 - 2 * @side) * @packing.width
+
+spec fn Ends.slot_at(self, position: Int) -> Int {
+  if @side == targets { @first_slot + position } else { @first_slot - position }
+}
+
+pub spec fn Ends.end_at(self, position: Int) -> End { @packing.end_in(@bytes, @slot_at(position)) }
+
+// Whether each of its ends has the eight bytes that it's read as.
+pub spec fn Ends.is_whole(self) -> Bool {
+  every position in 0..@size {
+    0 <= @slot_at(position) and @slot_at(position) * @packing.width + 8 <= @bytes.size
+  }
+}
 
 pub inline fn Shard.ends(self, id: Id, side: Side) -> Ends {
+  claim result.size == @size_at(index_of(id), side)
+  claim every position: Int {
+    result.end_at(position) == @end_at(index_of(id), side, position)
+  }
+
+  claim if @is_sound() { result.is_whole() } by { cases @packing.width }
+
   block = @block(id)
   first = block.slot(side, 0) * @packing.width
   step = (1 - 2 * side) * @packing.width
-  Ends { size: block.size(side), bytes: @bytes, packing: @packing, first, step }
+  first_slot: ProofOnly<Int> = proof_only(block.slot_at(side, 0))
+  Ends {
+    size: block.size(side),
+    bytes: @bytes,
+    packing: @packing,
+    first,
+    step,
+    first_slot,
+    side: proof_only(side),
+  }
 }
 
 pub inline fn Ends.end(self, position: Size) -> End {
+  claim result == @end_at(position) by { unfold @packing.end_in(@bytes, @slot_at(position)) }
+
+  prove @first + position * @step == @slot_at(position) * @packing.width by {
+    cases @side, @packing.width
+  }
+
   @packing.load(@bytes, @first + position * @step)
 }
 
 pub inline fn Ends.other(self, position: Size) -> Id {
+  claim if @is_whole() and position < @size { result == @end_at(position).other } by {
+    unfold @packing.end_in(@bytes, @slot_at(position))
+  }
+
+  prove @first + position * @step == @slot_at(position) * @packing.width by {
+    cases @side, @packing.width
+  }
+
   @packing.load_other(@bytes, @first + position * @step)
 }
 
 // The first position whose other object passes the test.
 pub inline fn Ends.find_where(self, test: fn(Id) -> Bool, from: Size = 0) -> Size? {
-  var at = @first + from * @step
+  claim if result is some(found) { from <= found < @size }
+  claim if @is_whole() and result is some(found) { test(@end_at(found).other) }
+  claim if @is_whole() {
+    every position in from..(result else @size) { not test(@end_at(position).other) }
+  }
+
   for position in from..@size {
-    if test(@packing.load_other(@bytes, at)) { return position }
-    at += @step
+    invariant if @is_whole() {
+      every earlier in from..position { not test(@end_at(earlier).other) }
+    }
+
+    if test(@other(position)) { return position }
   }
 
   none
@@ -487,7 +548,7 @@ internal inline fn Shard.swap_remove(edit self, id: Id, side: Side, position: u3
 
   @blocks[index_of(id)].shorten(side)
   block = @block(id)
-  last = @end(block.slot(side, block.size(side)))
+  last = @end(id, side, block.size(side))
   @set_end(id, side, position, last)
   if is_first_holder(side, position) {
     @first_holders[index_of(id)] = if block.size(side) == 0 { id } else { last.other }
