@@ -139,10 +139,8 @@ pub fn LinkedHeap.collect_by(
   claim if fails { identical(self, old self) }
 
   roots = in_use.map(object => @id_of(object))
-  @links.settle()
-  marks = marker.mark(@links, roots, choose)
+  (marks, links_swept) = marker.mark_and_sweep(edit @links, roots, choose)
   garbage = @objects.ids_outside(marks.marked)
-  links_swept = @links.sweep(garbage, marks.marked)
   freed = garbage.map(id => @objects.handle_of(id))
   for id in garbage { @objects.free(id) }
 

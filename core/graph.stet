@@ -1,26 +1,48 @@
-// The links between objects, kept in both directions.
-//
-// A link has two ends: one among its holder's targets, and one among its target's holders. Each end
-// knows where the other is, so a link can be taken out of a long list without searching that list.
-import ./batch { Batch, Capacity }
+// The links between objects, kept in both directions. The newest wait in a batch, and the rest are
+// in the store. Its claims are about `lists()`, which is the same wherever a link is.
+import ./batch { Batch, Capacity, added_to }
 import ./block { Block, Side, holders, targets }
-import ./id_set { IdSet }
-import ./packing { End, Id, Packing }
-import ./shard { Ends, Shard, id_at, shard_count, shard_of }
-import ./sweep
+import ./id_set { GroupNumber, IdCount, IdSet, members_of }
+import ./lists { Lists, are_distinct, links_of_by_id }
+import ./packing { Id }
+import ./shard { Ends, id_at, index_of, shard_of }
+import ./shards { end_in, size_in }
+import ./store { Store, repacking_keeps_all, twins_are_mirrored }
+import ./sweep { can_sweep, links_held }
+
+part proofs/graph
 
 pub type Graph {
-  shards: [Shard; shard_count],
+  store: Store = Store(),
   // Ids run from 0 up to this. One that isn't in use simply has no links.
-  pub readonly id_count: Size = 0,
+  pub readonly id_count: IdCount = 0,
   pub readonly link_count: Int = 0,
-  // The largest id and the largest position that there have ever been.
-  largest: End = End { other: 0, twin: 0 },
   // The newest links, which come after the stored ones in each list.
   pub readonly pending: Batch = Batch.unused(),
   pub readonly batch_size: Capacity,
   // The last position that a list may have.
   pub readonly last_position: u32,
+}
+  claim is_sound(@store, @pending.ends(), @id_count)
+  claim @link_count == lists_of(@store, @pending.ends(), @id_count).link_count()
+
+// Each object's targets and holders, in order.
+pub spec fn Graph.lists(self) -> Lists { lists_of(@store, @pending.ends(), @id_count) }
+
+// An object's holders are exactly the objects that link to it, once for each link.
+pub proof fn holders_mirror_targets(graph: Graph) {
+  claim graph.lists().are_mirrored() by { unfold graph.lists().are_mirrored() }
+
+  lists_are_whole(graph.store, graph.pending.ends(), graph.id_count)
+  prove every holder: Id {
+    every target: Id {
+      graph.lists().of(holder, targets).count_of(target)
+        == graph.lists().of(target, holders).count_of(holder)
+    }
+  } by {
+    twins_are_mirrored(graph.store.shards, holder, target)
+    pending_is_mirrored(graph.pending.ends(), holder, target, graph.pending.size())
+  }
 }
 
 // Tests pass small numbers, to have a small graph behave as a large one does.
@@ -28,34 +50,85 @@ pub fn Graph.new(
   batch_size: Capacity = batch.max_capacity,
   last_position: u32 = 0xffff_ffff,
 ) -> Graph {
-  Graph { shards: [Shard(0), Shard(1), Shard(2), Shard(3)], batch_size, last_position }
+  claim result.id_count == 0 and result.last_position == last_position
+
+  Graph { batch_size, last_position }
 }
 
 // Makes room for an id, and for all those below it.
 pub fn Graph.include(edit self, id: Id) {
+  claim @id_count == max(old @id_count, Int(id) + 1) and @lists().has_links_of((old self).lists())
+
+  proof lists_are_whole(@store, @pending.ends(), @id_count)
   while @id_count <= id {
-    @shards[shard_of(u32(@id_count))].add(u32(@id_count))
+    invariant @store.is_sound()
+      and has_ids_below(@store, @id_count)
+      and @store.has_lists_of(old @store)
+    invariant old @id_count <= @id_count <= max(old @id_count, Int(id) + 1)
+
+    @store.add(u32(@id_count))
     @id_count += 1
   }
 
-  @largest.other = max(@largest.other, id)
+  proof {
+    unfold is_sound(@store, @pending.ends(), @id_count)
+    lists_are_whole(@store, @pending.ends(), @id_count)
+    lists.same_links_have_same_count(
+      lists_of(@store, @pending.ends(), @id_count),
+      (old self).lists(),
+    )
+  }
 }
 
 // This and `ends` leave out the pending links.
-pub inline fn Graph.block(self, id: Id) -> Block { @shards[shard_of(id)].block(id) }
+pub inline fn Graph.block(self, id: Id) -> Block {
+  claim every side: Side {
+    result.size(side) + @pending.list(id, side).size == @lists().size(id, side)
+  }
 
-pub inline fn Graph.ends(self, id: Id, side: Side) -> Ends { @shards[shard_of(id)].ends(id, side) }
+  proof lists_are_whole(@store, @pending.ends(), @id_count)
+  @store.block(id)
+}
 
-pub inline fn Graph.first_holders_from(self, first: Id) -> [Id] {
-  @shards[shard_of(first)].first_holders_from(first)
+pub inline fn Graph.ends(self, id: Id, side: Side) -> Ends {
+  claim result.is_whole() and result.others() + @pending.list(id, side) == @lists().of(id, side)
+
+  proof lists_are_whole(@store, @pending.ends(), @id_count)
+  ends = @store.ends(id, side)
+  prove ends.others() == @store.list(id, side)
+  ends
+}
+
+// For each id of a group, its first stored holder, or the id itself if it has none.
+pub inline fn Graph.first_holders_of(self, group: GroupNumber) -> [Id] {
+  claim every at, first in result {
+    first == 64 * group + at or @lists().of(64 * group + at, holders).first() == first
+  }
+
+  proof lists_are_whole(@store, @pending.ends(), @id_count)
+  first_id = u32(64 * group)
+  found = @store.shards[shard_of(first_id)].first_holders_from(first_id)
+  prove every at, first in found {
+    first == 64 * group + at or @lists().of(64 * group + at, holders).first() == first
+  } by {
+    id = u32(64 * group + at)
+    prove shard_of(id) == shard_of(first_id) and index_of(id) == index_of(first_id) + at
+    prove if size_in(@store.shards, id, holders) == 0 {
+      first == id
+    } else {
+      @store.list(id, holders)[0] == first
+    }
+  }
+
+  found
 }
 
 // Every object that has more than `usual_capacity` stored ends, with how many, and some others.
 pub fn Graph.large_objects(self) -> List<(Id, Size)> {
   var large = List<(Id, Size)>()
-  for number, shard in @shards {
+  for shard in @store.shards {
     for index in shard.large.iter() {
-      id = id_at(number, index)
+      id = id_at(shard.number, index)
       large.push((id, shard.block(id).filled()))
     }
   }
@@ -63,14 +136,20 @@ pub fn Graph.large_objects(self) -> List<(Id, Size)> {
   large
 }
 
-pub inline fn Graph.prefetch_block(self, id: Id) { @shards[shard_of(id)].prefetch_block(id) }
+pub inline fn Graph.prefetch_block(self, id: Id) { @store.prefetch_block(id) }
 
 pub inline fn Graph.size(self, id: Id, side: Side) -> Size {
+  claim result == @lists().size(id, side)
+
   @block(id).size(side) + @pending.count(id, side)
 }
 
 // Maps the objects in a list, in order.
 pub inline fn Graph.map_others<R>(self, id: Id, side: Side, convert: fn(Id) -> R) -> List<R> {
+  spec list = @lists().of(id, side)
+  claim result.size == list.size
+    and every at, other in list { identical(result[at], convert(other)) }
+
   ends = @ends(id, side)
   pending = @pending.others(id, side)
   List.filled_by(ends.size + pending.size, position => {
@@ -78,166 +157,205 @@ pub inline fn Graph.map_others<R>(self, id: Id, side: Side, convert: fn(Id) -> R
   })
 }
 
-// The position of an object's first holder that passes the test, skipping `from` stored ones.
-pub inline fn Graph.find_holder(self, id: Id, from: Size, test: fn(Id) -> Bool) -> Size? {
+// The position of an object's first marked holder, skipping `from` stored ones.
+pub inline fn Graph.find_holder(self, id: Id, from: Size, marked: IdSet) -> Size? {
+  spec list = @lists().of(id, holders)
+  claim if result is some(position) { position < list.size and marked.holds(list[position]) }
+  claim every position in from..(result else list.size) { not marked.holds(list[position]) }
+
   stored = @ends(id, holders)
-  stored.find_where(test, from) else stored.size + try @pending.others(id, holders).find_where(test)
+  stored.find_where(holder => marked.has(holder), from)
+    else stored.size + try @pending.others(id, holders).find_where(holder => marked.has(holder))
 }
 
 pub spec fn Graph.is_full(self, id: Id, side: Side) -> Bool {
-  @block(id).size(side) > @last_position
+  @lists().size(id, side) > @last_position
 }
 
 // Adds a link, even if there's one like it. Returns false, and changes nothing, if either list is
 // full.
 pub inline fn Graph.link(edit self, holder: Id, target: Id) -> Bool {
+  require holder < @id_count and target < @id_count
+  claim if result { @lists().has_gained((old self).lists(), holder, target) }
+  claim if not result {
+    identical(self, old self) and (@is_full(holder, targets) or @is_full(target, holders))
+  }
+
   if not @pending.has_room() { return @link_unbatched(holder, target) }
 
   @pending.add(holder, target)
   @link_count += 1
+  proof batching_adds_link(
+    @store,
+    (old @pending).ends(),
+    @pending.ends(),
+    @id_count,
+    holder,
+    target,
+  )
   if not @pending.has_room() { @store_pending() }
   true
 }
 
 fn Graph.link_unbatched(edit self, holder: Id, target: Id) -> Bool {
+  require @pending.is_empty()
+  proved require holder < @id_count and target < @id_count
+  claim if result { @lists().has_gained((old self).lists(), holder, target) }
+  claim if not result {
+    identical(self, old self) and (@is_full(holder, targets) or @is_full(target, holders))
+  }
+
   if max(@block(holder).size(targets), @block(target).size(holders)) > @last_position {
     return false
   }
 
-  @store(holder, target)
+  proof lists_are_whole(@store, @pending.ends(), @id_count)
+  @store.link(holder, target, @is_worth_threads(@link_count))
   @link_count += 1
+  proof storing_adds_link(@store, old @store, @id_count, holder, target)
+  prove @pending.ends() == []
 
   // A smaller graph is mostly in the cache, and would take less memory than the batch.
   if @link_count >= 16 * @batch_size and @can_store_any_batch() { @pending = Batch(@batch_size) }
+  prove @pending.ends() == []
   true
 }
 
 // A link that's pending can no longer be refused.
-fn Graph.can_store_any_batch(self) -> Bool { Int(@largest.twin) + @batch_size <= @last_position }
-
-fn Graph.store(edit self, holder: Id, target: Id) {
-  among_targets = u32(@block(holder).size(targets))
-  among_holders = u32(@block(target).size(holders))
-  @allow_position(max(among_targets, among_holders))
-  @shards[shard_of(holder)].push(holder, targets, End { other: target, twin: among_holders })
-  @shards[shard_of(target)].push(target, holders, End { other: holder, twin: among_targets })
+fn Graph.can_store_any_batch(self) -> Bool {
+  Int(@store.largest.twin) + @batch_size <= @last_position
 }
 
 // Leaves no link pending.
 pub inline fn Graph.settle(edit self) {
+  claim @pending.is_empty() and @lists() == (old self).lists()
+
   if not @pending.is_empty() { @store_pending() }
 }
 
 fn Graph.store_pending(edit self) {
-  if @is_worth_threads(@pending.size()) {
-    @allow_position(@pending.place_ends(edit @shards))
-    @pending.write_ends(edit @shards, proof_only(old @shards))
-  } else {
-    for number in 0..@pending.size() {
-      (holder, target) = @pending.link(number)
-      @prefetch_block(holder)
-      @prefetch_block(target)
-    }
+  spec ends = (old @pending).ends()
+  claim @pending.is_empty() and @lists() == (old self).lists()
 
-    for number in 0..@pending.size() {
-      (holder, target) = @pending.link(number)
-      @store(holder, target)
-    }
+  proof lists_are_whole(@store, ends, @id_count)
+  use_threads = @is_worth_threads(@link_count)
+  if @is_worth_threads(@pending.size()) {
+    @store.link_all(edit @pending, use_threads)
+  } else {
+    @store.link_each(@pending, use_threads)
   }
 
   @pending.clear()
+  prove @pending.ends() == []
+  proof same_links_give_same_lists(@store, [], old @store, ends, @id_count)
   if not @can_store_any_batch() { @pending = Batch.unused() }
-  if @is_worth_compacting(12) and @shards.any(shard => shard.is_full()) {
-    @each_shard(@link_count, (_, edit shard) => shard.compact())
+  prove @pending.ends() == []
+  if @is_worth_compacting(12) and @store.shards.any(shard => shard.is_full()) {
+    @compact(use_threads)
   }
 }
 
 // Whether more than one slot in so many is vacant. Compacting also visits every id, and a small
 // graph isn't worth the trouble, so those count as slots too.
 fn Graph.is_worth_compacting(self, one_in: Int) -> Bool {
-  slots = @shards.sum(shard => shard.slot_count) + @id_count + @batch_size
-  @shards.sum(shard => shard.vacant_slots) * one_in > slots
+  slots = @store.shards.sum(shard => shard.slot_count) + @id_count + @batch_size
+  @store.shards.sum(shard => shard.vacant_slots) * one_in > slots
 }
 
-// Makes sure that an end can hold this position, with any id.
-pub inline fn Graph.allow_position(edit self, position: u32) {
-  @largest.twin = max(@largest.twin, position)
-  if not @shards[0].packing.fits(@largest) { @repack() }
+fn Graph.compact(edit self, use_threads: Bool, give_back: Bool = false) {
+  claim @lists() == (old self).lists()
+
+  proof lists_are_whole(@store, @pending.ends(), @id_count)
+  @store.compact(use_threads)
+  if give_back { @store.shrink() }
+  proof same_links_give_same_lists(@store, @pending.ends(), old @store, @pending.ends(), @id_count)
 }
 
-fn Graph.repack(edit self) {
-  wider = Packing(@largest.other, @largest.twin)
-  @each_shard(@link_count, (_, edit shard) => shard.repack(wider))
+// Makes sure that an end can hold this position. Tests call it, as if a list had got very long.
+pub fn Graph.allow_position(edit self, position: u32) {
+  proof lists_are_whole(@store, @pending.ends(), @id_count)
+  @store.allow_position(position, @is_worth_threads(@link_count))
+  proof repacking_keeps_all(@store.shards, old @store.shards)
+  proof same_links_give_same_lists(@store, @pending.ends(), old @store, @pending.ends(), @id_count)
 }
 
-// Uses threads if there's enough work to pay for them, counted in links.
-inline fn Graph.each_shard(edit self, work: Int, action: pure fn(Int, edit Shard)) {
-  if @is_worth_threads(work) {
-    @shards.parallel_each(action)
-  } else {
-    for number, edit shard in @shards { action(number, edit shard) }
-  }
-}
-
+// Whether there's enough work to pay for threads, counted in links.
 pub inline fn Graph.is_worth_threads(self, work: Int) -> Bool { work > @batch_size / 32 }
 
 // Removes one link from holder to target, and returns whether there was one.
 pub fn Graph.unlink(edit self, holder: Id, target: Id) -> Bool {
+  spec before = (old self).lists()
+  claim result == before.of(holder, targets).has(target)
+  claim @lists().has_lost(before, holder, target, Int(result))
+
   // Pending links can go on waiting, unless they belong in one of these two lists.
   if @pending.count(holder, targets) + @pending.count(target, holders) > 0 { @store_pending() }
 
-  (among_targets, among_holders) = @find_link(holder, target) else return false
-  @remove_end(holder, targets, among_targets)
-  @remove_end(target, holders, among_holders)
-  @link_count -= 1
-  true
-}
-
-// Returns the positions of a link's two ends. It searches the shorter of the two lists, since a
-// source may have millions of holders.
-inline fn Graph.find_link(self, holder: Id, target: Id) -> (u32, u32)? {
-  (held, holding) = (@ends(holder, targets), @ends(target, holders))
-  if held.size == 0 or holding.size == 0 { return none }
-
-  // Removing the link will move each list's last end, whose twin then has to be found.
-  held.prefetch(0)
-  holding.prefetch(0)
-  @prefetch_block(held.other(held.size - 1))
-  @prefetch_block(holding.other(holding.size - 1))
-  if held.size <= holding.size {
-    position = try held.find_where(other => other == target)
-    (u32(position), held.end(position).twin)
-  } else {
-    position = try holding.find_where(other => other == holder)
-    (holding.end(position).twin, u32(position))
+  spec stored = @store
+  proof lists_are_whole(@store, @pending.ends(), @id_count)
+  was_linked = @store.unlink(holder, target)
+  @link_count -= Int(was_linked)
+  proof {
+    unfold is_sound(@store, @pending.ends(), @id_count)
+    lists_are_whole(@store, @pending.ends(), @id_count)
+    lists.one_list_changes_count(lists_of(@store, @pending.ends(), @id_count), before, holder)
   }
+
+  was_linked
 }
 
-// Fills the gap with the list's last end, and tells that end's twin where it went.
-inline fn Graph.remove_end(edit self, id: Id, side: Side, position: u32) {
-  moved = @shards[shard_of(id)].swap_remove(id, side, position)
-  if position == @block(id).size(side) { return }
+// Removes every link of the objects that aren't survivors. Returns how many it examined, which is
+// just those that they held.
+internal fn Graph.sweep(edit self, survivors: IdSet) -> Int {
+  spec before = (old self).lists()
+  proved require @lists().stays_within(survivors)
+  claim @lists().is_swept(before, survivors)
+  claim result == before.links_outside(survivors, targets)
+    and @link_count == old @link_count - result
 
-  @shards[shard_of(moved.other)].set_end(moved.other, 1 - side, moved.twin, End {
-    other: id,
-    twin: position,
-  })
-}
-
-// Removes every link that a freed object holds, and returns how many it examined, which is just
-// those. `freed` has to list every linked object that isn't a survivor, and no survivor may hold
-// one.
-pub fn Graph.sweep(edit self, freed: [Id], survivors: IdSet) -> Int {
   @settle()
-  use_threads = @is_worth_threads(freed.size)
-  examined = sweep.sweep(edit @shards, freed, survivors, use_threads)
+  freed = @linked_outside(survivors)
+  spec stored = @store
+  prove @pending.ends() == []
+  proof freed_can_be_swept(@store, @id_count, freed, survivors)
+  examined = @store.sweep(freed, survivors, @is_worth_threads(freed.size))
   @link_count -= examined
-  if @is_worth_compacting(2) {
-    @each_shard(examined, (_, edit shard) => shard.compact())
-
-    // Shrinking copies, so it's done a shard at a time.
-    for edit shard in @shards { shard.shrink() }
-  }
+  proof sweeping_lowers_count(@store, stored, @id_count, survivors)
+  if @is_worth_compacting(2) { @compact(@is_worth_threads(examined), give_back: true) }
 
   examined
+}
+
+// The ids that aren't in the set and have a block, in order.
+fn Graph.linked_outside(self, set: IdSet) -> List<Id> {
+  claim every id: Id {
+    result.count_of(id) == Int(not set.holds(id) and has_block(@store, id))
+  }
+
+  proof lists_are_whole(@store, @pending.ends(), @id_count)
+  var ids = List<Id>()
+  for group in 0..@id_count.ceil_div(64) {
+    invariant every id: Id {
+      ids.count_of(id) == Int(id < 64 * group and not set.holds(id) and has_block(@store, id))
+    }
+
+    for member in members_of(group, set.missing(group, @id_count)) {
+      invariant every id: Id {
+        not _rest.holds(id) or (id / 64 == group and not set.holds(id))
+      }
+
+      invariant every id: Id {
+        ids.count_of(id) == Int(
+          id < 64 * group + 64
+            and not _rest.holds(id)
+            and not set.holds(id)
+            and has_block(@store, id)
+        )
+      }
+
+      if @store.block(member).capacity() > 0 { ids.push(member) }
+    }
+  }
+
+  ids
 }

@@ -39,18 +39,17 @@ test "both directions agree with a plain list of links" (steps: List<Step>) {
 
 test "a sweep removes each mention of a holder that linked several times" {
   var linked = graph_of(3, [(1, 0), (2, 0), (1, 0), (1, 0)])
-  expect linked.sweep([1], set_of(3, [0, 2])) == 3
+  expect linked.sweep(set_of(3, [0, 2])) == 3
   expect has_exactly(linked, [(2, 0)])
 }
 
 test "a sweep leaves just the survivors' links, and examines just the others" (seed: u64) {
   given = sample(seed)
   reached = reachable(given.links, given.roots)
-  freed = List.filled_by(given.id_count, id => u32(id)).filter(id => not reached.has(id))
   kept = given.links.filter(((holder, target)) => reached.has(holder) and reached.has(target))
 
   var linked = graph_of(given.id_count, given.links)
-  expect linked.sweep(freed, set_of(given.id_count, reached.keys())) == given.links.size - kept.size
+  expect linked.sweep(set_of(given.id_count, reached.keys())) == given.links.size - kept.size
   expect has_exactly(linked, kept)
 }
 
@@ -58,8 +57,8 @@ test "lists that all grow together don't leave most of the slots vacant" {
   var linked = Graph(16)
   linked.include(299)
   for step in 0..30_000 { expect linked.link(u32(step % 300), u32(step * 7 % 300)) }
-  expect linked.shards.sum(shard => shard.slot_count) < 2 * 2 * 30_000
+  expect linked.store.shards.sum(shard => shard.slot_count) < 2 * 2 * 30_000
 
-  expect linked.sweep(List.filled_by(300, id => u32(id)), set_of(300, [])) == 30_000
-  expect linked.shards.sum(shard => shard.slot_count) == 0
+  expect linked.sweep(set_of(300, [])) == 30_000
+  expect linked.store.shards.sum(shard => shard.slot_count) == 0
 }

@@ -135,7 +135,7 @@ simd fn begin(
 ) -> (Tally, List<Search>) {
   var tally = Tally {}, unfinished = List<Search>()
   for edit group in groups {
-    first_holders = graph.first_holders_from(group.number * 64)
+    first_holders = graph.first_holders_of(group.number)
     var found: u64 = 0
     for at in members_of(0, group.waiting) {
       found |= u64(Int(marked.has(first_holders[at]))) << at
@@ -223,7 +223,7 @@ simd fn finish(
     id = search.id
     edit group = groups[search.group]
     marked.add_members(group.number, group.newly_marked & (bit_of(id) - 1))
-    if graph.find_holder(id, search.from, holder => marked.has(holder)) is some(position) {
+    if graph.find_holder(id, search.from, marked) is some(position) {
       tally.note_marked(edit group, id, position)
     } else {
       tally.note_left(edit group, id, graph.size(id, targets), graph.size(id, holders))

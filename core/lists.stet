@@ -1,6 +1,7 @@
-// What the claims about marking mean, in terms of each object's two lists and nothing else. None of
-// this is built.
+// What the claims about links and marking mean, in terms of each object's two lists and nothing
+// else. None of this is built.
 import ./block { Side, holders, targets }
+import ./id_set { IdSet }
 import ./packing { Id }
 
 part proofs/lists
@@ -12,8 +13,78 @@ pub spec fn Lists.id_count(self) -> Int { @all_targets.size }
 
 // An id that's out of range has no links.
 pub spec fn Lists.of(self, id: Int, side: Side) -> [Id] {
+  opaque
+
+  claim 0 <= id < @id_count() or result.size == 0
+
   lists = if side == targets { @all_targets } else { @all_holders }
   if 0 <= id < @id_count() and id < lists.size { lists[id] } else { [] }
+}
+
+pub spec fn Lists.size(self, id: Int, side: Side) -> Int { @of(id, side).size }
+
+pub spec fn Lists.link_count(self) -> Int {
+  range_list(0, @id_count()).sum(id => @size(id, targets))
+}
+
+// How many targets or holders these objects have.
+pub spec fn Lists.links_of(self, ids: [Id], side: Side) -> Int { ids.sum(id => @size(id, side)) }
+
+// How many the objects that aren't in this set have.
+pub spec fn Lists.links_outside(self, set: IdSet, side: Side) -> Int {
+  range_list(0, @id_count()).sum(id => if set.holds(id) { 0 } else { @size(id, side) })
+}
+
+pub spec fn are_distinct(ids: [Id]) -> Bool {
+  every id: Id { ids.count_of(id) <= 1 }
+}
+
+pub spec fn Lists.has_links_of(self, other: Lists) -> Bool {
+  every id: Id {
+    every side: Side { @of(id, side) == other.of(id, side) }
+  }
+}
+
+// What a link adds to a list.
+pub spec fn added_by(holder: Id, target: Id, id: Id, side: Side) -> [Id] {
+  (owner, other) = if side == targets { (holder, target) } else { (target, holder) }
+  if id == owner { [other] } else { [] }
+}
+
+// Whether the only change is one more link, at the end of both its lists.
+pub spec fn Lists.has_gained(self, before: Lists, holder: Id, target: Id) -> Bool {
+  every id: Id {
+    every side: Side {
+      @of(id, side) == before.of(id, side) + added_by(holder, target, id, side)
+    }
+  }
+}
+
+// Whether the only change to the targets is so many fewer links, and the order of that one list.
+pub spec fn Lists.has_lost(self, before: Lists, holder: Id, target: Id, count: Int) -> Bool {
+  (now, was) = (@of(holder, targets), before.of(holder, targets))
+  (every id: Id { id == holder or @of(id, targets) == before.of(id, targets) })
+    and every other: Id {
+      now.count_of(other) == was.count_of(other) - if other == target { count } else { 0 }
+    }
+}
+
+// Whether no link leads out of this set.
+pub spec fn Lists.stays_within(self, set: IdSet) -> Bool {
+  every holder: Id {
+    not set.holds(holder) or every target in @of(holder, targets) { set.holds(target) }
+  }
+}
+
+// Whether the survivors have just the targets that they had, and the others have no links at all.
+pub spec fn Lists.is_swept(self, before: Lists, survivors: IdSet) -> Bool {
+  every id: Id {
+    if survivors.holds(id) {
+      @of(id, targets) == before.of(id, targets)
+    } else {
+      @size(id, targets) + @size(id, holders) == 0
+    }
+  }
 }
 
 // An object's holders are just the objects that link to it, once for each link.

@@ -51,6 +51,18 @@ pub fn mark(graph: Graph, roots: [Id], choose: fn(Counts) -> Direction) -> Marks
   Marks { marked: marker.marked, waves }
 }
 
+// Marks, and then removes the links of all that's left unmarked. Also returns how many those were.
+pub fn mark_and_sweep(
+  edit graph: Graph,
+  roots: [Id],
+  choose: fn(Counts) -> Direction,
+) -> (Marks, Int) {
+  graph.settle()
+  marks = mark(graph, roots, choose)
+  links_swept = graph.sweep(marks.marked)
+  (marks, links_swept)
+}
+
 // Marks those of these objects that aren't marked yet, and puts them on the frontier. Which ones
 // those are is a coin's toss, so this gathers the answers as bits, without a branch.
 inline fn Marker.reach_all(edit self, count: Size, id_at: fn(Size) -> Id) {

@@ -74,8 +74,7 @@ fn Both.mark(edit self) -> BitSet {
 
 fn Both.sweep(edit self, survivors: BitSet) {
   freed = ids_in(survivors.complement(@id_count()))
-  expect @real.sweep(freed, set_of(@id_count(), ids_in(survivors)))
-    == @plain.sweep(freed, survivors)
+  expect @real.sweep(set_of(@id_count(), ids_in(survivors))) == @plain.sweep(freed, survivors)
 }
 
 fn Both.expect_same_lists(self) {

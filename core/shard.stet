@@ -143,10 +143,20 @@ internal fn Shard.add(edit self, id: Id) {
   @first_holders.push(id)
 }
 
-pub inline fn Shard.block(self, id: Id) -> Block { @blocks[index_of(id)] }
+pub inline fn Shard.block(self, id: Id) -> Block {
+  claim result.capacity() == @capacity_at(index_of(id))
+  claim every side: Side { result.size(side) == @size_at(index_of(id), side) }
+
+  @blocks[index_of(id)]
+}
 
 // For the 64 ids from this one on, or as many of them as there are.
 pub inline fn Shard.first_holders_from(self, first: Id) -> [Id] {
+  spec start = index_of(first) / 64 * 64
+  claim result.size <= 64 and every at, holder in result {
+    start + at < @id_count() and holder == @first_holder_at(start + at)
+  }
+
   @first_holders.chunk_up_to(index_of(first) / 64, 64)
 }
 
@@ -180,6 +190,26 @@ internal inline fn Shard.set_end(edit self, id: Id, side: Side, position: Size, 
   @write(@block(id).slot(side, position), end)
 }
 
+// Replaces an end with one that has the same other object.
+internal inline fn Shard.set_twin(edit self, id: Id, side: Side, position: u32, end: End) {
+  spec at = index_of(id)
+  proved require @is_sound()
+    and position < @size_at(at, side)
+    and @end_at(at, side, position).other == end.other
+  claim @is_sound() and @id_count() == (old self).id_count() and @has_sizes_of(old self)
+  claim every index: Int {
+    every list_side: Side {
+      every other in 0..@size_at(index, list_side) {
+        is_replaced = index == at and list_side == side and other == position
+        @end_at(index, list_side, other)
+          == if is_replaced { end } else { (old self).end_at(index, list_side, other) }
+      }
+    }
+  }
+
+  @set_end(id, side, position, end)
+}
+
 inline fn Shard.write(edit self, slot: Int, end: End) {
   proved require @has_bytes() and 0 <= slot < @slot_count
   claim @bytes.size == old @bytes.size
@@ -207,6 +237,15 @@ spec fn Ends.slot_at(self, position: Int) -> Int {
 }
 
 pub spec fn Ends.end_at(self, position: Int) -> End { @packing.end_in(@bytes, @slot_at(position)) }
+
+pub spec fn Ends.others(self) -> [Id] {
+  opaque
+
+  claim result.size == @size
+    and every position, other in result { other == @end_at(position).other }
+
+  range_list(0, @size).map(position => @end_at(position).other)
+}
 
 // Whether each of its ends has the eight bytes that it's read as.
 pub spec fn Ends.is_whole(self) -> Bool {
@@ -757,7 +796,7 @@ inline fn Shard.slide_slots(edit self, gaps: Gaps) {
 
 // Gives back the memory that's beyond the last slot.
 internal fn Shard.shrink(edit self) {
-  claim identical(self, Shard { ..old self, former_slot_count: 0 })
+  claim if (old self).is_sound() { @is_same_as(old self) }
 
   @bytes.shrink_to_fit()
   @former_slot_count = 0

@@ -58,3 +58,39 @@ proof fn chain_grows(
   prove every end in 0..ends.size { bucket_at(ends + [owner], end) == bucket_at(ends, end) }
   prove bucket_at(ends + [owner], ends.size) == bucket
 }
+
+// The end that adds the nth object to a list.
+internal spec fn nth_end(ends: [Id], id: Id, side: Side, n: Int, limit: Int) -> Int {
+  require ends.size % 2 == 0, 0 <= n < added_to(ends, id, side, limit).size
+  decreases limit
+  claim is_in_list(ends, result, id, side) and added_to(ends, id, side, result).size == n
+  claim added_to(ends, id, side, limit)[n] == ends[twin_of(result)]
+
+  if n < added_to(ends, id, side, limit - 1).size {
+    nth_end(ends, id, side, n, limit - 1)
+  } else {
+    limit - 1
+  }
+}
+
+internal proof fn end_adds_to_list(ends: [Id], end: Int, limit: Int) {
+  require ends.size % 2 == 0, 0 <= end < limit <= ends.size
+  decreases limit
+  claim added_to(ends, ends[end], end % 2, end).size
+    < added_to(ends, ends[end], end % 2, limit).size
+
+  if end + 1 < limit { end_adds_to_list(ends, end, limit - 1) }
+}
+
+internal proof fn link_adds_two_ends(ends: [Id], number: Int) {
+  require 0 <= 2 * number, 2 * number + 2 <= ends.size
+  claim every id: Id {
+    every side: Side {
+      added_to(ends, id, side, 2 * number + 2)
+        == added_to(ends, id, side, 2 * number)
+          + if ends[2 * number + side] == id { [ends[2 * number + 1 - side]] } else { [] }
+    }
+  } by {
+    unfold added_to(ends, id, side, 2 * number + 2) 2
+  }
+}
