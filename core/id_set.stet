@@ -14,6 +14,23 @@ pub spec fn IdSet.holds(self, id: Int) -> Bool {
   0 <= id and id / 64 < @words.size and has_bit(@words[id / 64], id % 64)
 }
 
+// Whether this is the earlier set with these ids added, each of them new and listed once.
+pub spec fn IdSet.has_gained(self, before: IdSet, ids: [Id]) -> Bool {
+  every id: Id { Int(@holds(id)) == Int(before.holds(id)) + ids.count_of(id) }
+}
+
+// Whether this is the earlier set with these ids added.
+pub spec fn IdSet.has_added(self, before: IdSet, ids: [Id]) -> Bool {
+  every id: Id { @holds(id) == (before.holds(id) or ids.has(id)) }
+}
+
+// Whether this is the earlier set with some of these ids added.
+pub spec fn IdSet.is_within(self, before: IdSet, ids: [Id]) -> Bool {
+  every id: Id {
+    if before.holds(id) { @holds(id) } else { not @holds(id) or ids.has(id) }
+  }
+}
+
 // Whether this id is among a group's members.
 pub spec fn is_member(group: Int, members: u64, id: Int) -> Bool {
   has_bit(members, id - 64 * group)
@@ -120,6 +137,20 @@ pub spec fn member_list(group: GroupNumber, members: u64) -> [Id] {
   if members == 0 { return [] }
   [u32(64 * group + masks.first_set_bit(members))]
     + member_list(group, masks.clear_first_set_bit(members))
+}
+
+pub proof fn members_are_counted(group: GroupNumber, members: u64) {
+  decreases members
+  claim member_list(group, members).size == members.count_ones()
+  claim every id: Id {
+    member_list(group, members).count_of(id) == Int(is_member(group, members, id))
+  }
+
+  unfold member_list(group, members)
+  if members != 0 {
+    members_are_counted(group, masks.clear_first_set_bit(members))
+    prove masks.clear_first_set_bit(members).count_ones() == members.count_ones() - 1
+  }
 }
 
 pub spec fn Members.holds(self, id: Int) -> Bool { is_member(@group, @left, id) }

@@ -111,3 +111,11 @@ spec fn Lists.is_path(self, roots: [Id], ids: [Id], end: Id) -> Bool {
     and (every at in 1..ids.size { @of(ids[at - 1], targets).has(ids[at]) })
     and ids[ids.size - 1] == end
 }
+
+pub spec fn Lists.reaches_all(self, roots: [Id], set: IdSet) -> Bool {
+  every id: Id { not set.holds(id) or @reaches(roots, id) }
+}
+
+pub spec fn Lists.has_no_holder_in(self, id: Id, set: IdSet) -> Bool {
+  every holder in @of(id, holders) { not set.holds(holder) }
+}

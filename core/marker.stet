@@ -161,7 +161,7 @@ inline fn Marker.count_links(edit self, graph: Graph, from: Size) {
 fn Marker.go_inward(edit self, graph: Graph) -> Wave {
   counts = @counts
   var candidates = @candidates.take() else Candidates(graph, @marked)
-  tally = candidates.wave(graph, edit @marked, counts.unmarked_links)
+  tally = candidates.wave(graph, edit @marked, counts.unmarked_links, proof_only([]))
   @candidates = candidates
 
   // The wave has found all that the frontier links to, so the next frontier is just what it marked.

@@ -13,11 +13,7 @@ pub type ShardNumber = Int where 0 <= it < shard_count
 pub inline fn shard_of(id: Id) -> ShardNumber { Int((id >> 6) % shard_count) }
 
 // An id's position among those of its shard.
-pub inline fn index_of(id: Id) -> u32 {
-  claim result == id / 256 * 64 + id % 64
-
-  ((id >> 6) / shard_count * 64) | (id % 64)
-}
+pub inline fn index_of(id: Id) -> u32 { id / (64 * shard_count) * 64 + id % 64 }
 
 pub fn id_at(shard: Int, index: Int) -> Id {
   u32((index / 64 * shard_count + shard) * 64 + index % 64)
