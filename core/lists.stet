@@ -30,6 +30,8 @@ pub spec fn Lists.link_count(self) -> Int {
 // How many targets or holders these objects have.
 pub spec fn Lists.links_of(self, ids: [Id], side: Side) -> Int { ids.sum(id => @size(id, side)) }
 
+pub spec fn Lists.targets_of(self, ids: [Id]) -> [Id] { ids.flat_map(id => @of(id, targets)) }
+
 // How many the objects that aren't in this set have.
 pub spec fn Lists.links_outside(self, set: IdSet, side: Side) -> Int {
   range_list(0, @id_count()).sum(id => if set.holds(id) { 0 } else { @size(id, side) })

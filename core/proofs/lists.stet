@@ -143,3 +143,108 @@ pub proof fn links_of_by_id(lists: Lists, ids: [Id], side: Side) {
     }
   }
 }
+
+pub proof fn marking_moves_links(
+  lists: Lists,
+  marked: IdSet,
+  before: IdSet,
+  new: [Id],
+  side: Side,
+) {
+  require marked.has_gained(before, new), lists.id_count() <= 1 << 32
+  claim lists.links_outside(before, side)
+    == lists.links_outside(marked, side) + lists.links_of(new, side)
+
+  links_of_by_id(lists, new, side)
+}
+
+// Counting the holders gives the number of links too.
+pub proof fn both_sides_count_alike(lists: Lists) {
+  require lists.are_mirrored(), lists.id_count() <= 1 << 32
+
+  spec all = range_list(0, lists.id_count())
+  claim all.sum(id => lists.size(id, holders)) == lists.link_count()
+
+  mirrored_both_ways(lists)
+  unfold lists.are_mirrored()
+  prove every holder in all {
+    lists.size(holder, targets) == all.sum(target => links_between(lists, holder, target))
+  } by {
+    prove every target in lists.of(holder, targets) { lists.of(target, holders).has(u32(holder)) }
+    size_by_id(lists.of(holder, targets), lists.id_count())
+  }
+
+  prove every target in all {
+    lists.size(target, holders) == all.sum(holder => links_between(lists, holder, target))
+  } by {
+    prove every holder in lists.of(target, holders) { lists.of(holder, targets).has(u32(target)) }
+    size_by_id(lists.of(target, holders), lists.id_count())
+    prove every holder in all {
+      links_between(lists, holder, target) == times_listed(lists.of(target, holders), holder)
+    }
+  }
+
+  sum_by_rows_or_columns(
+    all,
+    all,
+    (holder, target) => links_between(lists, holder, target),
+    id => lists.size(id, targets),
+    id => lists.size(id, holders),
+  )
+}
+
+spec fn times_listed(ids: [Id], id: Int) -> Int {
+  if 0 <= id < 1 << 32 { ids.count_of(u32(id)) } else { 0 }
+}
+
+spec fn links_between(lists: Lists, holder: Int, target: Int) -> Int {
+  times_listed(lists.of(holder, targets), target)
+}
+
+proof fn size_by_id(ids: [Id], id_count: Int) {
+  require id_count >= 0, every id in ids { id < id_count }
+  decreases ids.size
+  claim ids.size == range_list(0, id_count).sum(id => times_listed(ids, id))
+
+  if ids.last() is some(last) {
+    rest = ids[..ids.size - 1]
+    prove ids == rest + [last]
+    size_by_id(rest, id_count)
+    sum_differs_at(
+      range_list(0, id_count),
+      last,
+      id => times_listed(ids, id),
+      id => times_listed(rest, id),
+    )
+  }
+}
+
+pub proof fn targets_of_reached(lists: Lists, roots: [Id], ids: [Id]) {
+  require lists.are_mirrored(), every id in ids { lists.reaches(roots, id) }
+  decreases ids.size
+  claim every target in lists.targets_of(ids) {
+    lists.reaches(roots, target) and lists.size(target, holders) > 0
+  }
+
+  claim every id in ids {
+    every target in lists.of(id, targets) { lists.targets_of(ids).has(target) }
+  }
+
+  if ids.last() is some(last) {
+    prove ids == ids[..ids.size - 1] + [last]
+    targets_of_reached(lists, roots, ids[..ids.size - 1])
+    targets_are_reached(lists, roots, last)
+    mirrored_both_ways(lists)
+  }
+}
+
+pub proof fn reached_stays_within(lists: Lists, roots: [Id], set: IdSet) {
+  require every id: Id { set.holds(id) == lists.reaches(roots, id) }
+  claim lists.stays_within(set)
+
+  prove every holder: Id {
+    not set.holds(holder) or every target in lists.of(holder, targets) { set.holds(target) }
+  } by {
+    targets_are_reached(lists, roots, holder)
+  }
+}
