@@ -4,10 +4,14 @@ pub module
 
 import ./core/block
 import ./core/direction
-import ./core/graph { Graph }
+import ./core/graph {
+  Graph, holders_mirror_targets, losing_keeps_unlinked, unlinked_is_unmentioned,
+}
+import ./core/id_set { IdSet }
+import ./core/lists
 import ./core/marker
 import ./core/packing { Id }
-import ./core/slots { Slots }
+import ./core/slots { Slots, handles_are_counted }
 
 // Refers to an object, and finds nothing once that's freed. It takes eight bytes, and can be a
 // Map's key. Use it only with the heap that it came from.
@@ -50,28 +54,51 @@ HeapError is Shown {
 // Each object has a value. A link goes from a holder to a target, and keeps the target alive for as
 // long as the holder is. A handle that's only stored in a value keeps nothing alive.
 pub type LinkedHeap<T: Owned> { objects: Slots<T>, links: Graph }
+  claim @links.id_count == @objects.slot_count()
+  // Only objects that are still there have links.
+  claim every id: Id { @objects.is_used(id) or @links.lists().is_unlinked(id) }
   claim every method except [get] { @limits() == (old self).limits() }
+  // Once an object has gone, its handle finds nothing, whatever is added or freed later.
+  claim every method except [get] {
+    every object: Handle {
+      if (old self).was_freed(object) or ((old self).has(object) and not @has(object)) {
+        @was_freed(object) and not @has(object)
+      }
+    }
+  }
 
 pub fn LinkedHeap.new() -> LinkedHeap<T> {
   claim result.limits() == (1 << 32, 1 << 32)
+  claim every object: Handle { not result.has(object) }
 
   LinkedHeap { objects: Slots<T>.new(), links: Graph() }
 }
 
-// How many slots there may be for objects, and how many links in one list.
-spec fn LinkedHeap.limits(self) -> (Int, Int) { (@objects.limit, @links.last_position + 1) }
-
 pub fn LinkedHeap.object_count(self) -> Int { @objects.size }
 
-pub fn LinkedHeap.link_count(self) -> Int { @links.link_count }
+pub fn LinkedHeap.link_count(self) -> Int {
+  claim result == @links.lists().link_count()
+
+  @links.link_count
+}
 
 // Adds an object that has no links yet.
 pub fn LinkedHeap.add(edit self, take value: T) -> Handle fails HeapError {
   claim if (old @objects).is_full() { fails :too_many_objects } else { succeeds }
   claim if fails { identical(self, old self) }
+  claim if succeeds {
+    not (old self).has(result) and identical(@get(result), some(old value))
+  }
+
+  claim if succeeds {
+    every other: Handle { other == result or @has_kept(old self, other) }
+  }
+
+  claim @has_links_of(old self)
 
   object = @objects.add(value) else fail :too_many_objects
   @links.include(@objects.id_of(object) else panic("the object was just added"))
+  proof unlinked_is_unmentioned(@links, object.slot())
   object
 }
 
@@ -87,11 +114,12 @@ pub inline fn LinkedHeap.link(edit self, holder: Handle, target: Handle) fails H
   claim (fails :freed_object) == not (old self).has_all([holder, target])
   claim if fails and (old self).has_all([holder, target]) {
     fails :too_many_links
-      and (@links.is_full(@id_of(holder), block.targets)
-        or @links.is_full(@id_of(target), block.holders))
+      and (@links.is_full(holder.slot(), block.targets)
+        or @links.is_full(target.slot(), block.holders))
   }
 
   claim if fails { identical(self, old self) }
+  claim if succeeds { @differs_by(old self, holder, target, 1) }
 
   if not @links.link(@id_of(holder), @id_of(target)) { fail :too_many_links }
 }
@@ -102,28 +130,46 @@ pub fn LinkedHeap.unlink(edit self, holder: Handle, target: Handle) -> ignorable
     fails HeapError {
   claim if (old self).has_all([holder, target]) { succeeds } else { fails :freed_object }
   claim if fails { identical(self, old self) }
+  claim if succeeds { result == ((old self).links_between(holder, target) > 0) }
+  claim if succeeds { @differs_by(old self, holder, target, -Int(result)) }
 
-  @links.unlink(@id_of(holder), @id_of(target))
+  was_linked = @links.unlink(@id_of(holder), @id_of(target))
+  proof losing_keeps_unlinked(@links, old @links, holder.slot(), target.slot(), Int(was_linked))
+  was_linked
 }
 
 // What this object links to, once for each link, in no particular order.
 pub fn LinkedHeap.targets(self, holder: Handle) -> List<Handle> fails HeapError {
   claim if @has(holder) { succeeds } else { fails :freed_object }
+  claim if succeeds {
+    every target: Handle { result.count_of(target) == @links_between(holder, target) }
+  }
 
-  @links.map_others(@id_of(holder), block.targets, id => @objects.handle_of(id))
+  @others(@id_of(holder), block.targets)
 }
 
 // What links to this object, once for each link, in no particular order.
 pub fn LinkedHeap.holders(self, target: Handle) -> List<Handle> fails HeapError {
   claim if @has(target) { succeeds } else { fails :freed_object }
+  claim if succeeds {
+    every holder: Handle { result.count_of(holder) == @links_between(holder, target) }
+  }
 
-  @links.map_others(@id_of(target), block.holders, id => @objects.handle_of(id))
+  claim if succeeds { @has_all(result) }
+
+  proof holders_mirror_targets(@links)
+  proof unfold @links.lists().are_mirrored()
+  @others(@id_of(target), block.holders)
 }
 
 // Frees every object that can't be reached from those in use, and drops its value.
 pub fn LinkedHeap.collect(edit self, in_use: [Handle]) -> ignorable Collection fails HeapError {
   claim if (old self).has_all(in_use) { succeeds } else { fails :freed_object }
   claim if fails { identical(self, old self) }
+  claim if succeeds { @is_collected(old self, in_use, result) }
+
+  // The waves examine no more links than ordinary marking, which follows each one that survives.
+  claim if succeeds { marker.examined_by(result.waves) <= @link_count() }
 
   @collect_by(in_use, cheaper_direction)
 }
@@ -137,12 +183,34 @@ pub fn LinkedHeap.collect_by(
 ) -> ignorable Collection fails HeapError {
   claim if (old self).has_all(in_use) { succeeds } else { fails :freed_object }
   claim if fails { identical(self, old self) }
+  claim if succeeds { @is_collected(old self, in_use, result) }
+  claim if succeeds {
+    every wave in result.waves { wave.direction == choose(wave.counts) }
+  }
 
-  roots = in_use.map(object => @id_of(object))
-  (marks, links_swept) = marker.mark_and_sweep(edit @links, roots, choose)
+  claim if succeeds and marker.follow_usual_rule(result.waves) {
+    marker.examined_by(result.waves) <= @link_count()
+  }
+
+  (marks, links_swept) = marker.mark_and_sweep(edit @links, @ids_of(in_use), choose)
   garbage = @objects.ids_outside(marks.marked)
-  freed = garbage.map(id => @objects.handle_of(id))
-  for id in garbage { @objects.free(id) }
+  freed = handles_of(@objects, garbage)
+  @objects.free_all(garbage)
+  proof {
+    reached_are_in_use(old self, in_use, marks.marked)
+    prove every id: Id { @objects.is_used(id) == marks.marked.holds(id) }
+    prove every object: Handle { @has(object) == (old self).reaches(in_use, object) }
+    prove every object: Handle {
+      freed.count_of(object) == Int((old self).has(object) and not @has(object))
+    }
+
+    prove every holder: Handle {
+      every target: Handle {
+        not @has(holder)
+          or @links_between(holder, target) == (old self).links_between(holder, target)
+      }
+    }
+  }
 
   Collection { freed, waves: marks.waves, links_swept }
 }
@@ -151,16 +219,129 @@ pub fn LinkedHeap.collect_by(
 pub fn LinkedHeap.mark(self, in_use: [Handle], choose: fn(Counts) -> Direction) -> Marking
     fails HeapError {
   claim if @has_all(in_use) { succeeds } else { fails :freed_object }
+  claim if succeeds {
+    every object: Handle { result.marked.has(object) == @reaches(in_use, object) }
+  }
 
-  marks = marker.mark(@links, in_use.map(object => @id_of(object)), choose)
-  marked = marks.marked.list().map(id => @objects.handle_of(id))
-  Marking { marked, waves: marks.waves }
+  claim if succeeds {
+    every wave in result.waves { wave.direction == choose(wave.counts) }
+  }
+
+  marks = marker.mark(@links, @ids_of(in_use), choose)
+  Marking { marked: handles_of(@objects, marks.marked.list()), waves: marks.waves }
 }
+
+fn LinkedHeap.id_of(self, object: Handle) -> Id fails HeapError {
+  @objects.id_of(object) else fail :freed_object
+}
+
+fn LinkedHeap.ids_of(self, objects: [Handle]) -> List<Id> fails HeapError {
+  claim if @has_all(objects) {
+    succeeds and result == slots_of(objects)
+  } else {
+    fails :freed_object
+  }
+
+  objects.map(object => @id_of(object))
+}
+
+fn handles_of<T: Owned>(objects: Slots<T>, ids: [Id]) -> List<Handle> {
+  claim objects.are_handles_of(result, ids) by { handles_are_counted(objects, result, ids) }
+
+  ids.map(id => objects.handle_of(id))
+}
+
+inline fn LinkedHeap.others(self, id: Id, side: block.Side) -> List<Handle> {
+  claim @objects.are_handles_of(result, @links.lists().of(id, side)) by {
+    handles_are_counted(@objects, result, @links.lists().of(id, side))
+  }
+
+  @links.map_others(id, side, other => @objects.handle_of(other))
+}
+
+// The words that the claims above use.
+
+// How many slots there may be for objects, and how many links in one list.
+spec fn LinkedHeap.limits(self) -> (Int, Int) { (@objects.limit, @links.last_position + 1) }
 
 spec fn LinkedHeap.has_all(self, objects: [Handle]) -> Bool {
   every object in objects { @has(object) }
 }
 
-fn LinkedHeap.id_of(self, object: Handle) -> Id fails HeapError {
-  @objects.id_of(object) else fail :freed_object
+spec fn LinkedHeap.was_freed(self, object: Handle) -> Bool { @objects.was_freed(object) }
+
+// Whether a handle finds just what it did, even if that's nothing.
+spec fn LinkedHeap.has_kept(self, before: LinkedHeap<T>, object: Handle) -> Bool {
+  @has(object) == before.has(object) and identical(@get(object), before.get(object))
+}
+
+// How many times one object links to another. That's what `targets` and `holders` both report.
+spec fn LinkedHeap.links_between(self, holder: Handle, target: Handle) -> Int {
+  if not (@has(holder) and @has(target)) { return 0 }
+
+  @links.lists().of(holder.slot(), block.targets).count_of(target.slot())
+}
+
+spec fn LinkedHeap.has_links_of(self, before: LinkedHeap<T>) -> Bool {
+  every holder: Handle {
+    every target: Handle {
+      @links_between(holder, target) == before.links_between(holder, target)
+    }
+  }
+}
+
+// Whether the only change is in the number of links from this holder to this target.
+spec fn LinkedHeap.differs_by(
+  self,
+  before: LinkedHeap<T>,
+  holder: Handle,
+  target: Handle,
+  change: Int,
+) -> Bool {
+  identical(@objects, before.objects) and every from: Handle {
+    every to: Handle {
+      @links_between(from, to)
+        == before.links_between(from, to) + if (from, to) == (holder, target) { change } else { 0 }
+    }
+  }
+}
+
+spec fn slots_of(objects: [Handle]) -> [Id] { objects.map(object => object.slot()) }
+
+// Whether a path of links leads to this object from one that's in use.
+spec fn LinkedHeap.reaches(self, in_use: [Handle], object: Handle) -> Bool {
+  @has(object) and @links.lists().reaches(slots_of(in_use), object.slot())
+}
+
+// Whether just what could be reached is left, with its values and links, and the report says so.
+spec fn LinkedHeap.is_collected(
+  self,
+  before: LinkedHeap<T>,
+  in_use: [Handle],
+  report: Collection,
+) -> Bool {
+  report.links_swept == before.link_count() - @link_count() and every object: Handle {
+    report.freed.count_of(object) == Int(before.has(object) and not @has(object))
+      and if before.reaches(in_use, object) {
+        @has_kept(before, object) and every target: Handle {
+          @links_between(object, target) == before.links_between(object, target)
+        }
+      } else {
+        not @has(object)
+      }
+  }
+}
+
+proof fn reached_are_in_use<T: Owned>(heap: LinkedHeap<T>, in_use: [Handle], marked: IdSet) {
+  spec all = heap.links.lists()
+
+  require heap.has_all(in_use),
+    every id: Id { marked.holds(id) == all.reaches(slots_of(in_use), id) }
+
+  claim all.stays_within(marked)
+    and every id: Id { not marked.holds(id) or heap.objects.is_used(id) }
+
+  holders_mirror_targets(heap.links)
+  lists.reached_is_root_or_held(all, slots_of(in_use))
+  lists.reached_stays_within(all, slots_of(in_use), marked)
 }

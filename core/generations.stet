@@ -16,24 +16,46 @@ pub type Generations {
   claim @small.size >= 1 and @small[0] == 1
   claim @is_other.size == (@small.size + 62) / 64
   claim every at in 1..@small.size { @small[at] < overflowed or at <= @large.size }
+  claim every id in 0..64 * @is_other.size {
+    has_bit(@is_other[id / 64], id % 64) or @small.get(id + 1) == 1
+  }
+
+// A slot's counter, or 0 if there's no such slot.
+pub spec fn Generations.at(self, id: Id) -> u32 {
+  if id >= @size() { return 0 }
+
+  if @small[id + 1] < overflowed { @small[id + 1] } else { @large.get(id) else 0 }
+}
 
 pub fn Generations.new() -> Generations { Generations {} }
 
-pub inline fn Generations.size(self) -> Int { @small.size - 1 }
+pub inline fn Generations.size(self) -> Size { @small.size - 1 }
 
 // This multiplies where it could branch, since a heap may mix the two kinds of slot at random.
 pub inline fn Generations.of(self, id: Id) -> u32 {
+  require id < @size()
+  claim result == @at(id)
+  claim never panics
+
   small = @small[(Int(id) + 1) * Int((@is_other[id / 64] >> (id % 64)) & 1)]
   if small < overflowed { small } else { @large[id] }
 }
 
 // Its counter starts at 0.
 pub fn Generations.add_slot(edit self) {
+  claim @size() == (old self).size() + 1 and every id: Id { @at(id) == (old self).at(id) }
+
   if @size() % 64 == 0 { @is_other.push(u64.max_value()) }
   @small.push(0)
 }
 
 pub inline fn Generations.set(edit self, id: Id, generation: u32) {
+  require id < @size()
+  claim @size() == (old self).size()
+  claim every other: Id {
+    @at(other) == if other == id { generation } else { (old self).at(other) }
+  }
+
   bit = u64(1) << (id % 64)
   @is_other[id / 64] = if generation == 1 {
     @is_other[id / 64] & ~bit

@@ -23,6 +23,10 @@ pub spec fn Lists.of(self, id: Int, side: Side) -> [Id] {
 
 pub spec fn Lists.size(self, id: Int, side: Side) -> Int { @of(id, side).size }
 
+pub spec fn Lists.is_unlinked(self, id: Int) -> Bool {
+  @size(id, targets) + @size(id, holders) == 0
+}
+
 pub spec fn Lists.link_count(self) -> Int {
   range_list(0, @id_count()).sum(id => @size(id, targets))
 }
@@ -81,11 +85,7 @@ pub spec fn Lists.stays_within(self, set: IdSet) -> Bool {
 // Whether the survivors have just the targets that they had, and the others have no links at all.
 pub spec fn Lists.is_swept(self, before: Lists, survivors: IdSet) -> Bool {
   every id: Id {
-    if survivors.holds(id) {
-      @of(id, targets) == before.of(id, targets)
-    } else {
-      @size(id, targets) + @size(id, holders) == 0
-    }
+    if survivors.holds(id) { @of(id, targets) == before.of(id, targets) } else { @is_unlinked(id) }
   }
 }
 

@@ -4,7 +4,9 @@ import ./id_set { IdSet, members_of }
 import ./packing { Id }
 
 // An id, and which of the objects that have had that id is meant.
-pub type Handle { id: Id, generation: u32 }
+pub type Handle { id: Id, generation: u32 } where generation % 2 == 1
+
+pub spec fn Handle.slot(self) -> Id { @id }
 
 pub Handle is Equal
 
@@ -25,16 +27,39 @@ pub type Slots<T: Owned> {
   pub readonly size: Size,
   pub readonly limit: SlotCount,
 }
-  claim @generations.size() == @values.size
+  claim @generations.size() == @values.size and @values.size <= @limit
+
+pub spec fn Slots.slot_count(self) -> Int { @values.size }
+
+pub spec fn Slots.is_used(self, id: Id) -> Bool { @generations.at(id) % 2 == 1 }
+
+// Whether this is the handle of an object that's still there.
+pub spec fn Slots.holds(self, handle: Handle) -> Bool {
+  @generations.at(handle.id) == handle.generation
+}
+
+// Whether it's the handle of an object that has been freed, and so will never find another.
+pub spec fn Slots.was_freed(self, handle: Handle) -> Bool {
+  @generations.at(handle.id) > handle.generation
+}
+
+pub spec fn Slots.is_full(self) -> Bool { @reusable.is_empty() and @values.size >= @limit }
+
+// Whether a handle means what it did: the same value, or the same lack of one.
+pub spec fn Slots.agrees_with(self, before: Slots<T>, handle: Handle) -> Bool {
+  @holds(handle) == before.holds(handle) and identical(@get(handle), before.get(handle))
+}
 
 // Tests pass a small `limit`, which they can reach.
 pub fn Slots.new(limit: SlotCount = max_slots) -> Slots<T> {
+  claim result.slot_count() == 0 and result.limit == limit
+
   Slots { generations: Generations(), values: [], reusable: [], size: 0, limit }
 }
 
 // Returns none if the handle's object has been freed.
 pub inline fn Slots.id_of(self, handle: Handle) -> Id? {
-  claim if @was_freed(handle) { result is none }
+  claim result == if @holds(handle) { handle.id } else { none }
 
   if handle.id < @generations.size() and @generations.of(handle.id) == handle.generation {
     handle.id
@@ -43,14 +68,34 @@ pub inline fn Slots.id_of(self, handle: Handle) -> Id? {
   }
 }
 
-fn Slots.is_in_use(self, id: Id) -> Bool { @generations.of(id) % 2 == 1 }
+fn Slots.is_in_use(self, id: Id) -> Bool {
+  id < @generations.size() and @generations.of(id) % 2 == 1
+}
 
 // The ids that are in use and aren't in the set, in order.
 pub fn Slots.ids_outside(self, set: IdSet) -> List<Id> {
+  claim every id: Id {
+    result.count_of(id) == Int(@is_used(id) and not set.holds(id))
+  }
+
   var ids = List<Id>()
-  for group in 0..set.group_count() {
-    for id in members_of(group, set.missing(group, @generations.size())) {
-      if @is_in_use(id) { ids.push(id) }
+  for group in 0..@values.size.ceil_div(64) {
+    invariant every id: Id {
+      ids.count_of(id) == Int(id < 64 * group and @is_used(id) and not set.holds(id))
+    }
+
+    for member in members_of(group, set.missing(group, @values.size)) {
+      invariant every id: Id {
+        not _rest.holds(id) or (id / 64 == group and not set.holds(id))
+      }
+
+      invariant every id: Id {
+        ids.count_of(id) == Int(
+          id < 64 * group + 64 and not _rest.holds(id) and @is_used(id) and not set.holds(id)
+        )
+      }
+
+      if @is_in_use(member) { ids.push(member) }
     }
   }
 
@@ -58,9 +103,30 @@ pub fn Slots.ids_outside(self, set: IdSet) -> List<Id> {
 }
 
 pub inline fn Slots.handle_of(self, id: Id) -> Handle {
-  require id < @generations.size() and @is_in_use(id)
+  require @is_in_use(id)
+  claim result.slot() == id and @holds(result)
 
   Handle { id, generation: @generations.of(id) }
+}
+
+// Whether these are the handles of just these ids' objects, each as many times.
+pub spec fn Slots.are_handles_of(self, handles: [Handle], ids: [Id]) -> Bool {
+  every handle: Handle {
+    handles.count_of(handle) == if @holds(handle) { ids.count_of(handle.id) } else { 0 }
+  }
+}
+
+pub proof fn handles_are_counted<T: Owned>(slots: Slots<T>, handles: [Handle], ids: [Id]) {
+  require handles.size == ids.size,
+    every at, handle in handles { handle.id == ids[at] and slots.holds(handle) }
+  decreases ids.size
+  claim slots.are_handles_of(handles, ids)
+
+  if ids.size > 0 {
+    last = ids.size - 1
+    prove handles == handles[..last] + [handles[last]] and ids == ids[..last] + [ids[last]]
+    handles_are_counted(slots, handles[..last], ids[..last])
+  }
 }
 
 pub fn Slots.get(self, handle: Handle) -> edit T? {
@@ -73,6 +139,14 @@ pub fn Slots.add(edit self, take value: T) -> Handle? {
   claim (result is none) == (old self).is_full()
   claim if result is none { identical(self, old self) }
   claim if result is some(handle) { identical(@get(handle), some(old value)) }
+  claim if result is some(handle) {
+    @holds(handle)
+      and not (old self).is_used(handle.id)
+      and @slot_count() == max((old self).slot_count(), handle.id + 1)
+      and (every id: Id { @is_used(id) == (id == handle.id or (old self).is_used(id)) })
+      and every other: Handle { other == handle or @agrees_with(old self, other) }
+  }
+
   claim every handle: Handle {
     if (old self).was_freed(handle) { @was_freed(handle) }
   }
@@ -92,17 +166,19 @@ pub fn Slots.add(edit self, take value: T) -> Handle? {
   @handle_of(id)
 }
 
-pub fn Slots.free(edit self, id: Id) {
-  require id < @generations.size() and @is_in_use(id)
+fn Slots.free(edit self, id: Id) {
+  require @is_in_use(id)
 
-  claim @was_freed((old self).handle_of(id))
+  claim @was_freed((old self).handle_of(id)) and @slot_count() == (old self).slot_count()
+  claim every other: Id {
+    @is_used(other) == (other != id and (old self).is_used(other))
+  }
+
   claim every handle: Handle {
     if (old self).was_freed(handle) { @was_freed(handle) }
   }
 
-  claim every other: Handle {
-    other.id == id or identical(@get(other), (old self).get(other))
-  }
+  claim every other: Handle { other.id == id or @agrees_with(old self, other) }
 
   if @generations.of(id) < final_generation { @reusable.push(id) }
   @generations.set(id, @generations.of(id) + 1)
@@ -110,8 +186,24 @@ pub fn Slots.free(edit self, id: Id) {
   @size -= 1
 }
 
-pub spec fn Slots.is_full(self) -> Bool { @reusable.is_empty() and @values.size >= @limit }
+// Frees each of these objects.
+pub fn Slots.free_all(edit self, ids: [Id]) {
+  claim @has_freed(old self, ids)
 
-spec fn Slots.was_freed(self, handle: Handle) -> Bool {
-  handle.id < @generations.size() and @generations.of(handle.id) > handle.generation
+  for done, id in ids {
+    invariant @has_freed(old self, ids[..done])
+
+    prove ids[..done + 1] == ids[..done] + [id]
+    @free(id)
+  }
+}
+
+pub spec fn Slots.has_freed(self, before: Slots<T>, ids: [Id]) -> Bool {
+  @slot_count() == before.slot_count()
+    and (every id: Id { @is_used(id) == (before.is_used(id) and not ids.has(id)) })
+    and every handle: Handle {
+      (ids.has(handle.id) or @agrees_with(before, handle))
+        and (@was_freed(handle)
+          or not (before.was_freed(handle) or (before.holds(handle) and ids.has(handle.id))))
+    }
 }

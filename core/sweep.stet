@@ -262,7 +262,6 @@ fn finish(
   freed: [Id],
   before: ProofOnly<Shards>,
 ) {
-  spec number = old shard.number
   proved require can_finish(shard, before, all_moves)
   claim is_finished(shard, old shard, before, all_moves, freed)
 

@@ -214,3 +214,31 @@ proof fn sweeping_lowers_count(store: Store, earlier: Store, id_count: IdCount, 
   lists_are_whole(store, [], id_count)
   lists.sweeping_changes_count(now, before, survivors)
 }
+
+pub proof fn unlinked_is_unmentioned(graph: Graph, id: Id) {
+  require graph.lists().is_unlinked(id)
+  claim every holder: Id { graph.lists().of(holder, targets).count_of(id) == 0 }
+
+  holders_mirror_targets(graph)
+  unfold graph.lists().are_mirrored()
+}
+
+pub proof fn losing_keeps_unlinked(
+  graph: Graph,
+  before: Graph,
+  holder: Id,
+  target: Id,
+  count: Int,
+) {
+  spec now = graph.lists()
+
+  require now.has_lost(before.lists(), holder, target, count), count >= 0
+
+  claim every id: Id { not before.lists().is_unlinked(id) or now.is_unlinked(id) } by {
+    holders_mirror_targets(graph)
+    lists.mirrored_both_ways(now)
+    unlinked_is_unmentioned(before, id)
+    prove now.size(id, targets) == 0 or now.of(id, targets).count_of(now.of(id, targets)[0]) > 0
+    prove now.size(id, holders) == 0 or now.of(now.of(id, holders)[0], targets).count_of(id) > 0
+  }
+}

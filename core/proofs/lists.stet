@@ -248,3 +248,13 @@ pub proof fn reached_stays_within(lists: Lists, roots: [Id], set: IdSet) {
     targets_are_reached(lists, roots, holder)
   }
 }
+
+pub proof fn reached_is_root_or_held(lists: Lists, roots: [Id]) {
+  require lists.are_mirrored()
+  claim every id: Id {
+    not lists.reaches(roots, id) or roots.has(id) or lists.size(id, holders) > 0
+  }
+
+  mirrored_both_ways(lists)
+  closed_set_has_all(lists, roots, id => roots.has(id) or lists.size(id, holders) > 0)
+}

@@ -130,16 +130,28 @@ spec fn is_at(place: End?, id: Id, position: Int) -> Bool {
   place is some(end) and end.other == id and end.twin == position
 }
 
+spec fn keeps_twin(
+  now: Shards,
+  side: Side,
+  near: End?,
+  far: End?,
+  id: Id,
+  list_side: Side,
+  position: Int,
+) -> Bool {
+  (own, other) = if list_side == side { (near, far) } else { (far, near) }
+  end = end_in(now, id, list_side, position)
+  is_at(own, id, position)
+    or (has_twin(now, id, list_side, position) and not is_at(other, end.other, end.twin))
+}
+
 // Whether every end has a twin, leaving out one place on this side and one on the other.
 spec fn are_twinned_but(now: Shards, side: Side, near: End?, far: End?) -> Bool {
   opaque
   (far is not some(orphan) or orphan.twin < size_in(now, orphan.other, 1 - side)) and every id: Id {
     every list_side: Side {
       every position in 0..size_in(now, id, list_side) {
-        (own, other) = if list_side == side { (near, far) } else { (far, near) }
-        end = end_in(now, id, list_side, position)
-        is_at(own, id, position)
-          or (has_twin(now, id, list_side, position) and not is_at(other, end.other, end.twin))
+        keeps_twin(now, side, near, far, id, list_side, position)
       }
     }
   }
@@ -185,24 +197,31 @@ spec fn has_lost_end(now: Shards, before: Shards, id: Id, side: Side, position: 
   }
 }
 
-// Whether a list's last end has moved to this place, and its twin has been told.
-spec fn is_one_removal(now: Shards, before: Shards, side: Side, place: End) -> Bool {
-  opaque
+// A list's last end moves to this place, and its twin is told.
+spec fn end_after_removal(
+  before: Shards,
+  side: Side,
+  place: End,
+  id: Id,
+  list_side: Side,
+  position: Int,
+) -> End {
   last = size_in(before, place.other, side) - 1
   moved = end_in(before, place.other, side, last)
+  if list_side == side and is_at(place, id, position) { return moved }
+  if list_side != side and place.twin != last and is_at(moved, id, position) { return place }
+  end_in(before, id, list_side, position)
+}
+
+spec fn is_one_removal(now: Shards, before: Shards, side: Side, place: End) -> Bool {
+  opaque
   every id: Id {
     every list_side: Side {
       size_in(now, id, list_side)
           == size_in(before, id, list_side) - Int(id == place.other and list_side == side)
         and every position in 0..size_in(now, id, list_side) {
           end_in(now, id, list_side, position)
-            == if list_side == side and is_at(place, id, position) {
-              moved
-            } else if list_side != side and place.twin != last and is_at(moved, id, position) {
-              place
-            } else {
-              end_in(before, id, list_side, position)
-            }
+            == end_after_removal(before, side, place, id, list_side, position)
         }
     }
   }
@@ -215,23 +234,66 @@ proof fn removing_keeps_twins(now: Shards, before: Shards, side: Side, place: En
   claim are_twinned_but(now, 1 - side, orphan, none)
   claim has_lost_end(now, before, place.other, side, place.twin)
 
+  prove every id: Id {
+    every list_side: Side {
+      every position in 0..size_in(now, id, list_side) {
+        keeps_twin(now, 1 - side, orphan, none, id, list_side, position)
+      }
+    }
+  } by {
+    removing_keeps_twin(now, before, side, place, orphan, id, list_side, position)
+  }
+
   last_end_has_twin(before, side, place, orphan)
   unfold is_one_removal(now, before, side, place)
-  unfold are_twinned_but(before, side, place, orphan)
-  prove every id: Id {
-    every position in 0..size_in(now, id, side) {
-      end = end_in(now, id, side, position)
-      has_twin(now, id, side, position) and not is_at(orphan, end.other, end.twin)
-    }
-  }
-
-  prove every id: Id {
-    every position in 0..size_in(now, id, 1 - side) {
-      is_at(orphan, id, position) or has_twin(now, id, 1 - side, position)
-    }
-  }
-
   unfold are_twinned_but(now, 1 - side, orphan, none)
+}
+
+proof fn removing_keeps_twin(
+  now: Shards,
+  before: Shards,
+  side: Side,
+  place: End,
+  orphan: End?,
+  id: Id,
+  list_side: Side,
+  position: Int,
+) {
+  require are_twinned_but(before, side, place, orphan),
+    place.twin < size_in(before, place.other, side)
+  require is_one_removal(now, before, side, place), 0 <= position < size_in(now, id, list_side)
+  claim keeps_twin(now, 1 - side, orphan, none, id, list_side, position) by {
+    cases list_side == side
+  }
+
+  last = size_in(before, place.other, side) - 1
+  end = end_in(now, id, list_side, position)
+  one_end_after_removal(now, before, side, place, id, list_side, position)
+  one_end_after_removal(now, before, side, place, end.other, 1 - list_side, end.twin)
+  prove keeps_twin(before, side, place, orphan, id, list_side, position)
+      and keeps_twin(before, side, place, orphan, place.other, side, last) by {
+    unfold are_twinned_but(before, side, place, orphan)
+  }
+}
+
+proof fn one_end_after_removal(
+  now: Shards,
+  before: Shards,
+  side: Side,
+  place: End,
+  id: Id,
+  list_side: Side,
+  position: Int,
+) {
+  require is_one_removal(now, before, side, place)
+  claim size_in(now, id, list_side)
+    == size_in(before, id, list_side) - Int(id == place.other and list_side == side)
+  claim if 0 <= position < size_in(now, id, list_side) {
+    end_in(now, id, list_side, position)
+      == end_after_removal(before, side, place, id, list_side, position)
+  }
+
+  unfold is_one_removal(now, before, side, place)
 }
 
 // Twins pair off a link's two ends, so two lists mention each other equally often.
