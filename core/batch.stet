@@ -7,7 +7,7 @@ import masks
 import parallel
 import ./block { Side, holders, targets }
 import ./id_set { bits_from }
-import ./packing { End, Id }
+import ./packing { Id, Slot }
 import ./shard {
   ListNumber, Shard, ShardNumber, count_in, index_of, list_number, shard_count, shard_of,
 }
@@ -18,6 +18,8 @@ part proofs/batch, proofs/placing
 // The most links that a batch can hold, since its ends are numbered by u16s.
 pub const max_capacity = 1 << 14
 pub type Capacity = Int where 1 <= it <= max_capacity
+
+type BoxSize = Int where 0 <= it <= 0xffff
 
 const no_end: u16 = 0xffff
 const bucket_bits = 14
@@ -34,11 +36,11 @@ pub type Batch {
   // A box for each pair of shards, in which the first tells the second its ends' positions.
   mail: List<u32> = [],
 }
-  where end_count % 2 == 0,
-    earlier.size % 2 == 0,
-    end_count <= earlier.size <= 2 * max_capacity,
-    owners.size == earlier.size.round_up(64),
+  where end_count <= earlier.size <= owners.size,
+    earlier.size <= 2 * max_capacity,
+    owners.size % 64 == 0,
     earlier.size == 0 or newest.size == 1 << bucket_bits
+  claim @end_count % 2 == 0
   claim are_chained(@ends(), @newest, @earlier)
 
 // The owner of each end, oldest first.
@@ -69,7 +71,7 @@ type Share {
   lists: List<ListNumber>,
   others: List<Id>,
   positions: List<u32>,
-  slots: List<Int>,
+  slots: List<Slot>,
   // Where each end's twin will leave its position, in the mail.
   inboxes: List<u32>,
   largest_position: u32 = 0,
@@ -116,7 +118,7 @@ pub inline fn Batch.size(self) -> Size { @end_count / 2 }
 
 pub inline fn Batch.is_empty(self) -> Bool { @end_count == 0 }
 
-pub inline fn Batch.has_room(self) -> Bool { @end_count < @earlier.size }
+pub inline fn Batch.has_room(self) -> Bool { @end_count + 2 <= @earlier.size }
 
 // The hash keeps an object's two lists side by side.
 inline fn bucket_of(id: Id, side: Side) -> Int {
@@ -145,17 +147,20 @@ pub inline fn Batch.add(edit self, holder: Id, target: Id) {
 pub inline fn Batch.others(self, id: Id, side: Side) -> List<Id> {
   claim result == @list(id, side)
 
-  var others = List<Id>(), end = @newest_end(id, side)
-  while end != no_end {
-    invariant @is_on_chain(end, id, side)
+  // A chain only leads to earlier ends, until `no_end`.
+  var others = List<Id>(), end = @newest_end(id, side), limit = @end_count
+  while end < limit {
+    invariant limit <= @end_count
+    invariant @is_on_chain(end, id, side) and after(end) <= limit
     invariant added_to(@ends(), id, side, after(end)) + others.reversed() == @list(id, side)
-    decreases after(end)
+    decreases limit
 
     spec later = others
     prove end ^ 1 == twin_of(end)
     proof unfold added_to(@ends(), id, side, after(end))
     if @owners[end] == id { others.push(@owners[end ^ 1]) }
     prove @owners[end] != id or others.reversed() == [@ends()[twin_of(end)]] + later.reversed()
+    limit = end
     end = @earlier_end(end, id, side)
   }
 
@@ -164,15 +169,18 @@ pub inline fn Batch.others(self, id: Id, side: Side) -> List<Id> {
 }
 
 pub inline fn Batch.count(self, id: Id, side: Side) -> Size {
+  claim result <= 2 * max_capacity
   claim result == @list(id, side).size
 
-  var count = 0, end = @newest_end(id, side)
-  while end != no_end {
-    invariant @is_on_chain(end, id, side) and 0 <= count <= @end_count - after(end)
+  var count = 0, end = @newest_end(id, side), limit = @end_count
+  while end < limit {
+    invariant 0 <= count <= @end_count - limit and limit >= 0
+    invariant @is_on_chain(end, id, side) and after(end) <= limit
     invariant added_to(@ends(), id, side, after(end)).size + count == @list(id, side).size
-    decreases after(end)
+    decreases limit
 
     count += Int(@owners[end] == id)
+    limit = end
     end = @earlier_end(end, id, side)
   }
 
@@ -196,7 +204,8 @@ inline fn Batch.newest_end(self, id: Id, side: Side) -> u16 {
 }
 
 inline fn Batch.earlier_end(self, end: u16, id: Id, side: Side) -> u16 {
-  proved require end != no_end and @is_on_chain(end, id, side)
+  require end < @end_count
+  proved require @is_on_chain(end, id, side)
   claim @is_on_chain(result, id, side) and after(result) <= end
   claim added_to(@ends(), id, side, after(result)) == added_to(@ends(), id, side, end) by {
     chain_skips_nothing(@ends(), id, side, after(result), end)
@@ -301,7 +310,7 @@ internal fn Batch.place_ends(edit self, edit shards: Shards) -> u32 {
 }
 
 // A box has room for every end, and keeps clear of the next one's cache lines.
-inline fn Batch.box_size(self) -> Size { @earlier.size + 80 }
+inline fn Batch.box_size(self) -> BoxSize { @earlier.size + 80 }
 
 inline fn Share.place(
   edit self,
@@ -309,10 +318,12 @@ inline fn Share.place(
   end_count: Size,
   edit shard: Shard,
   edit outboxes: [u32],
-  box_size: Size,
+  box_size: BoxSize,
 ) {
   spec ends = owners[..end_count]
-  require end_count <= min(owners.size, box_size), end_count <= 2 * max_capacity
+  require owners.size % 64 == 0,
+    end_count <= min(owners.size, box_size),
+    end_count <= 2 * max_capacity
   proved require shard.is_sound() and end_count % 2 == 0
   claim @is_placed(ends, old shard.number, shard, old shard)
   claim @has_posted(ends, old shard.number, old shard, outboxes, box_size)
@@ -342,15 +353,15 @@ simd fn select_ends(
   edit others: [Id],
 ) -> Size {
   spec ends = owners[..end_count]
-  require lists.size == others.size, end_count <= owners.size
+  require lists.size == others.size, end_count <= owners.size, owners.size % 64 == 0
   proved require end_count % 2 == 0
-  claim result <= lists.size
-    and result <= end_count
-    and are_picked(ends, shard, end_count, lists[..result], others[..result])
+  claim result <= lists.size and result <= end_count
+  claim are_picked(ends, shard, end_count, lists[..result], others[..result])
 
   var size: Size = 0, first: Size = 0
   while first < end_count {
-    invariant first % 64 == 0 and size <= lists.size and size <= min(first, end_count)
+    invariant first % 64 == 0
+    invariant size <= lists.size and size <= min(first, end_count)
     invariant are_picked(ends, shard, min(first, end_count), lists[..size], others[..size])
 
     owners.prefetch(first + 256)
@@ -425,11 +436,11 @@ simd fn post(
   positions: [u32],
   from: ShardNumber,
   edit outboxes: [u32],
-  box_size: Size,
+  box_size: BoxSize,
   edit inboxes: [u32],
 ) {
   require others.size == positions.size, others.size == inboxes.size
-  require others.size <= box_size <= 0xffff, outboxes.size == shard_count * box_size
+  require others.size <= box_size, outboxes.size == shard_count * box_size
   claim are_posted(others, positions, from, outboxes, box_size, inboxes, others.size)
 
   var sent: u64 = 0  // 16 bits for each shard, which keeps the counts in a register.

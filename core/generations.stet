@@ -12,9 +12,8 @@ pub type Generations {
   small: List<u8> = [1],
   // Has the counters whose bytes are `overflowed`.
   large: List<u32> = [],
-}
-  claim @small.size >= 1 and @small[0] == 1
-  claim @is_other.size == (@small.size + 62) / 64
+} where small.size >= 1, is_other.size == (small.size + 62) / 64
+  claim @small[0] == 1
   claim every at in 1..@small.size { @small[at] < overflowed or at <= @large.size }
   claim every id in 0..64 * @is_other.size {
     has_bit(@is_other[id / 64], id % 64) or @small.get(id + 1) == 1

@@ -257,7 +257,7 @@ fn Graph.store_pending(edit self) {
 
 // Whether more than one slot in so many is vacant. Compacting also visits every id, and a small
 // graph isn't worth the trouble, so those count as slots too.
-fn Graph.is_worth_compacting(self, one_in: Int) -> Bool {
+fn Graph.is_worth_compacting(self, one_in: u8) -> Bool {
   slots = @store.shards.sum(shard => shard.slot_count) + @id_count + @batch_size
   @store.shards.sum(shard => shard.vacant_slots) * one_in > slots
 }

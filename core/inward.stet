@@ -487,7 +487,7 @@ inline fn try_stored_holders(
     goal.lists().of(id, holders)[position] == holding.end_at(position).other
   }
 
-  outcome = try_search(holding, marked, first, groups[..search.group + 1], id)
+  outcome = try_search(holding, marked, first, groups[..=Int(search.group)], id)
   edit group = groups[search.group]
   match outcome {
     :found(position) => {

@@ -7,6 +7,9 @@ pub type Id = u32
 // that object's list.
 pub data End { other: Id, twin: u32 }
 
+// Where an end is, counting in ends. The range only keeps its offset in bytes from overflowing.
+pub type Slot = Int where -(1 << 58) <= it <= 1 << 58
+
 type Width = Int where 4 <= it <= 8
 type Bits = Int where 0 <= it <= 32
 
@@ -54,7 +57,7 @@ pub inline fn Packing.load_other(self, bytes: [u8], at: Int) -> Id {
 
 pub inline fn Packing.load(self, bytes: [u8], at: Int) -> End { @unpacked(bytes.load_le64(at)) }
 
-pub inline fn Packing.end(self, bytes: [u8], slot: Int) -> End {
+pub inline fn Packing.end(self, bytes: [u8], slot: Slot) -> End {
   claim result == @end_in(bytes, slot) by { unfold @end_in(bytes, slot) }
 
   @load(bytes, slot * @width)
@@ -87,7 +90,7 @@ proof fn mask_keeps(number: u32, mask: u32, bits: Bits) {
 }
 
 // Two stores that overlap cover any width, without reading or touching the next end.
-pub inline fn Packing.store(self, edit bytes: [u8], slot: Int, end: End) {
+pub inline fn Packing.store(self, edit bytes: [u8], slot: Slot, end: End) {
   require @fits(end)
   claim bytes.size == old bytes.size
   claim every byte in 0..slot * @width { bytes[byte] == (old bytes)[byte] }

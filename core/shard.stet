@@ -2,7 +2,7 @@
 import bitset { BitSet }
 import ./block { Block, Class, Side, capacity_of, class_for, holders, targets }
 import ./gaps { Gaps, Vacancies, closing_keeps_order }
-import ./packing { End, Id, Packing, only_own_bytes_matter }
+import ./packing { End, Id, Packing, Slot, only_own_bytes_matter }
 
 part proofs/shard
 
@@ -15,7 +15,7 @@ pub inline fn shard_of(id: Id) -> ShardNumber { Int((id >> 6) % shard_count) }
 // An id's position among those of its shard.
 pub inline fn index_of(id: Id) -> u32 { id / (64 * shard_count) * 64 + id % 64 }
 
-pub fn id_at(shard: Int, index: Int) -> Id {
+pub fn id_at(shard: ShardNumber, index: Size) -> Id {
   u32((index / 64 * shard_count + shard) * 64 + index % 64)
 }
 
@@ -48,7 +48,7 @@ pub type Shard {
   vacant: List<List<Size>> = [],
   // Keeps two threads' shards out of the same cache line.
   padding: [u64; 16] = [0; 16],
-} where first_holders.size == blocks.size
+} where first_holders.size == blocks.size, vacant.size <= 256
 
 pub spec fn Shard.id_count(self) -> Int { @blocks.size }
 
@@ -206,7 +206,7 @@ internal inline fn Shard.set_twin(edit self, id: Id, side: Side, position: u32, 
   @set_end(id, side, position, end)
 }
 
-inline fn Shard.write(edit self, slot: Int, end: End) {
+inline fn Shard.write(edit self, slot: Slot, end: End) {
   proved require @has_bytes() and 0 <= slot < @slot_count
   claim @bytes.size == old @bytes.size
   claim every other in 0..@slot_count {
@@ -216,13 +216,16 @@ inline fn Shard.write(edit self, slot: Int, end: End) {
   @packing.store(edit @bytes, slot, end)
 }
 
+type Offset = Int where -(1 << 60) <= it <= 1 << 60
+type Step = Int where -8 <= it <= 8
+
 // One list, for reading.
 pub type Ends {
   pub readonly size: Size,
   bytes: [u8],
   packing: Packing,
-  first: Int,
-  step: Int,
+  first: Offset,
+  step: Step,
   first_slot: ProofOnly<Int>,
   side: ProofOnly<Side>,
 }
@@ -315,12 +318,12 @@ pub inline fn Ends.find_where(self, test: fn(Id) -> Bool, from: Size = 0) -> Siz
 }
 
 // Asks for the cache line that has this position.
-pub inline fn Ends.prefetch(self, position: Int) { @bytes.prefetch(@first + position * @step) }
+pub inline fn Ends.prefetch(self, position: Slot) { @bytes.prefetch(@first + position * @step) }
 
 // Asks for a list's first few cache lines, of about 12 ends each. If it has more, the processor
 // notices by itself.
-pub inline fn Ends.prefetch_start(self, lines: Int) {
-  for line in 0..lines { @prefetch(min(12 * line, @size - 1)) }
+pub inline fn Ends.prefetch_start(self, lines: u8) {
+  for line in 0..Int(lines) { @prefetch(min(12 * line, @size - 1)) }
 }
 
 pub inline fn Shard.prefetch_block(self, id: Id) { @blocks.prefetch(index_of(id)) }
@@ -387,7 +390,7 @@ internal simd fn Shard.lengthen_all(
   lists: [ListNumber],
   others: [Id],
   edit positions: [u32],
-  edit slots: [Int],
+  edit slots: [Slot],
 ) -> u32 {
   spec before = old self
   require lists.size == others.size, lists.size == positions.size, lists.size == slots.size
@@ -426,7 +429,7 @@ inline fn lengthen_blocks(
   edit blocks: [Block],
   lists: [ListNumber],
   edit positions: [u32],
-  edit too_small: [Int],
+  edit too_small: [Slot],
 ) -> (u32, Size) {
   require lists.size == positions.size, lists.size == too_small.size
   claim result.1 <= lists.size
@@ -487,7 +490,7 @@ inline fn Shard.prefetch_slots(self, block: Block) {
 // Writes the ends that `lengthen_all` made room for, given the shard as it was before that.
 internal inline fn Shard.write_all(
   edit self,
-  slots: [Int],
+  slots: [Slot],
   others: [Id],
   twin_for: fn(Size) -> u32,
   before: ProofOnly<Shard>,
@@ -511,7 +514,7 @@ internal inline fn Shard.write_all(
       packing.end_in(bytes, slots[done]) == End { other: others[done], twin: twin_for(done) }
     }
 
-    invariant every other: Int {
+    invariant every other: Slot {
       slots.has(other) or packing.end_in(bytes, other) == (old self).end_in(other)
     }
 

@@ -26,8 +26,7 @@ pub type Slots<T: Owned> {
   reusable: List<Id>,
   pub readonly size: Size,
   pub readonly limit: SlotCount,
-}
-  claim @generations.size() == @values.size and @values.size <= @limit
+} where generations.size() == values.size, values.size <= limit
 
 pub spec fn Slots.slot_count(self) -> Int { @values.size }
 
@@ -59,6 +58,7 @@ pub fn Slots.new(limit: SlotCount = max_slots) -> Slots<T> {
 
 // Returns none if the handle's object has been freed.
 pub inline fn Slots.id_of(self, handle: Handle) -> Id? {
+  claim if result is some(id) { id < @values.size }
   claim result == if @holds(handle) { handle.id } else { none }
 
   if handle.id < @generations.size() and @generations.of(handle.id) == handle.generation {
@@ -167,7 +167,7 @@ pub fn Slots.add(edit self, take value: T) -> Handle? {
 }
 
 fn Slots.free(edit self, id: Id) {
-  require @is_in_use(id)
+  require id < @values.size and @is_in_use(id)
 
   claim @was_freed((old self).handle_of(id)) and @slot_count() == (old self).slot_count()
   claim every other: Id {

@@ -23,7 +23,6 @@ spec fn vacant_size(class: Int) -> Int {
 pub spec fn Shard.is_laid_out(self) -> Bool {
   @has_bytes()
     and @slot_count % 2 == 0
-    and @vacant.size <= 256
     and (every block in @blocks { @has_slots(block.start(), block.capacity()) })
     and (every index, block in @blocks {
       every other in 0..index {
@@ -294,7 +293,7 @@ proof fn writing_makes_sound(
   require identical(shard, Shard { ..ready, bytes: shard.bytes }),
     shard.bytes.size == ready.bytes.size
   require every at, slot in slots { shard.end_in(slot).other == others[at] }
-  require every slot: Int { slots.has(slot) or shard.end_in(slot) == ready.end_in(slot) }
+  require every slot: Slot { slots.has(slot) or shard.end_in(slot) == ready.end_in(slot) }
   claim shard.is_sound() and shard.is_lengthened(before, lists)
   claim every at, list in lists {
     at < slots.size
