@@ -198,6 +198,11 @@ pub fn LinkedHeap.collect_by(
   @objects.free_all(garbage)
   proof {
     reached_are_in_use(old self, in_use, marks.marked)
+    lists.roots_are_reached((old @links).lists(), slots_of(in_use))
+    prove every at, object in in_use {
+      slots_of(in_use)[at] == object.slot() and marks.marked.holds(object.slot())
+    }
+
     prove every id: Id { @objects.is_used(id) == marks.marked.holds(id) }
     prove every object: Handle { @has(object) == (old self).reaches(in_use, object) }
     prove every object: Handle {
@@ -320,16 +325,18 @@ spec fn LinkedHeap.is_collected(
   in_use: [Handle],
   report: Collection,
 ) -> Bool {
-  report.links_swept == before.link_count() - @link_count() and every object: Handle {
-    report.freed.count_of(object) == Int(before.has(object) and not @has(object))
-      and if before.reaches(in_use, object) {
-        @has_kept(before, object) and every target: Handle {
-          @links_between(object, target) == before.links_between(object, target)
+  @has_all(in_use)
+    and report.links_swept == before.link_count() - @link_count()
+    and every object: Handle {
+      report.freed.count_of(object) == Int(before.has(object) and not @has(object))
+        and if before.reaches(in_use, object) {
+          @has_kept(before, object) and every target: Handle {
+            @links_between(object, target) == before.links_between(object, target)
+          }
+        } else {
+          not @has(object)
         }
-      } else {
-        not @has(object)
-      }
-  }
+    }
 }
 
 proof fn reached_are_in_use<T: Owned>(heap: LinkedHeap<T>, in_use: [Handle], marked: IdSet) {

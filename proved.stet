@@ -1,0 +1,59 @@
+// Rules about several calls, or about any choice of directions, in the package's public terms.
+//
+// A function that takes a closure is only proved for the closures that it's given. So these pass
+// one that reads each wave's direction from a list, which covers every mixture.
+import ./wavemark { Direction, Handle, LinkedHeap }
+
+// Once the list runs out, waves go outward.
+fn next_of(directions: [Direction], edit wave: Size) -> Direction {
+  wave += 1
+  directions.get(wave - 1) else :outward
+}
+
+pub fn any_two_mixtures_mark_the_same(
+  heap: LinkedHeap<Int>,
+  in_use: [Handle],
+  one: [Direction],
+  other: [Direction],
+  object: Handle,
+) -> Bool {
+  claim if succeeds { result }
+
+  var wave: Size = 0, other_wave: Size = 0
+  marking = heap.mark(in_use, _ => next_of(one, edit wave))
+  other_marking = heap.mark(in_use, _ => next_of(other, edit other_wave))
+  marking.marked.has(object) == other_marking.marked.has(object)
+}
+
+// The harm that a collector must never do is to free something that its user can still get to. This
+// says so without the marker's idea of a path: what's in use survives, and so does anything that a
+// survivor linked to.
+pub fn nothing_in_reach_is_freed(
+  edit heap: LinkedHeap<Int>,
+  in_use: [Handle],
+  directions: [Direction],
+  holder: Handle,
+  target: Handle,
+) -> Bool {
+  claim if succeeds { result }
+
+  was_linked = heap.targets(holder).has(target)
+  var wave: Size = 0
+  heap.collect_by(in_use, _ => next_of(directions, edit wave))
+  in_use.all(object => heap.has(object))
+    and (not (was_linked and heap.has(holder)) or heap.has(target))
+}
+
+pub fn no_survivor_has_a_freed_holder(
+  edit heap: LinkedHeap<Int>,
+  in_use: [Handle],
+  directions: [Direction],
+  survivor: Handle,
+  holder: Handle,
+) -> Bool {
+  claim if succeeds { result }
+
+  var wave: Size = 0
+  report = heap.collect_by(in_use, _ => next_of(directions, edit wave))
+  not (report.freed.has(holder) and heap.holders(survivor).has(holder))
+}
