@@ -158,7 +158,6 @@ pub fn LinkedHeap.holders(self, target: Handle) -> List<Handle> fails HeapError 
   claim if succeeds { @has_all(result) }
 
   proof holders_mirror_targets(@links)
-  proof unfold @links.lists().are_mirrored()
   @others(@id_of(target), block.holders)
 }
 
@@ -208,13 +207,6 @@ pub fn LinkedHeap.collect_by(
     prove every object: Handle {
       freed.count_of(object) == Int((old self).has(object) and not @has(object))
     }
-
-    prove every holder: Handle {
-      every target: Handle {
-        not @has(holder)
-          or @links_between(holder, target) == (old self).links_between(holder, target)
-      }
-    }
   }
 
   Collection { freed, waves: marks.waves, links_swept }
@@ -251,7 +243,7 @@ fn LinkedHeap.ids_of(self, objects: [Handle]) -> List<Id> fails HeapError {
 }
 
 fn handles_of<T: Owned>(objects: Slots<T>, ids: [Id]) -> List<Handle> {
-  claim objects.are_handles_of(result, ids) by { handles_are_counted(objects, result, ids) }
+  claim objects.are_handles_of(result, ids)
 
   ids.map(id => objects.handle_of(id))
 }

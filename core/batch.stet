@@ -150,16 +150,12 @@ pub inline fn Batch.others(self, id: Id, side: Side) -> List<Id> {
   // A chain only leads to earlier ends, until `no_end`.
   var others = List<Id>(), end = @newest_end(id, side), limit = @end_count
   while end < limit {
-    invariant limit <= @end_count
     invariant @is_on_chain(end, id, side) and after(end) <= limit
     invariant added_to(@ends(), id, side, after(end)) + others.reversed() == @list(id, side)
     decreases limit
 
-    spec later = others
     prove end ^ 1 == twin_of(end)
-    proof unfold added_to(@ends(), id, side, after(end))
     if @owners[end] == id { others.push(@owners[end ^ 1]) }
-    prove @owners[end] != id or others.reversed() == [@ends()[twin_of(end)]] + later.reversed()
     limit = end
     end = @earlier_end(end, id, side)
   }
@@ -230,7 +226,6 @@ pub fn Batch.clear(edit self) {
     @newest.fill(no_end)
   } else {
     for end, owner in @owners[..@end_count] {
-      invariant @newest.size == old @newest.size
       invariant every bucket, newest in @newest {
         newest == no_end or (newest == (old @newest)[bucket] and newest >= end)
       }
@@ -283,7 +278,6 @@ internal fn Batch.place_ends(edit self, edit shards: Shards) -> u32 {
   edit shares = @shares[..]
   edit mail = @mail[..]
   parallel.each_index(shard_count, number => {
-    invariant shares.size == shard_count and mail.size == old @mail.size
     invariant every later in number..shard_count { identical(shards[later], (old shards)[later]) }
     invariant every done in 0..number {
       shares[done].is_placed(ends, done, shards[done], (old shards)[done])
@@ -301,8 +295,6 @@ internal fn Batch.place_ends(edit self, edit shards: Shards) -> u32 {
     shares[number].place(owners, end_count, edit shards[number], edit outboxes, box_size)
     prove every done in 0..number {
       outboxes_of(mail, done, box_size) == outboxes_of(earlier_mail, done, box_size)
-    } by {
-      cases number, done
     }
   })
 
@@ -339,7 +331,6 @@ inline fn Share.place(
   )
   post(@others[..size], @positions[..size], number, edit outboxes, box_size, edit @inboxes[..size])
   proof {
-    unfold @is_placed(ends, number, shard, old shard)
     posting_covers_ends(self, ends, number, old shard, outboxes, box_size)
   }
 }
@@ -361,7 +352,6 @@ simd fn select_ends(
   var size: Size = 0, first: Size = 0
   while first < end_count {
     invariant first % 64 == 0
-    invariant size <= lists.size and size <= min(first, end_count)
     invariant are_picked(ends, shard, min(first, end_count), lists[..size], others[..size])
 
     owners.prefetch(first + 256)
@@ -385,42 +375,16 @@ simd fn select_ends(
       invariant are_picked(ends, shard, first + next, lists[..size], others[..size])
 
       at = masks.first_set_bit(mask)
-      prove is_in_shard(ends, first + at, shard) and at >= next
-      prove every end in first + next..first + at {
-        not has_bit(mask, end - first) and not is_in_shard(ends, end, shard)
-      }
 
       proof picking_skips(ends, shard, first + next, first + at, lists[..size], others[..size])
-      spec (picked_lists, picked_others) = (lists[..size], others[..size])
       prove first + (at ^ 1) == twin_of(first + at)
       lists[size] = list_number(group[at], at % 2)
       others[size] = group[at ^ 1]
       size += 1
-      proof picking_grows(
-        ends,
-        shard,
-        first + at,
-        picked_lists,
-        picked_others,
-        lists[..size],
-        others[..size],
-      )
       mask = masks.clear_first_set_bit(mask)
       spec next = at + 1
     }
 
-    prove every end in first + next..min(first + 64, end_count) {
-      not has_bit(mask, end - first) and not is_in_shard(ends, end, shard)
-    }
-
-    proof picking_skips(
-      ends,
-      shard,
-      first + next,
-      min(first + 64, end_count),
-      lists[..size],
-      others[..size],
-    )
     first += 64
   }
 
@@ -450,28 +414,17 @@ simd fn post(
         + (sent_to(others, 1, at) << 16)
         + (sent_to(others, 2, at) << 32)
         + (sent_to(others, 3, at) << 48)
-    invariant outboxes.size == shard_count * box_size and inboxes.size == others.size
-    invariant are_posted(others, positions, from, outboxes, box_size, inboxes, at)
 
     to = shard_of(other)
     count = Int(u16.wrap(sent >> (16 * to)))
-    prove count == sent_to(others, to, at) by { cases to }
     prove every done in 0..at { outbox_for(others, done, box_size) != to * box_size + count } by {
       sending_rises(others, done, at)
-      cases to, shard_of(others[done])
     }
 
     sent += u64(1) << (16 * to)
     outboxes[to * box_size + count] = positions[at]
     prove count ^ Int(to == from) == if to == from { twin_of(count) } else { count }
     inboxes[at] = u32((to * shard_count + from) * box_size + (count ^ Int(to == from)))
-    prove sent
-        == sent_to(others, 0, at + 1)
-          + (sent_to(others, 1, at + 1) << 16)
-          + (sent_to(others, 2, at + 1) << 32)
-          + (sent_to(others, 3, at + 1) << 48) by {
-      cases to
-    }
   }
 }
 
@@ -482,11 +435,6 @@ internal fn Batch.write_ends(self, edit shards: Shards, before: ProofOnly<Shards
   claim have_stored(shards, before, @ends())
 
   parallel.each_index(shard_count, number => {
-    invariant every later in number..shard_count { identical(shards[later], (old shards)[later]) }
-    invariant every done in 0..number {
-      @shares[done].is_written(@mail, shards[done], before[done])
-    }
-
     proof unfold @shares[number].is_placed(@ends(), number, shards[number], before[number])
     @shares[number].write(@mail, edit shards[number], shard_in(before, number))
   })
@@ -496,7 +444,7 @@ internal fn Batch.write_ends(self, edit shards: Shards, before: ProofOnly<Shards
 
 simd fn Share.write(self, mail: [u32], edit shard: Shard, before: ProofOnly<Shard>) {
   proved require shard.is_ready(before, @lists[..@size], @others[..@size], @slots[..@size])
-  claim @is_written(mail, shard, before) by { unfold @is_written(mail, shard, before) }
+  claim @is_written(mail, shard, before)
 
   (others, inboxes) = (@others[..@size], @inboxes[..@size])
   shard.write_all(

@@ -28,11 +28,6 @@ pub fn Vacancies.add(edit self, start: Size, end: Size) {
   }
 
   for number in start / 128..end.ceil_div(128) {
-    invariant every slot: Size {
-      @holds(slot)
-        == ((old self).holds(slot) or (slot / 128 < number and start / 2 <= slot / 2 < end / 2))
-    }
-
     @words[number] |= bits_from(start / 2 - 64 * number) & ~bits_from(end / 2 - 64 * number)
   }
 }
@@ -45,8 +40,6 @@ pub inline fn Vacancies.next(self, from: Size, is_vacant: Bool, limit: Size) -> 
 
   flip = if is_vacant { 0 } else { u64.max_value() }
   for number in from / 128..limit.ceil_div(128) {
-    invariant every slot in from..128 * number { @holds(slot) != is_vacant }
-
     wanted = (@words[number] ^ flip) & bits_from(from / 2 - 64 * number)
     prove every bit in 0..64 {
       has_bit(wanted, bit)
@@ -75,7 +68,6 @@ pub fn Gaps.new(take vacancies: Vacancies) -> Gaps {
   before.reserve(vacancies.words.size)
   for number, word in vacancies.words {
     invariant before.size == number and vacancies.closed(128 * number) == 128 * number - 2 * total
-    invariant every at, count in before { vacancies.closed(128 * at) == 128 * at - 2 * count }
 
     proof bits_are_counted(vacancies, number, 64)
     before.push(total)
@@ -104,16 +96,13 @@ proof fn bits_are_counted(vacancies: Vacancies, number: Int, bits: Int) {
   if bits > 0 {
     bits_are_counted(vacancies, number, bits - 1)
     one_more_bit(vacancies.words[number], bits - 1)
-    unfold vacancies.closed(128 * number + 2 * bits) 2
   }
 }
 
 proof fn one_more_bit(word: u64, bit: Int) {
   require 0 <= bit < 64
   claim (word & ~bits_from(bit + 1)).count_ones()
-      == (word & ~bits_from(bit)).count_ones() + Int(has_bit(word, bit)) by {
-    cases bit
-  }
+    == (word & ~bits_from(bit)).count_ones() + Int(has_bit(word, bit))
 }
 
 // Slots stay in order, and a run that has no vacant slot stays together.

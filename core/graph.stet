@@ -31,7 +31,7 @@ pub spec fn Graph.lists(self) -> Lists { lists_of(@store, @pending.ends(), @id_c
 
 // An object's holders are exactly the objects that link to it, once for each link.
 pub proof fn holders_mirror_targets(graph: Graph) {
-  claim graph.lists().are_mirrored() by { unfold graph.lists().are_mirrored() }
+  claim graph.lists().are_mirrored()
 
   lists_are_whole(graph.store, graph.pending.ends(), graph.id_count)
   prove every holder: Id {
@@ -64,14 +64,12 @@ pub fn Graph.include(edit self, id: Id) {
     invariant @store.is_sound()
       and has_ids_below(@store, @id_count)
       and @store.has_lists_of(old @store)
-    invariant old @id_count <= @id_count <= max(old @id_count, Int(id) + 1)
 
     @store.add(u32(@id_count))
     @id_count += 1
   }
 
   proof {
-    unfold is_sound(@store, @pending.ends(), @id_count)
     lists_are_whole(@store, @pending.ends(), @id_count)
     lists.same_links_have_same_count(
       lists_of(@store, @pending.ends(), @id_count),
@@ -95,7 +93,6 @@ pub inline fn Graph.ends(self, id: Id, side: Side) -> Ends {
 
   proof lists_are_whole(@store, @pending.ends(), @id_count)
   ends = @store.ends(id, side)
-  prove ends.others() == @store.list(id, side)
   ends
 }
 
@@ -112,7 +109,6 @@ pub inline fn Graph.first_holders_of(self, group: GroupNumber) -> [Id] {
     first == 64 * group + at or @lists().of(64 * group + at, holders).first() == first
   } by {
     id = u32(64 * group + at)
-    prove shard_of(id) == shard_of(first_id) and index_of(id) == index_of(first_id) + at
     prove if size_in(@store.shards, id, holders) == 0 {
       first == id
     } else {
@@ -209,15 +205,12 @@ fn Graph.link_unbatched(edit self, holder: Id, target: Id) -> Bool {
     return false
   }
 
-  proof lists_are_whole(@store, @pending.ends(), @id_count)
   @store.link(holder, target, @is_worth_threads(@link_count))
   @link_count += 1
   proof storing_adds_link(@store, old @store, @id_count, holder, target)
-  prove @pending.ends() == []
 
   // A smaller graph is mostly in the cache, and would take less memory than the batch.
   if @link_count >= 16 * @batch_size and @can_store_any_batch() { @pending = Batch(@batch_size) }
-  prove @pending.ends() == []
   true
 }
 
@@ -237,7 +230,6 @@ fn Graph.store_pending(edit self) {
   spec ends = (old @pending).ends()
   claim @pending.is_empty() and @lists() == (old self).lists()
 
-  proof lists_are_whole(@store, ends, @id_count)
   use_threads = @is_worth_threads(@link_count)
   if @is_worth_threads(@pending.size()) {
     @store.link_all(edit @pending, use_threads)
@@ -246,7 +238,6 @@ fn Graph.store_pending(edit self) {
   }
 
   @pending.clear()
-  prove @pending.ends() == []
   proof same_links_give_same_lists(@store, [], old @store, ends, @id_count)
   if not @can_store_any_batch() { @pending = Batch.unused() }
   prove @pending.ends() == []
@@ -265,7 +256,6 @@ fn Graph.is_worth_compacting(self, one_in: u8) -> Bool {
 fn Graph.compact(edit self, use_threads: Bool, give_back: Bool = false) {
   claim @lists() == (old self).lists()
 
-  proof lists_are_whole(@store, @pending.ends(), @id_count)
   @store.compact(use_threads)
   if give_back { @store.shrink() }
   proof same_links_give_same_lists(@store, @pending.ends(), old @store, @pending.ends(), @id_count)
@@ -273,7 +263,6 @@ fn Graph.compact(edit self, use_threads: Bool, give_back: Bool = false) {
 
 // Makes sure that an end can hold this position. Tests call it, as if a list had got very long.
 pub fn Graph.allow_position(edit self, position: u32) {
-  proof lists_are_whole(@store, @pending.ends(), @id_count)
   @store.allow_position(position, @is_worth_threads(@link_count))
   proof repacking_keeps_all(@store.shards, old @store.shards)
   proof same_links_give_same_lists(@store, @pending.ends(), old @store, @pending.ends(), @id_count)
@@ -296,7 +285,6 @@ pub fn Graph.unlink(edit self, holder: Id, target: Id) -> Bool {
   was_linked = @store.unlink(holder, target)
   @link_count -= Int(was_linked)
   proof {
-    unfold is_sound(@store, @pending.ends(), @id_count)
     lists_are_whole(@store, @pending.ends(), @id_count)
     lists.one_list_changes_count(lists_of(@store, @pending.ends(), @id_count), before, holder)
   }
@@ -316,7 +304,6 @@ internal fn Graph.sweep(edit self, survivors: IdSet) -> Int {
   @settle()
   freed = @linked_outside(survivors)
   spec stored = @store
-  prove @pending.ends() == []
   proof freed_can_be_swept(@store, @id_count, freed, survivors)
   examined = @store.sweep(freed, survivors, @is_worth_threads(freed.size))
   @link_count -= examined
@@ -332,7 +319,6 @@ fn Graph.linked_outside(self, set: IdSet) -> List<Id> {
     result.count_of(id) == Int(not set.holds(id) and has_block(@store, id))
   }
 
-  proof lists_are_whole(@store, @pending.ends(), @id_count)
   var ids = List<Id>()
   for group in 0..@id_count.ceil_div(64) {
     invariant every id: Id {

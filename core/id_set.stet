@@ -100,8 +100,6 @@ pub fn IdSet.list(self) -> List<Id> {
 
   var ids = List<Id>()
   for group, members in @words {
-    invariant every id: Id { ids.has(id) == (id < 64 * group and @holds(id)) }
-
     for member in members_of(group, members) {
       invariant every id: Id {
         (ids.has(id) or _rest.holds(id)) == (id < 64 * group + 64 and @holds(id))
@@ -146,7 +144,6 @@ pub proof fn members_are_counted(group: GroupNumber, members: u64) {
     member_list(group, members).count_of(id) == Int(is_member(group, members, id))
   }
 
-  unfold member_list(group, members)
   if members != 0 {
     members_are_counted(group, masks.clear_first_set_bit(members))
     prove masks.clear_first_set_bit(members).count_ones() == members.count_ones() - 1
@@ -166,7 +163,6 @@ pub Members is Iterator {
 
     claim if result is none { @left == 0 }
 
-    proof unfold member_list(@group, @left)
     if @left == 0 { return none }
 
     id = u32(64 * @group + masks.first_set_bit(@left))

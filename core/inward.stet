@@ -52,7 +52,6 @@ internal fn Candidates.new(graph: Graph, marked: IdSet) -> Candidates {
   }
 
   candidates = Candidates { groups }
-  proof unfold candidates.suit(graph.lists(), marked)
   candidates
 }
 
@@ -64,9 +63,6 @@ internal fn Candidates.newly_marked(self) -> List<Id> {
 
   var ids = List<Id>()
   for at, group in @groups {
-    invariant ids == marked_list(@groups[..at])
-
-    prove @groups[..at + 1] == @groups[..at] + [group]
     for id in members_of(group.number, group.newly_marked) {
       invariant ids + _rest.remaining()
         == marked_list(@groups[..at]) + member_list(group.number, group.newly_marked)
@@ -155,19 +151,18 @@ internal fn Candidates.wave(
   spec fresh = self
   goal: ProofOnly<Goal> = proof_only(Goal { graph, roots, before })
   var tally = Tally {}, start: Size = 0
-  proof nothing_is_searched(@groups[..0], tally, goal)
   part_size = graph.batch_size.ceil_div(512)
   while start < @groups.size {
+    // Each object of the windows so far has been found or left, and just those found are marked.
+    invariant are_searched(@groups[..start], fresh.groups[..start], tally, [], goal)
+      and marked.has_added(before, tally.found)
     invariant @groups.size == fresh.groups.size
       and start <= @groups.size
       and @groups[start..] == fresh.groups[start..]
-    invariant are_searched(@groups[..start], fresh.groups[..start], tally, [], goal)
-      and marked.has_added(before, tally.found)
 
     end = min(start + part_size * parts_per_window, @groups.size)
     spec (done, so_far) = (@groups[..start], tally)
     proof next_groups_are_ready(done, fresh, start, end, tally, marked, goal)
-    prove @groups[start..end] == fresh.groups[start..end]
     edit window = @groups[start..end]
     searched = if window.size > part_size and graph.is_worth_threads(unmarked_links) {
       search_on_threads(graph, edit marked, edit window, part_size, goal)
@@ -176,7 +171,6 @@ internal fn Candidates.wave(
     }
 
     tally.add(searched)
-    prove @groups[..end] == done + @groups[start..end]
     proof searches_join(
       done,
       @groups[start..end],
@@ -204,9 +198,7 @@ inline fn Candidates.drop_marked(edit self, graph: Graph, marked: IdSet) {
   proved require @suit(lists, marked)
   claim @suit(lists, marked) and are_fresh(@groups, marked)
 
-  for at, edit group in @groups {
-    invariant are_trimmed(@groups, old @groups, marked, graph.id_count, at)
-
+  for edit group in @groups {
     group.waiting &= marked.missing(group.number, graph.id_count)
     group.newly_marked = 0
     group.unfinished = 0
@@ -249,21 +241,10 @@ fn search_on_threads(
 
   parts = begin_parts(graph, marked, edit window, part_size, goal)
   var tally = Tally {}
-  proof nothing_is_searched(window[..0], tally, goal)
   for part, (begun, unfinished) in parts {
     spec start = part_start(before, part, part_size)
 
-    invariant window.size == before.size
-      and goal.allows(marked)
-      and marked.has_added(old marked, tally.found)
-    invariant every later in part..parts.size {
-      is_begun(window, before, later, part_size, parts[later], goal)
-    }
-
-    invariant are_searched(window[..start], before[..start], tally, [], goal)
-
     spec (earlier, so_far, end) = (window, tally, part_start(before, part + 1, part_size))
-    prove part * part_size <= (parts.size - 1) * part_size
     var searched = copy begun
     finish(
       graph,
@@ -276,7 +257,6 @@ fn search_on_threads(
     )
     tally.add(searched)
     proof other_parts_stay(window, earlier, part, part_size)
-    prove window[..end] == earlier[..start] + window[start..end]
     proof searches_join(
       earlier[..start],
       window[start..end],
@@ -311,20 +291,12 @@ inline fn begin_parts(
   first = u32(window[0].number * 64)
   var parts = List.filled(window.size.ceil_div(part_size), (Tally {}, List<Search>()))
   spec part_count = parts.size
-  prove (part_count - 1) * part_size < window.size <= part_count * part_size
-    and part_count <= window.size
   parallel.each_index(parts.size, part => {
-    invariant window.size == before.size and parts.size == part_count
     invariant every at in part * part_size..window.size { window[at] == before[at] }
     invariant every done in 0..part { is_begun(window, before, done, part_size, parts[done], goal) }
 
-    spec earlier = window
     prove part * part_size <= (part_count - 1) * part_size
-    prove every at in part * part_size..min(part * part_size + part_size, window.size) {
-      window[at] == before[at]
-    }
 
-    prove part_of(window, part, part_size) == part_of(before, part, part_size)
     proof part_can_be_searched(
       marked,
       before,
@@ -335,7 +307,6 @@ inline fn begin_parts(
     edit groups = window.chunk_up_to(part, part_size)
     prove groups == part_of(before, part, part_size)
     parts[part] = begin(graph, marked, first, edit groups, goal)
-    proof other_parts_stay(window, earlier, part, part_size)
   })
 
   parts
@@ -349,10 +320,8 @@ fn searches_of(groups: [Group]) -> List<Search> {
   for at, group in groups {
     invariant are_searches_of(searches, groups, at)
 
-    prove groups[..at + 1] == groups[..at] + [group]
     for member in members_of(group.number, group.waiting & ~group.newly_marked) {
       invariant every search in searches { search.from == 0 and belongs(search, groups) }
-      invariant every id: Id { not _rest.holds(id) or id / 64 == group.number }
       invariant every id: Id {
         searches_for(searches, id) + Int(_rest.holds(id)) == undecided_in(groups[..at + 1], id)
       }
@@ -381,15 +350,11 @@ simd fn begin(
   searches = searches_of(groups)
   proof listing_begins_search(groups, before, tally, searches, goal)
   proof holders_mirror_targets(graph)
-  prove unfinished + searches[0..] == searches
   for at, search in searches {
-    invariant are_searched(groups, before, tally, unfinished + searches[at..], goal)
-
     if searches.get(at + 2 * lookahead) is some(later) { graph.prefetch_block(later.id) }
     if searches.get(at + lookahead) is some(soon) { graph.ends(soon.id, holders).prefetch_start(2) }
 
     spec (earlier_groups, earlier, put_off) = (groups, tally, unfinished)
-    prove unfinished + searches[at..] == put_off + [search] + searches[at + 1..]
     proof searched_groups_are_reached(groups, before, tally, unfinished + searches[at..], goal)
     if try_stored_holders(graph, marked, first, edit groups, search, edit tally, goal)
         is some(from) {
@@ -410,7 +375,6 @@ simd fn begin(
     )
   }
 
-  prove unfinished + searches[searches.size..] == unfinished
   (tally, unfinished)
 }
 
@@ -483,9 +447,6 @@ inline fn try_stored_holders(
 
   id = search.id
   holding = graph.ends(id, holders)
-  prove every position in 0..holding.size {
-    goal.lists().of(id, holders)[position] == holding.end_at(position).other
-  }
 
   outcome = try_search(holding, marked, first, groups[..=Int(search.group)], id)
   edit group = groups[search.group]
@@ -576,9 +537,6 @@ simd fn finish(
   proof holders_mirror_targets(graph)
   var added = 0
   for at, search in searches {
-    invariant are_searched(groups, before, tally, searches[at..], goal)
-      and marked.is_within(old marked, tally.found)
-
     if searches.get(at + 2 * lookahead) is some(later) { graph.prefetch_block(later.id) }
     if searches.get(at + lookahead) is some(soon) {
       holding = graph.ends(soon.id, holders)
@@ -587,11 +545,8 @@ simd fn finish(
     }
 
     spec (earlier_groups, earlier) = (groups, tally)
-    prove searches[at..] == [] + [search] + searches[at + 1..]
     proof searched_groups_are_reached(groups, before, tally, searches[at..], goal)
     while added < search.group {
-      invariant marked.is_within(old marked, tally.found)
-
       marked.add_members(groups[added].number, groups[added].newly_marked)
       added += 1
     }
@@ -601,8 +556,6 @@ simd fn finish(
       groups[search.group].number,
       groups[search.group].newly_marked & (bit_of(id) - 1),
     )
-    prove marked.is_within(old marked, tally.found)
-    prove goal.allows(marked) and goal.can_skip(id, search.from)
     finish_one(graph, marked, edit groups[search.group], search, edit tally, goal)
     proof one_search_goes_on(
       groups,
@@ -616,10 +569,8 @@ simd fn finish(
       searches[at + 1..],
       goal,
     )
-    prove [] + searches[at + 1..] == searches[at + 1..]
   }
 
-  prove searches[searches.size..] == []
   proof searched_groups_are_reached(groups, before, tally, [], goal)
   for at, group in groups {
     invariant marked.is_within(old marked, tally.found)

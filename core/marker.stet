@@ -78,12 +78,11 @@ pub fn mark(graph: Graph, roots: [Id], choose: fn(Counts) -> Direction) -> Marks
 
   var marker = Marker.new(graph, roots), waves = List<Wave>()
   while marker.frontier_start < marker.found.size or marker.unlisted_frontier > 0 {
+    // Whichever way a wave goes, it keeps what the top of this file says, and true counts.
     invariant marker.is_on_track(graph.lists()) and marker.roots == roots
     invariant not follow_usual_rule(waves)
       or examined_by(waves) + marker.links_to_follow() <= graph.link_count
-    invariant every wave in waves { wave.direction == choose(wave.counts) }
 
-    proof unfold marker.is_on_track(graph.lists())
     wave = match marker.next_direction(graph, choose) {
       :outward => marker.go_outward(graph)
       :inward => marker.go_inward(graph)
@@ -218,22 +217,16 @@ simd fn Marker.go_outward(edit self, graph: Graph) -> Wave {
     and result.direction == :outward
   claim result.links_examined + @links_to_follow() == (old self).links_to_follow()
 
-  proof unfold @is_on_track(graph.lists())
   if @unlisted_frontier > 0 and @candidates is some(candidates) {
     @found = candidates.newly_marked()
     @unlisted_frontier = 0
   }
 
-  prove @frontier() == (old self).frontier()
-  prove @is_on_track(graph.lists()) by { unfold @is_on_track(graph.lists()) }
   counts = @counts
   began_cheaper = cheaper_direction(counts) is :outward
   frontier_end = @found.size
   var examined = 0
   while @leap(graph, frontier_end, began_cheaper) is some(links) {
-    invariant @is_on_track(graph.lists())
-      and @unlisted_frontier == 0
-      and @frontier_start <= frontier_end <= @found.size
     invariant examined + @links_to_follow() == (old self).links_to_follow()
     decreases frontier_end - @frontier_start
 
@@ -241,12 +234,6 @@ simd fn Marker.go_outward(edit self, graph: Graph) -> Wave {
   }
 
   for at in @frontier_start..frontier_end {
-    invariant @is_on_track(graph.lists())
-      and @unlisted_frontier == 0
-      and @frontier_start == at
-      and frontier_end <= @found.size
-    invariant examined + @links_to_follow() == (old self).links_to_follow()
-
     if @found.get(at + 2 * lookahead) is some(later) { graph.prefetch_block(later) }
     if @found.get(at + lookahead) is some(soon) { graph.ends(soon, targets).prefetch_start(3) }
 
@@ -360,7 +347,6 @@ fn Marker.go_inward(edit self, graph: Graph) -> Wave {
   claim result.links_examined <= result.counts.unmarked_links
     and @links_to_follow() == old @unmarked_targets
 
-  proof unfold @is_on_track(graph.lists())
   counts = @counts
   var candidates = @candidates.take() else Candidates(graph, @marked)
   tally = candidates.wave(graph, edit @marked, counts.unmarked_links, proof_only(@roots))
@@ -379,7 +365,6 @@ fn Marker.go_inward(edit self, graph: Graph) -> Wave {
     holders_mirror_targets(graph)
     lists.mirrored_both_ways(graph.lists())
     lists.marking_moves_links(graph.lists(), @marked, old @marked, newly_marked, targets)
-    unfold @is_on_track(graph.lists())
   }
 
   Wave {

@@ -35,8 +35,6 @@ inline fn add_up(graph: Graph, ids: [Id]) -> Links {
 
   var links = Links {}
   for at, id in ids {
-    invariant links.are_of(graph, ids[..at])
-
     if ids.get(at + 2 * lookahead) is some(soon) { graph.prefetch_block(soon) }
     links.held += graph.size(id, targets)
     links.holding += graph.size(id, holders)
@@ -53,8 +51,6 @@ pub fn within_budget(graph: Graph, frontier: [Id], budget: Int) -> (Size, Int) {
 
   var total = 0
   for at, id in frontier {
-    invariant total == graph.lists().links_of(frontier[..at], targets)
-
     if frontier.get(at + 2 * lookahead) is some(soon) { graph.prefetch_block(soon) }
 
     held = graph.size(id, targets)
@@ -92,7 +88,6 @@ simd fn gather(graph: Graph, frontier: [Id]) -> List<Id> {
     }
 
     if not graph.pending.is_empty() { ids.append(graph.pending.others(id, targets)) }
-    prove frontier[..at + 1] == frontier[..at] + [id]
   }
 
   ids

@@ -58,7 +58,7 @@ pub inline fn Packing.load_other(self, bytes: [u8], at: Int) -> Id {
 pub inline fn Packing.load(self, bytes: [u8], at: Int) -> End { @unpacked(bytes.load_le64(at)) }
 
 pub inline fn Packing.end(self, bytes: [u8], slot: Slot) -> End {
-  claim result == @end_in(bytes, slot) by { unfold @end_in(bytes, slot) }
+  claim result == @end_in(bytes, slot)
 
   @load(bytes, slot * @width)
 }
@@ -70,7 +70,6 @@ inline fn Packing.unpacked(self, word: u64) -> End {
 inline fn Packing.packed(self, end: End) -> u64 {
   claim if @fits(end) { @unpacked(result) == end } by {
     halves_come_back(end.other, end.twin, @id_bits)
-    mask_keeps(end.twin, @twin_mask, 8 * @width - @id_bits)
   }
 
   u64(end.other) | (u64(end.twin) <<% @id_bits)
@@ -80,13 +79,8 @@ proof fn halves_come_back(low: u32, high: u32, bits: Bits) {
   require low < 1 << bits
 
   spec word = u64(low) | (u64(high) <<% bits)
-  claim u32.wrap(word >> bits) == high by { cases bits }
-  claim u32.wrap(word) & u32((1 << bits) - 1) == low by { cases bits }
-}
-
-proof fn mask_keeps(number: u32, mask: u32, bits: Bits) {
-  require mask == (1 << bits) - 1, number <= mask
-  claim number & mask == number by { cases bits }
+  claim u32.wrap(word >> bits) == high
+  claim u32.wrap(word) & u32((1 << bits) - 1) == low
 }
 
 // Two stores that overlap cover any width, without reading or touching the next end.
@@ -98,10 +92,7 @@ pub inline fn Packing.store(self, edit bytes: [u8], slot: Slot, end: End) {
   claim every other: Int {
     other == slot or @end_in(bytes, other) == @end_in(old bytes, other)
   } by {
-    unfold @end_in(bytes, other)
-    unfold @end_in(old bytes, other)
     if 0 <= other and other * @width + 8 <= bytes.size {
-      prove other * @width + @width <= slot * @width or slot * @width + @width <= other * @width
       only_own_bytes_matter(self, bytes, other, old bytes, other)
     }
   }
@@ -112,7 +103,6 @@ pub inline fn Packing.store(self, edit bytes: [u8], slot: Slot, end: End) {
   proof if at + 8 <= bytes.size {
     prove @low_bytes(bytes.load_le64(at)) == @low_bytes(word) by { cases @width }
     low_bytes_decide(self, bytes.load_le64(at), word)
-    unfold @end_in(bytes, slot)
   }
 }
 
@@ -128,7 +118,6 @@ pub inline fn Packing.widen(self, wider: Packing, edit bytes: [u8], count: Size)
   // Each end is read a step early, since a load that overlaps the last store would have to wait.
   var end = @end(bytes, count - 1)
   for slot in reverse 1..count {
-    invariant bytes.size == old bytes.size
     invariant if fits {
       end == @end_in(old bytes, slot - 1)
         and (every byte in 0..slot * wider.width { bytes[byte] == (old bytes)[byte] })
@@ -136,10 +125,6 @@ pub inline fn Packing.widen(self, wider: Packing, edit bytes: [u8], count: Size)
     }
 
     before = @end(bytes, slot - 1)
-    proof if fits {
-      prove slot * @width <= slot * wider.width and (slot + 1) * wider.width <= count * wider.width
-      only_own_bytes_matter(self, bytes, slot - 1, old bytes, slot - 1)
-    }
 
     wider.store(edit bytes, slot, replace(edit end, before))
   }
@@ -151,7 +136,7 @@ spec fn Packing.low_bytes(self, word: u64) -> u64 { word & (u64.max_value() >> (
 
 proof fn low_bytes_decide(packing: Packing, one: u64, other: u64) {
   require packing.low_bytes(one) == packing.low_bytes(other)
-  claim packing.unpacked(one) == packing.unpacked(other) by { cases packing.width, packing.id_bits }
+  claim packing.unpacked(one) == packing.unpacked(other)
 }
 
 // Reading an end takes in some of the next one's bytes, but they make no difference.
@@ -164,8 +149,5 @@ pub proof fn only_own_bytes_matter(packing: Packing, one: [u8], from: Int, other
   claim packing.end_in(one, from) == packing.end_in(other, to)
 
   spec (a, b) = (one.load_le64(from * width), other.load_le64(to * width))
-  prove packing.low_bytes(a) == packing.low_bytes(b) by { cases width }
   low_bytes_decide(packing, a, b)
-  unfold packing.end_in(one, from)
-  unfold packing.end_in(other, to)
 }

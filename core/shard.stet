@@ -259,7 +259,7 @@ pub inline fn Shard.ends(self, id: Id, side: Side) -> Ends {
     result.end_at(position) == @end_at(index_of(id), side, position)
   }
 
-  claim if @is_sound() { result.is_whole() } by { cases @packing.width }
+  claim if @is_sound() { result.is_whole() }
 
   block = @block(id)
   first = block.slot(side, 0) * @packing.width
@@ -277,23 +277,13 @@ pub inline fn Shard.ends(self, id: Id, side: Side) -> Ends {
 }
 
 pub inline fn Ends.end(self, position: Size) -> End {
-  claim result == @end_at(position) by { unfold @packing.end_in(@bytes, @slot_at(position)) }
-
-  prove @first + position * @step == @slot_at(position) * @packing.width by {
-    cases @side, @packing.width
-  }
+  claim result == @end_at(position)
 
   @packing.load(@bytes, @first + position * @step)
 }
 
 pub inline fn Ends.other(self, position: Size) -> Id {
-  claim if @is_whole() and position < @size { result == @end_at(position).other } by {
-    unfold @packing.end_in(@bytes, @slot_at(position))
-  }
-
-  prove @first + position * @step == @slot_at(position) * @packing.width by {
-    cases @side, @packing.width
-  }
+  claim if @is_whole() and position < @size { result == @end_at(position).other }
 
   @packing.load_other(@bytes, @first + position * @step)
 }
@@ -452,12 +442,9 @@ inline fn lengthen_blocks(
 
     if at + lookahead < lists.size { blocks.prefetch(lists[at + lookahead] / 2) }
 
-    spec listed = too_small[..overflowed]
     edit block = blocks[list / 2]
     too_small[overflowed] = list / 2
     overflowed += Int(block.filled() == block.capacity())
-    prove too_small[..overflowed]
-      == if block.filled() == block.capacity() { listed + [list / 2] } else { listed }
     position = block.lengthen(list % 2)
     positions[at] = position
     largest = max(largest, position)
@@ -474,7 +461,6 @@ inline fn Shard.enlarge_all(edit self, indexes: [Int], before: ProofOnly<Shard>)
 
   for at, index in indexes {
     invariant @is_laid_out() and @has_ends_of(before) and @is_roomy_but_for(indexes, at, before)
-    invariant @has_sizes_of(old self) and @id_count() == (old self).id_count()
 
     if at + 4 < indexes.size { @prefetch_slots(@blocks[indexes[at + 4]]) }
     @enlarge(index)
@@ -509,17 +495,11 @@ internal inline fn Shard.write_all(
   packing = @packing
   edit bytes = @bytes[..]
   for at, slot in slots {
-    invariant bytes.size == old @bytes.size
     invariant every done in 0..at {
       packing.end_in(bytes, slots[done]) == End { other: others[done], twin: twin_for(done) }
     }
 
-    invariant every other: Slot {
-      slots.has(other) or packing.end_in(bytes, other) == (old self).end_in(other)
-    }
-
     if at + lookahead < slots.size { bytes.prefetch(slots[at + lookahead] * packing.width) }
-    prove slot * packing.width + 8 <= bytes.size
     packing.store(edit bytes, slot, End { other: others[at], twin: twin_for(at) })
   }
 
@@ -668,9 +648,7 @@ inline fn Shard.copy_slots(edit self, from: Int, to: Int, count: Int) {
 fn Shard.allocate(edit self, class: Class) -> Size {
   proved require @is_laid_out()
   claim @is_laid_out() and @is_spare(result, capacity_of(class)) and @slot_count >= old @slot_count
-  claim every slot in 0..old @slot_count { @end_in(slot) == (old self).end_in(slot) } by {
-    only_own_bytes_matter(@packing, @bytes, slot, old @bytes, slot)
-  }
+  claim every slot in 0..old @slot_count { @end_in(slot) == (old self).end_in(slot) }
 
   if edit @vacant.get(class) is some(starts) and starts.pop() is some(start) {
     @vacant_slots -= capacity_of(class)
@@ -717,16 +695,7 @@ internal simd fn Shard.compact(edit self) {
   @vacant = []
   @slide_slots(gaps)
   spec slid = self
-  for index, edit block in @blocks {
-    invariant @blocks.size == before.blocks.size
-    invariant every other in 0..index {
-      is_moved(@blocks[other], before.blocks[other], gaps.vacancies)
-    }
-
-    invariant every other in index..@blocks.size { @blocks[other] == before.blocks[other] }
-
-    block.move_to(gaps.closed(block.start()), block.class())
-  }
+  for edit block in @blocks { block.move_to(gaps.closed(block.start()), block.class()) }
 
   @former_slot_count = max(@former_slot_count, @slot_count)
   @slot_count = gaps.closed(@slot_count)
@@ -750,12 +719,7 @@ fn Shard.vacancies(self) -> Vacancies {
   for class, starts in @vacant {
     invariant @has_no_object_in(vacancies)
 
-    for start in starts {
-      invariant @has_no_object_in(vacancies)
-
-      prove @is_clear_of_objects(start, vacant_size(class)) and start % 2 == 0
-      vacancies.add(start, start + capacity_of(u8(class)))
-    }
+    for start in starts { vacancies.add(start, start + capacity_of(u8(class))) }
   }
 
   vacancies
@@ -769,6 +733,7 @@ inline fn Shard.slide_slots(edit self, gaps: Gaps) {
 
   var done: Size = 0
   while done < @slot_count {
+    // Slots only move down, so a copy never overwrites one that's still to be copied.
     invariant @has_bytes() and done % 2 == 0 and done <= @slot_count
     invariant @has_slid(old self, vacancies, done)
     invariant every slot in done..@slot_count { @end_in(slot) == (old self).end_in(slot) }
@@ -785,8 +750,6 @@ inline fn Shard.slide_slots(edit self, gaps: Gaps) {
 
     prove every slot in start..end {
       vacancies.closed(slot) == vacancies.closed(start) + slot - start
-    } by {
-      closing_keeps_order(vacancies, start, slot)
     }
 
     done = end
@@ -819,11 +782,6 @@ internal simd fn Shard.repack(edit self, wider: Packing) {
   if @slot_count == 0 { return }
 
   @bytes.grow_to(@slot_count * wider.width + packing.margin, 0)
-  prove every slot in 0..@slot_count {
-    narrower.end_in(@bytes, slot) == (old self).end_in(slot)
-  } by {
-    only_own_bytes_matter(narrower, @bytes, slot, old @bytes, slot)
-  }
 
   narrower.widen(wider, edit @bytes, @slot_count)
 }

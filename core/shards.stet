@@ -63,6 +63,4 @@ pub spec fn are_twinned(shards: Shards) -> Bool {
 pub proof fn twin_points_back(shards: Shards, id: Id, side: Side, position: Int) {
   require are_twinned(shards)
   claim if 0 <= position < size_in(shards, id, side) { has_twin(shards, id, side, position) }
-
-  unfold are_twinned(shards)
 }

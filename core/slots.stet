@@ -124,7 +124,6 @@ pub proof fn handles_are_counted<T: Owned>(slots: Slots<T>, handles: [Handle], i
 
   if ids.size > 0 {
     last = ids.size - 1
-    prove handles == handles[..last] + [handles[last]] and ids == ids[..last] + [ids[last]]
     handles_are_counted(slots, handles[..last], ids[..last])
   }
 }
@@ -193,7 +192,6 @@ pub fn Slots.free_all(edit self, ids: [Id]) {
   for done, id in ids {
     invariant @has_freed(old self, ids[..done])
 
-    prove ids[..done + 1] == ids[..done] + [id]
     @free(id)
   }
 }

@@ -46,7 +46,7 @@ pub spec fn Store.has_gained(self, before: Store, ends: [Id], limit: Int) -> Boo
 }
 
 pub fn Store.new() -> Store {
-  claim result.is_sound() by { unfold are_twinned(result.shards) }
+  claim result.is_sound()
   claim every id: Id { not result.has_id(id) }
 
   Store {}
@@ -114,7 +114,7 @@ internal fn Store.link_each(edit self, pending: Batch, use_threads: Bool) {
 
     (holder, target) = pending.link(number)
     @link(holder, target, use_threads)
-    prove @has_gained(old self, ends, 2 * number + 2) by { batch.link_adds_two_ends(ends, number) }
+    prove @has_gained(old self, ends, 2 * number + 2)
   }
 }
 
@@ -126,7 +126,6 @@ internal fn Store.link_all(edit self, edit pending: Batch, use_threads: Bool) {
 
   largest_position = pending.place_ends(edit @shards)
   spec placed = @shards
-  proof repacking_keeps_placed(pending, placed, placed, old @shards)
   @allow_position(largest_position, use_threads)
   proof repacking_keeps_placed(pending, placed, @shards, old @shards)
   pending.write_ends(edit @shards, proof_only(old @shards))
@@ -149,11 +148,7 @@ fn Store.repack(edit self, use_threads: Bool) {
   wider = Packing(@largest.other, @largest.twin)
   edit all = @shards[..]
   if use_threads {
-    all.parallel_each((number, edit shard) => {
-      invariant are_repacked_below(number, all, old @shards)
-
-      shard.repack(wider)
-    })
+    all.parallel_each((number, edit shard) => { shard.repack(wider) })
   } else {
     for number, edit shard in all {
       invariant are_repacked_below(number, all, old @shards)
@@ -175,11 +170,7 @@ internal fn Store.compact(edit self, use_threads: Bool) {
       shard.compact()
     })
   } else {
-    for number, edit shard in all {
-      invariant are_same_below(number, all, old @shards)
-
-      shard.compact()
-    }
+    for edit shard in all { shard.compact() }
   }
 
   proof same_ends_keep_lists(@shards, old @shards)
@@ -224,7 +215,6 @@ internal inline fn Store.unlink(edit self, holder: Id, target: Id) -> Bool {
   )
   @remove_end(target, holders, among_holders, proof_only(none))
   proof nothing_is_left_out(@shards)
-  prove before.list(holder, targets)[among_targets] == target
   prove @list(holder, targets) == before.list(holder, targets).swap_removed(among_targets)
   true
 }
@@ -242,7 +232,6 @@ inline fn Store.find_link(self, holder: Id, target: Id) -> (u32, u32)? {
     }
   }
 
-  proof unfold are_twinned(@shards)
   (held, holding) = (@ends(holder, targets), @ends(target, holders))
   if held.size == 0 or holding.size == 0 { return none }
 
@@ -278,11 +267,6 @@ inline fn Store.remove_end(edit self, id: Id, side: Side, position: u32, orphan:
       other: id,
       twin: position,
     })
-  }
-
-  prove are_sound(@shards)
-  prove is_one_removal(@shards, old @shards, side, place) by {
-    unfold is_one_removal(@shards, old @shards, side, place)
   }
 
   proof removing_keeps_twins(@shards, old @shards, side, place, orphan)

@@ -77,14 +77,10 @@ internal fn sweep(edit shards: Shards, freed: [Id], survivors: IdSet, use_thread
   var moves = [Errands<Move> {}, Errands<Move> {}, Errands<Move> {}, Errands<Move> {}]
   if use_threads {
     parallel.each_index(shard_count, number => {
-      invariant are_cut_below(number, shards, before, survivors, moves)
-
       moves[number] = cut_all(edit shards[number], found, survivors, before)
     })
   } else {
     for number in 0..shard_count {
-      invariant are_cut_below(number, shards, before, survivors, moves)
-
       moves[number] = cut_all(edit shards[number], found, survivors, before)
     }
   }
@@ -93,16 +89,10 @@ internal fn sweep(edit shards: Shards, freed: [Id], survivors: IdSet, use_thread
   proof cutting_allows_finishing(cut, before, survivors, moves)
   if use_threads {
     parallel.each_index(shard_count, number => {
-      invariant are_finished_below(number, shards, cut, before, moves, freed)
-
       finish(edit shards[number], moves, freed, before)
     })
   } else {
-    for number in 0..shard_count {
-      invariant are_finished_below(number, shards, cut, before, moves, freed)
-
-      finish(edit shards[number], moves, freed, before)
-    }
+    for number in 0..shard_count { finish(edit shards[number], moves, freed, before) }
   }
 
   proof finishing_sweeps(shards, cut, before, freed, survivors, moves)
@@ -114,8 +104,6 @@ simd fn find_cuts(shards: Shards, freed: [Id], survivors: IdSet) -> Found {
 
   var found = Found {}
   for at, id in freed {
-    invariant found.is_for(shards, freed[..at], survivors)
-
     if freed.get(at + 2 * lookahead) is some(later) {
       shards[shard_of(later)].prefetch_block(later)
     }
@@ -134,11 +122,8 @@ simd fn find_cuts(shards: Shards, freed: [Id], survivors: IdSet) -> Found {
       }
 
       end = held.end(position)
-      prove end == end_in(shards, id, targets, position)
       if survivors.has(end.other) { found.cuts.by_shard[shard_of(end.other)].push(end) }
     }
-
-    prove freed[..at + 1] == freed[..at] + [id]
   }
 
   found
@@ -160,9 +145,6 @@ fn cut_all(
   var moves = Errands<Move> {}
   proof nothing_is_cut(before, number, survivors, moves)
   for at, part in found {
-    invariant shard.number == number
-      and is_cut(shard, before, survivors, joined(found, number, at), moves)
-
     proof joined_grows(found, number, at + 1, found.size)
     cut(
       edit shard,
@@ -195,6 +177,7 @@ simd fn cut(
   claim is_cut(shard, before, survivors, done + cuts, moves)
 
   for at, end in cuts {
+    // Every end that's left can still be found from its old position, and its moves are noted.
     invariant is_cut(shard, before, survivors, done + cuts[..at], moves)
 
     if cuts.get(at + 2 * lookahead) is some(later) { shard.prefetch_block(later.other) }
@@ -204,10 +187,7 @@ simd fn cut(
       holding.prefetch(holding.size - 1)
     }
 
-    prove cuts == cuts[..at] + [end] + cuts[at + 1..]
-    prove cuts.count_of(end) > cuts[..at].count_of(end)
     cut_one(edit shard, end, survivors, edit moves, before, proof_only(done + cuts[..at]))
-    prove done + cuts[..at + 1] == done + cuts[..at] + [end]
   }
 }
 
@@ -233,11 +213,9 @@ inline fn cut_one(
     invariant followed(shard, id, position) == followed(shard, id, end.twin)
     decreases position
 
-    proof unfold followed(shard, id, position)
     position = shard.end(id, holders, position).twin
   }
 
-  proof unfold followed(shard, id, position)
   moved = shard.swap_remove(id, holders, position)
   to = End { other: id, twin: position }
   spec shortened = shard
@@ -248,9 +226,7 @@ inline fn cut_one(
     moves.by_shard[shard_of(moved.other)].push(Move { twin: moved, to })
   }
 
-  prove is_one_cut(shard, old shard, id, position) by {
-    unfold is_one_cut(shard, old shard, id, position)
-  }
+  prove is_one_cut(shard, old shard, id, position)
 
   proof cutting_one(shard, old shard, before, survivors, done, moves, old moves, end)
 }
@@ -265,7 +241,6 @@ fn finish(
   proved require can_finish(shard, before, all_moves)
   claim is_finished(shard, old shard, before, all_moves, freed)
 
-  proof unfold can_finish(shard, before, all_moves)
   for from, moves in all_moves {
     invariant is_told(shard, old shard, before, all_moves, from)
 
@@ -277,9 +252,6 @@ fn finish(
   spec told = shard
   for at, id in freed {
     invariant shard.is_sound() and shard.id_count() == told.id_count() and told.has_ends_of(shard)
-    invariant every index: Int {
-      shard.size_at(index, holders) <= told.size_at(index, holders)
-    }
 
     invariant every other: Id {
       every side: Side {
@@ -293,15 +265,7 @@ fn finish(
     prove freed[..at + 1] == freed[..at] + [id]
   }
 
-  prove every index: Int {
-    shard.size_at(index, holders) <= told.size_at(index, holders)
-  }
-
-  prove has_holders_of(told, shard)
-    and has_holders_of(told, old shard)
-    and told.has_sizes_of(old shard)
   prove has_holders_of(old shard, shard)
-  proof unfold is_finished(shard, old shard, before, all_moves, freed)
 }
 
 fn tell_twins(edit shard: Shard, moves: [Move]) {

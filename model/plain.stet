@@ -106,17 +106,11 @@ pub fn PlainGraph.mark(
 
   proof roots_are_reached(lists, roots)
   var marker = PlainMarker { counts: Counts { frontier_links: 0, unmarked_links: @link_count() } }
-  for done, root in roots {
-    invariant marker.is_on_track(lists, roots) and marker.frontier_start == 0
-    invariant every at in 0..done { marker.marked.has(roots[at]) }
-
-    marker.reach(self, root)
-  }
+  for root in roots { marker.reach(self, root) }
 
   var waves = List<Wave>()
   while marker.frontier_start < marker.found.size {
     invariant if lists.are_mirrored() { marker.is_on_track(lists, roots) }
-    invariant every root in roots { marker.marked.has(root) }
 
     counts = marker.counts
     found_before = marker.found.size
@@ -166,9 +160,6 @@ fn PlainMarker.go_outward(edit self, graph: PlainGraph, roots: ProofOnly<[u32]>)
   var examined = 0
   for at in @frontier_start..frontier_end {
     invariant if was_on_track { @is_on_track(lists, roots) and @frontier_start == at }
-    invariant every id: u32 {
-      if (old @marked).has(id) { @marked.has(id) }
-    }
 
     spec holder = @found[at]
     targets = graph.targets[@found[at]]
@@ -176,14 +167,12 @@ fn PlainMarker.go_outward(edit self, graph: PlainGraph, roots: ProofOnly<[u32]>)
     proof targets_are_reached(lists, roots, holder)
     for done, target in targets {
       invariant if was_on_track { @is_on_track(lists, roots) }
-      invariant at < @found.size and @found[at] == holder
       invariant every id: u32 {
         if (old @marked).has(id) { @marked.has(id) }
       }
 
       invariant every position in 0..done { @marked.has(targets[position].other) }
 
-      prove lists.of(holder, block.targets)[done] == target.other
       @reach(graph, target.other)
     }
 
@@ -209,7 +198,6 @@ fn PlainMarker.go_inward(edit self, graph: PlainGraph, roots: ProofOnly<[u32]>) 
 
   var examined = 0
   for id, holders in graph.holders {
-    invariant @found.size >= old @found.size and @found[..old @found.size] == old @found
     invariant every other: u32 {
       if (old @marked).has(other) { @marked.has(other) }
     }

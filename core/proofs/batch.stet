@@ -31,10 +31,7 @@ proof fn chain_skips_nothing(ends: [Id], id: Id, side: Side, from: Int, to: Int)
   decreases to
   claim added_to(ends, id, side, from) == added_to(ends, id, side, to)
 
-  if from < to {
-    prove bucket_at(ends, to - 1) != bucket_of(id, side)
-    chain_skips_nothing(ends, id, side, from, to - 1)
-  }
+  if from < to { chain_skips_nothing(ends, id, side, from, to - 1) }
 }
 
 proof fn chain_grows(
@@ -54,9 +51,6 @@ proof fn chain_grows(
   require new_earlier == earlier.with_item_at(ends.size, newest[bucket])
 
   claim are_chained(ends + [owner], new_newest, new_earlier)
-
-  prove every end in 0..ends.size { bucket_at(ends + [owner], end) == bucket_at(ends, end) }
-  prove bucket_at(ends + [owner], ends.size) == bucket
 }
 
 // The end that adds the nth object to a list.
@@ -90,7 +84,5 @@ internal proof fn link_adds_two_ends(ends: [Id], number: Int) {
         == added_to(ends, id, side, 2 * number)
           + if ends[2 * number + side] == id { [ends[2 * number + 1 - side]] } else { [] }
     }
-  } by {
-    unfold added_to(ends, id, side, 2 * number + 2) 2
   }
 }

@@ -49,12 +49,8 @@ proof fn lists_are_whole(store: Store, ends: [Id], id_count: IdCount) {
       lists_of(store, ends, id_count).of(id, side) == whole_list(store, ends, id, side)
     }
   } by {
-    unfold lists_of(store, ends, id_count)
-    unfold lists_of(store, ends, id_count).of(id, side)
     if id >= id_count { strangers_have_nothing_pending(ends, id, side, ends.size) }
   }
-
-  unfold is_sound(store, ends, id_count)
 }
 
 proof fn same_links_give_same_lists(
@@ -76,11 +72,6 @@ proof fn same_links_give_same_lists(
 
   claim is_sound(store, ends, id_count)
   claim lists_of(store, ends, id_count) == lists_of(before, earlier_ends, id_count)
-
-  unfold is_sound(before, earlier_ends, id_count)
-  unfold is_sound(store, ends, id_count)
-  unfold lists_of(store, ends, id_count)
-  unfold lists_of(before, earlier_ends, id_count)
 }
 
 proof fn pending_is_mirrored(ends: [Id], holder: Id, target: Id, links: Int) {
@@ -89,11 +80,7 @@ proof fn pending_is_mirrored(ends: [Id], holder: Id, target: Id, links: Int) {
   claim added_to(ends, holder, targets, 2 * links).count_of(target)
     == added_to(ends, target, holders, 2 * links).count_of(holder)
 
-  if links > 0 {
-    pending_is_mirrored(ends, holder, target, links - 1)
-    unfold added_to(ends, holder, targets, 2 * links) 2
-    unfold added_to(ends, target, holders, 2 * links) 2
-  }
+  if links > 0 { pending_is_mirrored(ends, holder, target, links - 1) }
 }
 
 proof fn later_links_add_nothing(ends: [Id], more: [Id], id: Id, side: Side, limit: Int) {
@@ -124,7 +111,6 @@ proof fn batching_adds_link(
     and now.link_count() == before.link_count() + 1
 
   lists_are_whole(store, earlier_ends, id_count)
-  unfold is_sound(store, ends, id_count)
   lists_are_whole(store, ends, id_count)
   prove every id: Id {
     every side: Side {
@@ -134,7 +120,6 @@ proof fn batching_adds_link(
     }
   } by {
     later_links_add_nothing(earlier_ends, [holder, target], id, side, earlier_ends.size)
-    unfold added_to(ends, id, side, ends.size) 2
   }
 
   lists.one_list_changes_count(now, before, holder)
@@ -209,8 +194,6 @@ proof fn sweeping_lowers_count(store: Store, earlier: Store, id_count: IdCount, 
   claim is_sound(store, [], id_count) and now.is_swept(before, survivors)
   claim now.link_count() == before.link_count() - before.links_outside(survivors, targets)
 
-  lists_are_whole(earlier, [], id_count)
-  unfold is_sound(store, [], id_count)
   lists_are_whole(store, [], id_count)
   lists.sweeping_changes_count(now, before, survivors)
 }
@@ -220,7 +203,6 @@ pub proof fn unlinked_is_unmentioned(graph: Graph, id: Id) {
   claim every holder: Id { graph.lists().of(holder, targets).count_of(id) == 0 }
 
   holders_mirror_targets(graph)
-  unfold graph.lists().are_mirrored()
 }
 
 pub proof fn losing_keeps_unlinked(
@@ -236,7 +218,6 @@ pub proof fn losing_keeps_unlinked(
 
   claim every id: Id { not before.lists().is_unlinked(id) or now.is_unlinked(id) } by {
     holders_mirror_targets(graph)
-    lists.mirrored_both_ways(now)
     unlinked_is_unmentioned(before, id)
     prove now.size(id, targets) == 0 or now.of(id, targets).count_of(now.of(id, targets)[0]) > 0
     prove now.size(id, holders) == 0 or now.of(now.of(id, holders)[0], targets).count_of(id) > 0

@@ -82,7 +82,6 @@ proof fn one_group_decides(groups: [Group], at: Int, id: Int) {
   claim undecided_in(groups, id)
     == Int(is_member(group.number, group.waiting & ~group.newly_marked, id))
 
-  prove groups == groups[..at] + [group] + groups[at + 1..]
   no_group_has(groups[..at], id)
   no_group_has(groups[at + 1..], id)
 }
@@ -125,7 +124,6 @@ proof fn marked_list_counts(groups: [Group], id: Id) {
   claim marked_list(groups).count_of(id) == marked_in(groups, id)
 
   if groups.last() is some(last) {
-    prove groups == groups[..groups.size - 1] + [last]
     marked_list_counts(groups[..groups.size - 1], id)
     members_are_counted(last.number, last.newly_marked)
   }
@@ -148,11 +146,6 @@ internal proof fn marking_suits(
   }
 
   claim candidates.suit(lists, marked)
-
-  unfold candidates.suit(lists, before)
-  prove links_dropped(lists, marked, candidates.groups)
-    == links_dropped(lists, before, candidates.groups)
-  unfold candidates.suit(lists, marked)
 }
 
 spec fn are_trimmed(
@@ -184,10 +177,7 @@ proof fn empty_groups_can_go(groups: [Group]) {
     and (every group in kept { groups.has(group) })
     and every id: Id { waiting_in(kept, id) == waiting_in(groups, id) }
 
-  if groups.last() is some(last) {
-    prove groups == groups[..groups.size - 1] + [last]
-    empty_groups_can_go(groups[..groups.size - 1])
-  }
+  if groups.last() is some(last) { empty_groups_can_go(groups[..groups.size - 1]) }
 }
 
 proof fn trimming_suits(
@@ -358,17 +348,6 @@ spec fn are_searched(
     and every id: Id { is_accounted_for(id, groups, before, tally, to_do, goal) }
 }
 
-proof fn nothing_is_searched(groups: [Group], tally: Tally, goal: Goal) {
-  require groups.size == 0, tally.is_empty()
-  claim are_searched(groups, groups, tally, [], goal)
-
-  unfold are_searched(groups, groups, tally, [], goal)
-}
-
-spec fn Tally.is_empty(self) -> Bool {
-  @has_left_none() and @examined == 0 and @newly_marked == 0 and @found.size == 0
-}
-
 spec fn Tally.has_left_none(self) -> Bool {
   @targets_left == 0
     and @holders_left == 0
@@ -418,10 +397,8 @@ proof fn listing_begins_search(
     or have_tried_first(groups, before, tally, groups.size, goal)
   claim are_searched(groups, before, tally, searches, goal)
 
-  prove groups[..groups.size] == groups and are_in_order(groups)
   prove every id: Id { tally.found.count_of(id) == marked_in(groups, id) } by {
     marked_list_counts(groups, id)
-    its_group_decides(groups, id)
   }
 
   prove every id: Id {
@@ -433,7 +410,6 @@ proof fn listing_begins_search(
   }
 
   each_has_a_holder(goal.lists(), tally.found)
-  unfold are_searched(groups, before, tally, searches, goal)
 }
 
 proof fn searched_groups_are_reached(
@@ -452,11 +428,8 @@ proof fn searched_groups_are_reached(
 
   claim every search in to_do { goal.can_skip(search.id, search.from) }
 
-  unfold are_searched(groups, before, tally, to_do, goal)
   prove every id: Id {
     tally.found.has(id) == any group in groups { is_member(group.number, group.newly_marked, id) }
-  } by {
-    prove is_accounted_for(id, groups, before, tally, to_do, goal)
   }
 }
 
@@ -549,16 +522,9 @@ proof fn searches_join(
   claim are_searched(done + next, before[..end], tally, [], goal)
 
   unfold are_searched(done, before[..start], so_far, [], goal)
-  unfold are_searched(next, before[start..end], more, [], goal)
-  prove before[..end] == before[..start] + before[start..end]
   prove every id: Id {
     is_accounted_for(id, done + next, before[..end], tally, [], goal)
-  } by {
-    prove is_accounted_for(id, done, before[..start], so_far, [], goal)
-      and is_accounted_for(id, next, before[start..end], more, [], goal)
   }
-
-  unfold are_searched(done + next, before[..end], tally, [], goal)
 }
 
 // A window's parts.
@@ -592,8 +558,6 @@ proof fn other_parts_stay(window: [Group], earlier: [Group], part: Int, size: In
 
   claim every other in 0..window.size {
     other == part or part_of(window, other, size) == part_of(earlier, other, size)
-  } by {
-    prove other * size + size <= part * size or part * size + size <= other * size
   }
 }
 
@@ -624,9 +588,7 @@ proof fn next_groups_are_ready(
 
   claim are_in_order(before) and can_search(marked, before[start..end], goal)
 
-  unfold fresh.suit(goal.lists(), goal.before)
   searched_groups_are_reached(done, before[..start], tally, [], goal)
-  unfold are_searched(done, before[..start], tally, [], goal)
 }
 
 proof fn searching_all_is_a_wave(

@@ -7,8 +7,6 @@ pub proof fn mirrored_both_ways(lists: Lists) {
         lists.of(holder, targets).has(target) == lists.of(target, holders).has(holder)
       }
     }
-  } by {
-    unfold lists.are_mirrored()
   }
 }
 
@@ -47,7 +45,6 @@ pub proof fn held_is_reached(lists: Lists, roots: [Id], id: Id, holder: Id) {
       and lists.reaches(roots, holder) {
     lists.reaches(roots, id)
   } by {
-    mirrored_both_ways(lists)
     target_is_reached(lists, roots, holder, id)
   }
 }
@@ -55,8 +52,6 @@ pub proof fn held_is_reached(lists: Lists, roots: [Id], id: Id, holder: Id) {
 proof fn path_reaches(lists: Lists, roots: [Id], path: Path, end: Id) {
   require lists.is_path(roots, path.ids, end)
   claim lists.reaches(roots, end)
-
-  unfold lists.reaches(roots, end)
 }
 
 // A set that has the roots, and the targets of all that it has, has everything that can be reached.
@@ -71,7 +66,6 @@ pub proof fn closed_set_has_all(lists: Lists, roots: [Id], is_in: fn(Id) -> Bool
   claim every id: Id {
     if lists.reaches(roots, id) { is_in(id) }
   } by {
-    unfold lists.reaches(roots, id)
     prove every path: Path {
       if lists.is_path(roots, path.ids, id) { is_in(id) }
     } by {
@@ -83,10 +77,6 @@ pub proof fn closed_set_has_all(lists: Lists, roots: [Id], is_in: fn(Id) -> Bool
 pub proof fn same_links_have_same_count(now: Lists, before: Lists) {
   require now.has_links_of(before), before.id_count() <= now.id_count() <= 1 << 32
   claim now.link_count() == before.link_count()
-
-  prove every id in 0..now.id_count() { now.size(id, targets) == before.size(id, targets) } by {
-    prove now.of(u32(id), targets) == before.of(u32(id), targets)
-  }
 
   prove range_list(before.id_count(), now.id_count()).sum(id => now.size(id, targets)) == 0
 }
@@ -130,8 +120,6 @@ pub proof fn links_of_by_id(lists: Lists, ids: [Id], side: Side) {
 
   if ids.last() is some(last) {
     rest = ids[..ids.size - 1]
-    prove ids == rest + [last]
-    prove every id: Id { ids.count_of(id) == rest.count_of(id) + Int(id == last) }
     links_of_by_id(lists, rest, side)
     if last < lists.id_count() {
       sum_differs_at(
@@ -166,7 +154,6 @@ pub proof fn both_sides_count_alike(lists: Lists) {
   claim all.sum(id => lists.size(id, holders)) == lists.link_count()
 
   mirrored_both_ways(lists)
-  unfold lists.are_mirrored()
   prove every holder in all {
     lists.size(holder, targets) == all.sum(target => links_between(lists, holder, target))
   } by {
@@ -208,7 +195,6 @@ proof fn size_by_id(ids: [Id], id_count: Int) {
 
   if ids.last() is some(last) {
     rest = ids[..ids.size - 1]
-    prove ids == rest + [last]
     size_by_id(rest, id_count)
     sum_differs_at(
       range_list(0, id_count),
@@ -231,10 +217,8 @@ pub proof fn targets_of_reached(lists: Lists, roots: [Id], ids: [Id]) {
   }
 
   if ids.last() is some(last) {
-    prove ids == ids[..ids.size - 1] + [last]
     targets_of_reached(lists, roots, ids[..ids.size - 1])
     targets_are_reached(lists, roots, last)
-    mirrored_both_ways(lists)
   }
 }
 
@@ -256,5 +240,4 @@ pub proof fn reached_is_root_or_held(lists: Lists, roots: [Id]) {
   }
 
   mirrored_both_ways(lists)
-  closed_set_has_all(lists, roots, id => roots.has(id) or lists.size(id, holders) > 0)
 }

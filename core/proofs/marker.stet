@@ -41,8 +41,6 @@ proof fn growth_is_at_the_end(marker: Marker, marked: IdSet, found: [Id]) {
   require marker.has_grown(marked, found)
   claim marker.found == found + marker.found[found.size..]
     and marker.marked.has_gained(marked, marker.found[found.size..])
-
-  prove marker.found == found + marker.found[found.size..]
 }
 
 proof fn roots_are_on_track(marker: Marker, empty: IdSet, all: Lists) {
@@ -62,7 +60,6 @@ proof fn roots_are_on_track(marker: Marker, empty: IdSet, all: Lists) {
     and all.links_outside(empty, holders) == all.link_count()
   lists.marking_moves_links(all, marker.marked, empty, marker.found, targets)
   lists.marking_moves_links(all, marker.marked, empty, marker.found, holders)
-  unfold marker.is_on_track(all)
 }
 
 // Following the links of the frontier's first few objects.
@@ -111,7 +108,5 @@ proof fn empty_frontier_is_the_end(marker: Marker, all: Lists) {
   claim every id: Id { marker.marked.holds(id) == all.reaches(marker.roots, id) }
   claim marker.links_to_follow() == all.links_outside(marker.marked, targets)
 
-  unfold marker.is_on_track(all)
-  prove marker.frontier() == []
   lists.closed_set_has_all(all, marker.roots, id => marker.marked.holds(id))
 }

@@ -67,21 +67,6 @@ proof fn picking_skips(
   if from < to { picking_skips(ends, shard, from, to - 1, lists, others) }
 }
 
-proof fn picking_grows(
-  ends: [Id],
-  shard: Int,
-  end: Int,
-  lists: [ListNumber],
-  others: [Id],
-  new_lists: [ListNumber],
-  new_others: [Id],
-) {
-  require are_picked(ends, shard, end, lists, others), is_in_shard(ends, end, shard)
-  require new_lists == lists + [list_number(ends[end], end % 2)],
-    new_others == others + [ends[twin_of(end)]]
-  claim are_picked(ends, shard, end + 1, new_lists, new_others)
-}
-
 // Counting in a share is the same as counting in the whole batch.
 proof fn share_counts_lists(
   ends: [Id],
@@ -126,12 +111,7 @@ proof fn messages_pair_up(ends: [Id], from: Int, to: Int, links: Int) {
   claim between(ends, from, to, 2 * links) == between(ends, to, from, 2 * links)
   claim between(ends, from, from, 2 * links) % 2 == 0
 
-  if links > 0 {
-    messages_pair_up(ends, from, to, links - 1)
-    unfold between(ends, from, to, 2 * links) 2
-    unfold between(ends, to, from, 2 * links) 2
-    unfold between(ends, from, from, 2 * links) 2
-  }
+  if links > 0 { messages_pair_up(ends, from, to, links - 1) }
 }
 
 proof fn reply_is_from_twin(ends: [Id], from: Int, to: Int, end: Int) {
@@ -139,8 +119,6 @@ proof fn reply_is_from_twin(ends: [Id], from: Int, to: Int, end: Int) {
   claim between(ends, to, from, twin_of(end)) == reply_to(between(ends, from, to, end), from, to)
 
   messages_pair_up(ends, from, to, end / 2)
-  unfold between(ends, from, to, end / 2 * 2 + 1)
-  unfold between(ends, to, from, end / 2 * 2 + 1)
 }
 
 spec fn reply_to(count: Int, from: Int, to: Int) -> Int {
@@ -248,8 +226,6 @@ proof fn posting_covers_ends(
     share_counts_messages(ends, lists, others, from, shard_of(ends[twin_of(end)]), end)
     share_counts_lists(ends, lists, others, owner, end % 2, end)
   }
-
-  unfold share.has_posted(ends, from, before, outboxes, box_size)
 }
 
 internal spec fn Batch.is_placed(self, shards: Shards, before: Shards) -> Bool {
@@ -284,8 +260,6 @@ internal proof fn repacking_keeps_placed(
       and (not shards[number].is_repacked(placed[number])
         or share.is_placed(batch.ends(), number, shards[number], before[number]))
   } by {
-    unfold share.is_placed(batch.ends(), number, placed[number], before[number])
-    unfold share.is_placed(batch.ends(), number, shards[number], before[number])
     shard.repacking_keeps_ready(
       placed[number],
       shards[number],
@@ -322,12 +296,8 @@ proof fn written_is_stored(batch: Batch, placed: Shards, shards: Shards, before:
       and shards[number].is_sound()
       and shards[number].is_lengthened(before[number], lists)
       and are_picked(ends, number, ends.size, lists, share.others[..share.size])
-  } by {
-    unfold share.is_placed(ends, number, placed[number], before[number])
-    unfold share.is_written(batch.mail, shards[number], before[number])
   }
 
-  prove are_sound(shards) and have_same_ids(shards, before) and have_ends_of(shards, before)
   prove every id: Id {
     every side: Side {
       size_in(shards, id, side)
@@ -368,10 +338,6 @@ proof fn end_is_written(batch: Batch, placed: Shards, shards: Shards, before: Sh
   (from, to, box_size) = (shard_of(ends[end]), shard_of(ends[twin_of(end)]), batch.box_size())
   (share, at) = (batch.shares[from], place_of(ends, from, end))
   lists = share.lists[..share.size]
-  unfold share.is_placed(ends, from, placed[from], before[from])
-  prove at < share.size
-    and lists[at] == list_number(ends[end], end % 2)
-    and share.others[at] == ends[twin_of(end)]
   share_counts_lists(ends, lists, share.others[..share.size], ends[end], end % 2, end)
   prove before[from].position_for(lists, at) == position_of(before, ends, end)
   reply = between(ends, to, from, twin_of(end))
@@ -388,20 +354,6 @@ proof fn end_is_written(batch: Batch, placed: Shards, shards: Shards, before: Sh
 
   prove outboxes_of(batch.mail, to, box_size).get(from * box_size + reply) is some(sent)
       and sent == position_of(before, ends, twin_of(end)) by {
-    unfold batch.shares[to].has_posted(
-      ends,
-      to,
-      before[to],
-      outboxes_of(batch.mail, to, box_size),
-      box_size,
-    )
     prove twin_of(twin_of(end)) == end
   }
-
-  prove batch.mail.get(share.inboxes[at]) is some(twin)
-      and twin == position_of(before, ends, twin_of(end)) by {
-    cases to, from
-  }
-
-  unfold share.is_written(batch.mail, shards[from], before[from])
 }

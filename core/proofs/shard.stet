@@ -103,7 +103,6 @@ proof fn compacting_keeps_lists(before: Shard, after: Shard, vacancies: Vacancie
       and after.blocks[index].start() + block.capacity() <= after.slot_count
   } by {
     closing_keeps_order(vacancies, block.start(), block.start() + block.capacity())
-    closing_keeps_order(vacancies, block.start() + block.capacity(), before.slot_count)
   }
 
   prove every index, block in before.blocks {
@@ -112,8 +111,6 @@ proof fn compacting_keeps_lists(before: Shard, after: Shard, vacancies: Vacancie
         after.blocks[index].start() + block.capacity() <= after.blocks[other_index].start()
       }
     }
-  } by {
-    closing_keeps_order(vacancies, block.start() + block.capacity(), other.start())
   }
 
   prove after.is_laid_out()
@@ -222,7 +219,6 @@ proof fn new_slots_are_free(
     }
   }
 
-  unfold shard.is_ready(before, lists, others, slots)
   prove every at, list in lists {
     before.size_at(list / 2, list % 2)
       <= before.position_for(lists, at)
@@ -302,7 +298,6 @@ proof fn writing_makes_sound(
 
   unfold ready.is_ready(before, lists, others, slots)
   new_slots_are_free(ready, before, lists, others, slots)
-  prove shard.is_laid_out() and shard.has_room_for_lists()
   prove shard.has_ends_of(before)
   prove shard.knows_first_holders()
 }
@@ -323,7 +318,6 @@ pub proof fn repacking_keeps_ready(
   require ready.is_ready(before, lists, others, slots)
   claim ready.is_laid_out()
   claim if shard.is_repacked(ready) { shard.is_ready(before, lists, others, slots) } by {
-    unfold shard.is_ready(before, lists, others, slots)
     prove shard.is_laid_out() and shard.has_room_for_lists()
     prove shard.has_ends_of(before)
   }

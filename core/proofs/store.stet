@@ -90,8 +90,6 @@ proof fn pushing_adds_link(now: Shards, before: Shards, holder: Id, target: Id) 
   } by {
     twin_points_back(before, id, side, position)
   }
-
-  unfold are_twinned(now)
 }
 
 proof fn storing_adds_links(now: Shards, before: Shards, ends: [Id]) {
@@ -121,8 +119,6 @@ proof fn storing_adds_links(now: Shards, before: Shards, ends: [Id]) {
       prove end_in(now, ends[twin], twin % 2, position_of(before, ends, twin)).twin == position
     }
   }
-
-  unfold are_twinned(now)
 }
 
 // A place is written as the end that would point at it.
@@ -164,17 +160,11 @@ proof fn link_can_be_left_out(now: Shards, holder: Id, position: u32) {
 
   claim are_twinned_but(now, targets, End { other: holder, twin: position }, end)
   claim end.twin < size_in(now, end.other, holders)
-
-  unfold are_twinned(now)
-  unfold are_twinned_but(now, targets, End { other: holder, twin: position }, end)
 }
 
 proof fn nothing_is_left_out(now: Shards) {
   require are_twinned_but(now, targets, none, none)
   claim are_twinned(now)
-
-  unfold are_twinned_but(now, targets, none, none)
-  unfold are_twinned(now)
 }
 
 proof fn last_end_has_twin(now: Shards, side: Side, place: End, orphan: End?) {
@@ -183,8 +173,6 @@ proof fn last_end_has_twin(now: Shards, side: Side, place: End, orphan: End?) {
   require are_twinned_but(now, side, place, orphan), place.twin <= last
 
   claim place.twin == last or has_twin(now, place.other, side, last)
-
-  unfold are_twinned_but(now, side, place, orphan)
 }
 
 spec fn has_lost_end(now: Shards, before: Shards, id: Id, side: Side, position: Int) -> Bool {
@@ -245,8 +233,6 @@ proof fn removing_keeps_twins(now: Shards, before: Shards, side: Side, place: En
   }
 
   last_end_has_twin(before, side, place, orphan)
-  unfold is_one_removal(now, before, side, place)
-  unfold are_twinned_but(now, 1 - side, orphan, none)
 }
 
 proof fn removing_keeps_twin(
@@ -262,18 +248,14 @@ proof fn removing_keeps_twin(
   require are_twinned_but(before, side, place, orphan),
     place.twin < size_in(before, place.other, side)
   require is_one_removal(now, before, side, place), 0 <= position < size_in(now, id, list_side)
-  claim keeps_twin(now, 1 - side, orphan, none, id, list_side, position) by {
-    cases list_side == side
-  }
+  claim keeps_twin(now, 1 - side, orphan, none, id, list_side, position)
 
   last = size_in(before, place.other, side) - 1
   end = end_in(now, id, list_side, position)
   one_end_after_removal(now, before, side, place, id, list_side, position)
   one_end_after_removal(now, before, side, place, end.other, 1 - list_side, end.twin)
   prove keeps_twin(before, side, place, orphan, id, list_side, position)
-      and keeps_twin(before, side, place, orphan, place.other, side, last) by {
-    unfold are_twinned_but(before, side, place, orphan)
-  }
+    and keeps_twin(before, side, place, orphan, place.other, side, last)
 }
 
 proof fn one_end_after_removal(
@@ -292,8 +274,6 @@ proof fn one_end_after_removal(
     end_in(now, id, list_side, position)
       == end_after_removal(before, side, place, id, list_side, position)
   }
-
-  unfold is_one_removal(now, before, side, place)
 }
 
 // Twins pair off a link's two ends, so two lists mention each other equally often.
@@ -336,7 +316,6 @@ internal proof fn twins_are_mirrored(now: Shards, holder: Id, target: Id) {
     column => Int(holding.get(column) == holder),
   )
   count_by_position(held, target, held.size)
-  count_by_position(holding, holder, holding.size)
 }
 
 spec fn are_pair(now: Shards, holder: Id, row: Int, target: Id, column: Int) -> Bool {

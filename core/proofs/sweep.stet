@@ -95,7 +95,6 @@ proof fn all_holders_cuts(before: Shards, freed: [Id], survivors: IdSet, number:
 
   if freed.last() is some(id) {
     rest = freed[..freed.size - 1]
-    prove freed == rest + [id]
     all_holders_cuts(before, rest, survivors, number, end)
     one_holders_cuts(before, id, survivors, number, size_in(before, id, targets), end)
     twin_points_back(before, end.other, holders, end.twin)
@@ -238,25 +237,12 @@ proof fn nothing_is_cut(
   claim is_cut(before[number], before, survivors, [], moves)
 
   shard = before[number]
-  prove every end: End {
-    not shard.owns(end.other)
-      or end.twin >= size_in(before, end.other, holders)
-      or is_tracked(shard, before, survivors, moves, end)
-  } by {
-    unfold followed(shard, end.other, end.twin)
-  }
 
   prove every id: Id {
     every position in 0..shard.size_at(index_of(id), holders) {
       not shard.owns(id) or is_accounted_for(shard, before, [], id, position)
     }
-  } by {
-    twin_points_back(before, id, holders, position)
-    twin = shard.end_at(index_of(id), holders, position)
-    unfold followed(shard, id, end_in(before, twin.other, targets, twin.twin).twin)
   }
-
-  unfold is_cut(shard, before, survivors, [], moves)
 }
 
 proof fn doomed_end_is_there(
@@ -271,8 +257,6 @@ proof fn doomed_end_is_there(
     is_doomed(before, survivors, shard.number, end),
     not done.has(end)
   claim shard.is_sound() and followed(shard, end.other, end.twin) >= 0
-
-  unfold is_cut(shard, before, survivors, done, moves)
 }
 
 // Whether a holder's end has been removed, and the list's last end has left a note of its place.
@@ -312,8 +296,6 @@ proof fn notes_lead_on(shard: Shard, was: Shard, id: Id, position: Int, other: I
       -1
     }
 
-  unfold is_one_cut(shard, was, id, position)
-  unfold followed(was, other, from)
   unfold followed(shard, other, from) 2
   next = was.end_at(index_of(other), holders, from).twin
   if next < from { notes_lead_on(shard, was, id, position, other, next) }
@@ -383,7 +365,6 @@ proof fn cutting_one(
     twin = end_in(before, end.other, holders, end.twin)
     prove (twin == moved) == (end.other == id and followed(was, id, end.twin) == last)
     prove end.other != id or followed(was, id, end.twin) != position
-    unfold after_moves(moves.by_shard[shard_of(twin.other)], twin, end)
   }
 
   prove every other: Id {
@@ -405,8 +386,6 @@ proof fn cutting_one(
       end_in(before, twin.other, targets, twin.twin).twin,
     )
   }
-
-  unfold is_cut(shard, before, survivors, done + [cut], moves)
 }
 
 // Whether a shard's survivors have lost just their freed holders.
@@ -450,7 +429,6 @@ proof fn all_are_cut(
 
   claim is_fully_cut(shard, shard.number, before, survivors, moves)
 
-  unfold is_cut(shard, before, survivors, done, moves)
   prove every id: Id {
     every position in 0..shard.size_at(index_of(id), holders) {
       if shard.owns(id) and survivors.holds(id) {
@@ -462,8 +440,6 @@ proof fn all_are_cut(
     prove is_accounted_for(shard, before, done, id, position)
     twin_points_back(before, twin.other, targets, twin.twin)
   }
-
-  unfold is_fully_cut(shard, shard.number, before, survivors, moves)
 }
 
 spec fn are_cut_below(
@@ -523,17 +499,7 @@ proof fn cutting_allows_finishing(
   moves: [Errands<Move>; shard_count],
 ) {
   require are_cut_below(shard_count, cut, before, survivors, moves)
-  claim every number in 0..shard_count { can_finish(cut[number], before, moves) } by {
-    unfold can_finish(cut[number], before, moves)
-  }
-
-  prove every number in 0..shard_count {
-    cut[number].number == number
-      and has_only_lost_holders(cut[number], before[number])
-      and are_moves_from(moves[number], number, before)
-  } by {
-    unfold is_fully_cut(cut[number], number, before, survivors, moves[number])
-  }
+  claim every number in 0..shard_count { can_finish(cut[number], before, moves) }
 }
 
 // What's at this place among an object's targets, once the shards below `limit` have told it.
@@ -584,7 +550,6 @@ proof fn telling_more(
   require has_been_told(shard, earlier, moves[from].by_shard[cut.number])
   claim is_told(shard, cut, before, moves, from + 1)
 
-  unfold can_finish(cut, before, moves)
   prove every place: End {
     if cut.owns(place.other) and place.twin < size_in(before, place.other, targets) {
       shard.end_at(index_of(place.other), targets, place.twin)
@@ -708,12 +673,7 @@ proof fn swept_target(
   swept_sizes(now, cut, before, freed, survivors, moves, id)
   swept_sizes(now, cut, before, freed, survivors, moves, end.other)
   twin_points_back(before, id, targets, position)
-  prove is_tracked(cut[number], before, survivors, moves[number], end) by {
-    unfold is_fully_cut(cut[number], number, before, survivors, moves[number])
-  }
-
-  prove end_in(now, id, targets, position)
-    == told_end(before, moves, end_in(before, end.other, holders, end.twin), shard_count)
+  prove is_tracked(cut[number], before, survivors, moves[number], end)
 }
 
 proof fn swept_holder(
@@ -736,10 +696,8 @@ proof fn swept_holder(
   swept_sizes(now, cut, before, freed, survivors, moves, id)
   swept_sizes(now, cut, before, freed, survivors, moves, twin.other)
   twin_points_back(before, twin.other, targets, twin.twin)
-  unfold is_fully_cut(cut[number], number, before, survivors, moves[number])
   prove is_accounted_for(cut[number], before, [], id, position) and survivors.holds(twin.other)
   prove is_tracked(cut[number], before, survivors, moves[number], end)
-  prove end_in(now, twin.other, targets, twin.twin) == told_end(before, moves, twin, shard_count)
 }
 
 proof fn finishing_sweeps(
@@ -752,15 +710,6 @@ proof fn finishing_sweeps(
 ) {
   require is_done(now, cut, before, freed, survivors, moves)
   claim are_swept(now, before, survivors)
-
-  prove every number in 0..shard_count {
-    now[number].number == number
-      and now[number].is_sound()
-      and now[number].id_count() == before[number].id_count()
-  } by {
-    unfold is_fully_cut(cut[number], number, before, survivors, moves[number])
-    unfold is_finished(now[number], cut[number], before, moves, freed)
-  }
 
   prove every id: Id {
     size_in(now, id, targets)
@@ -784,6 +733,4 @@ proof fn finishing_sweeps(
   } by {
     swept_holder(now, cut, before, freed, survivors, moves, id, position)
   }
-
-  unfold are_twinned(now)
 }
