@@ -17,6 +17,7 @@
    objects.
 6. The report says truly how many links were examined, and on a dense heap that's few of them.
 7. A freed object's handle never finds another object.
+8. A call is refused only for a freed object's handle, or at a size limit, and then changes nothing.
 
 ## Other rules
 - When the two link counts are equal, a wave goes outward.
@@ -24,6 +25,8 @@
   frontier passes to the next wave. That happens whoever chooses the directions.
 - An inward wave accepts a holder that it has only just marked, so waves aren't distances from the roots.
 - An object may link to itself, and may be named more than once among those in use.
+- A heap has at most 2^32 slots for objects, and an object at most 2^32 targets and 2^32 holders. A slot
+  that has had 2^31 - 1 objects is never used again.
 - With nothing in use, a collection frees everything.
 - Freed objects' slots are reused, but the table of slots never shrinks. The links' memory is given
   back when a collection leaves more than about half of it vacant.

@@ -71,25 +71,46 @@ calls of `link` are very quick and a few take about half a millisecond. Rarely, 
 milliseconds at this size, to repack the heap's links.
 
 ## What's proved, and what's tested
-Proved:
-- Given a wave's two link counts, the usual rule picks the direction with the smaller one. That the
-  counts are true is only tested.
-- In the table of objects, an added value is found by its handle, freeing one object leaves the other
-  values alone, and a freed object's handle finds nothing, whatever is added or freed later.
-- A `link`, `unlink` or `collect_by` that fails changes nothing. When they fail is only tested.
+These are proved of the code that you run, with its packing, batches and threads:
+- A collection keeps just the objects that a path of links leads to from those in use, with their
+  values and targets. It frees every other one, and its report lists each of those once.
+- Either direction, or any mixture, marks just those objects.
+- `holders` and `targets` report the same links, once for each. No object's holders ever mention a
+  freed one.
+- `add`, `link` and `unlink` add or remove just what you ask for, and leave the other values and links
+  alone. `unlink` says truly whether there was a link, and `link_count` is right.
+- Each wave's direction is chosen from the true number of links on the frontier, and of links to
+  unmarked objects. The usual rule picks the direction with the smaller one.
+- The figures that `collect` reports for its waves add up to no more than ordinary marking would
+  examine, and `links_swept` is the number of links that it removed.
+- A freed object's handle finds nothing, whatever is added or freed later.
+- A call fails with `:freed_object` just when it's given one, and `add` fails just when there's no
+  slot for it among 2^32. Otherwise only `link` fails, and only if one of its lists has 2^32 links. A
+  call that fails changes nothing.
 
-The last two are checked for the types of value, and the `choose` functions, that this project uses.
+The claims are in wavemark.stet and proved.stet, apart from the one on true counts, which is at
+`Marker.next_direction`. core/lists.stet defines their words.
 
-The marker, the links and the sweep are only tested, against plain versions on generated heaps:
-- Either direction, or any mixture, marks just what can be reached. That's also tried on every graph of
-  three objects.
-- Survivors keep their values and links, everything else is freed, and no survivor's holders mention
-  a freed object.
-- Each wave's counts and links examined are right, and the two bounds under "What it costs" hold.
-- The order of every list, and every wave's figures, are those of the simple version in
-  model/plain.stet, however the links are batched, packed and shared among threads.
+The proofs stop here:
+- They're about calls that return. That no call panics or runs forever is only tested. `stet add` shows
+  108 guards that aren't proved, which are checked at run time, and 3 loops. The guards are on indexes,
+  on totals that could overflow, and on a few internal rules, such as that an end fits its packing.
+- They're checked for the types of value and the `choose` functions that this project uses. One of
+  those reads its directions from any list, which covers every mixture.
+- They rely on Stet's library, and on its promise that a parallel loop has a plain loop's result.
 
-test/large.stet collects an archive, a chain and a star of a million objects, and test/workload.stet
-checks the answers of bench/load.stet. Only those two run on real threads. Indexes and arithmetic that
-aren't proved safe are checked at run time. The failures at 2^32 objects, or 2^32 links at one object,
-take too much memory to test.
+These are only tested:
+- That a wave's `links_examined` and `newly_marked` are exactly what it did, and that a dense heap has
+  few links examined. The tests recount them on generated heaps.
+- That an outward wave ends as soon as the counts tip. That, the order of every list and every wave's
+  figures are compared with the simple version in model/plain.stet, however the links are batched,
+  packed and shared among threads. That version is proved to mark just what can be reached, provided
+  that its holders mirror its targets.
+- That `link` does fail once a list is full, that freed slots are reused, and `object_count`. The limits
+  are tried on heaps that are given small ones, since the real ones take too much memory.
+- Time and memory. test/large.stet collects an archive, a chain and a star of a million objects.
+
+`stet test` runs parallel loops in order, so only the three scripts in test/ use real threads.
+test/same_answers.stet takes a heap of millions of links and the simple version through the same links,
+unlinks, markings, collections and reused slots, and compares every list and every report.
+test/workload.stet checks the answers of bench/load.stet.
