@@ -62,3 +62,16 @@ test "lists that all grow together don't leave most of the slots vacant" {
   expect linked.sweep(set_of(300, [])) == 30_000
   expect linked.store.shards.sum(shard => shard.slot_count) == 0
 }
+
+test "an object gives back the room that its freed holders took" {
+  (source_count, draft_count) = (20, 300)
+  var linked = Graph(16)
+  linked.include(u32(source_count + draft_count - 1))
+  sources = set_of(linked.id_count, List.filled_by(source_count, id => u32(id)))
+  for source in 0..source_count {
+    for draft in source_count..linked.id_count { expect linked.link(u32(draft), u32(source)) }
+    expect linked.sweep(sources) == draft_count
+  }
+
+  expect linked.store.shards.sum(shard => shard.slot_count) < 2 * draft_count
+}
