@@ -1,4 +1,6 @@
-import ./samples { graph_of, has_exactly, reachable, sample, set_of }
+import bytes
+import random
+import ./samples { graph_of, has_exactly, pairs_in, reachable, sample, set_of }
 
 test "a link that was made twice has to be removed twice" {
   var linked = graph_of(2, [(0, 1), (0, 1)])
@@ -74,4 +76,54 @@ test "an object gives back the room that its freed holders took" {
   }
 
   expect linked.store.shards.sum(shard => shard.slot_count) < 2 * draft_count
+}
+
+fn memory_of(linked: Graph) -> Int {
+  bytes.memory_size(linked.store) else panic("it's plain data")
+}
+
+// Makes many links, which may all have one holder or one target, and may then unlink most of them.
+fn add_burst(edit linked: Graph, edit rng: random.Rng) {
+  (hub, shape) = (u32(rng.below(linked.id_count)), rng.below(3))
+  links = List.filled_by(rng.below(1 << rng.below(12)), _ => {
+    (holder, target) = (u32(rng.below(linked.id_count)), u32(rng.below(linked.id_count)))
+    [(holder, target), (hub, target), (holder, hub)][shape]
+  })
+
+  for (holder, target) in links { expect linked.link(holder, target) }
+  if rng.chance(0.3) {
+    for (holder, target) in links[links.size / 10..] { expect linked.unlink(holder, target) }
+  }
+}
+
+// Frees some of the objects, once no survivor links to them.
+fn free_some(edit linked: Graph, edit rng: random.Rng) {
+  share = rng.float()
+  ids = List.filled_by(linked.id_count, id => u32(id))
+  survivors = set_of(linked.id_count, ids.filter(_ => not rng.chance(share * share)))
+  for (holder, target) in pairs_in(linked, targets) {
+    if survivors.has(holder) and not survivors.has(target) { expect linked.unlink(holder, target) }
+  }
+
+  _ = linked.sweep(survivors)
+}
+
+test "after a sweep, memory depends on the links that are left and not on their history" (
+  seed: u64,
+) {
+  var rng = random.new(seed), linked = Graph(each(1, 16))
+  linked.include(u32(rng.below(300)))
+  for _ in 0..8 {
+    for _ in 0..rng.below(5) { add_burst(edit linked, edit rng) }
+    free_some(edit linked, edit rng)
+
+    // No more than half of the room is unused, apart from a slot for each id and a batch's worth.
+    ends = 2 * linked.link_count
+    expect linked.store.shards.sum(shard => shard.room())
+      <= 2 * ends + linked.id_count + linked.batch_size
+
+    // Nor does anything else pile up.
+    rebuilt = graph_of(linked.id_count, pairs_in(linked, targets))
+    expect memory_of(linked) <= 3 * memory_of(rebuilt)
+  }
 }

@@ -671,6 +671,9 @@ fn Shard.vacate(edit self, block: Block) {
   @vacant_slots += block.capacity()
 }
 
+// How many slots it has the memory for.
+pub fn Shard.room(self) -> Size { max(@slot_count, @former_slot_count) }
+
 // Whether any more slots would take more memory than the shard has already.
 pub fn Shard.is_full(self) -> Bool { @slot_count >= @former_slot_count }
 
