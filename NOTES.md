@@ -29,4 +29,5 @@
   that has had 2^31 - 1 objects is never used again.
 - With nothing in use, a collection frees everything.
 - Freed objects' slots are reused, but the table of slots never shrinks. The links' memory is given
-  back when a collection leaves more than about half of it vacant.
+  back when a collection finds more than about half of it unused, whether the links were freed or
+  unlinked. `unlink` itself gives none back.

@@ -54,9 +54,10 @@ These are for a made-up archive of a million people, with 1.4 million objects an
 | 2% | 21.6M links, 180 ms | 2.4M, 40 ms | 2.9M, 25 ms |
 | 10% | 19.8M links, 175 ms | 5.3M, 50 ms | 7.5M, 45 ms |
 | 30% | 15.4M links, 160 ms | 11.8M, 85 ms | 18.4M, 90 ms |
-| 50% | 11.0M links, 100 ms | 11.0M, 90 ms | 22.0M, 115 ms |
+| 50% | 11.0M links, 100 ms | 11.0M, 90 ms | 22.0M, 200 ms |
 
 The gain shrinks as garbage grows, because an inward wave has to read all of a dead object's holders.
+In the last row, half of the collection's time goes on giving memory back.
 Ten times the archive takes a little over ten times the time and memory. The first two columns time
 `mark`, which is slower than `collect` just after linking, as it has to look up the newest links in
 their batch.

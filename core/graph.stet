@@ -241,16 +241,23 @@ fn Graph.store_pending(edit self) {
   proof same_links_give_same_lists(@store, [], old @store, ends, @id_count)
   if not @can_store_any_batch() { @pending = Batch.unused() }
   prove @pending.ends() == []
-  if @is_worth_compacting(12) and @store.shards.any(shard => shard.is_full()) {
+  if @is_worth_compacting() and @store.shards.any(shard => shard.is_full()) {
     @compact(use_threads)
   }
 }
 
-// Whether more than one slot in so many is vacant. Compacting also visits every id, and a small
+// Whether more than one slot in twelve is vacant. Compacting also visits every id, and a small
 // graph isn't worth the trouble, so those count as slots too.
-fn Graph.is_worth_compacting(self, one_in: u8) -> Bool {
+fn Graph.is_worth_compacting(self) -> Bool {
   slots = @store.shards.sum(shard => shard.slot_count) + @id_count + @batch_size
-  @store.shards.sum(shard => shard.vacant_slots) * one_in > slots
+  @store.shards.sum(shard => shard.vacant_slots) * 12 > slots
+}
+
+// Whether there's room for over twice the ends that there are, with the same allowances. What's
+// unused may be vacant, or left over from a compaction, or in the block of a list that has shrunk.
+fn Graph.is_worth_shrinking(self) -> Bool {
+  ends = 2 * @link_count
+  @store.shards.sum(shard => shard.room()) > 2 * ends + @id_count + @batch_size
 }
 
 fn Graph.compact(edit self, use_threads: Bool, give_back: Bool = false) {
@@ -308,7 +315,7 @@ internal fn Graph.sweep(edit self, survivors: IdSet) -> Int {
   examined = @store.sweep(freed, survivors, @is_worth_threads(freed.size))
   @link_count -= examined
   proof sweeping_lowers_count(@store, stored, @id_count, survivors)
-  if @is_worth_compacting(2) { @compact(@is_worth_threads(examined), give_back: true) }
+  if @is_worth_shrinking() { @compact(@is_worth_threads(examined), give_back: true) }
 
   examined
 }

@@ -590,42 +590,53 @@ internal fn Shard.clear(edit self, id: Id) {
   @first_holders[index_of(id)] = id
 }
 
-// Moves an object's lists to a block that has room for them.
-fn Shard.enlarge(edit self, index: Int) {
-  spec before = old self
-  proved require @is_laid_out()
-  claim @is_laid_out() and @has_sizes_of(before) and @id_count() == before.id_count()
-  claim @size_at(index, targets) + @size_at(index, holders) <= @capacity_at(index)
-  claim every other: Int {
-    other == index or @capacity_at(other) == before.capacity_at(other)
-  }
-
-  claim every other: Int {
-    every side: Side {
-      every position in 0..min(@size_at(other, side), before.capacity_at(other)) {
-        @end_at(other, side, position) == before.end_at(other, side, position)
+// Whether the only change is that this object may have another block, with the ends that were in
+// its old one.
+spec fn Shard.has_moved(self, before: Shard, index: Int) -> Bool {
+  @is_laid_out()
+    and @has_sizes_of(before)
+    and @id_count() == before.id_count()
+    and @size_at(index, targets) + @size_at(index, holders) <= @capacity_at(index)
+    and (every other: Int {
+      other == index or @capacity_at(other) == before.capacity_at(other)
+    })
+    and every other: Int {
+      every side: Side {
+        every position in 0..min(@size_at(other, side), before.capacity_at(other)) {
+          @end_at(other, side, position) == before.end_at(other, side, position)
+        }
       }
     }
-  }
+}
+
+// Moves an object's lists to a block that has room for them, and for some more.
+fn Shard.enlarge(edit self, index: Int) {
+  proved require @is_laid_out()
+  claim @has_moved(old self, index)
 
   small = @blocks[index]
-  var large = small
-  class = class_for(max(max(small.filled() + small.filled() / 8, 4), small.capacity() * 4 / 3))
-  large.move_to(@allocate(class), class)
+  @move_block(index, max(max(small.filled() + small.filled() / 8, 4), small.capacity() * 4 / 3))
+}
+
+// Moves an object's lists to the smallest kind of block that has this many slots.
+inline fn Shard.move_block(edit self, index: Int, slots: Size) {
+  proved require @is_laid_out() and slots >= @size_at(index, targets) + @size_at(index, holders)
+  claim @has_moved(old self, index)
+
+  from = @blocks[index]
+  var to = from
+  class = class_for(slots)
+  to.move_to(@allocate(class), class)
 
   // The sizes count positions that aren't filled yet, so this may copy some slots for nothing.
-  low = min(small.size(targets), small.capacity())
-  high = min(small.size(holders), small.capacity())
-  @copy_slots(small.start(), large.start(), low)
-  @copy_slots(
-    small.start() + small.capacity() - high,
-    large.start() + large.capacity() - high,
-    high,
-  )
+  low = min(from.size(targets), from.capacity())
+  high = min(from.size(holders), from.capacity())
+  @copy_slots(from.start(), to.start(), low)
+  @copy_slots(from.start() + from.capacity() - high, to.start() + to.capacity() - high, high)
 
-  @blocks[index] = large
-  if large.capacity() > usual_capacity { @large.add(index) }
-  @vacate(small)
+  @blocks[index] = to
+  if to.capacity() > usual_capacity { @large.add(index) }
+  @vacate(from)
 }
 
 inline fn Shard.copy_slots(edit self, from: Int, to: Int, count: Int) {
@@ -759,10 +770,20 @@ inline fn Shard.slide_slots(edit self, gaps: Gaps) {
   }
 }
 
-// Gives back the memory that's beyond the last slot.
+// Gives back the memory that the lists don't need. That leaves at most three slots for every two
+// ends, and one more for each object.
 internal fn Shard.shrink(edit self) {
-  claim if (old self).is_sound() { @is_same_as(old self) }
+  proved require @is_sound()
+  claim @is_same_as(old self)
 
+  for index in 0..@blocks.size {
+    invariant @is_same_as(old self)
+
+    block = @blocks[index]
+    if block.capacity() > block.filled() * 3 / 2 + 1 { @move_block(index, block.filled()) }
+  }
+
+  @compact()
   @bytes.shrink_to_fit()
   @former_slot_count = 0
 }
