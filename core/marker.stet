@@ -284,6 +284,10 @@ simd fn Marker.leap(edit self, graph: Graph, frontier_end: Size, may_tip: Bool) 
 
   var budget = 4 * graph.batch_size, overhead = 0
   if may_tip {
+    // A frontier's links have to pay for going through the large objects. Otherwise a deep heap
+    // would go through them all in every wave.
+    if not graph.is_worth_threads(@counts.frontier_links - (@large?.size else 0)) { return none }
+
     // Each link marks at most one object, and only a large one has more ends than usual.
     var large = @large.take() else graph.large_objects()
     large.retain(((id, _)) => not @marked.has(id))
