@@ -57,3 +57,10 @@ pub fn no_survivor_has_a_freed_holder(
   report = heap.collect_by(in_use, _ => next_of(directions, edit wave))
   not (report.freed.has(holder) and heap.holders(survivor).has(holder))
 }
+
+// The heap's claims about a freed object are in terms of `has`, and `get` can't have its own.
+pub fn no_value_is_found_once_freed(heap: LinkedHeap<Int>, object: Handle) -> Bool {
+  claim result
+
+  heap.has(object) or heap.get(object) is none
+}

@@ -36,7 +36,11 @@ pub fn Collection.links_examined(self) -> Int {
 
 // The rule that `collect` follows: go inward when the frontier holds more links than point at
 // unmarked objects. With it, marking never examines more links than going outward alone would.
-pub fn cheaper_direction(counts: Counts) -> Direction { direction.cheaper_direction(counts) }
+pub fn cheaper_direction(counts: Counts) -> Direction {
+  claim (result is :inward) == (counts.unmarked_links < counts.frontier_links)
+
+  direction.cheaper_direction(counts)
+}
 
 // A call that fails changes nothing.
 pub type HeapError = freed_object | too_many_objects | too_many_links
@@ -166,6 +170,7 @@ pub fn LinkedHeap.collect(edit self, in_use: [Handle]) -> ignorable Collection f
   claim if (old self).has_all(in_use) { succeeds } else { fails :freed_object }
   claim if fails { identical(self, old self) }
   claim if succeeds { @is_collected(old self, in_use, result) }
+  claim if succeeds { marker.follow_usual_rule(result.waves) }
 
   // The waves examine no more links than ordinary marking, which follows each one that survives.
   claim if succeeds { marker.examined_by(result.waves) <= @link_count() }
