@@ -4,8 +4,16 @@
 - SPEC.md says that the links examined "must be kept low", and gives no figure. We take it to mean a
   small part of what ordinary marking examines on a dense heap that's mostly alive, and a marking that
   examines no more than ordinary marking on any heap.
-- It doesn't say whether the sweep's links count as examined. We count them in a collection's total,
-  and also report them by themselves.
+- Must that hold on every dense heap? Today it only does where one wave reaches most of what's left.
+  With 200,000 living objects of 40 links each, marking examines 3% of the links if they're spread at
+  random. It examines 52% if they're in two parishes that are reached one after the other, 90% with
+  ten, and 98% if each object only links to its 2,000 nearest. Going inward sooner would read all the
+  holders of the unreached parts in every wave, so doing better takes another method.
+- SPEC.md doesn't say whether the sweep's links count as examined. We count them in a collection's
+  total, and also report them by themselves.
+- Should a handle from another heap be refused? Today it's taken for whichever object has its slot and
+  generation, so `b.collect([handle_from_a])` can silently free everything that `b` was using. Refusing
+  it needs an identity for each heap, from the caller or from a port, and a handle of over eight bytes.
 
 ## Rules that must always hold
 1. An object that I can reach from a record in use is never freed, and keeps its value and its links.
@@ -15,7 +23,8 @@
    of holders mentions a freed object.
 5. Each wave's direction is chosen from the true link counts on the frontier and among unmarked
    objects.
-6. The report says truly how many links were examined, and on a dense heap that's few of them.
+6. The report says truly how many links were examined, and on a dense heap that's few of them
+   (see the open questions).
 7. A freed object's handle never finds another object.
 8. A call is refused only for a freed object's handle, or at a size limit, and then changes nothing.
 

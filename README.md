@@ -39,14 +39,21 @@ demo/main.stet is a larger example that prints each wave: `stet build demo/main.
 
 Only links keep an object alive, and a handle that's stored in a value doesn't. Apart from `get` and
 `has`, a call fails with `:freed_object` if it's given a freed object. Use a handle only with the heap
-that it came from, since in another it may find some other object.
+that it came from. Another heap may take it for one of its own objects, and a collection would then
+keep that object and free the ones that you meant to keep.
 
 ## What it costs
 A wave goes inward only when that's sure to be cheaper. So `collect` never examines more links in
 marking than ordinary marking would, and its sweep examines only the links that freed objects held.
 
-These are for a made-up archive of a million people, with 1.4 million objects and 22 million links, in
-330 MB, on four cores. To repeat a row: `stet build bench/main.stet -o tmp/bench && tmp/bench 1000000 2`.
+The saving comes when one wave reaches most of what's left, as it does where links are spread widely.
+There's little or none if objects only link to their neighbors, or if dense clusters are reached one
+after another. Choosing directions yourself can cost far more than ordinary marking: `_ => :inward` may
+read every unmarked object's holders once for each step of a chain.
+
+The table is for a made-up archive of a million people, with 1.4 million objects and 22 million links,
+in 330 MB, on four cores. To repeat a row:
+`stet build bench/main.stet -o tmp/bench && tmp/bench 1000000 2`.
 
 | Garbage | Ordinary marking | Switching | Switching, and the sweep |
 |-:|-:|-:|-:|
@@ -66,6 +73,9 @@ bench/load.stet builds such an archive, and then adds, unlinks, reads and collec
 takes 7.9 s and 460 MB, including the caller's own work, or 10 s on one core. bench/shapes.stet times
 tiny and unusual heaps. Making, linking and collecting a heap of ten objects takes about 2 µs.
 
+A collection also passes over a slot for each object that the heap had at its largest. So one that once
+had ten million takes about 60 ms, however few are left.
+
 A large heap uses up to four threads to store links, mark and sweep. They only work during your calls,
 and every answer is the same on any number of cores. New links are stored 16,384 at a time, so most
 calls of `link` are very quick and a few take about half a millisecond. Rarely, one takes tens of
@@ -81,7 +91,7 @@ These are proved of the code that you run, with its packing, batches and threads
 - `add`, `link` and `unlink` add or remove just what you ask for, and leave the other values and links
   alone. `unlink` says truly whether there was a link, and `link_count` is right.
 - Each wave's direction is chosen from the true number of links on the frontier, and of links to
-  unmarked objects. The usual rule picks the direction with the smaller one.
+  unmarked objects. `collect` picks the direction with the smaller one.
 - The figures that `collect` reports for its waves add up to no more than ordinary marking would
   examine, and `links_swept` is the number of links that it removed.
 - A freed object's handle finds nothing, whatever is added or freed later.
@@ -94,7 +104,7 @@ The claims are in wavemark.stet and proved.stet, apart from the one on true coun
 
 The proofs stop here:
 - They're about calls that return. That no call panics or runs forever is only tested. `stet add` shows
-  108 guards that aren't proved, which are checked at run time, and 3 loops. The guards are on indexes,
+  109 guards that aren't proved, which are checked at run time, and 3 loops. The guards are on indexes,
   on totals that could overflow, and on a few internal rules, such as that an end fits its packing.
 - They're checked for the types of value and the `choose` functions that this project uses. One of
   those reads its directions from any list, which covers every mixture.
@@ -109,7 +119,9 @@ These are only tested:
   that its holders mirror its targets.
 - That `link` does fail once a list is full, that freed slots are reused, and `object_count`. The limits
   are tried on heaps that are given small ones, since the real ones take too much memory.
-- Time and memory. test/large.stet collects an archive, a chain and a star of a million objects.
+- Time and memory. On generated heaps, marking's work is in proportion to the slots and the links
+  examined, and a collection leaves no more than about half of the links' memory unused.
+  test/large.stet collects an archive, a chain and a star of a million objects.
 
 `stet test` runs parallel loops in order, so only the three scripts in test/ use real threads.
 test/same_answers.stet takes a heap of millions of links and the simple version through the same links,
