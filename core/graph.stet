@@ -309,7 +309,19 @@ internal fn Graph.sweep(edit self, survivors: IdSet) -> Int {
     and @link_count == old @link_count - result
 
   @settle()
-  freed = @linked_outside(survivors)
+  proof linked_have_blocks(@store, @id_count)
+  @sweep_listed(@linked_outside(survivors), survivors)
+}
+
+// The same, for a caller that can list those objects without passing over every id.
+internal fn Graph.sweep_listed(edit self, freed: [Id], survivors: IdSet) -> Int {
+  spec before = (old self).lists()
+  proved require @pending.is_empty() and @lists().stays_within(survivors)
+  proved require @lists().are_outside(freed, survivors)
+  claim @lists().is_swept(before, survivors)
+  claim result == before.links_outside(survivors, targets)
+    and @link_count == old @link_count - result
+
   spec stored = @store
   proof freed_can_be_swept(@store, @id_count, freed, survivors)
   examined = @store.sweep(freed, survivors, @is_worth_threads(freed.size))

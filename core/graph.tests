@@ -45,6 +45,12 @@ test "a sweep removes each mention of a holder that linked several times" {
   expect has_exactly(linked, [(2, 0)])
 }
 
+test "a sweep can be given the freed objects, including those with no links" {
+  var linked = graph_of(5, [(1, 0), (2, 0), (1, 3)])
+  expect linked.sweep_listed([1, 3, 4], set_of(5, [0, 2])) == 2
+  expect has_exactly(linked, [(2, 0)])
+}
+
 test "a sweep leaves just the survivors' links, and examines just the others" (seed: u64) {
   given = sample(seed)
   reached = reachable(given.links, given.roots)

@@ -45,6 +45,14 @@ pub spec fn are_distinct(ids: [Id]) -> Bool {
   every id: Id { ids.count_of(id) <= 1 }
 }
 
+// Whether these objects aren't in the set, are listed once, and include all such that have links.
+pub spec fn Lists.are_outside(self, ids: [Id], set: IdSet) -> Bool {
+  every id: Id {
+    ids.count_of(id) + Int(set.holds(id)) <= 1
+      and (set.holds(id) or ids.has(id) or @is_unlinked(id))
+  }
+}
+
 pub spec fn Lists.has_links_of(self, other: Lists) -> Bool {
   every id: Id {
     every side: Side { @of(id, side) == other.of(id, side) }

@@ -151,24 +151,30 @@ proof fn storing_adds_link(
   lists.one_list_changes_count(now, before, holder)
 }
 
+proof fn linked_have_blocks(store: Store, id_count: IdCount) {
+  require is_sound(store, [], id_count)
+  claim every id: Id {
+    has_block(store, id) or lists_of(store, [], id_count).is_unlinked(id)
+  }
+
+  lists_are_whole(store, [], id_count)
+  prove every id: Id {
+    has_block(store, id)
+      or size_in(store.shards, id, targets) + size_in(store.shards, id, holders) == 0
+  }
+}
+
 proof fn freed_can_be_swept(store: Store, id_count: IdCount, freed: [Id], survivors: IdSet) {
   spec before = lists_of(store, [], id_count)
 
   require is_sound(store, [], id_count), before.stays_within(survivors)
-  require every id: Id {
-    freed.count_of(id) == Int(not survivors.holds(id) and has_block(store, id))
-  }
+  require before.are_outside(freed, survivors)
 
   claim can_sweep(store.shards, freed, survivors)
   claim links_held(store.shards, freed) == before.links_outside(survivors, targets)
 
   lists_are_whole(store, [], id_count)
   prove every id: Id { before.of(id, targets) == store.list(id, targets) }
-  prove every id: Id {
-    has_block(store, id)
-      or size_in(store.shards, id, targets) + size_in(store.shards, id, holders) == 0
-  }
-
   prove every id: Id {
     every position in 0..size_in(store.shards, id, targets) {
       not survivors.holds(id) or survivors.holds(end_in(store.shards, id, targets, position).other)
