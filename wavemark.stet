@@ -4,6 +4,8 @@ pub module
 
 import ./core/block
 import ./core/direction
+import ./core/follow_up
+import ./core/forest { Forest }
 import ./core/graph {
   Graph, holders_mirror_targets, losing_keeps_unlinked, unlinked_is_unmentioned,
 }
@@ -34,6 +36,19 @@ pub fn Collection.links_examined(self) -> Int {
   @waves.sum(wave => wave.links_examined) + @links_swept
 }
 
+// What a follow-up did.
+pub data FollowUp {
+  freed: List<Handle>,
+  waves: List<Wave>,
+  // The links that it read outside its waves and its sweep, including those that it remembered.
+  links_traced: Int,
+  links_swept: Int,
+}
+
+pub fn FollowUp.links_examined(self) -> Int {
+  @waves.sum(wave => wave.links_examined) + @links_traced + @links_swept
+}
+
 // The rule that `collect` follows: go inward when the frontier holds more links than point at
 // unmarked objects. With it, marking never examines more links than going outward alone would.
 pub fn cheaper_direction(counts: Counts) -> Direction {
@@ -57,7 +72,12 @@ HeapError is Shown {
 
 // Each object has a value. A link goes from a holder to a target, and keeps the target alive for as
 // long as the holder is. A handle that's only stored in a value keeps nothing alive.
-pub type LinkedHeap<T: Owned> { objects: Slots<T>, links: Graph }
+pub type LinkedHeap<T: Owned> {
+  objects: Slots<T>,
+  links: Graph,
+  // What the last follow-up found, unless there has been a full collection since.
+  forest: Forest? = none,
+}
   claim @links.id_count == @objects.slot_count()
   // Only objects that are still there have links.
   claim every id: Id { @objects.is_used(id) or @links.lists().is_unlinked(id) }
@@ -101,7 +121,9 @@ pub fn LinkedHeap.add(edit self, take value: T) -> Handle fails HeapError {
   claim @has_links_of(old self)
 
   object = @objects.add(value) else fail :too_many_objects
-  @links.include(@objects.id_of(object) else panic("the object was just added"))
+  id = @objects.id_of(object) else panic("the object was just added")
+  @links.include(id)
+  if edit @forest is some(forest) { forest.add(id) }
   proof unlinked_is_unmentioned(@links, object.slot())
   object
 }
@@ -137,7 +159,9 @@ pub fn LinkedHeap.unlink(edit self, holder: Handle, target: Handle) -> ignorable
   claim if succeeds { result == ((old self).links_between(holder, target) > 0) }
   claim if succeeds { @differs_by(old self, holder, target, -Int(result)) }
 
-  was_linked = @links.unlink(@id_of(holder), @id_of(target))
+  (from, to) = (@id_of(holder), @id_of(target))
+  was_linked = @links.unlink(from, to)
+  if was_linked and edit @forest is some(forest) { forest.cut(from, to) }
   proof losing_keeps_unlinked(@links, old @links, holder.slot(), target.slot(), Int(was_linked))
   was_linked
 }
@@ -200,6 +224,7 @@ pub fn LinkedHeap.collect_by(
   garbage = @objects.ids_outside(marks.marked)
   freed = handles_of(@objects, garbage)
   @objects.free_all(garbage)
+  @forest = none
   proof {
     reached_are_in_use(old self, in_use, marks.marked)
     lists.roots_are_reached((old @links).lists(), slots_of(in_use))
@@ -215,6 +240,24 @@ pub fn LinkedHeap.collect_by(
   }
 
   Collection { freed, waves: marks.waves, links_swept }
+}
+
+// Frees just what `collect` would, at a cost that follows what has changed since the last
+// follow-up. A heap's first one goes over all of it, and so does the first after a full collection.
+pub fn LinkedHeap.follow_up(edit self, in_use: [Handle]) -> ignorable FollowUp fails HeapError {
+  roots = @ids_of(in_use)
+  var forest =
+    @forest.take() else Forest(@links.id_count, @objects.ids_outside(IdSet(@links.id_count)))
+  done = follow_up.mark_and_sweep(edit forest, edit @links, roots)
+  freed = handles_of(@objects, done.garbage)
+  @objects.free_all(done.garbage)
+  @forest = forest
+  FollowUp {
+    freed,
+    waves: done.waves,
+    links_traced: done.links_traced,
+    links_swept: done.links_swept,
+  }
 }
 
 // Finds what can be reached from the objects in use, and frees nothing.

@@ -1,4 +1,4 @@
-// A set of ids with a fixed range, for the marker's inner loops.
+// A set of ids that has a bit for each, for the markers' inner loops.
 import masks
 import ./packing { Id }
 
@@ -42,6 +42,19 @@ pub fn IdSet.new(id_count: IdCount) -> IdSet {
   claim every id: Id { not result.holds(id) }
 
   IdSet { words: List.filled(id_count.ceil_div(64), 0) }
+}
+
+// Makes room for an id, and for all those below it.
+pub inline fn IdSet.include(edit self, id: Id) {
+  claim every other: Id { @holds(other) == (old self).holds(other) }
+
+  @words.grow_to(id / 64 + 1, 0)
+}
+
+pub fn IdSet.clear(edit self) {
+  claim every id: Id { not @holds(id) }
+
+  @words.fill(0)
 }
 
 pub inline fn bit_of(id: Id) -> u64 {
