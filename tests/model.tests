@@ -24,7 +24,13 @@ fn Model.collect(edit self, in_use: [Int]) {
 }
 
 // A step's u8s pick among the newest objects, whether or not they've been freed.
-type Step = add | link(u8, u8) | unlink(u8, u8) | collect(List<u8>) | collect_mixed(List<u8>, u64)
+type Step =
+  | add
+  | link(u8, u8)
+  | unlink(u8, u8)
+  | collect(List<u8>)
+  | collect_mixed(List<u8>, u64)
+  | follow_up(List<u8>)
 
 type Both {
   heap: LinkedHeap<Int> = LinkedHeap<Int>.new(),
@@ -50,6 +56,7 @@ fn Both.apply(edit self, step: Step) {
     :unlink(holder, target) => @unlink(@pick(holder), @pick(target))
     :collect(choices) => @collect(choices.map(choice => @pick(choice)), none)
     :collect_mixed(choices, seed) => @collect(choices.map(choice => @pick(choice)), seed)
+    :follow_up(choices) => @follow_up(choices.map(choice => @pick(choice)))
   }
 }
 
@@ -93,6 +100,21 @@ fn Both.collect(edit self, picked: [Int], seed: u64?) {
   expect @serials(report.freed) == before.alive.difference(@model.alive).keys().sorted()
   expect report.links_swept == before.links.size - @model.links.size
   if seed is none { expect report.links_examined() <= before.links.size }
+}
+
+fn Both.follow_up(edit self, picked: [Int]) {
+  in_use = picked.filter(object => @model.alive.has(object))
+  if in_use.size < picked.size {
+    expect @heap.follow_up(picked.map(object => @handles[object])) fails :freed_object
+    @expect_agreement()
+  }
+
+  report = @heap.follow_up(in_use.map(object => @handles[object]))
+  before = @model
+  @model.collect(in_use)
+  expect @serials(report.freed) == before.alive.difference(@model.alive).keys().sorted()
+  expect report.links_swept == before.links.size - @model.links.size
+  expect report.links_examined() <= 2 * before.links.size
 }
 
 fn Both.expect_agreement(self) {

@@ -1,0 +1,160 @@
+// Takes heaps through long histories of edits and follow-ups. Each follow-up is compared with a
+// full collection of a copy, and held to the limits on what it may examine.
+import random
+import wavemark { FollowUp, Handle, LinkedHeap, Wave }
+
+// What the limits depend on.
+data SinceFollowUp { in_use: List<Handle>, links_made: Int = 0, has_unlinked: Bool = false }
+
+type History {
+  rng: random.Rng,
+  heap: LinkedHeap<Int> = LinkedHeap<Int>.new(),
+  // Oldest first.
+  alive: List<Handle> = [],
+  in_use: List<Handle> = [],
+  // How far apart in age a link's two objects may be. A small span makes a deep heap.
+  span: Int,
+  since: SinceFollowUp? = none,
+}
+
+fn History.new(seed: u64) -> History {
+  var rng = random.new(seed)
+  span = 1 << rng.below(8)
+  var history = History { rng, span }
+  history.add_objects(1 + history.rng.below(150))
+  history.in_use.push(history.alive[0])
+  history
+}
+
+fn History.any(edit self) -> Handle { @alive[@rng.below(@alive.size)] }
+
+fn History.near(edit self, at: Int) -> Handle {
+  @alive[(at - @span + @rng.below(2 * @span + 1)).clamp(0, @alive.size - 1)]
+}
+
+fn History.link(edit self, holder: Handle, target: Handle) {
+  @heap.link(holder, target)
+  if edit @since is some(since) { since.links_made += 1 }
+}
+
+fn History.add_objects(edit self, count: Int) {
+  (held_share, density) = ([0.0, 0.9, 1.0, 1.0][@rng.below(4)], @rng.below(6))
+  for _ in 0..count {
+    object = @heap.add(0)
+    if not @alive.is_empty() and @rng.chance(held_share) {
+      @link(@near(@alive.size - 1 - @span), object)
+    }
+
+    @alive.push(object)
+    for _ in 0..@rng.below(density + 1) {
+      other = @near(@alive.size - 1 - @span)
+      @link(object, other)
+      if @rng.chance(held_share / 2.0) { @link(other, object) }
+    }
+  }
+}
+
+fn History.unlink_one(edit self) {
+  holder = @any()
+  target = @rng.choice(@heap.targets(holder)) else return
+  expect @heap.unlink(holder, target)
+  if edit @since is some(since) { since.has_unlinked = true }
+}
+
+fn History.edit_some(edit self) {
+  if @alive.is_empty() or @rng.chance(0.5) { @add_objects(1 + @rng.below(20)) }
+  if @rng.chance(0.5) {
+    for _ in 0..@rng.below(20) {
+      at = @rng.below(@alive.size)
+      @link(@alive[at], @near(at))
+    }
+  }
+
+  if @rng.chance(0.6) {
+    for _ in 0..1 << @rng.below(5) { @unlink_one() }
+  }
+
+  if @in_use.is_empty() or @rng.chance(0.4) { @in_use.push(@any()) }
+  if @rng.chance(0.3) { @in_use.remove(@rng.below(@in_use.size)) }
+}
+
+fn History.follow_up(edit self) -> FollowUp {
+  var full = copy @heap
+  link_count = full.link_count()
+  expected = full.collect(@in_use)
+  report = @heap.follow_up(@in_use)
+  expect report.freed == expected.freed and report.links_swept == expected.links_swept
+
+  @alive.retain(object => full.has(object))
+  expect @heap.object_count() == @alive.size and @heap.link_count() == full.link_count()
+  for object in @alive {
+    expect @heap.targets(object) == full.targets(object)
+    expect @heap.holders(object) == full.holders(object)
+  }
+
+  expect report.waves.all(wave => is_cheaper_way(wave))
+  expect report.links_examined() <= 2 * link_count
+  if @since is some(since)
+      and not since.has_unlinked
+      and Set.of(@in_use).has_all(Set.of(since.in_use)) {
+    expect report.links_examined() <= 3 * since.links_made
+  }
+
+  @since = SinceFollowUp { in_use: @in_use }
+  report
+}
+
+fn is_cheaper_way(wave: Wave) -> Bool {
+  wave.direction == wavemark.cheaper_direction(wave.counts)
+    and wave.links_examined <= min(wave.counts.frontier_links, wave.counts.unmarked_links)
+}
+
+fn History.collect(edit self) {
+  @heap.collect(@in_use)
+  @alive.retain(object => @heap.has(object))
+  @since = none
+}
+
+test "a follow-up does what a full collection would, within its limits" (seed: u64) {
+  set_time_limit(120s)
+
+  var history = History(seed)
+  for _ in 0..20 {
+    if history.rng.chance(0.05) { history.collect() } else { _ = history.follow_up() }
+    history.edit_some()
+  }
+}
+
+test "opening and closing other survivors is free, after any history" (seed: u64) {
+  var history = History(seed)
+  for _ in 0..4 {
+    history.edit_some()
+    _ = history.follow_up()
+    if history.alive.is_empty() { continue }
+
+    for _ in 0..4 {
+      others = List.filled_by(history.rng.below(6), _ => history.any())
+      report = history.heap.follow_up(others + history.in_use)
+      expect report.links_examined() == 0 and report.freed.is_empty()
+    }
+  }
+}
+
+test "a marking or a refused call doesn't change the next follow-up" (seed: u64) {
+  var history = History(seed)
+  gone = history.heap.add(0)
+  for _ in 0..4 {
+    _ = history.follow_up()
+    history.edit_some()
+
+    var heap = copy history.heap
+    object = history.any()
+    _ = heap.mark([object], wavemark.cheaper_direction)
+    expect heap.follow_up([object, gone]) fails :freed_object
+    expect heap.collect([object, gone]) fails :freed_object
+    expect heap.link(object, gone) fails :freed_object
+    expect heap.unlink(gone, object) fails :freed_object
+    var undisturbed = copy history.heap
+    expect heap.follow_up(history.in_use) == undisturbed.follow_up(history.in_use)
+  }
+}
