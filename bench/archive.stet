@@ -11,7 +11,7 @@ pub data Archive { heap: LinkedHeap<Status>, in_use: List<Handle>, draft_count: 
 pub type People = Int where it >= 1
 pub type Percent = Int where 0 <= it <= 99
 
-type Records {
+pub data Records {
   people: List<Handle> = [],
   households: List<Handle> = [],
   sources: List<Handle> = [],
@@ -40,38 +40,60 @@ pub fn generate(people: People, percent_drafts: Percent, seed: Int) -> Archive {
   Archive { heap, in_use, draft_count }
 }
 
-fn Records.add_person(edit self, edit heap: LinkedHeap<Status>, status: Status) {
+pub fn Records.add_person(edit self, edit heap: LinkedHeap<Status>, status: Status) {
   if @people.size % 4 == 0 { @households.push(heap.add(status)) }
   if @people.size % 8 == 0 { @sources.push(heap.add(status)) }
   @people.push(heap.add(status))
 }
 
 // Every record can be reached from any person, through parents, own households and own sources.
-fn Records.link_up(self, edit heap: LinkedHeap<Status>, edit rng: random.Rng, citable: [Handle]) {
+pub fn Records.link_up(
+  self,
+  edit heap: LinkedHeap<Status>,
+  edit rng: random.Rng,
+  citable: [Handle],
+) {
   for at, person in @people {
-    elders = @people[..max(at, 1)]
-    mutual = [
-      any_of(elders, edit rng),
-      any_of(elders, edit rng),
-      @households[at / 4],
-      any_of(@households, edit rng),
-      any_of(@households, edit rng),
-      @sources[at / 8],
-      any_of(@sources, edit rng),
-      any_of(@sources, edit rng),
-      any_of(@sources, edit rng),
-    ]
-
-    for other in mutual {
-      heap.link(person, other)
-      heap.link(other, person)
-    }
-
-    // A few sources, like a census, are cited far more than the rest.
-    for _ in 0..4 {
-      heap.link(person, citable[rng.below(citable.size) >> rng.below(16)])
-    }
+    @link_person(edit heap, edit rng, person, at, @elders_of(at), citable)
   }
 }
 
-fn any_of(records: [Handle], edit rng: random.Rng) -> Handle { records[rng.below(records.size)] }
+pub fn Records.elders_of(self, at: Size) -> [Handle] { @people[..max(at, 1)] }
+
+// The person joins the household and the source that go with position `at`. One parent is an elder
+// of that position, and the other is one of `in_laws`.
+pub fn Records.link_person(
+  self,
+  edit heap: LinkedHeap<Status>,
+  edit rng: random.Rng,
+  person: Handle,
+  at: Size,
+  in_laws: [Handle],
+  citable: [Handle],
+) {
+  mutual = [
+    any_of(@elders_of(at), edit rng),
+    any_of(in_laws, edit rng),
+    @households[at / 4],
+    any_of(@households, edit rng),
+    any_of(@households, edit rng),
+    @sources[at / 8],
+    any_of(@sources, edit rng),
+    any_of(@sources, edit rng),
+    any_of(@sources, edit rng),
+  ]
+
+  for other in mutual {
+    heap.link(person, other)
+    heap.link(other, person)
+  }
+
+  // A few sources, like a census, are cited far more than the rest.
+  for _ in 0..4 {
+    heap.link(person, citable[rng.below(citable.size) >> rng.below(16)])
+  }
+}
+
+pub fn any_of(records: [Handle], edit rng: random.Rng) -> Handle {
+  records[rng.below(records.size)]
+}
