@@ -38,11 +38,16 @@ internal inline fn Forest.support_of(self, id: Id) -> Id? {
   if @marked.has(id) and @supports[id] != id { @supports[id] } else { none }
 }
 
-// Takes away a marked object's support.
+// Takes away a marked object's support, and lists it as loose.
 internal fn Forest.loosen(edit self, id: Id) {
-  @supports[id] = id
+  @clear_support(id)
   @loose.push(id)
 }
+
+// With these two, it's the caller that keeps track of what's loose.
+internal inline fn Forest.clear_support(edit self, id: Id) { @supports[id] = id }
+
+internal fn Forest.take_loose(edit self) -> List<Id> { replace(edit @loose, []) }
 
 // Marks an object, which is loose if there's no holder. `unmarked` lists it until `drop_marked`.
 internal inline fn Forest.mark(edit self, id: Id, holder: Id?) {
@@ -51,6 +56,12 @@ internal inline fn Forest.mark(edit self, id: Id, holder: Id?) {
 }
 
 internal fn Forest.drop_marked(edit self) { @unmarked.retain(id => not @marked.has(id)) }
+
+// The object mustn't support any other.
+internal fn Forest.unmark(edit self, id: Id) {
+  @marked.remove(id)
+  @unmarked.push(id)
+}
 
 internal fn Forest.unmark_all(edit self) {
   @unmarked.append(@marked.list())

@@ -87,6 +87,12 @@ pub inline fn IdSet.add(edit self, id: Id) -> ignorable Bool {
   is_new
 }
 
+pub inline fn IdSet.remove(edit self, id: Id) {
+  claim every other: Id { @holds(other) == (other != id and (old self).holds(other)) }
+
+  @words[id / 64] &= ~bit_of(id)
+}
+
 pub inline fn IdSet.add_members(edit self, group: Size, members: u64) {
   claim every id: Id {
     @holds(id) == (is_member(group, members, id) or (old self).holds(id))
