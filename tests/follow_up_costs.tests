@@ -15,8 +15,8 @@ test "cutting off the end of a chain costs only that end" {
   report = heap.follow_up([chain[0]])
   expect report.freed == chain[990..] and report.waves.size <= 1
 
-  // Each of its links is read from its holder, as its target's support, and by the sweep.
-  expect report.links_traced == 18 and report.links_swept == 9
+  // Each of its links is read from its holder, as a support, from its target, and by the sweep.
+  expect report.links_traced == 27 and report.links_swept == 9
 }
 
 test "moving what's in use along a chain costs only what's left behind" {
@@ -32,13 +32,52 @@ test "moving what's in use along a chain costs only what's left behind" {
 test "a record that was open when a follow-up started over isn't relied on" {
   var heap = LinkedHeap<Int>.new()
   chain = add_chain(edit heap, 1000)
-  (kept, passing) = (heap.add(0), heap.add(0))
-  heap.link(passing, chain[0])
-  heap.follow_up([kept, passing])
+  detour = add_chain(edit heap, 200)
+  heap.link(detour[199], chain[1])
+  heap.follow_up([chain[0], detour[0]])
 
-  heap.link(kept, chain[1])
-  heap.unlink(passing, chain[0])
-  report = heap.follow_up([chain[900], kept])
-  expect report.freed == [chain[0], passing] and report.links_examined() > 1000
-  expect heap.follow_up([kept]).links_examined() == 0
+  // The detour is too long for the search to find.
+  report = heap.follow_up([chain[900], detour[0]])
+  expect report.freed == [chain[0]] and report.links_traced > 1000
+  expect heap.follow_up([detour[0]]).links_examined() == 0
+}
+
+test "an object whose link is removed keeps all that it holds, if it has another holder nearby" {
+  var heap = LinkedHeap<Int>.new()
+  chain = add_chain(edit heap, 1000)
+  detour = add_chain(edit heap, each(1, 2, 50))
+  heap.link(chain[10], detour[0])
+  heap.link(detour[detour.size - 1], chain[11])
+  heap.follow_up([chain[0]])
+
+  // It reads its one holder, and then goes back along the detour.
+  heap.unlink(chain[10], chain[11])
+  report = heap.follow_up([chain[0]])
+  expect report.freed.is_empty() and report.links_examined() == 1 + detour.size
+
+  heap.unlink(chain[10], detour[0])
+  expect heap.follow_up([chain[0]]).freed == chain[11..] + detour
+}
+
+test "moving what's in use along a chain that's linked both ways costs one step" {
+  var heap = LinkedHeap<Int>.new()
+  chain = add_chain(edit heap, 1000)
+  for at in 1..1000 { heap.link(chain[at], chain[at - 1]) }
+  heap.follow_up([chain[500]])
+  for at in 501..510 {
+    report = heap.follow_up([chain[at]])
+    expect report.freed.is_empty() and report.links_examined() < 200
+  }
+}
+
+test "a source that everyone cites doesn't go through its holders" {
+  var heap = LinkedHeap<Int>.new()
+  (chain, census) = (add_chain(edit heap, 5000), heap.add(0))
+  for person in chain { heap.link(person, census) }
+  heap.follow_up([chain[0]])
+  for person in chain[..10] {
+    heap.unlink(person, census)
+    report = heap.follow_up([chain[0]])
+    expect report.freed.is_empty() and report.links_examined() <= 129
+  }
 }
