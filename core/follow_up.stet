@@ -1,7 +1,8 @@
 // A collection that starts from what the last one marked.
 //
-// The repair may read as many links as the heap has. So may the waves and the sweep together, since
-// the waves examine no more than the survivors hold.
+// The last waves and the sweep together examine at most as many links as the heap has, since the
+// waves examine no more than the survivors hold. All that comes before them is allowed as many
+// again.
 import ./forest { Forest }
 import ./graph { Graph }
 import ./growth { grow }
@@ -16,8 +17,15 @@ pub fn mark_and_sweep(edit forest: Forest, edit graph: Graph, in_use: [Id]) -> O
   graph.settle()
   roots = Set.of(in_use)
   long_in_use = forest.loose.filter(id => roots.has(id))
-  links_traced = repair(edit forest, graph, roots, graph.link_count)
-  waves = grow(edit forest, graph, long_in_use, in_use)
+  var waves = List<Wave>(), links_traced = 0
+  if long_in_use.size < forest.loose.size {
+    // New objects are marked first, since one of them may be a loose object's new support.
+    waves = grow(edit forest, graph, long_in_use, in_use)
+    budget = graph.link_count - waves.sum(wave => wave.links_examined)
+    links_traced = repair(edit forest, graph, roots, budget)
+  }
+
+  waves.append(grow(edit forest, graph, long_in_use, in_use))
   garbage = forest.take_unmarked()
   links_swept = graph.sweep_listed(garbage, forest.marked)
   Outcome { garbage, waves, links_traced, links_swept }

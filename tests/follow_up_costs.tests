@@ -81,3 +81,21 @@ test "a source that everyone cites doesn't go through its holders" {
     expect report.freed.is_empty() and report.links_examined() <= 129
   }
 }
+
+test "putting a new object into the middle of a chain, or at its head, costs a few links" {
+  var heap = LinkedHeap<Int>.new()
+  chain = add_chain(edit heap, 1000)
+  heap.follow_up([chain[0]])
+
+  middle = heap.add(0)
+  heap.unlink(chain[10], chain[11])
+  heap.link(chain[10], middle)
+  heap.link(middle, chain[11])
+  spliced = heap.follow_up([chain[0]])
+  expect spliced.freed.is_empty() and spliced.links_examined() == 3
+
+  head = add_chain(edit heap, 2)
+  heap.link(head[1], chain[0])
+  extended = heap.follow_up([head[0]])
+  expect extended.freed.is_empty() and extended.links_examined() == 4
+}
