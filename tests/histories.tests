@@ -1,6 +1,8 @@
 // Takes heaps through long histories of edits and follow-ups. Each follow-up is compared with a
 // full collection of a copy, and held to the limits on what it may examine.
+import bytes
 import random
+import runtime
 import wavemark { FollowUp, Handle, LinkedHeap, Wave }
 
 // What the limits depend on.
@@ -8,7 +10,7 @@ data SinceFollowUp { in_use: List<Handle>, links_made: Int = 0, has_unlinked: Bo
 
 type History {
   rng: random.Rng,
-  heap: LinkedHeap<Int> = LinkedHeap<Int>.new(),
+  heap: LinkedHeap<Int>,
   // Oldest first.
   alive: List<Handle> = [],
   in_use: List<Handle> = [],
@@ -17,10 +19,10 @@ type History {
   since: SinceFollowUp? = none,
 }
 
-fn History.new(seed: u64) -> History {
+fn History.new(seed: u64, take heap: LinkedHeap<Int> = LinkedHeap<Int>.new()) -> History {
   var rng = random.new(seed)
   span = 1 << rng.below(8)
-  var history = History { rng, span }
+  var history = History { rng, heap, span }
   history.add_objects(1 + history.rng.below(150))
   history.in_use.push(history.alive[0])
   history
@@ -157,4 +159,66 @@ test "a marking or a refused call doesn't change the next follow-up" (seed: u64)
     var undisturbed = copy history.heap
     expect heap.follow_up(history.in_use) == undisturbed.follow_up(history.in_use)
   }
+}
+
+// The test runner's count, which doesn't depend on how busy the machine is.
+fn steps_so_far() -> Int {
+  runtime.read(:test_steps) else panic("a test's steps are counted")
+}
+
+// Returns the steps that a history's follow-ups take, beside so many objects that it never touches.
+fn steps_beside(untouched_count: Int, seed: u64) -> Int {
+  // The history will reuse the first slots, since larger ids would take more steps to sort. And the
+  // others are marked before it begins, so that their links don't sway its waves.
+  var heap = LinkedHeap<Int>.new()
+  for _ in 0..600 { _ = heap.add(0) }
+  untouched = List.filled_by(untouched_count, serial => heap.add(serial))
+  for at in 1..untouched.size { heap.link(untouched[at / 2], untouched[at]) }
+  heap.follow_up([untouched[0]])
+
+  var history = History(seed, heap), total = 0
+  history.heap.follow_up(history.in_use + [untouched[0]])
+  for _ in 0..20 {
+    history.alive.retain(object => history.heap.has(object))
+    object_count = history.heap.object_count()
+    history.edit_some()
+    added = history.heap.object_count() - object_count
+
+    before = steps_so_far()
+    report = history.heap.follow_up(history.in_use + [untouched[0]])
+    steps = steps_so_far() - before
+    total += steps
+
+    // This would show many links that were read and not reported. Any sweep takes about 1,500
+    // steps.
+    size = history.in_use.size + added + report.freed.size + report.links_examined()
+    expect steps <= 3000 + 300 * size
+  }
+
+  total
+}
+
+test "a follow-up's work follows the edits and the links that it reports, and not the heap's size" (
+  seed: u64,
+) {
+  set_time_limit(120s)
+
+  expect steps_beside(40_960, seed) <= steps_beside(4096, seed) + 1000
+}
+
+test "what a heap remembers doesn't grow with its edits" {
+  var heap = LinkedHeap<Int>.new()
+  (holder, target) = (heap.add(0), heap.add(1))
+  heap.link(holder, target)
+  sizes = [1, 1000].map(edits => {
+    for _ in 0..edits { heap.follow_up([holder, holder, target]) }
+    for _ in 0..edits {
+      heap.unlink(holder, target)
+      heap.link(holder, target)
+    }
+
+    bytes.memory_size(heap) else panic("it's plain data")
+  })
+
+  expect sizes[0] == sizes[1]
 }
