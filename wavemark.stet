@@ -81,6 +81,7 @@ pub type LinkedHeap<T: Owned> {
   claim @links.id_count == @objects.slot_count()
   // Only objects that are still there have links.
   claim every id: Id { @objects.is_used(id) or @links.lists().is_unlinked(id) }
+  claim @forest is not some(forest) or suits(forest, @objects, @links)
   claim every method except [get] { @limits() == (old self).limits() }
   // Once an object has gone, its handle finds nothing, whatever is added or freed later.
   claim every method except [get] {
@@ -305,6 +306,11 @@ inline fn LinkedHeap.others(self, id: Id, side: block.Side) -> List<Handle> {
 }
 
 // The words that the claims above use.
+
+// Whether a forest has just the heap's objects, and remembers only links that are still there.
+spec fn suits<T: Owned>(forest: Forest, objects: Slots<T>, links: Graph) -> Bool {
+  forest.is_sound(links.lists()) and every id: Id { forest.has_object(id) == objects.is_used(id) }
+}
 
 // How many slots there may be for objects, and how many links in one list.
 spec fn LinkedHeap.limits(self) -> (Int, Int) { (@objects.limit, @links.last_position + 1) }

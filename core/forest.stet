@@ -3,8 +3,12 @@
 // A marked object usually has a support, which is a marked holder of lower rank. One that has none
 // is loose. Ranks can't fall forever, so following supports always ends at a loose object. If each
 // of those is in use, then, all that's marked can be reached.
+import ./block { targets }
 import ./id_set { IdCount, IdSet }
+import ./lists { Lists, are_distinct }
 import ./packing { Id }
+
+part proofs/forest
 
 // Marking leaves this much room between an object's rank and its support's, so that a longer path
 // can later be fitted between them.
@@ -23,6 +27,9 @@ pub type Forest {
 
 // Starts with none of these objects marked.
 pub fn Forest.new(id_count: IdCount, take objects: List<Id>) -> Forest {
+  claim result.unmarked == old objects and result.loose == []
+  claim every id: Id { not result.marked.holds(id) }
+
   Forest {
     marked: IdSet(id_count),
     unmarked: objects,
@@ -33,6 +40,11 @@ pub fn Forest.new(id_count: IdCount, take objects: List<Id>) -> Forest {
 
 // Notes an object that has just been added.
 pub fn Forest.add(edit self, id: Id) {
+  claim @unmarked == old @unmarked + [id] and @loose == old @loose and @has_marks_of(old self)
+  claim every other: Id {
+    not (old self).has_room_for(other) or @agrees_on(old self, other)
+  }
+
   @marked.include(id)
   @supports.grow_to(Int(id) + 1, 0)
   @ranks.grow_to(Int(id) + 1, 0)
@@ -41,27 +53,39 @@ pub fn Forest.add(edit self, id: Id) {
 
 // Notes that a link has been removed.
 pub inline fn Forest.cut(edit self, holder: Id, target: Id) {
+  claim @has_cut(old self, holder, target)
+
   if @support_of(target) == holder { @loosen(target) }
 }
 
 // Returns none if the object is loose or unmarked.
 internal inline fn Forest.support_of(self, id: Id) -> Id? {
+  claim result == if @marked.holds(id) and not @is_loose(id) { @support_at(id) } else { none }
+
   if @marked.has(id) and @supports[id] != id { @supports[id] } else { none }
 }
 
 // Takes away a marked object's support, and lists it as loose.
 internal fn Forest.loosen(edit self, id: Id) {
+  claim @has_changed_support(old self, id, id) and @loose == old @loose + [id]
+
   @clear_support(id)
   @loose.push(id)
 }
 
 // With these two, it's the caller that keeps track of what's loose.
-internal inline fn Forest.clear_support(edit self, id: Id) { @supports[id] = id }
+internal inline fn Forest.clear_support(edit self, id: Id) { @set_support(id, id) }
 
 internal fn Forest.take_loose(edit self) -> List<Id> { replace(edit @loose, []) }
 
 // Marks an object, which is loose if there's no holder. `unmarked` lists it until `drop_marked`.
 internal inline fn Forest.mark(edit self, id: Id, holder: Id?) {
+  claim @marked.has_added(old @marked, [id]) and @has_room_for(id)
+  claim @support_at(id) == (holder else id)
+  claim if holder is some(support) and support != id { @rank_at(support) < @rank_at(id) }
+  claim @loose == old @loose + if holder is none { [id] } else { [] }
+  claim every other: Id { other == id or @agrees_on(old self, other) }
+
   @marked.add(id)
   if holder is some(support) {
     @ranks[id] = @ranks[support] + rank_gap
@@ -72,20 +96,47 @@ internal inline fn Forest.mark(edit self, id: Id, holder: Id?) {
   }
 }
 
-internal inline fn Forest.set_support(edit self, id: Id, holder: Id) { @supports[id] = holder }
+internal inline fn Forest.set_support(edit self, id: Id, holder: Id) {
+  claim @has_changed_support(old self, id, holder)
+
+  @supports[id] = holder
+}
 
 // The rank has to stay above that of the object's support.
-internal inline fn Forest.lower(edit self, id: Id, rank: Int) { @ranks[id] = rank }
+internal inline fn Forest.lower(edit self, id: Id, rank: Int) {
+  claim every other: Id {
+    @rank_at(other) == if other == id { rank } else { (old self).rank_at(other) }
+  }
 
-internal fn Forest.drop_marked(edit self) { @unmarked.retain(id => not @marked.has(id)) }
+  @ranks[id] = rank
+}
+
+internal fn Forest.drop_marked(edit self) {
+  claim every id: Id {
+    @unmarked.count_of(id) == if @marked.holds(id) { 0 } else { (old @unmarked).count_of(id) }
+  }
+
+  @unmarked.retain(id => not @marked.has(id))
+}
 
 // The object mustn't support any other.
 internal fn Forest.unmark(edit self, id: Id) {
+  claim every other: Id {
+    @marked.holds(other) == (other != id and (old @marked).holds(other))
+  }
+
+  claim @unmarked == old @unmarked + [id]
+
   @marked.remove(id)
   @unmarked.push(id)
 }
 
 internal fn Forest.unmark_all(edit self) {
+  claim @loose == [] and every id: Id {
+    not @marked.holds(id)
+      and @unmarked.count_of(id) == (old @unmarked).count_of(id) + Int((old @marked).holds(id))
+  }
+
   @unmarked.append(@marked.list())
   @marked.clear()
   @loose = []
@@ -93,6 +144,8 @@ internal fn Forest.unmark_all(edit self) {
 
 // Forgets the unmarked objects, and returns them in order.
 internal fn Forest.take_unmarked(edit self) -> List<Id> {
+  claim @unmarked == [] and every id: Id { result.count_of(id) == (old @unmarked).count_of(id) }
+
   var ids = replace(edit @unmarked, [])
   ids.sort()
   ids

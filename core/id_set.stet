@@ -116,12 +116,15 @@ pub inline fn IdSet.missing(self, group: Size, id_count: Size) -> u64 {
 
 pub fn IdSet.list(self) -> List<Id> {
   claim every id: Id { result.has(id) == @holds(id) }
+  claim every id: Id { result.count_of(id) == Int(@holds(id)) }
 
   var ids = List<Id>()
   for group, members in @words {
+    invariant every id: Id { ids.count_of(id) == Int(id < 64 * group and @holds(id)) }
+
     for member in members_of(group, members) {
       invariant every id: Id {
-        (ids.has(id) or _rest.holds(id)) == (id < 64 * group + 64 and @holds(id))
+        ids.count_of(id) + Int(_rest.holds(id)) == Int(id < 64 * group + 64 and @holds(id))
       }
 
       ids.push(member)
