@@ -34,6 +34,10 @@ pub spec fn Lists.link_count(self) -> Int {
 // How many targets or holders these objects have.
 pub spec fn Lists.links_of(self, ids: [Id], side: Side) -> Int { ids.sum(id => @size(id, side)) }
 
+pub spec fn Lists.ends_of(self, ids: [Id]) -> Int {
+  @links_of(ids, targets) + @links_of(ids, holders)
+}
+
 pub spec fn Lists.targets_of(self, ids: [Id]) -> [Id] { ids.flat_map(id => @of(id, targets)) }
 
 // How many the objects that aren't in this set have.

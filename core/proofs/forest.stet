@@ -40,6 +40,16 @@ pub spec fn Forest.has_objects_of(self, before: Forest) -> Bool {
   every id: Id { @has_object(id) == before.has_object(id) }
 }
 
+// Whether it has only gained marks, and only these roots may have become loose.
+pub spec fn Forest.has_grown(self, before: Forest, roots: [Id]) -> Bool {
+  @has_objects_of(before) and every id: Id {
+    (@marked.holds(id) or not before.marked.holds(id))
+      and (not @loose.has(id)
+        or before.loose.has(id)
+        or (roots.has(id) and not before.marked.holds(id)))
+  }
+}
+
 pub spec fn Forest.has_marks_of(self, before: Forest) -> Bool {
   every id: Id { @marked.holds(id) == before.marked.holds(id) }
 }
