@@ -64,3 +64,50 @@ pub fn no_value_is_found_once_freed(heap: LinkedHeap<Int>, object: Handle) -> Bo
 
   heap.has(object) or heap.get(object) is none
 }
+
+// Starts from any heap at all, so it covers whatever came before.
+pub fn a_follow_up_frees_what_a_full_collection_would(
+  edit heap: LinkedHeap<Int>,
+  in_use: [Handle],
+  object: Handle,
+) -> Bool {
+  claim if succeeds { result }
+
+  var other = copy heap
+  full = other.collect(in_use)
+  report = heap.follow_up(in_use)
+  report.freed.has(object) == full.freed.has(object) and heap.has(object) == other.has(object)
+}
+
+pub fn no_follow_up_frees_what_is_in_reach(
+  edit heap: LinkedHeap<Int>,
+  in_use: [Handle],
+  holder: Handle,
+  target: Handle,
+) -> Bool {
+  claim if succeeds { result }
+
+  was_linked = heap.targets(holder).has(target)
+  heap.follow_up(in_use)
+  in_use.all(object => heap.has(object))
+    and (not (was_linked and heap.has(holder)) or heap.has(target))
+}
+
+// Each later follow-up has `kept` in use, and any others.
+pub fn opening_and_closing_is_free(
+  edit heap: LinkedHeap<Int>,
+  kept: [Handle],
+  later: [List<Handle>],
+) -> Bool {
+  require later.all(in_use => kept.all(object => in_use.has(object)))
+  claim if succeeds { result }
+
+  heap.follow_up(kept)
+  for in_use in later {
+    invariant heap.rests_on(kept)
+
+    if heap.follow_up(in_use).links_examined() != 0 { return false }
+  }
+
+  true
+}

@@ -4,7 +4,7 @@ pub module
 
 import ./core/block
 import ./core/direction
-import ./core/follow_up
+import ./core/follow_up { Outcome }
 import ./core/forest { Forest }
 import ./core/graph {
   Graph, holders_mirror_targets, losing_keeps_unlinked, unlinked_is_unmentioned,
@@ -14,6 +14,7 @@ import ./core/lists
 import ./core/marker
 import ./core/packing { Id }
 import ./core/slots { Slots, handles_are_counted }
+import ./handover { Handover }
 
 // Refers to an object, and finds nothing once that's freed. It takes eight bytes, and can be a
 // Map's key. Use it only with the heap that it came from.
@@ -46,6 +47,8 @@ pub data FollowUp {
 }
 
 pub fn FollowUp.links_examined(self) -> Int {
+  claim result == @examined()
+
   @waves.sum(wave => wave.links_examined) + @links_traced + @links_swept
 }
 
@@ -246,19 +249,45 @@ pub fn LinkedHeap.collect_by(
 // Frees just what `collect` would, at a cost that follows what has changed since the last
 // follow-up. A heap's first one goes over all of it, and so does the first after a full collection.
 pub fn LinkedHeap.follow_up(edit self, in_use: [Handle]) -> ignorable FollowUp fails HeapError {
-  roots = @ids_of(in_use)
-  var forest =
-    @forest.take() else Forest(@links.id_count, @objects.ids_outside(IdSet(@links.id_count)))
-  done = follow_up.mark_and_sweep(edit forest, edit @links, roots)
-  freed = handles_of(@objects, done.garbage)
-  @objects.free_all(done.garbage)
-  @forest = forest
-  FollowUp {
-    freed,
-    waves: done.waves,
-    links_traced: done.links_traced,
-    links_swept: done.links_swept,
+  claim if (old self).has_all(in_use) { succeeds } else { fails :freed_object }
+  claim if fails { identical(self, old self) }
+  claim if succeeds { @is_collected(old self, in_use, result.as_collection()) }
+  claim if succeeds { marker.follow_usual_rule(result.waves) }
+  claim if succeeds { result.examined() <= 2 * (old self).link_count() }
+
+  // Opening and closing records is free.
+  claim if succeeds { @rests_on(in_use) }
+  claim if succeeds and (old self).rests_on(in_use) {
+    result.examined() == 0 and every id in @loose() { (old self).loose().has(id) }
   }
+
+  roots = @ids_of(in_use)
+  remembered =
+    @forest.take() else Forest(@links.id_count, @objects.ids_outside(IdSet(@links.id_count)))
+  given = Handover(remembered, replace(edit @links, Graph()), roots)
+  Outcome { forest, graph, garbage, waves, links_traced, links_swept } =
+    follow_up.mark_and_sweep(given)
+  spec marked = forest.marked
+  @links = graph
+  @forest = forest
+  freed = handles_of(@objects, garbage)
+  @objects.free_all(garbage)
+  proof {
+    lists.roots_are_reached((old @links).lists(), slots_of(in_use))
+    prove every at, object in in_use {
+      slots_of(in_use)[at] == object.slot() and marked.holds(object.slot())
+    }
+
+    prove every id: Id { @objects.is_used(id) == marked.holds(id) }
+    prove every object: Handle { @has(object) == (old self).reaches(in_use, object) }
+    prove every object: Handle {
+      freed.count_of(object) == Int((old self).has(object) and not @has(object))
+    }
+
+    lists.reached_stays_within((old @links).lists(), slots_of(in_use), marked)
+  }
+
+  FollowUp { freed, waves, links_traced, links_swept }
 }
 
 // Finds what can be reached from the objects in use, and frees nothing.
@@ -310,6 +339,21 @@ inline fn LinkedHeap.others(self, id: Id, side: block.Side) -> List<Handle> {
 // Whether a forest has just the heap's objects, and remembers only links that are still there.
 spec fn suits<T: Owned>(forest: Forest, objects: Slots<T>, links: Graph) -> Bool {
   forest.is_sound(links.lists()) and every id: Id { forest.has_object(id) == objects.is_used(id) }
+}
+
+spec fn FollowUp.examined(self) -> Int { marker.examined_by(@waves) + @links_traced + @links_swept }
+
+spec fn FollowUp.as_collection(self) -> Collection {
+  Collection { freed: @freed, waves: @waves, links_swept: @links_swept }
+}
+
+spec fn LinkedHeap.loose(self) -> [Id] {
+  if @forest is some(forest) { forest.loose[..] } else { [] }
+}
+
+// Whether what the heap remembers shows that all of it can be reached from these objects.
+internal spec fn LinkedHeap.rests_on(self, in_use: [Handle]) -> Bool {
+  @forest is some(forest) and forest.unmarked == [] and forest.is_held_by(slots_of(in_use))
 }
 
 // How many slots there may be for objects, and how many links in one list.

@@ -5,8 +5,11 @@
 // reached.
 import ./block { holders, targets }
 import ./forest { Forest }
-import ./graph { Graph }
+import ./graph { Graph, holders_mirror_targets }
+import ./lists { Lists }
 import ./packing { Id }
+
+part proofs/repair
 
 // The most links that one object's search for a support may read. A census has too many holders to
 // try them all, and may well support nothing.
@@ -29,22 +32,48 @@ type Repair {
 // Returns how many links it read. If those would be more than `budget`, it unmarks everything
 // instead.
 internal fn repair(edit forest: Forest, graph: Graph, take in_use: Set<Id>, budget: Size) -> Size {
+  spec all = graph.lists()
+  proved require graph.pending.is_empty() and forest.is_sound(all)
+  claim forest.is_sound(all) and forest.has_objects_of(old forest) and result <= budget
+  claim every id in forest.loose { (old in_use).has(id) }
+
   var work = Repair { in_use, budget }
-  for id in forest.take_loose() { work.loosen(edit forest, id) }
+  loose = forest.take_loose()
+  for done, id in loose {
+    invariant work.is_in_step(forest, all) and forest.has_objects_of(old forest)
+    invariant forest.has_marks_of(old forest)
+    invariant every other: Id {
+      work.times_missing(forest, other) == loose[done..].count_of(other)
+    }
+
+    prove loose[done..] == [id] + loose[done + 1..]
+    work.loosen(edit forest, id)
+  }
 
   while work.doubts.pop(is_lower) is some(Doubt { id, .. }) {
+    invariant work.knows_the_loose(forest, all) and forest.has_objects_of(old forest)
+    invariant identical(work.in_use, old in_use)
+
     if work.find_support(edit forest, graph, id) { continue }
 
     if not work.unmark(edit forest, graph, id) {
       forest.unmark_all()
-      break
+      return work.traced
     }
   }
 
+  prove every id in forest.loose { forest.loose.count_of(id) > 0 }
   work.traced
 }
 
 fn Repair.loosen(edit self, edit forest: Forest, id: Id) {
+  claim forest.has_changed_support(old forest, id, id)
+  claim forest.loose == old forest.loose + if @in_use.has(id) { [id] } else { [] }
+  claim every other: Id {
+    @times_doubted(other)
+      == (old self).times_doubted(other) + Int(other == id and not @in_use.has(id))
+  }
+
   if @in_use.has(id) {
     forest.loosen(id)
   } else {
@@ -55,14 +84,25 @@ fn Repair.loosen(edit self, edit forest: Forest, id: Id) {
 
 // Returns whether it found one.
 fn Repair.find_support(edit self, edit forest: Forest, graph: Graph, id: Id) -> Bool {
+  spec all = graph.lists()
+  proved require graph.pending.is_empty() and @is_dealing_with(id, forest, all)
+  claim forest.has_objects_of(old forest)
+  claim if result { @knows_the_loose(forest, all) } else { @is_dealing_with(id, forest, all) }
+
   limit = min(@traced + search_limit, @budget)
   holding = graph.ends(id, holders)
+  prove holding.others() == all.of(id, holders)
+  proof holders_mirror_targets(graph)
+  proof lists.mirrored_both_ways(all)
   for position in 0..holding.size {
+    invariant @is_dealing_with(id, forest, all) and identical(forest, old forest)
+
     if @traced >= limit { break }
 
     holder = holding.other(position)
     @traced += 1
-    if forest.marked.has(holder) and @bring_below(edit forest, holder, forest.ranks[id], limit) {
+    if forest.marked.has(holder)
+        and @bring_below(edit forest, graph, holder, forest.ranks[id], limit) {
       forest.set_support(id, holder)
       return true
     }
@@ -73,7 +113,27 @@ fn Repair.find_support(edit self, edit forest: Forest, graph: Graph, id: Id) -> 
 
 // Gets a marked object's rank below this one, by lowering it and its supports as far as they need.
 // Returns false, and changes no rank, if those end at a doubt or `traced` reaches the limit.
-fn Repair.bring_below(edit self, edit forest: Forest, id: Id, rank: Int, limit: Size) -> Bool {
+// allow(deep-input): each level reads a link, so there are at most `search_limit` of them.
+fn Repair.bring_below(
+  edit self,
+  edit forest: Forest,
+  graph: Graph,
+  id: Id,
+  rank: Int,
+  limit: Size,
+) -> Bool {
+  spec all = graph.lists()
+  proved require forest.has_true_supports(all) and forest.marked.holds(id)
+  decreases limit - @traced
+  claim @traced <= max(old @traced, limit)
+  claim if result {
+    forest.rank_at(id) < rank
+      and forest.has_true_supports(all)
+      and @has_lowered(forest, old forest, id)
+  } else {
+    identical(forest, old forest)
+  }
+
   if forest.ranks[id] < rank { return true }
 
   if @traced >= limit { return false }
@@ -83,7 +143,8 @@ fn Repair.bring_below(edit self, edit forest: Forest, id: Id, rank: Int, limit: 
   if @in_use.has(id) {
     // It can do without a support, and then any rank will do.
     if support is not none { forest.loosen(id) }
-  } else if support is not some(holder) or not @bring_below(edit forest, holder, rank - 1, limit) {
+  } else if support is not some(holder)
+      or not @bring_below(edit forest, graph, holder, rank - 1, limit) {
     return false
   }
 
@@ -93,10 +154,23 @@ fn Repair.bring_below(edit self, edit forest: Forest, id: Id, rank: Int, limit: 
 
 // Returns false, and does nothing, if that could go over the budget.
 fn Repair.unmark(edit self, edit forest: Forest, graph: Graph, id: Id) -> Bool {
+  spec all = graph.lists()
+  proved require graph.pending.is_empty() and @is_dealing_with(id, forest, all)
+  claim forest.has_objects_of(old forest)
+  claim if result { @knows_the_loose(forest, all) } else { @is_dealing_with(id, forest, all) }
+
   held = graph.ends(id, targets)
+  prove held.others() == all.of(id, targets)
   if @traced + 2 * held.size > @budget { return false }
 
   for position in 0..held.size {
+    invariant @is_dealing_with(id, forest, all) and forest.has_objects_of(old forest)
+    invariant @traced <= old @traced + 2 * position
+    invariant every at in 0..position {
+      done = all.of(id, targets)[at]
+      done == id or not forest.marked.holds(done) or forest.support_at(done) != id
+    }
+
     target = held.other(position)
     support = forest.support_of(target)
     @traced += 1 + Int(support is not none)

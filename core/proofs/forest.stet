@@ -32,6 +32,10 @@ pub spec fn Forest.is_sound(self, lists: Lists) -> Bool {
   @has_true_supports(lists) and @lists_the_loose() and lists.are_outside(@unmarked, @marked)
 }
 
+pub spec fn Forest.suits(self, lists: Lists, in_use: [Id]) -> Bool {
+  @is_sound(lists) and every id in in_use { @has_object(id) }
+}
+
 pub spec fn Forest.is_held_by(self, in_use: [Id]) -> Bool {
   every id in @loose { in_use.has(id) }
 }
