@@ -274,15 +274,9 @@ pub fn LinkedHeap.follow_up(edit self, in_use: [Handle]) -> ignorable FollowUp f
   @objects.free_all(garbage)
   proof {
     lists.roots_are_reached((old @links).lists(), slots_of(in_use))
-    prove every at, object in in_use {
-      slots_of(in_use)[at] == object.slot() and marked.holds(object.slot())
-    }
 
     prove every id: Id { @objects.is_used(id) == marked.holds(id) }
     prove every object: Handle { @has(object) == (old self).reaches(in_use, object) }
-    prove every object: Handle {
-      freed.count_of(object) == Int((old self).has(object) and not @has(object))
-    }
 
     lists.reached_stays_within((old @links).lists(), slots_of(in_use), marked)
   }

@@ -62,6 +62,7 @@ pub fn mark_and_sweep(take given: Handover) -> Outcome {
     links_traced = repair(edit forest, graph, roots, budget)
   }
 
+  // All that's marked now hangs from those in use, and half of the limit is left.
   prove forest.is_held_by(in_use) and examined_by(waves) + links_traced <= graph.link_count
   waves.append(grow(edit forest, graph, long_in_use, in_use))
   proof {

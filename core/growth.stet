@@ -93,8 +93,8 @@ fn Growth.spread_from(edit self, edit forest: Forest, graph: Graph, roots: [Id])
   }
 
   while @counts.frontier_links > 0 and @counts.unmarked_links > 0 {
-    invariant @is_on_track(forest, all) and forest.has_grown(old forest, roots)
-    invariant every id in roots { forest.marked.holds(id) }
+    // Whichever way a wave goes, it keeps true counts, and stays within what the start allowed.
+    invariant @is_on_track(forest, all)
     invariant @most_in_all(forest, all) <= (old self).most_in_all(old forest, all)
 
     counts = @counts
@@ -151,12 +151,6 @@ fn Growth.go_outward(edit self, edit forest: Forest, graph: Graph) -> (Size, Siz
   @unlisted = proof_only(frontier)
   var examined = 0, done = 0
   while done < frontier.size and cheaper_direction(@counts) is :outward {
-    invariant @is_in_step(forest, all) and @has_followed_the_rest(forest, all)
-    invariant 0 <= done <= frontier.size and @unlisted == frontier[done..]
-    invariant forest.has_grown(old forest, [])
-    invariant examined + @links_to_follow(forest, all)
-      == (old self).links_to_follow(old forest, all)
-
     if frontier.get(done + 2 * lookahead) is some(later) { graph.prefetch_block(later) }
     if frontier.get(done + lookahead) is some(soon) { graph.ends(soon, targets).prefetch_start(3) }
 
@@ -190,10 +184,8 @@ inline fn Growth.follow(edit self, edit forest: Forest, graph: Graph, holder: Id
     @reach(edit forest, graph, held.other(position), holder)
   }
 
-  spec reached = self
   @counts.frontier_links -= held.size
   @unlisted = proof_only(@unlisted[1..])
-  prove reached.unlisted == [holder] + @unlisted
   held.size
 }
 

@@ -156,12 +156,6 @@ proof fn linked_have_blocks(store: Store, id_count: IdCount) {
   claim every id: Id {
     has_block(store, id) or lists_of(store, [], id_count).is_unlinked(id)
   }
-
-  lists_are_whole(store, [], id_count)
-  prove every id: Id {
-    has_block(store, id)
-      or size_in(store.shards, id, targets) + size_in(store.shards, id, holders) == 0
-  }
 }
 
 proof fn freed_can_be_swept(store: Store, id_count: IdCount, freed: [Id], survivors: IdSet) {

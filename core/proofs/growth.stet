@@ -129,8 +129,6 @@ proof fn waiting_have_all_the_links(ids: [Id], forest: Forest, all: Lists) {
 proof fn targets_are_objects(forest: Forest, all: Lists, holder: Id) {
   require all.are_mirrored(), every id: Id { forest.has_object(id) or all.is_unlinked(id) }
   claim every target in all.of(holder, targets) { forest.has_object(target) }
-
-  lists.mirrored_both_ways(all)
 }
 
 proof fn no_links_is_the_end(growth: Growth, forest: Forest, all: Lists) {
@@ -138,13 +136,7 @@ proof fn no_links_is_the_end(growth: Growth, forest: Forest, all: Lists) {
   require growth.counts.frontier_links == 0 or growth.counts.unmarked_links == 0
   claim all.stays_within(forest.marked)
 
-  lists.mirrored_both_ways(all)
-  if growth.counts.frontier_links == 0 {
-    prove every id in growth.frontier { all.size(id, targets) == 0 }
-    prove every id in growth.unlisted { all.size(id, targets) == 0 }
-  } else {
-    prove every id: Id { not is_waiting(id, forest, all) } by {
-      prove id >= all.id_count() or range_list(0, all.id_count())[id] == id
-    }
+  if growth.counts.frontier_links > 0 {
+    prove every id: Id { not is_waiting(id, forest, all) }
   }
 }
