@@ -34,6 +34,14 @@ fn main() -> u8 {
     link_count,
   )
   print_row("most", costs.max_by(cost => cost.links) else panic("there are rounds"), link_count)
+
+  // Some other changes, one after another.
+  kept = copy archive.kept
+  _ = measure(call, edit archive, kept)
+  print_row("no change", measure(call, edit archive, kept), link_count)
+  print_row("one closed", measure(call, edit archive, kept[1..]), link_count)
+  others = archive.any_people(10)
+  print_row("all closed", measure(call, edit archive, others), link_count)
   0
 }
 
@@ -56,6 +64,6 @@ fn print_row(title: Str, cost: Cost, link_count: Int) {
   percent = (100.0 * F64(cost.links) / F64(link_count)).to_fixed(2).pad_start(7)
   ms = (1000.0 * cost.time.float_seconds()).to_fixed(1).pad_start(7)
   Console.print(
-    "{title.pad_end(8)} {cost.links.with_commas().pad_start(12)} links {percent}% {ms} ms"
+    "{title.pad_end(10)} {cost.links.with_commas().pad_start(12)} links {percent}% {ms} ms"
   )
 }

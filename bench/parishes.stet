@@ -49,7 +49,7 @@ fn Parishes.link_person(edit self, person: Handle, number: Size, at: Size) {
   parish.link_person(edit @heap, edit @rng, person, at, in_laws, parish.sources)
 }
 
-fn Parishes.any_people(edit self, count: Size) -> List<Handle> {
+pub fn Parishes.any_people(edit self, count: Size) -> List<Handle> {
   List.filled_by(count, _ => {
     number = @rng.below(@parishes.size)
     any_of(@parishes[number].people, edit @rng)
