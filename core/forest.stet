@@ -46,9 +46,18 @@ pub fn Forest.add(edit self, id: Id) {
   }
 
   @marked.include(id)
-  @supports.grow_to(Int(id) + 1, 0)
-  @ranks.grow_to(Int(id) + 1, 0)
+  make_room(edit @supports, id, 0)
+  make_room(edit @ranks, id, 0)
   @unmarked.push(id)
+}
+
+// Grows by an eighth. Doubling, as a list does by itself, would add over a tenth to an archive's
+// memory.
+inline fn make_room<T: Plain>(edit by_id: List<T>, id: Id, filler: T) {
+  if id < by_id.size { return }
+
+  by_id.grow_to(Int(id) + id / 8 + 16, filler)
+  by_id.shrink_to_fit()
 }
 
 // Notes that a link has been removed.

@@ -1,6 +1,8 @@
 // Runs follow-ups on heaps of a million objects, with real batches and threads.
 import bytes
 import random
+import runtime
+import tasks
 import wavemark { Handle, LinkedHeap }
 import ../bench/archive { Status, any_of }
 import ../bench/parishes { Parishes }
@@ -41,6 +43,7 @@ fn long_chain() {
 // Two copies of the archive get the same edits. One has follow-ups, and the other full collections.
 fn parish_rounds() {
   var archive = Parishes(500, 1), twin = Parishes(500, 1)
+  both = allocated()
   archive.heap.follow_up(archive.kept)
   var examined = 0, links = 0, time = 0s, full_time = 0s
   for _ in 0..50 {
@@ -62,6 +65,16 @@ fn parish_rounds() {
   insist(examined * 100 < links, "follow-ups examine under 1% of the links")
   insist(time * 10 < full_time, "follow-ups take under a tenth of the time")
   insist(memory_of(archive.heap) * 10 <= memory_of(twin.heap) * 11, "they add at most a tenth")
+
+  // That leaves out the spare room in lists. This doesn't, and it also counts what the rounds
+  // added.
+  insist((allocated() - both) * 10 <= both / 2, "they allocate at most a tenth more")
+  insist(archive.heap.link_count() == twin.heap.link_count(), "the two end alike")
+}
+
+fn allocated() -> Int {
+  _ = tasks.sleep(50ms)  // The runtime only samples this now and then.
+  runtime.read(:memory) else panic("a native program knows its memory")
 }
 
 fn memory_of(heap: LinkedHeap<Status>) -> Int {
