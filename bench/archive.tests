@@ -14,3 +14,11 @@ test "however much is garbage, marking examines no more than ordinary marking do
   expect switching.marked == ordinary.marked
   expect switching.links_examined() <= ordinary.links_examined()
 }
+
+// That takes an outward wave that ends as soon as the counts tip.
+test "on a dense archive, a first follow-up examines few of the links too" {
+  var archive = generate(each(500, 1000, 2000, 4000, 8000), 2, each(0..8))
+  link_count = archive.heap.link_count()
+  report = archive.heap.follow_up(archive.in_use)
+  expect report.freed.size == archive.draft_count and report.links_examined() * 5 < link_count
+}
