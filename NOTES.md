@@ -2,7 +2,9 @@
 
 ## Open questions
 - The follow-up's ticket doesn't say which way a link to a parent in the parish before goes. We make it
-  both ways, as the README's archive does for every parent.
+  both ways, as the README's archive does for every parent. The limits are also met if it's one way.
+- The ticket counts "links remembered from before" as examined. We count one each time that a follow-up
+  reads which holder an object was reached from, even if it has just read that same link from the holder.
 
 ## Rules that must always hold
 1. An object that I can reach from a record in use is never freed, and keeps its value and its links.
@@ -33,6 +35,10 @@
 - A heap that never has a follow-up pays nothing for them. In one that does, `add`, `link` and `unlink`
   take a constant amount of extra work each. What it remembers grows with its objects and not with its
   edits, and adds at most a tenth to the parish archive's memory.
+- A follow-up lists what it freed in the same order as a full collection.
+- A follow-up's first frontier is all that it takes to be marked already. It has no wave while no link
+  is on the frontier or points at an unmarked object. If it has to check old objects, it marks the new
+  ones first and then marks again, and its report lists both runs of waves.
 - A handle from another heap is the caller's mistake, and isn't refused.
 - When the two link counts are equal, a wave goes outward.
 - An outward wave ends early, between two objects, when the counts tip toward inward. The rest of its

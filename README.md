@@ -34,6 +34,7 @@ demo/main.stet is a larger example that prints each wave: `stet build demo/main.
 | `targets(object)`, `holders(object)` | What it links to, and what links to it. |
 | `object_count()`, `link_count()` | The heap's size. |
 | `collect(in_use)` | Frees what can't be reached. Its report has `freed`, `waves`, `links_swept` and `links_examined()`, which counts the waves and the sweep. |
+| `follow_up(in_use)` | Frees just what `collect` would, at a cost that follows what has changed since the last follow-up. Its report also has `links_traced`, which are those that it read outside its waves and its sweep, and its `links_examined()` counts all three. |
 | `collect_by(in_use, choose)` | The same, but your function of each wave's `Counts` picks its direction. |
 | `mark(in_use, choose)` | Marks without freeing. Pass `wavemark.cheaper_direction` for the usual rule, or `_ => :outward` for ordinary marking. |
 
@@ -48,8 +49,8 @@ marking than ordinary marking would, and its sweep examines only the links that 
 
 The saving comes when one wave reaches most of what's left, as it does where links are spread widely.
 There's little or none if objects only link to their neighbors, or if dense clusters are reached one
-after another. Choosing directions yourself can cost far more than ordinary marking: `_ => :inward` may
-read every unmarked object's holders once for each step of a chain.
+after another. Follow-ups are meant for such heaps. Choosing directions yourself can cost far more than
+ordinary marking: `_ => :inward` may read every unmarked object's holders once for each step of a chain.
 
 The table is for a made-up archive of a million people, with 1.4 million objects and 22 million links,
 in 330 MB, on four cores. To repeat a row:
@@ -81,6 +82,51 @@ and every answer is the same on any number of cores. New links are stored 16,384
 calls of `link` are very quick and a few take about half a millisecond. Rarely, one takes tens of
 milliseconds at this size, to repack the heap's links.
 
+## Follow-ups
+Call `follow_up` in place of `collect` if you collect after every batch of edits. The heap then remembers
+which holder each survivor was reached from. If that link is removed, the object looks for another
+holder. Only if it finds none nearby does the follow-up go on to what hung from it.
+
+You can mix follow-ups with any other calls, but a full collection makes the heap forget. A follow-up
+examines, sweep included:
+- never more than twice the heap's links. That's the only limit on a heap's first follow-up, and on the
+  first after a full collection;
+- no links, as long as nothing is added, linked or unlinked and all that an earlier follow-up had in use
+  stays in use, whichever other survivors you open or close;
+- at most three times the links made since the last one, if nothing was unlinked and all that it had in
+  use still is.
+
+The table is for the same archive as 500 parishes of 2,000 people, where one person in twenty has a
+parent in the parish before. Ten people stay in use. Each of 50 rounds removes 1,000 links at random,
+files 500 linked people, abandons 500 linked drafts, and has 20 other people in use too. To repeat the
+two columns: `stet build bench/follow_up.stet -o tmp/follow_up`, and then `tmp/follow_up collect 500 1`
+and `tmp/follow_up follow_up 500 1`.
+
+| | `collect` | `follow_up` |
+|-|-:|-:|
+| The first call | 21.9M links, 110 ms | 21.9M, 150 ms |
+| A round, on average | 22.2M links, 100 ms | 36,000 (0.16%), 0.6 ms |
+| The round that examined most | 22.4M links, 110 ms | 37,000, 0.7 ms |
+| Nothing has changed | 22.4M links, 110 ms | 0, under 0.1 ms |
+| One of the ten is closed | 22.4M links, 110 ms | 20.8M, 270 ms |
+| Ten other people are in use instead | 22.5M links, 110 ms | 45.0M, 650 ms |
+
+What the heap remembers takes about 13 bytes for each slot, which adds 5% to this archive's memory.
+`link` does no more work, and `add` and `unlink` do a constant amount more (amortized). A heap that has
+never had a follow-up remembers nothing. A follow-up marks on one thread.
+
+These still cost a lot, and can cost several times what `collect` does:
+- Closing a record that much of the heap was reached from. Those are mostly the ones that were in use
+  at the first follow-up, so keep that one to the records that will stay open. If none stays open from
+  call to call, use `collect`.
+- Removing a link that much of the heap was reached through, if the only other way there is far longer,
+  or is among very many holders. The search for one gives up after 128 links.
+- Cutting off a large part. Its links are read several times before they're swept.
+- Adding a large part, whether it's kept or not.
+
+A follow-up's time also grows with the number of objects in use. And like a collection, it now and then
+passes over the whole heap to give memory back.
+
 ## What's proved, and what's tested
 These are proved of the code that you run, with its packing, batches and threads:
 - A collection keeps just the objects that a path of links leads to from those in use, with their
@@ -94,17 +140,22 @@ These are proved of the code that you run, with its packing, batches and threads
   unmarked objects. `collect` picks the direction with the smaller one.
 - The figures that `collect` reports for its waves add up to no more than ordinary marking would
   examine, and `links_swept` is the number of links that it removed.
+- Whatever came before it, a follow-up frees just what a full collection would, and all that's said
+  here of a collection's survivors, `freed` and `links_swept` holds for it too. Its waves are chosen as
+  `collect`'s are, from true counts, and the figures that it reports add up to at most twice the links.
+- After a follow-up, later ones report no links examined, as long as all that it had in use stays in use
+  and the heap isn't otherwise changed.
 - A freed object's handle finds nothing, whatever is added or freed later.
 - A call fails with `:freed_object` just when it's given one, and `add` fails just when there's no
   slot for it among 2^32. Otherwise only `link` fails, and only if one of its lists has 2^32 links. A
   call that fails changes nothing.
 
-The claims are in wavemark.stet and proved.stet, apart from the one on true counts, which is at
-`Marker.next_direction`. core/lists.stet defines their words.
+The claims are in wavemark.stet and proved.stet, apart from those on true counts, which are at
+`Marker.next_direction` and `Growth.next_direction`. core/lists.stet defines their words.
 
 The proofs stop here:
 - They're about calls that return. That no call panics or runs forever is only tested. `stet add` shows
-  109 guards that aren't proved, which are checked at run time, and 3 loops. The guards are on indexes,
+  136 guards that aren't proved, which are checked at run time, and 5 loops. The guards are on indexes,
   on totals that could overflow, and on a few internal rules, such as that an end fits its packing.
 - They're checked for the types of value and the `choose` functions that this project uses. One of
   those reads its directions from any list, which covers every mixture.
@@ -117,13 +168,17 @@ These are only tested:
   figures are compared with the simple version in model/plain.stet, however the links are batched,
   packed and shared among threads. That version is proved to mark just what can be reached, provided
   that its holders mirror its targets.
+- That a follow-up's figures count every link that it read. Small cases are counted by hand, and on
+  generated histories its work is in proportion to its figures and the edits, and not to the heap's size.
+- A follow-up's limit of three times the links made, and that it leaves every list in the same order as
+  `collect` does. test/follow_up.stet checks the parish archive's links, time and memory.
 - That `link` does fail once a list is full, that freed slots are reused, and `object_count`. The limits
   are tried on heaps that are given small ones, since the real ones take too much memory.
 - Time and memory. On generated heaps, marking's work is in proportion to the slots and the links
   examined, and a collection leaves no more than about half of the links' memory unused.
   test/large.stet collects an archive, a chain and a star of a million objects.
 
-`stet test` runs parallel loops in order, so only the three scripts in test/ use real threads.
+`stet test` runs parallel loops in order, so only the four scripts in test/ use real threads.
 test/same_answers.stet takes a heap of millions of links and the simple version through the same links,
 unlinks, markings, collections and reused slots, and compares every list and every report.
 test/workload.stet checks the answers of bench/load.stet.
