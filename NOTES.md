@@ -1,10 +1,10 @@
 # Notes
 
 ## Open questions
-- The follow-up's ticket doesn't say which way a link to a parent in the parish before goes. We make it
-  both ways, as the README's archive does for every parent. The limits are also met if it's one way.
-- The ticket counts "links remembered from before" as examined. We count one each time that a follow-up
-  reads which holder an object was reached from, even if it has just read that same link from the holder.
+- Rules 7 and 12 clash in the very long run, since a handle can only tell 2^31 - 1 of a slot's objects
+  apart. We keep rule 7: a slot that has had over 2^30 objects stays, like a survivor, and keeps the room
+  before it. A slot that's made after a trim counts as having had as many as the most used one that was
+  ever given back. So it takes over a billion collections to get there. Is that far enough off?
 
 ## Rules that must always hold
 1. An object that I can reach from a record in use is never freed, and keeps its value and its links.
@@ -22,6 +22,9 @@
 9. A follow-up frees exactly the objects that a full collection would, whatever came before it.
 10. A follow-up's report counts every link that it examined, and that's never more than twice the links
     that the heap held when it was called.
+11. A trim frees nothing. Every object that's in the heap keeps its handle, its value and its links.
+12. If nothing survives from an import or after it, a trimmed heap's memory doesn't depend on that
+    import's size, beyond a few bytes for each surviving link.
 
 ## Other rules
 - After a follow-up, for as long as all that it had in use stays in use and nothing is added, linked or
@@ -29,9 +32,11 @@
 - If nothing was unlinked since the previous follow-up, and all that it had in use still is, a follow-up
   examines at most three times the links made since.
 - Neither of those holds for a heap's first follow-up, or for the first after a full collection. A
-  marking or a refused call doesn't change what the next follow-up frees or costs.
+  marking, a trim or a refused call doesn't change what the next follow-up frees or examines.
+- A follow-up counts a link as examined each time that it reads which holder an object was reached from,
+  even if it has just read that same link from the holder.
 - On the parish archive, the README's 50 follow-ups average under 1% of the links, and under a tenth of
-  a full collection's time.
+  a full collection's time. A parent in the parish before is linked both ways.
 - A heap that never has a follow-up pays nothing for them. In one that does, `add`, `link` and `unlink`
   take a constant amount of extra work each. What it remembers grows with its objects and not with its
   edits, and adds at most a tenth to the parish archive's memory.
@@ -48,6 +53,11 @@
 - A heap has at most 2^32 slots for objects, and an object at most 2^32 targets and 2^32 holders. A slot
   that has had 2^31 - 1 objects is never used again.
 - With nothing in use, a collection frees everything.
-- Freed objects' slots are reused, but the table of slots never shrinks. The links' memory is given
-  back when a collection finds more than about half of it unused, whether the links were freed or
-  unlinked. `unlink` itself gives none back.
+- Freed objects' slots are reused, the last freed first, and only a trim shrinks the table of slots. The
+  links' memory is given back by a trim, or when a collection finds more than about half of it unused,
+  whether the links were freed or unlinked. `unlink` itself gives none back.
+- A trim is never refused, and its time is in proportion to the slots and links. If every object added
+  since some moment has been freed, it gives back the room that they took, for objects, links and
+  follow-ups. A chain of 10,000 comes back to under 4 MB, and its full collections to about their former
+  time, however large the import was.
+- A heap that's never trimmed pays nothing for trims.
