@@ -5,6 +5,12 @@ import ./packing { Id }
 
 const overflowed: u8 = 255
 
+// A trim keeps any slot whose counter is past this, so that new slots always have half of their
+// counters' range left. Otherwise one worn slot could have all later ones retired after one object.
+const highest_floor: u32 = 1 << 31
+
+type Floor = u32 where it % 2 == 0 and it <= highest_floor
+
 pub type Generations {
   // Has a bit for each slot, which is set unless its counter is 1.
   is_other: List<u64> = [],
@@ -12,6 +18,9 @@ pub type Generations {
   small: List<u8> = [1],
   // Has the counters whose bytes are `overflowed`.
   large: List<u32> = [],
+  // Stands for the counters of all the slots that were trimmed, and is as high as any of them. New
+  // slots start here, or their objects would get the handles of freed ones.
+  floor: Floor = 0,
 } where small.size >= 1, is_other.size == (small.size + 62) / 64
   claim @small[0] == 1
   claim every at in 1..@small.size { @small[at] < overflowed or at <= @large.size }
@@ -19,9 +28,9 @@ pub type Generations {
     has_bit(@is_other[id / 64], id % 64) or @small.get(id + 1) == 1
   }
 
-// A slot's counter, or 0 if there's no such slot.
+// A slot's counter, or the one that it would start with if there's no such slot.
 pub spec fn Generations.at(self, id: Id) -> u32 {
-  if id >= @size() { return 0 }
+  if id >= @size() { return @floor }
 
   if @small[id + 1] < overflowed { @small[id + 1] } else { @large.get(id) else 0 }
 }
@@ -40,12 +49,12 @@ pub inline fn Generations.of(self, id: Id) -> u32 {
   if small < overflowed { small } else { @large[id] }
 }
 
-// Its counter starts at 0.
 pub fn Generations.add_slot(edit self) {
   claim @size() == (old self).size() + 1 and every id: Id { @at(id) == (old self).at(id) }
 
   if @size() % 64 == 0 { @is_other.push(u64.max_value()) }
   @small.push(0)
+  if @floor > 0 { @set(u32(@size() - 1), @floor) }
 }
 
 pub inline fn Generations.set(edit self, id: Id, generation: u32) {
@@ -69,4 +78,21 @@ pub inline fn Generations.set(edit self, id: Id, generation: u32) {
     @large.grow_to(Int(id) + 1, 0)
     @large[id] = generation
   }
+}
+
+// Removes slots from the end, for as long as their counters are even and not too high.
+pub fn Generations.trim(edit self) {
+  var size = @size(), floor = @floor
+  while size > 0 and Floor.of(@of(u32(size - 1))) is some(counter) {
+    floor = max(floor, counter)
+    size -= 1
+  }
+
+  @floor = floor
+  @small.truncate(size + 1)
+  @is_other.truncate(size.ceil_div(64))
+  @large.truncate(@small.find_last(overflowed) else 0)
+  @small.shrink_to_fit()
+  @is_other.shrink_to_fit()
+  @large.shrink_to_fit()
 }

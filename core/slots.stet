@@ -28,7 +28,7 @@ pub type Slots<T: Owned> {
   pub readonly limit: SlotCount,
 } where generations.size() == values.size, values.size <= limit
 
-pub spec fn Slots.slot_count(self) -> Int { @values.size }
+pub fn Slots.slot_count(self) -> SlotCount { @values.size }
 
 pub spec fn Slots.is_used(self, id: Id) -> Bool { @generations.at(id) % 2 == 1 }
 
@@ -204,4 +204,14 @@ pub spec fn Slots.has_freed(self, before: Slots<T>, ids: [Id]) -> Bool {
         and (@was_freed(handle)
           or not (before.was_freed(handle) or (before.holds(handle) and ids.has(handle.id))))
     }
+}
+
+// Gives back the free slots at the end, and all spare room.
+pub fn Slots.trim(edit self) {
+  @generations.trim()
+  slot_count = @generations.size()
+  @values.truncate(slot_count)
+  @values.shrink_to_fit()
+  @reusable.retain(id => id < slot_count)
+  @reusable.shrink_to_fit()
 }

@@ -30,3 +30,49 @@ test "no old handle comes back to life as a slot's generation outgrows a byte" {
     handles.push(newest)
   }
 }
+
+fn Slots.fill<T: Owned + Copy>(edit self, count: Int, value: T) -> List<Handle> {
+  List.filled_by(count, _ => @add(value) else panic("there's room"))
+}
+
+test "a trim gives back the free slots after the last object, and still reuses the others" {
+  var slots = Slots<Int>.new(5)
+  handles = slots.fill(5, 7)
+  slots.free_all([1, 3, 4])
+  slots.trim()
+  expect slots.slot_count() == 3 and slots.size == 2
+  expect slots.get(handles[0]) == 7 and slots.get(handles[2]) == 7
+  expect slots.fill(3, 8).map(handle => handle.id) == [1, 3, 4]
+  expect slots.add(9) is none
+}
+
+test "no old handle comes back to life when trimmed slots are made again" {
+  var slots = Slots<Int>.new(), handles = List<Handle>()
+  for round in 0..200 {
+    newest = slots.fill([1, 3, 70, 2][round % 4], round)
+    expect newest.all(handle => slots.get(handle) == round)
+    expect handles.all(handle => slots.id_of(handle) is none)
+    slots.free_all(newest.map(handle => handle.id))
+    handles.extend(newest)
+    if round % 3 > 0 {
+      slots.trim()
+      expect slots.slot_count() == 0
+    }
+  }
+}
+
+test "a trim keeps a worn or retired slot, so that new ones aren't worn too" {
+  var slots = Slots<Int>.new()
+  _ = slots.fill(3, 7)
+  generation = each(u32(0x8000_0001), final_generation - 2, final_generation)
+  slots.generations.set(1, generation)
+  worn = slots.handle_of(1)
+  slots.free_all([0, 1, 2])
+  slots.trim()
+  expect slots.slot_count() == 2
+
+  newest = slots.fill(4, 8)
+  expect slots.id_of(worn) is none
+  expect newest.any(handle => handle.id == 1) == (generation < final_generation)
+  expect newest.all(handle => handle.id == 1 or handle.generation == 3)
+}
