@@ -78,6 +78,18 @@ pub fn Graph.include(edit self, id: Id) {
   }
 }
 
+// Keeps only the ids below `id_count`, and gives back all the memory that their links don't need.
+pub fn Graph.trim(edit self, id_count: IdCount) {
+  require id_count <= @id_count
+  require every id in id_count..@id_count { @size(u32(id), targets) + @size(u32(id), holders) == 0 }
+
+  // A batch takes megabytes. If the graph is still large, its next link makes another.
+  @settle()
+  @pending = Batch.unused()
+  @store.trim(id_count)
+  @id_count = id_count
+}
+
 // This and `ends` leave out the pending links.
 pub inline fn Graph.block(self, id: Id) -> Block {
   claim every side: Side {

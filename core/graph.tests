@@ -133,3 +133,41 @@ test "after a sweep, memory depends on the links that are left and not on their 
     expect memory_of(linked) <= 3 * memory_of(rebuilt)
   }
 }
+
+test "a trim keeps the pending links, and a graph that's still large batches again" {
+  var linked = Graph(8)
+  linked.include(299)
+  links = List.filled_by(131, at => (u32(at % 7), u32(at % 70)))
+  for (holder, target) in links { expect linked.link(holder, target) }
+  expect not linked.pending.is_empty()
+
+  linked.trim(70)
+  expect linked.id_count == 70 and has_exactly(linked, links) and not linked.pending.has_room()
+
+  linked.include(200)
+  expect linked.link(200, 0) and linked.link(0, 200) and linked.pending.size() == 1
+  expect has_exactly(linked, links + [(200, 0), (0, 200)])
+}
+
+test "after a trim, memory is just that of a graph that only ever had what's left" (seed: u64) {
+  var rng = random.new(seed), linked = Graph(each(1, 16))
+  id_count = 1 + rng.below(300)
+  for _ in 0..3 {
+    linked.include(u32(id_count + rng.below(600)))
+    for _ in 0..rng.below(5) { add_burst(edit linked, edit rng) }
+    for (holder, target) in pairs_in(linked, targets) {
+      if holder < id_count and target >= id_count { expect linked.unlink(holder, target) }
+    }
+
+    _ = linked.sweep(set_of(linked.id_count, List.filled_by(id_count, id => u32(id))))
+    links = pairs_in(linked, targets)
+    linked.trim(id_count)
+    expect has_exactly(linked, links)
+
+    // Both are too small to widen the packing. A shard that has had any block keeps its margin,
+    // which is allocated as 16 bytes.
+    var rebuilt = graph_of(id_count, links)
+    rebuilt.trim(id_count)
+    expect (memory_of(linked) - memory_of(rebuilt)).abs() <= shard.shard_count * 16
+  }
+}

@@ -77,6 +77,18 @@ fn Both.sweep(edit self, survivors: BitSet) {
   expect @real.sweep(set_of(@id_count(), ids_in(survivors))) == @plain.sweep(freed, survivors)
 }
 
+// Drops all the ids after the last that has a link, but leaves at least one.
+fn Both.trim(edit self) {
+  var count = @id_count()
+  while count > 1 and @plain.targets[count - 1].size + @plain.holders[count - 1].size == 0 {
+    count -= 1
+  }
+
+  @real.trim(count)
+  @plain.targets.truncate(count)
+  @plain.holders.truncate(count)
+}
+
 fn Both.expect_same_lists(self) {
   expect @real.link_count == @plain.link_count()
   for id in 0..@id_count() {
@@ -86,7 +98,7 @@ fn Both.expect_same_lists(self) {
   }
 }
 
-fn compare(take real: Graph, seed: u64, ids: Int, rounds: Int) {
+fn compare(take real: Graph, seed: u64, ids: Int, rounds: Int, has_trims: Bool = false) {
   var both = Both { real, rng: random.new(seed) }
   for _ in 0..rounds {
     both.add_ids(1 + both.rng.below(ids))
@@ -101,7 +113,9 @@ fn compare(take real: Graph, seed: u64, ids: Int, rounds: Int) {
 
     both.unlink_some(both.rng.below(ids))
     both.link_some(both.rng.below(ids))
+    if has_trims and both.rng.chance(0.5) { both.trim() }
     both.sweep(both.mark())
+    if has_trims and both.rng.chance(0.5) { both.trim() }
     both.expect_same_lists()
   }
 }
@@ -109,6 +123,10 @@ fn compare(take real: Graph, seed: u64, ids: Int, rounds: Int) {
 // With a batch of 32, one pending link is stored by itself, and more by the threads' code.
 test "every list and every wave's figures are those of the plain version" (seed: u64) {
   compare(Graph(each(1, 5, 32, batch.max_capacity)), seed, 100, 4)
+}
+
+test "they still are with trims, whether or not links are pending" (seed: u64) {
+  compare(Graph(each(1, 5, 32)), seed, 150, 4, has_trims: true)
 }
 
 test "they still are on a graph of thousands of objects" {
@@ -126,6 +144,9 @@ test "an outward wave doesn't run on past a large object that tips it" {
     both.link(0, u32(id))
     both.link(u32(id), large)
   }
+
+  // A trim makes the list of large objects afresh.
+  if each(false, true) { both.trim() }
 
   waves = marker.mark(both.real, [0], cheaper_direction).waves
   expect waves == both.plain.mark([0], cheaper_direction).1

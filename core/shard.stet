@@ -19,6 +19,12 @@ pub fn id_at(shard: ShardNumber, index: Size) -> Id {
   u32((index / 64 * shard_count + shard) * 64 + index % 64)
 }
 
+// How many of the ids below this are a shard's.
+pub fn share_of(shard: ShardNumber, id_count: Size) -> Size {
+  round = 64 * shard_count
+  id_count / round * 64 + (id_count % round - 64 * shard).clamp(0, 64)
+}
+
 // One of the lists in a shard: twice its object's index there, plus its side.
 pub type ListNumber = u32
 
@@ -36,7 +42,7 @@ pub type Shard {
   // A copy of each object's first holder, or its own id if it has none. That's usually all that an
   // inward wave needs, and it can read these in order.
   first_holders: List<Id> = [],
-  // The indexes whose blocks have ever had more than `usual_capacity` slots.
+  // The indexes whose blocks have had more than `usual_capacity` slots, since any trim.
   pub readonly large: BitSet = BitSet(),
   // Every slot belongs to an object's block or to a vacant one.
   bytes: List<u8> = [],
@@ -786,6 +792,26 @@ internal fn Shard.shrink(edit self) {
   @compact()
   @bytes.shrink_to_fit()
   @former_slot_count = 0
+}
+
+// Keeps only the first `count` objects, each in the smallest block that holds its lists, and gives
+// back all other memory. The packing stays as wide as it was.
+internal fn Shard.trim(edit self, count: Size) {
+  @large = BitSet()
+  for index in 0..@blocks.size {
+    block = @blocks[index]
+    if class_for(block.filled()) < block.class() { @move_block(index, block.filled()) }
+    if @blocks[index].capacity() > usual_capacity { @large.add(index) }
+  }
+
+  @blocks.truncate(count)
+  @first_holders.truncate(count)
+  @shrink()
+  @blocks.shrink_to_fit()
+  @first_holders.shrink_to_fit()
+
+  // Compacting leaves these lists alone if they're empty, however long they once were.
+  @vacant = []
 }
 
 // Whether this has just the same blocks, with the same ends in all of their slots.

@@ -22,3 +22,11 @@ test "what a compaction leaves behind doesn't upset a later change of packing" {
 test "an id is found again from its shard and its index there" (id: u32) {
   expect id_at(shard_of(id), index_of(id)) == id
 }
+
+test "a shard's share is the number of ids that are dealt to it" {
+  var dealt = [0; shard_count]
+  for id in 0..600 {
+    for number in 0..shard_count { expect share_of(number, id) == dealt[number] }
+    dealt[shard_of(u32(id))] += 1
+  }
+}

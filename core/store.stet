@@ -6,7 +6,7 @@ import ./batch { Batch, added_to, have_stored, position_of, repacking_keeps_plac
 import ./block { Block, Side, holders, targets }
 import ./id_set { IdSet }
 import ./packing { End, Id, Packing }
-import ./shard { Ends, Shard, index_of, repacking_keeps_lists, shard_count, shard_of }
+import ./shard { Ends, Shard, index_of, repacking_keeps_lists, shard_count, shard_of, share_of }
 import ./shards {
   Shards, are_sound, are_twinned, end_in, has_twin, have_ends_of, have_same_ids, list_in, size_in,
   twin_points_back,
@@ -188,6 +188,11 @@ internal fn Store.shrink(edit self) {
   }
 
   proof same_ends_keep_lists(@shards, old @shards)
+}
+
+// Keeps only the ids below `id_count`, and gives back all the memory that they don't need.
+internal fn Store.trim(edit self, id_count: Size) {
+  for edit shard in @shards { shard.trim(share_of(shard.number, id_count)) }
 }
 
 // Removes one link from holder to target, and returns whether there was one.
