@@ -300,6 +300,15 @@ pub fn LinkedHeap.mark(self, in_use: [Handle], choose: fn(Counts) -> Direction) 
   Marking { marked: handles_of(@objects, marks.marked.list()), waves: marks.waves }
 }
 
+// Gives back the room that the heap no longer needs, and frees nothing. Objects don't move, so one
+// that was added late keeps the slots before it. Call this after a collection, before adding more.
+pub fn LinkedHeap.trim(edit self) {
+  @objects.trim()
+  id_count = @objects.slot_count()
+  @links.trim(id_count)
+  if edit @forest is some(forest) { forest.trim(id_count) }
+}
+
 fn LinkedHeap.id_of(self, object: Handle) -> Id fails HeapError {
   @objects.id_of(object) else fail :freed_object
 }

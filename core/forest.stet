@@ -60,6 +60,17 @@ inline fn make_room<T: Plain>(edit by_id: List<T>, id: Id, filler: T) {
   by_id.shrink_to_fit()
 }
 
+// Gives back the room for the ids from `id_count` on, which no object has, and all spare room.
+pub fn Forest.trim(edit self, id_count: IdCount) {
+  @marked.trim(id_count)
+  @supports.truncate(id_count)
+  @ranks.truncate(id_count)
+  @supports.shrink_to_fit()
+  @ranks.shrink_to_fit()
+  @unmarked.shrink_to_fit()
+  @loose.shrink_to_fit()
+}
+
 // Notes that a link has been removed.
 pub inline fn Forest.cut(edit self, holder: Id, target: Id) {
   claim @has_cut(old self, holder, target)

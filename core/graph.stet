@@ -79,6 +79,7 @@ pub fn Graph.include(edit self, id: Id) {
 }
 
 // Keeps only the ids below `id_count`, and gives back all the memory that their links don't need.
+// allow(slow-guard): it goes through all the ids anyway.
 pub fn Graph.trim(edit self, id_count: IdCount) {
   require id_count <= @id_count
   require every id in id_count..@id_count { @size(u32(id), targets) + @size(u32(id), holders) == 0 }

@@ -51,6 +51,12 @@ pub inline fn IdSet.include(edit self, id: Id) {
   @words.grow_to(id / 64 + 1, 0)
 }
 
+// Gives back the room of the groups that have no id below this.
+pub fn IdSet.trim(edit self, id_count: IdCount) {
+  @words.truncate(id_count.ceil_div(64))
+  @words.shrink_to_fit()
+}
+
 pub fn IdSet.clear(edit self) {
   claim every id: Id { not @holds(id) }
 

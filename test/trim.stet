@@ -1,0 +1,99 @@
+// Trims heaps that have had imports of millions of objects. Memory is what the program has
+// allocated, so it includes the spare room in lists.
+import runtime
+import tasks
+import wavemark { Handle, LinkedHeap }
+
+const record_count = 10_000
+const four_megabytes = 4_000_000
+
+data Unmet { expectation: Text }
+
+fn insist(is_met: Bool, expectation: Str) {
+  if not is_met { fail Unmet { expectation } }
+}
+
+fn main() {
+  abandoned_imports()
+  import_between_follow_ups()
+}
+
+fn allocated() -> Int {
+  _ = tasks.sleep(50ms)  // The runtime only samples this now and then.
+  runtime.read(:memory) else panic("a native program knows its memory")
+}
+
+// Each is linked to the next, both ways.
+fn add_chain(edit heap: LinkedHeap<Int>, size: Int) -> List<Handle> {
+  chain = List.filled_by(size, serial => heap.add(serial))
+  for at in 1..size {
+    heap.link(chain[at - 1], chain[at])
+    heap.link(chain[at], chain[at - 1])
+  }
+
+  chain
+}
+
+fn quickest_collection(edit heap: LinkedHeap<Int>, root: Handle) -> Duration {
+  var quickest = 1h
+  for _ in 0..50 {
+    start = Clock.monotonic()
+    heap.collect([root])
+    quickest = min(quickest, Clock.monotonic() - start)
+  }
+
+  quickest
+}
+
+// The ticket's cases 3 and 4.
+fn abandoned_imports() {
+  start = allocated()
+  var heap = LinkedHeap<Int>.new()
+  records = add_chain(edit heap, record_count)
+  former_time = quickest_collection(edit heap, records[0])
+
+  gone = add_chain(edit heap, 10_000_000)[0]
+  insist(collected(edit heap, records[0]) == (10_000_000, 19_999_998), "the import is freed")
+  heap.trim()
+  insist(allocated() - start < four_megabytes, "the heap takes under 4 MB")
+  insist(heap.object_count() == 10_000 and heap.link_count() == 19_998, "the records are left")
+  for serial, record in records { insist(heap.get(record) == serial, "they have their values") }
+  insist(quickest_collection(edit heap, records[0]) < former_time * 3, "collections are quick")
+
+  second = add_chain(edit heap, 1_000_000)[0]
+  insist(not heap.has(gone), "a freed object's handle finds nothing")
+  heap.link(records[0], second)
+  insist(collected(edit heap, records[0]) == (0, 0), "a linked import is kept")
+  insist(heap.object_count() == 1_010_000 and heap.link_count() == 2_019_997, "all of it is there")
+
+  heap.unlink(records[0], second)
+  insist(collected(edit heap, records[0]).0 == 1_000_000, "the second import is freed")
+  heap.trim()
+  insist(allocated() - start < four_megabytes, "the heap takes under 4 MB again")
+  insist(heap.object_count() == 10_000, "the records are still left")
+}
+
+// Returns the numbers of objects freed and of links swept.
+fn collected(edit heap: LinkedHeap<Int>, root: Handle) -> (Int, Int) {
+  report = heap.collect([root])
+  (report.freed.size, report.links_swept)
+}
+
+// The ticket's case 5.
+fn import_between_follow_ups() {
+  start = allocated()
+  var heap = LinkedHeap<Int>.new()
+  records = add_chain(edit heap, record_count)
+  heap.follow_up([records[0]])
+  _ = add_chain(edit heap, 1_000_000)
+  insist(heap.follow_up([records[0]]).freed.size == 1_000_000, "a follow-up frees the import")
+
+  heap.trim()
+  insist(allocated() - start < four_megabytes, "the heap takes under 4 MB with follow-ups")
+  insist(heap.follow_up([records[0]]).links_examined() == 0, "the next follow-up is free")
+
+  heap.unlink(records[9998], records[9999])
+  heap.trim()
+  report = heap.follow_up([records[0]])
+  insist(report.freed == [records[9999]] and report.links_swept == 1, "only the last is freed")
+}
