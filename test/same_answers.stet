@@ -41,6 +41,8 @@ fn main() {
       both.collect(Rule.all[round % Rule.all.size])
       both.compare_lists()
     }
+
+    for rule in Rule.all { both.import_and_trim(rule) }
   }
 }
 
@@ -105,6 +107,27 @@ fn Both.abandon_newer_objects(edit self) {
       @unlink(holder, end.other)
     }
   }
+}
+
+// The first trim has pending links to store, and the second has slots to give back.
+fn Both.import_and_trim(edit self, rule: Rule) {
+  @add_some(150_000)
+  @link_some(400_000)
+  @trim()
+  @link_some(20_000)
+  @mark(rule)
+  @abandon_newer_objects()
+  @collect(rule)
+  @trim()
+  @compare_lists()
+}
+
+// The plain version keeps its empty lists, which makes no difference to any answer.
+fn Both.trim(edit self) {
+  @heap.trim()
+  slot_count = @alive.max().map(id => Int(id) + 1) else 0
+  @handles.truncate(slot_count)
+  @reusable.retain(id => id < slot_count)
 }
 
 type Rule = usual | outward | inward | mixed

@@ -1,5 +1,6 @@
 // Trims heaps that have had imports of millions of objects. Memory is what the program has
 // allocated, so it includes the spare room in lists.
+import bytes
 import runtime
 import tasks
 import wavemark { Handle, LinkedHeap }
@@ -16,6 +17,7 @@ fn insist(is_met: Bool, expectation: Str) {
 fn main() {
   abandoned_imports()
   import_between_follow_ups()
+  import_that_survivors_were_linked_with()
 }
 
 fn allocated() -> Int {
@@ -96,4 +98,34 @@ fn import_between_follow_ups() {
   heap.trim()
   report = heap.follow_up([records[0]])
   insist(report.freed == [records[9999]] and report.links_swept == 1, "only the last is freed")
+}
+
+// Long lists, with many ids, make each end of a link take more bytes. Those stay.
+fn import_that_survivors_were_linked_with() {
+  sizes = [0, 1000, 5_000_000].map(size => memory_after_linked_import(size))
+  insist(sizes[1] == sizes[0], "a small import leaves nothing behind")
+  insist(sizes[2] <= sizes[0] + 5 * 19_998, "a large one leaves a few bytes for each link")
+}
+
+fn memory_after_linked_import(size: Int) -> Int {
+  start = allocated()
+  var heap = LinkedHeap<Int>.new()
+  records = add_chain(edit heap, record_count)
+  (index, census) = (records[0], records[1])
+  for serial, draft in add_chain(edit heap, size) {
+    heap.link(index, draft)
+    heap.link(draft, census)
+    heap.link(draft, records[serial % record_count])
+  }
+
+  heap.follow_up([index])
+  for target in heap.targets(index) {
+    if target != census { heap.unlink(index, target) }
+  }
+
+  insist(heap.follow_up([index]).freed.size == size, "an import that was kept at first is freed")
+  heap.trim()
+  insist(allocated() - start < four_megabytes, "the survivors' lists give back their room")
+  insist(heap.link_count() == 19_998, "the records have just their own links")
+  bytes.memory_size(heap) else panic("it's plain data")
 }

@@ -161,6 +161,61 @@ test "a marking or a refused call doesn't change the next follow-up" (seed: u64)
   }
 }
 
+// Adds objects that nothing older links to. They link to each other, and mostly to one older one.
+fn History.abandon_import(edit self, size: Int) {
+  source = @any()
+  drafts = List.filled_by(size, _ => @heap.add(0))
+  for draft in drafts {
+    @link(draft, drafts[@rng.below(size)])
+    @link(draft, if @rng.chance(0.8) { source } else { @any() })
+  }
+}
+
+test "a trim doesn't change the next follow-up, or the limits on later ones" (seed: u64) {
+  set_time_limit(120s)
+
+  var history = History(seed)
+  for _ in 0..12 {
+    if history.rng.chance(0.5) { history.heap.trim() }
+    history.edit_some()
+    if history.rng.chance(0.3) { history.abandon_import(history.rng.below(300)) }
+
+    var untrimmed = copy history.heap
+    if history.rng.chance(0.5) { history.heap.trim() }
+    expect history.follow_up() == untrimmed.follow_up(history.in_use)
+  }
+}
+
+fn memory_after_import(take history: History, size: Int, is_full_collection: Bool) -> Int {
+  history.abandon_import(size)
+  if is_full_collection {
+    history.heap.collect(history.in_use)
+  } else {
+    history.heap.follow_up(history.in_use)
+  }
+
+  history.heap.trim()
+  bytes.memory_size(history.heap) else panic("it's plain data")
+}
+
+test "a trimmed heap's memory doesn't depend on an abandoned import, after any history" (
+  seed: u64,
+) {
+  set_time_limit(120s)
+
+  var history = History(seed)
+  for _ in 0..4 {
+    _ = history.follow_up()
+    history.edit_some()
+  }
+
+  // These imports are too small to widen the links' packing. Each of four shards may keep a margin
+  // of 16 bytes, if it has no links left.
+  is_full_collection = history.rng.chance(0.5)
+  sizes = [0, 1, 100, 2000].map(size => memory_after_import(history, size, is_full_collection))
+  expect sizes.all(size => (size - sizes[0]).abs() <= 4 * 16)
+}
+
 // The test runner's count, which doesn't depend on how busy the machine is.
 fn steps_so_far() -> Int {
   runtime.read(:test_steps) else panic("a test's steps are counted")

@@ -31,6 +31,7 @@ type Step =
   | collect(List<u8>)
   | collect_mixed(List<u8>, u64)
   | follow_up(List<u8>)
+  | trim
 
 type Both {
   heap: LinkedHeap<Int> = LinkedHeap<Int>.new(),
@@ -57,6 +58,7 @@ fn Both.apply(edit self, step: Step) {
     :collect(choices) => @collect(choices.map(choice => @pick(choice)), none)
     :collect_mixed(choices, seed) => @collect(choices.map(choice => @pick(choice)), seed)
     :follow_up(choices) => @follow_up(choices.map(choice => @pick(choice)))
+    :trim => @heap.trim()  // The plain heap has no room to give back.
   }
 }
 
@@ -154,6 +156,23 @@ test "it still agrees when the heap gets dense and its slots are reused" (seed: 
 
     in_use = rng.bytes(3)
     steps.push(if round % 2 == 0 { :collect(in_use) } else { :collect_mixed(in_use, rng.next()) })
+  }
+
+  compare(steps)
+}
+
+// Here it's the newest objects that go, so that trims have slots to give back.
+test "it still agrees when the heap grows and is trimmed again and again" (seed: u64) {
+  var rng = random.new(seed), steps = List<Step>()
+  for _ in 0..6 {
+    added = 1 + rng.below(8)
+    steps.grow_by(added, :add)
+    for _ in 0..rng.below(12) { steps.push(:link(u8(rng.below(added)), u8(rng.below(16)))) }
+    if rng.chance(0.3) { steps.push(:trim) }
+
+    in_use = List.filled_by(3, _ => u8(added - 1 + rng.below(12)))
+    steps.push(if rng.chance(0.3) { :collect(in_use) } else { :follow_up(in_use) })
+    steps.push(:trim)
   }
 
   compare(steps)
