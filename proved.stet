@@ -93,21 +93,58 @@ pub fn no_follow_up_frees_what_is_in_reach(
     and (not (was_linked and heap.has(holder)) or heap.has(target))
 }
 
-// Each later follow-up has `kept` in use, and any others.
+// Each later follow-up has `kept` in use, and any others. Each of `trims` is the number of one that
+// has a trim before it.
 pub fn opening_and_closing_is_free(
   edit heap: LinkedHeap<Int>,
   kept: [Handle],
   later: [List<Handle>],
+  trims: [Int],
 ) -> Bool {
   require later.all(in_use => kept.all(object => in_use.has(object)))
   claim if succeeds { result }
 
   heap.follow_up(kept)
-  for in_use in later {
+  for number, in_use in later {
     invariant heap.rests_on(kept)
 
+    if trims.has(number) { heap.trim() }
     if heap.follow_up(in_use).links_examined() != 0 { return false }
   }
 
   true
+}
+
+// A trim forgets the slots that it gives back, so the harm would be to hand out an old handle
+// again.
+pub fn no_trim_revives_a_freed_object(
+  edit heap: LinkedHeap<Int>,
+  in_use: [Handle],
+  object: Handle,
+  values: [Int],
+) -> Bool {
+  claim if succeeds { result }
+
+  if not heap.collect(in_use).freed.has(object) { return true }
+
+  heap.trim()
+  for value in values {
+    if heap.add(value) == object { return false }
+  }
+
+  not heap.has(object)
+}
+
+// The other harm would be to lose a link, and so have the next collection free too much.
+pub fn no_trim_loses_a_value_or_a_link(
+  edit heap: LinkedHeap<Int>,
+  holder: Handle,
+  target: Handle,
+) -> Bool {
+  claim if succeeds { result }
+
+  (was_linked, value) = (heap.targets(holder).has(target), copy heap.get(target))
+  heap.trim()
+  heap.follow_up([holder])
+  not was_linked or (heap.get(target) == value and heap.holders(target).has(holder))
 }

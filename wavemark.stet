@@ -303,6 +303,13 @@ pub fn LinkedHeap.mark(self, in_use: [Handle], choose: fn(Counts) -> Direction) 
 // Gives back the room that the heap no longer needs, and frees nothing. Objects don't move, so one
 // that was added late keeps the slots before it. Call this after a collection, before adding more.
 pub fn LinkedHeap.trim(edit self) {
+  claim every object: Handle { @has_kept(old self, object) }
+  claim @has_links_of(old self) and @link_count() == (old self).link_count()
+  claim @object_count() == (old self).object_count() and @objects.has_no_spare_end()
+
+  // The next follow-up has just as much to do.
+  claim @loose() == (old self).loose() and @unmarked() == (old self).unmarked()
+
   @objects.trim()
   id_count = @objects.slot_count()
   @links.trim(id_count)
@@ -353,6 +360,9 @@ spec fn FollowUp.as_collection(self) -> Collection {
 spec fn LinkedHeap.loose(self) -> [Id] {
   if @forest is some(forest) { forest.loose[..] } else { [] }
 }
+
+// Returns none if the heap remembers nothing.
+spec fn LinkedHeap.unmarked(self) -> [Id]? { @forest?.unmarked[..] }
 
 // Whether what the heap remembers shows that all of it can be reached from these objects.
 internal spec fn LinkedHeap.rests_on(self, in_use: [Handle]) -> Bool {

@@ -62,6 +62,15 @@ inline fn make_room<T: Plain>(edit by_id: List<T>, id: Id, filler: T) {
 
 // Gives back the room for the ids from `id_count` on, which no object has, and all spare room.
 pub fn Forest.trim(edit self, id_count: IdCount) {
+  claim @unmarked == old @unmarked and @loose == old @loose
+  claim every id: Id {
+    if id < id_count {
+      @marked.holds(id) == (old @marked).holds(id) and @agrees_on(old self, id)
+    } else {
+      not @marked.holds(id) or (old @marked).holds(id)
+    }
+  }
+
   @marked.trim(id_count)
   @supports.truncate(id_count)
   @ranks.truncate(id_count)

@@ -25,7 +25,7 @@ pub type Generations {
   claim @small[0] == 1
   claim every at in 1..@small.size { @small[at] < overflowed or at <= @large.size }
   claim every id in 0..64 * @is_other.size {
-    has_bit(@is_other[id / 64], id % 64) or @small.get(id + 1) == 1
+    has_bit(@is_other[id / 64], id % 64) == (@small.get(id + 1) != 1)
   }
 
 // A slot's counter, or the one that it would start with if there's no such slot.
@@ -82,8 +82,18 @@ pub inline fn Generations.set(edit self, id: Id, generation: u32) {
 
 // Removes slots from the end, for as long as their counters are even and not too high.
 pub fn Generations.trim(edit self) {
+  claim @size() <= (old self).size() and every id: Id {
+    was = (old self).at(id)
+    if id < @size() { @at(id) == was } else { was % 2 == 0 and @at(id) % 2 == 0 and @at(id) >= was }
+  }
+
+  claim @size() == 0 or @at(u32(@size() - 1)) % 2 == 1 or @at(u32(@size() - 1)) > 1 << 31
+
   var size = @size(), floor = @floor
   while size > 0 and Floor.of(@of(u32(size - 1))) is some(counter) {
+    invariant 0 <= size <= @size()
+      and every id: Id { id < size or (@at(id) % 2 == 0 and @at(id) <= floor) }
+
     floor = max(floor, counter)
     size -= 1
   }

@@ -84,11 +84,19 @@ pub fn Graph.trim(edit self, id_count: IdCount) {
   require id_count <= @id_count
   require every id in id_count..@id_count { @size(u32(id), targets) + @size(u32(id), holders) == 0 }
 
+  claim @id_count == id_count and @lists().has_links_of((old self).lists())
+  claim @link_count == old @link_count
+
   // A batch takes megabytes. If the graph is still large, its next link makes another.
   @settle()
   @pending = Batch.unused()
+  proof lists_are_whole(@store, [], @id_count)
   @store.trim(id_count)
   @id_count = id_count
+  proof {
+    lists_are_whole(@store, [], @id_count)
+    lists.same_links_have_same_count((old self).lists(), lists_of(@store, [], @id_count))
+  }
 }
 
 // This and `ends` leave out the pending links.

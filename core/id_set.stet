@@ -53,6 +53,10 @@ pub inline fn IdSet.include(edit self, id: Id) {
 
 // Gives back the room of the groups that have no id below this.
 pub fn IdSet.trim(edit self, id_count: IdCount) {
+  claim every id: Id {
+    @holds(id) == ((old self).holds(id) and id < id_count.round_up(64))
+  }
+
   @words.truncate(id_count.ceil_div(64))
   @words.shrink_to_fit()
 }

@@ -21,6 +21,10 @@ pub fn id_at(shard: ShardNumber, index: Size) -> Id {
 
 // How many of the ids below this are a shard's.
 pub fn share_of(shard: ShardNumber, id_count: Size) -> Size {
+  claim every id: Id {
+    shard_of(id) != shard or (index_of(id) < result) == (id < id_count)
+  }
+
   round = 64 * shard_count
   id_count / round * 64 + (id_count % round - 64 * shard).clamp(0, 64)
 }
@@ -794,19 +798,54 @@ internal fn Shard.shrink(edit self) {
   @former_slot_count = 0
 }
 
-// Keeps only the first `count` objects, each in the smallest block that holds its lists, and gives
-// back all other memory. The packing stays as wide as it was.
+// Whether this has only the first `count` objects, with just the same lists.
+pub spec fn Shard.is_trimmed(self, before: Shard, count: Int) -> Bool {
+  @is_sound()
+    and @number == before.number
+    and @id_count() == min(before.id_count(), count)
+    and before.has_ends_of(self)
+    and every index in 0..count {
+      every side: Side { @size_at(index, side) == before.size_at(index, side) }
+    }
+}
+
+// Keeps only the first `count` objects, and gives back all the memory that their lists don't need.
+// The packing stays as wide as it was.
 internal fn Shard.trim(edit self, count: Size) {
+  proved require @is_sound()
+  claim @is_trimmed(old self, count)
+
+  @tighten()
+  @shrink()
+  @truncate(count)
+
   @large = BitSet()
-  for index in 0..@blocks.size {
-    block = @blocks[index]
-    if class_for(block.filled()) < block.class() { @move_block(index, block.filled()) }
-    if @blocks[index].capacity() > usual_capacity { @large.add(index) }
+  for index, block in @blocks {
+    if block.capacity() > usual_capacity { @large.add(index) }
   }
+}
+
+// Moves each object's lists to the smallest block that holds them.
+fn Shard.tighten(edit self) {
+  proved require @is_sound()
+  claim @is_same_as(old self)
+
+  for index in 0..@blocks.size {
+    invariant @is_same_as(old self)
+
+    block = @blocks[index]
+    if block.capacity() > capacity_of(class_for(block.filled())) {
+      @move_block(index, block.filled())
+    }
+  }
+}
+
+fn Shard.truncate(edit self, count: Size) {
+  proved require @is_sound()
+  claim @is_trimmed(old self, count)
 
   @blocks.truncate(count)
   @first_holders.truncate(count)
-  @shrink()
   @blocks.shrink_to_fit()
   @first_holders.shrink_to_fit()
 

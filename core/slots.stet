@@ -206,8 +206,24 @@ pub spec fn Slots.has_freed(self, before: Slots<T>, ids: [Id]) -> Bool {
     }
 }
 
+// Whether the last slot, if there's any, is in use or counts as having had over 2^30 objects.
+pub spec fn Slots.has_no_spare_end(self) -> Bool {
+  every id: Id {
+    id + 1 != @slot_count() or @is_used(id) or @generations.at(id) / 2 > 1 << 30
+  }
+}
+
 // Gives back the free slots at the end, and all spare room.
 pub fn Slots.trim(edit self) {
+  claim @has_no_spare_end() and @slot_count() <= (old self).slot_count()
+  claim every id: Id {
+    @is_used(id) == (old self).is_used(id) and (id < @slot_count() or not @is_used(id))
+  }
+
+  claim every handle: Handle {
+    @agrees_with(old self, handle) and (@was_freed(handle) or not (old self).was_freed(handle))
+  }
+
   @generations.trim()
   slot_count = @generations.size()
   @values.truncate(slot_count)

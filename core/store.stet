@@ -192,7 +192,17 @@ internal fn Store.shrink(edit self) {
 
 // Keeps only the ids below `id_count`, and gives back all the memory that they don't need.
 internal fn Store.trim(edit self, id_count: Size) {
-  for edit shard in @shards { shard.trim(share_of(shard.number, id_count)) }
+  proved require @is_sound() and are_unlinked_from(id_count, @shards)
+  claim @is_sound() and @has_lists_of(old self)
+  claim every id: Id { @has_id(id) == ((old self).has_id(id) and id < id_count) }
+
+  for number, edit shard in @shards {
+    invariant are_trimmed_below(number, @shards, old @shards, id_count)
+
+    shard.trim(share_of(number, id_count))
+  }
+
+  proof trimming_keeps_lists(@shards, old @shards, id_count)
 }
 
 // Removes one link from holder to target, and returns whether there was one.

@@ -17,12 +17,46 @@ spec fn are_same_below(limit: Int, now: [Shard], before: Shards) -> Bool {
   }
 }
 
+spec fn are_trimmed_below(limit: Int, now: Shards, before: Shards, id_count: Size) -> Bool {
+  every number in 0..shard_count {
+    if number < limit {
+      now[number].is_trimmed(before[number], share_of(number, id_count))
+    } else {
+      identical(now[number], before[number])
+    }
+  }
+}
+
 proof fn same_ends_keep_lists(now: Shards, before: Shards) {
   require are_twinned(before)
   require every number, shard in now {
     shard.has_sizes_of(before[number]) and shard.has_ends_of(before[number])
   }
 
+  claim are_twinned(now)
+  claim every id: Id {
+    every side: Side { list_in(now, id, side) == list_in(before, id, side) }
+  }
+
+  prove every id: Id {
+    every side: Side { size_in(now, id, side) == size_in(before, id, side) }
+  }
+
+  prove have_ends_of(now, before)
+
+  unfold are_twinned(before)
+  unfold are_twinned(now)
+}
+
+internal spec fn are_unlinked_from(first: Int, now: Shards) -> Bool {
+  every id: Id {
+    id < first or list_in(now, id, targets).size + list_in(now, id, holders).size == 0
+  }
+}
+
+proof fn trimming_keeps_lists(now: Shards, before: Shards, id_count: Size) {
+  require are_twinned(before), are_unlinked_from(id_count, before)
+  require are_trimmed_below(shard_count, now, before, id_count)
   claim are_twinned(now)
   claim every id: Id {
     every side: Side { list_in(now, id, side) == list_in(before, id, side) }
