@@ -196,12 +196,7 @@ internal fn Store.trim(edit self, id_count: Size) {
   claim @is_sound() and @has_lists_of(old self)
   claim every id: Id { @has_id(id) == ((old self).has_id(id) and id < id_count) }
 
-  for number, edit shard in @shards {
-    invariant are_trimmed_below(number, @shards, old @shards, id_count)
-
-    shard.trim(share_of(number, id_count))
-  }
-
+  for number, edit shard in @shards { shard.trim(share_of(number, id_count)) }
   proof trimming_keeps_lists(@shards, old @shards, id_count)
 }
 

@@ -17,16 +17,6 @@ spec fn are_same_below(limit: Int, now: [Shard], before: Shards) -> Bool {
   }
 }
 
-spec fn are_trimmed_below(limit: Int, now: Shards, before: Shards, id_count: Size) -> Bool {
-  every number in 0..shard_count {
-    if number < limit {
-      now[number].is_trimmed(before[number], share_of(number, id_count))
-    } else {
-      identical(now[number], before[number])
-    }
-  }
-}
-
 proof fn same_ends_keep_lists(now: Shards, before: Shards) {
   require are_twinned(before)
   require every number, shard in now {
@@ -56,7 +46,10 @@ internal spec fn are_unlinked_from(first: Int, now: Shards) -> Bool {
 
 proof fn trimming_keeps_lists(now: Shards, before: Shards, id_count: Size) {
   require are_twinned(before), are_unlinked_from(id_count, before)
-  require are_trimmed_below(shard_count, now, before, id_count)
+  require every number in 0..shard_count {
+    now[number].is_trimmed(before[number], share_of(number, id_count))
+  }
+
   claim are_twinned(now)
   claim every id: Id {
     every side: Side { list_in(now, id, side) == list_in(before, id, side) }
