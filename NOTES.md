@@ -32,7 +32,8 @@
 - If nothing was unlinked since the previous follow-up, and all that it had in use still is, a follow-up
   examines at most three times the links made since.
 - Neither of those holds for a heap's first follow-up, or for the first after a full collection. A
-  marking, a trim or a refused call doesn't change what the next follow-up frees or examines.
+  marking, a trim or a refused call doesn't change what the next follow-up frees or examines, except that
+  objects added after a trim may get other slots, and so be met in another order.
 - A follow-up counts a link as examined each time that it reads which holder an object was reached from,
   even if it has just read that same link from the holder.
 - On the parish archive, the README's 50 follow-ups average under 1% of the links, and under a tenth of
@@ -60,4 +61,6 @@
   since some moment has been freed, it gives back the room that they took, for objects, links and
   follow-ups. A chain of 10,000 comes back to under 4 MB, and its full collections to about their former
   time, however large the import was.
+- An import that's collected in over a hundred pieces reuses its slots as often, and their counters can
+  then leave 4 more bytes in each slot that a trim keeps. That doesn't grow with the import.
 - A heap that's never trimmed pays nothing for trims.

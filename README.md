@@ -37,6 +37,7 @@ demo/main.stet is a larger example that prints each wave: `stet build demo/main.
 | `follow_up(in_use)` | Frees just what `collect` would, at a cost that follows what has changed since the last follow-up. Its report also has `links_traced`, which are those that it read outside its waves and its sweep, and its `links_examined()` counts all three. |
 | `collect_by(in_use, choose)` | The same, but your function of each wave's `Counts` picks its direction. |
 | `mark(in_use, choose)` | Marks without freeing. Pass `wavemark.cheaper_direction` for the usual rule, or `_ => :outward` for ordinary marking. |
+| `trim()` | Gives back the room that the heap no longer needs. It frees nothing, and is never refused. |
 
 Only links keep an object alive, and a handle that's stored in a value doesn't. Apart from `get` and
 `has`, a call fails with `:freed_object` if it's given a freed object. Use a handle only with the heap
@@ -75,7 +76,7 @@ takes 7.9 s and 460 MB, including the caller's own work, or 10 s on one core. be
 tiny and unusual heaps. Making, linking and collecting a heap of ten objects takes about 2 µs.
 
 A collection also passes over a slot for each object that the heap had at its largest. So one that once
-had ten million takes about 60 ms, however few are left.
+had ten million takes about 60 ms, however few are left, until you trim it.
 
 A large heap uses up to four threads to store links, mark and sweep. They only work during your calls,
 and every answer is the same on any number of cores. New links are stored 16,384 at a time, so most
@@ -127,6 +128,34 @@ These still cost a lot, and can cost several times what `collect` does:
 A follow-up's time also grows with the number of objects in use. And like a collection, it now and then
 passes over the whole heap to give memory back.
 
+## Trimming
+A heap keeps the slots of freed objects, to use them again. `trim` gives back all those after the last
+object that's still there, with the spare room for links and follow-ups. You can call it at any time.
+Your handles stay good, a freed object's still finds nothing, and follow-ups keep their limits.
+
+**It's best called straight after the collection or follow-up that frees a large import, before you add
+anything else.** The next object that you add would take the import's last slot, and keep all the others
+for as long as it lives.
+
+Say that a chain of 10,000 records takes 0.5 MB, and is collected in 0.25 ms. After an abandoned import of
+ten million, a trim takes 50 ms and brings both figures back. test/trim.stet runs that case. The memory
+may take a second to show as returned to the system.
+
+A trim gives back little when:
+- The garbage hasn't been collected yet.
+- An object that was added during or after the import survives. Objects never move, so it keeps every
+  slot before its own, at about 40 bytes each for Int values, and collections still pass over those. The
+  freed objects' links are given back all the same, and a trim after that object has gone gives the rest.
+- The freed objects were older than the survivors, or are scattered among them, for the same reason.
+- One slot has been filled and freed over a billion times. It then stays, as a survivor would, so that
+  old handles can't come back to life. NOTES.md has the exact rule.
+
+Its time is in proportion to the slots and links: 40 to 150 ms for the archive above. It copies what it
+keeps, so it briefly needs more memory, and the next edits are slower while lists grow again. So don't
+call it after every collection. Two small costs remain. A large import can leave each surviving link a
+few bytes wider. And a slot that has had about 128 objects needs a wider counter, which can add 4 bytes
+to every slot, even to those made after it's given back.
+
 ## What's proved, and what's tested
 These are proved of the code that you run, with its packing, batches and threads:
 - A collection keeps just the objects that a path of links leads to from those in use, with their
@@ -144,8 +173,10 @@ These are proved of the code that you run, with its packing, batches and threads
   here of a collection's survivors, `freed` and `links_swept` holds for it too. Its waves are chosen as
   `collect`'s are, from true counts, and the figures that it reports add up to at most twice the links.
 - After a follow-up, later ones report no links examined, as long as all that it had in use stays in use
-  and the heap isn't otherwise changed.
-- A freed object's handle finds nothing, whatever is added or freed later.
+  and the heap isn't otherwise changed, except by trims.
+- A trim leaves every object with its handle, its value and its links. It leaves no free slot after the
+  last object, unless that slot or a later one counts as having had over 2^30 objects.
+- A freed object's handle finds nothing, whatever is added, freed or trimmed later.
 - A call fails with `:freed_object` just when it's given one, and `add` fails just when there's no
   slot for it among 2^32. Otherwise only `link` fails, and only if one of its lists has 2^32 links. A
   call that fails changes nothing.
@@ -155,7 +186,7 @@ The claims are in wavemark.stet and proved.stet, apart from those on true counts
 
 The proofs stop here:
 - They're about calls that return. That no call panics or runs forever is only tested. `stet add` shows
-  136 guards that aren't proved, which are checked at run time, and 5 loops. The guards are on indexes,
+  140 guards that aren't proved, which are checked at run time, and 5 loops. The guards are on indexes,
   on totals that could overflow, and on a few internal rules, such as that an end fits its packing.
 - They're checked for the types of value and the `choose` functions that this project uses. One of
   those reads its directions from any list, which covers every mixture.
@@ -172,13 +203,18 @@ These are only tested:
   generated histories its work is in proportion to its figures and the edits, and not to the heap's size.
 - A follow-up's limit of three times the links made, and that it leaves every list in the same order as
   `collect` does. test/follow_up.stet checks the parish archive's links, time and memory.
+- That a trim gives back the memory of those slots, and the spare room for links and follow-ups. On
+  generated histories, a trimmed heap is the same size whatever it imported, and test/trim.stet checks
+  what's really allocated after imports of millions.
+- That a trim leaves every list in its order, and that a follow-up straight after it gives the very
+  report that it would have without it.
 - That `link` does fail once a list is full, that freed slots are reused, and `object_count`. The limits
   are tried on heaps that are given small ones, since the real ones take too much memory.
 - Time and memory. On generated heaps, marking's work is in proportion to the slots and the links
   examined, and a collection leaves no more than about half of the links' memory unused.
   test/large.stet collects an archive, a chain and a star of a million objects.
 
-`stet test` runs parallel loops in order, so only the four scripts in test/ use real threads.
+`stet test` runs parallel loops in order, so only the five scripts in test/ use real threads.
 test/same_answers.stet takes a heap of millions of links and the simple version through the same links,
-unlinks, markings, collections and reused slots, and compares every list and every report.
+unlinks, markings, collections, trims and reused slots, and compares every list and every report.
 test/workload.stet checks the answers of bench/load.stet.

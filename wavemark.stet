@@ -86,7 +86,7 @@ pub type LinkedHeap<T: Owned> {
   claim every id: Id { @objects.is_used(id) or @links.lists().is_unlinked(id) }
   claim @forest is not some(forest) or suits(forest, @objects, @links)
   claim every method except [get] { @limits() == (old self).limits() }
-  // Once an object has gone, its handle finds nothing, whatever is added or freed later.
+  // Once an object has gone, its handle finds nothing, whatever is added, freed or trimmed later.
   claim every method except [get] {
     every object: Handle {
       if (old self).was_freed(object) or ((old self).has(object) and not @has(object)) {
