@@ -35,7 +35,7 @@ demo/main.stet is a larger example that prints each wave: `stet build demo/main.
 | `object_count()`, `link_count()` | The heap's size. |
 | `collect(in_use)` | Frees what can't be reached. Its report has `freed`, `waves`, `links_swept` and `links_examined()`, which counts the waves and the sweep. |
 | `follow_up(in_use)` | Frees just what `collect` would, at a cost that follows what has changed since the last follow-up. Its report also has `links_traced`, which are those that it read outside its waves and its sweep, and its `links_examined()` counts all three. |
-| `collect_by(in_use, choose)` | The same, but your function of each wave's `Counts` picks its direction. |
+| `collect_by(in_use, choose)` | A full collection like `collect`, but your function of each wave's `Counts` picks its direction. |
 | `mark(in_use, choose)` | Marks without freeing. Pass `wavemark.cheaper_direction` for the usual rule, or `_ => :outward` for ordinary marking. |
 | `trim()` | Gives back the room that the heap no longer needs. It frees nothing, and is never refused. |
 
@@ -165,29 +165,33 @@ These are proved of the code that you run, with its packing, batches and threads
   freed one.
 - `add`, `link` and `unlink` add or remove just what you ask for, and leave the other values and links
   alone. `unlink` says truly whether there was a link, and `link_count` is right.
-- Each wave's direction is chosen from the true number of links on the frontier, and of links to
-  unmarked objects. `collect` picks the direction with the smaller one.
+- Each wave's direction is chosen from two true counts: the links on the frontier, and the links to
+  unmarked objects. `collect` and `follow_up` go inward just when the second is smaller.
 - The figures that `collect` reports for its waves add up to no more than ordinary marking would
   examine, and `links_swept` is the number of links that it removed.
-- Whatever came before it, a follow-up frees just what a full collection would, and all that's said
-  here of a collection's survivors, `freed` and `links_swept` holds for it too. Its waves are chosen as
-  `collect`'s are, from true counts, and the figures that it reports add up to at most twice the links.
-- After a follow-up, later ones report no links examined, as long as all that it had in use stays in use
-  and the heap isn't otherwise changed, except by trims.
-- A trim leaves every object with its handle, its value and its links. It leaves no free slot after the
-  last object, unless that slot or a later one counts as having had over 2^30 objects.
+- Whatever came before it, a follow-up keeps and frees just what a full collection would, and its `freed`
+  and `links_swept` are right. The figures that it reports add up to at most twice the heap's links.
+- After a follow-up, later ones report no links examined, as long as all that it had in use stays in use.
+  You may trim in between. Adding, linking or unlinking ends this, and so does any full collection.
+- A trim leaves every object with its handle, its value and its links. It removes the free slots from
+  the end, and stops only at an object, or at a slot that counts as having had over 2^30 of them.
 - A freed object's handle finds nothing, whatever is added, freed or trimmed later.
-- A call fails with `:freed_object` just when it's given one, and `add` fails just when there's no
-  slot for it among 2^32. Otherwise only `link` fails, and only if one of its lists has 2^32 links. A
-  call that fails changes nothing.
+- A call fails with `:freed_object` just when it's given a freed object, though `get` and `has` never
+  fail. `add` fails just when there's no slot for it among 2^32. Otherwise only `link` fails, and only if
+  one of its lists has 2^32 links. A call that fails changes nothing.
 
 The claims are in wavemark.stet and proved.stet, apart from those on true counts, which are at
 `Marker.next_direction` and `Growth.next_direction`. core/lists.stet defines their words.
 
 The proofs stop here:
 - They're about calls that return. That no call panics or runs forever is only tested. `stet add` shows
-  140 guards that aren't proved, which are checked at run time, and 5 loops. The guards are on indexes,
-  on totals that could overflow, and on a few internal rules, such as that an end fits its packing.
+  140 guards that aren't proved, which are checked at run time, and 5 loops. Most guards are on indexes
+  and on totals that could overflow.
+- A few rules that the proofs rely on are checked on every call instead, and a breach would panic. Among
+  them are that `add` takes a slot that's free, and that a link fits in the bytes that it's packed into.
+- "Freed" means that the object's handle finds nothing and its links are gone. Its value is dropped
+  too, but no claim or test checks that.
+- The proofs don't protect you from another heap's handle, which may be taken for one of this heap's own.
 - They're checked for the types of value and the `choose` functions that this project uses. One of
   those reads its directions from any list, which covers every mixture.
 - They rely on Stet's library, and on its promise that a parallel loop has a plain loop's result.
