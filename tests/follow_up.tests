@@ -94,3 +94,21 @@ test "follow-ups mix with refused calls, markings and full collections" {
   heap.link(r, c)
   expect heap.follow_up([r]).freed == [d]
 }
+
+test "a new object that only links back doesn't keep the rest of a chain" {
+  var heap = LinkedHeap<Text>.new()
+  chain = List.filled_by(1000, at => heap.add("{at + 1}"))
+  for at in 1..1000 {
+    link_all(edit heap, [(chain[at - 1], chain[at]), (chain[at], chain[at - 1])])
+  }
+
+  heap.follow_up([chain[0]])
+
+  n = heap.add("N")
+  heap.unlink(chain[10], chain[11])
+  heap.unlink(chain[11], chain[10])
+  link_all(edit heap, [(n, chain[11]), (chain[11], n), (n, chain[10])])
+  report = heap.follow_up([chain[0]])
+  expect report.freed == chain[11..] + [n] and report.freed.size == 990
+  expect report.links_swept == 1979 and heap.holders(chain[10]) == [chain[9]]
+}

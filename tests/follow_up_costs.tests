@@ -99,3 +99,35 @@ test "putting a new object into the middle of a chain, or at its head, costs a f
   extended = heap.follow_up([head[0]])
   expect extended.freed.is_empty() and extended.links_examined() == 4
 }
+
+test "a new object in a two-way chain costs a few links, even if it's linked backward first" {
+  var heap = LinkedHeap<Int>.new()
+  chain = add_chain(edit heap, 1000)
+  for at in 1..1000 { heap.link(chain[at], chain[at - 1]) }
+  heap.follow_up([chain[0]])
+
+  new = heap.add(0)
+  heap.unlink(chain[10], chain[11])
+  heap.unlink(chain[11], chain[10])
+  for neighbor in [chain[11], chain[10]] {
+    heap.link(new, neighbor)
+    heap.link(neighbor, new)
+  }
+
+  report = heap.follow_up([chain[0]])
+  expect report.freed.is_empty() and report.links_examined() <= 20
+}
+
+test "swapping two neighbors costs a few links" {
+  var heap = LinkedHeap<Int>.new()
+  chain = add_chain(edit heap, 1000)
+  heap.follow_up([chain[0]])
+
+  for at in 1..4 { heap.unlink(chain[at - 1], chain[at]) }
+  for (from, to) in [(0, 2), (2, 1), (1, 3)] { heap.link(chain[from], chain[to]) }
+  report = heap.follow_up([chain[0]])
+  expect report.freed.is_empty() and report.links_examined() <= 20
+
+  heap.unlink(chain[0], chain[2])
+  expect heap.follow_up([chain[0]]).freed == chain[1..]
+}
