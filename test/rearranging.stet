@@ -1,5 +1,7 @@
 // Rearranges a few neighbors in heaps of a million objects, and limits what the follow-up examines.
+import random
 import wavemark { Handle, LinkedHeap }
+import ../bench/chain { Chain }
 import ../bench/parishes { Parishes }
 
 const size = 1_000_000
@@ -15,6 +17,7 @@ fn main() {
   insertion_in_every_order()
   swap_in_one_way_chain()
   household_behind_index()
+  for is_two_way in [true, false] { random_edits(is_two_way) }
 }
 
 fn insist_on_cheap_follow_up<T: Owned>(edit heap: LinkedHeap<T>, in_use: Handle, change: Str) {
@@ -88,5 +91,23 @@ fn household_behind_index() {
       for neighbor in neighbors { link_both_ways(edit heap, household, neighbor) }
       insist_on_cheap_follow_up(edit heap, index, "a household before person {number}")
     }
+  }
+}
+
+fn random_edits(is_two_way: Bool) {
+  var chain = Chain(size, is_two_way), rng = random.new(1)
+  first = chain.objects[0]
+  chain.heap.follow_up([first])
+  for _ in 0..1000 {
+    at = 1 + rng.below(chain.objects.size - 5)
+    if rng.chance(0.5) {
+      new = List.filled_by(1 + rng.below(3), _ => chain.heap.add(0))
+      chain.shuffle(edit rng, at, 0, new)
+    } else {
+      count = 2 + rng.below(4)
+      chain.shuffle(edit rng, at, count, [])
+    }
+
+    insist_on_cheap_follow_up(edit chain.heap, first, "an edit at {at}")
   }
 }
