@@ -57,9 +57,10 @@ pub fn mark_and_sweep(take given: Handover) -> Outcome {
   var waves = List<Wave>(), links_traced = 0
   if long_in_use.size < forest.loose.size {
     // New objects are marked first, since one of them may be a loose object's new support.
+    added = forest.unmarked.sorted()
     waves = grow(edit forest, graph, long_in_use, in_use)
     budget = graph.link_count - waves.sum(wave => wave.links_examined)
-    links_traced = repair(edit forest, graph, roots, budget)
+    links_traced = repair(edit forest, graph, roots, added, budget)
   }
 
   // All that's marked now hangs from those in use, and half of the limit is left.

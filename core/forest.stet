@@ -87,6 +87,13 @@ pub inline fn Forest.cut(edit self, holder: Id, target: Id) {
   if @support_of(target) == holder { @loosen(target) }
 }
 
+// Doesn't say which holder is the support, so it isn't counted as reading a link.
+internal inline fn Forest.lacks_support(self, id: Id) -> Bool {
+  claim result == @is_loose(id)
+
+  @marked.has(id) and @supports[id] == id
+}
+
 // Returns none if the object is loose or unmarked.
 internal inline fn Forest.support_of(self, id: Id) -> Id? {
   claim result == if @marked.holds(id) and not @is_loose(id) { @support_at(id) } else { none }
@@ -138,6 +145,14 @@ internal inline fn Forest.lower(edit self, id: Id, rank: Int) {
   }
 
   @ranks[id] = rank
+}
+
+// Gives a marked object another support, and a rank that's no higher than it was.
+internal fn Forest.move(edit self, id: Id, holder: Id, rank: Int) {
+  require @marked.has(id) and @marked.has(holder) and @ranks[holder] < rank <= @ranks[id]
+
+  @lower(id, rank)
+  @set_support(id, holder)
 }
 
 internal fn Forest.drop_marked(edit self) {

@@ -126,6 +126,13 @@ spec fn Lists.is_path(self, roots: [Id], ids: [Id], end: Id) -> Bool {
     and ids[ids.size - 1] == end
 }
 
+// Whether each of these objects links to the next, up to `end`.
+pub spec fn Lists.is_way(self, ids: [Id], end: Id) -> Bool {
+  ids.size > 0
+    and (every at in 1..ids.size { @of(ids[at - 1], targets).has(ids[at]) })
+    and ids[ids.size - 1] == end
+}
+
 pub spec fn Lists.reaches_all(self, roots: [Id], set: IdSet) -> Bool {
   every id: Id { not set.holds(id) or @reaches(roots, id) }
 }

@@ -12,20 +12,29 @@ spec fn Repair.is_in_step(self, forest: Forest, all: Lists) -> Bool {
   forest.has_true_supports(all)
     and all.are_outside(forest.unmarked, forest.marked)
     and @traced <= @budget
+    and @detours.follows_links(all)
     and every id: Id {
       if @in_use.has(id) { @times_doubted(id) == 0 } else { forest.loose.count_of(id) == 0 }
     }
 }
 
+// Whether the forest lists this object just if it's loose and in use, and otherwise it's doubted if
+// it's loose. It may be doubted though it isn't, once a detour has passed through it.
+spec fn Repair.knows(self, forest: Forest, id: Id) -> Bool {
+  if @in_use.has(id) { @times_missing(forest, id) == 0 } else { @times_missing(forest, id) <= 0 }
+}
+
 spec fn Repair.knows_the_loose(self, forest: Forest, all: Lists) -> Bool {
-  @is_in_step(forest, all) and every id: Id { @times_missing(forest, id) == 0 }
+  @is_in_step(forest, all) and every id: Id { @knows(forest, id) }
+}
+
+spec fn Repair.knows_all_but(self, doubt: Id, forest: Forest) -> Bool {
+  not @in_use.has(doubt) and every id: Id { id == doubt or @knows(forest, id) }
 }
 
 // The same, but for one doubt that has been taken out.
 spec fn Repair.is_dealing_with(self, doubt: Id, forest: Forest, all: Lists) -> Bool {
-  @is_in_step(forest, all)
-    and not @in_use.has(doubt)
-    and every id: Id { @times_missing(forest, id) == Int(id == doubt) }
+  @is_in_step(forest, all) and forest.is_loose(doubt) and @knows_all_but(doubt, forest)
 }
 
 // Whether nothing above `top` has changed, nor any doubt, and only objects in use have become
