@@ -31,7 +31,9 @@
   unlinked, later follow-ups examine no links, whichever other survivors come into use or leave it.
 - If nothing was unlinked since the previous follow-up, and all that it had in use still is, a follow-up
   examines at most three times the links made since.
-- Neither of those holds for a heap's first follow-up, or for the first after a full collection. A
+- Rearranging a few neighbors that have few holders, so that all are still reached, costs at most 1,000
+  links, whatever the heap's size and the order of the edits. Many edits at one spot may cost more.
+- None of those holds for a heap's first follow-up, or for the first after a full collection. A
   marking, a trim or a refused call doesn't change what the next follow-up frees or examines, except that
   objects added after a trim may get other slots, and so be met in another order.
 - A follow-up counts a link as examined each time that it reads which holder an object was reached from,

@@ -86,7 +86,24 @@ milliseconds at this size, to repack the heap's links.
 ## Follow-ups
 Call `follow_up` in place of `collect` if you collect after every batch of edits. The heap then remembers
 which holder each survivor was reached from. If that link is removed, the object looks for another
-holder. Only if it finds none nearby does the follow-up go on to what hung from it.
+way in. Only if it finds none nearby does the follow-up go on to what hung from it.
+
+So rearranging a few neighbors that have few holders is cheap, if all are still reached, whatever the
+heap's size and the order of your edits. Putting up to three objects into a two-way chain of a million,
+or shuffling up to five, costs about 12 links. test/rearranging.stet runs such cases.
+
+The search is for an object that's in use, or that was reached in fewer steps than this one. It goes
+this far:
+1. It tries each holder, and goes back the way that the holder was reached. That stops after 128 links
+   in all.
+2. It then goes back through holders of holders, nearest first, for up to 512 more links. Each object on
+   the way counts for as many steps as it has holders, and a way can have 128 steps. An object counts for
+   only one if it's new, has lost the link that it was reached by, or is passed by that link. No list of
+   over 128 holders is read.
+3. It makes room for the way that it found, in its ranking of the objects, with up to 128 more.
+
+Each removed link or closed record pays for one search of the second kind, and what hung from it can
+only use what's left. Objects that a failed search has met aren't searched again in that follow-up.
 
 You can mix follow-ups with any other calls, but a full collection makes the heap forget. A follow-up
 examines, sweep included:
@@ -121,7 +138,10 @@ These still cost a lot, and can cost several times what `collect` does:
   at the first follow-up, so keep that one to the records that will stay open. If none stays open from
   call to call, use `collect`.
 - Removing a link that much of the heap was reached through, if the only other way there is far longer,
-  or is among very many holders. The search for one gives up after 128 links.
+  or is among very many holders, so that the search gives up. In a chain, that can happen if you move
+  an object over 60 places further along, or put in or reverse a run that long.
+- Many edits at one spot, which use up the room in the ranking there. If you put 1,000 objects in turn
+  just before the same one, seven of the follow-ups go over the whole chain, and each makes room again.
 - Cutting off a large part. Its links are read several times before they're swept.
 - Adding a large part, whether it's kept or not.
 
@@ -205,6 +225,8 @@ These are only tested:
   that its holders mirror its targets.
 - That a follow-up's figures count every link that it read. Small cases are counted by hand, and on
   generated histories its work is in proportion to its figures and the edits, and not to the heap's size.
+- That rearranging a few neighbors is cheap, and how far the search goes. The edits, their order and the
+  objects around them are generated.
 - A follow-up's limit of three times the links made, and that it leaves every list in the same order as
   `collect` does. test/follow_up.stet checks the parish archive's links, time and memory.
 - That a trim gives back the memory of those slots, and the spare room for links and follow-ups. On
@@ -218,7 +240,7 @@ These are only tested:
   examined, and a collection leaves no more than about half of the links' memory unused.
   test/large.stet collects an archive, a chain and a star of a million objects.
 
-`stet test` runs parallel loops in order, so only the five scripts in test/ use real threads.
+`stet test` runs parallel loops in order, so only the six scripts in test/ use real threads.
 test/same_answers.stet takes a heap of millions of links and the simple version through the same links,
 unlinks, markings, collections, trims and reused slots, and compares every list and every report.
 test/workload.stet checks the answers of bench/load.stet.
