@@ -8,6 +8,8 @@ import wavemark { Handle, LinkedHeap }
 const record_count = 10_000
 const four_megabytes = 4_000_000
 
+type Call = collect | follow_up
+
 data Unmet { expectation: Text }
 
 fn insist(is_met: Bool, expectation: Str) {
@@ -18,6 +20,10 @@ fn main() {
   abandoned_imports()
   import_between_follow_ups()
   import_that_survivors_were_linked_with()
+  record_after_import()
+  for call in Call.all {
+    for is_reversed in [false, true] { records_after_two_imports(call, is_reversed) }
+  }
 }
 
 fn allocated() -> Int {
@@ -128,4 +134,53 @@ fn memory_after_linked_import(size: Int) -> Int {
   insist(allocated() - start < four_megabytes, "the survivors' lists give back their room")
   insist(heap.link_count() == 19_998, "the records have just their own links")
   bytes.memory_size(heap) else panic("it's plain data")
+}
+
+fn record_after_import() {
+  start = allocated()
+  var heap = LinkedHeap<Int>.new()
+  records = add_chain(edit heap, record_count)
+  drafts = add_chain(edit heap, 10_000_000)
+  heap.collect([records[0]])
+
+  late = heap.add(-1)
+  heap.link(records[0], late)
+  heap.trim()
+  insist(heap.object_count() == 10_001 and heap.link_count() == 19_999, "the records are left")
+  insist(heap.get(late) == -1, "the late record has its value")
+  insist(is_gone(heap, drafts), "none of the import's handles finds anything")
+  insist(allocated() - start < four_megabytes, "a late record keeps only its own room")
+  insist(heap.has(late), "the heap was still there to be measured")
+}
+
+// Takes the handles, so that they aren't counted in the heap's memory afterward.
+fn is_gone(heap: LinkedHeap<Int>, take objects: List<Handle>) -> Bool {
+  objects.all(object => not heap.has(object) and heap.get(object) is none)
+}
+
+fn records_after_two_imports(call: Call, is_reversed: Bool) {
+  start = allocated()
+  var heap = LinkedHeap<Int>.new()
+  root = add_chain(edit heap, record_count)[0]
+  var imports = List.filled_by(2, _ => add_chain(edit heap, 1_000_000)[0])
+  for first in imports { heap.link(root, first) }
+  insist(freed_by(call, edit heap, root) == 0, "linked imports are kept")
+
+  if is_reversed { imports.reverse() }
+  for first in imports {
+    heap.unlink(root, first)
+    insist(freed_by(call, edit heap, root) == 1_000_000, "one import is freed")
+  }
+
+  for serial in 0..1000 { heap.link(root, heap.add(serial)) }
+  heap.trim()
+  insist(allocated() - start < four_megabytes, "records keep only their own room after {call}")
+  insist(heap.object_count() == 11_000 and heap.link_count() == 20_998, "all of them are left")
+}
+
+fn freed_by(call: Call, edit heap: LinkedHeap<Int>, root: Handle) -> Int {
+  match call {
+    :collect => heap.collect([root]).freed.size
+    :follow_up => heap.follow_up([root]).freed.size
+  }
 }

@@ -1,4 +1,5 @@
 // The trim's small cases, as its ticket gave them. test/trim.stet has the large ones.
+import bytes
 import wavemark { LinkedHeap }
 
 test "an empty heap can be trimmed, and then used" {
@@ -60,4 +61,16 @@ test "a follow-up still knows of the edits that came before a trim" {
   n = heap.add("N")
   heap.trim()
   expect heap.follow_up([r]).freed == [b, n]
+}
+
+test "a record that's added after an import was freed doesn't undo the trim" {
+  var heap = LinkedHeap<Text>.new()
+  r = heap.add("R")
+  for _ in 0..10_000 { _ = heap.add("draft") }
+  if each(false, true) { heap.collect([r]) } else { heap.follow_up([r]) }
+  k = heap.add("K")
+  heap.link(r, k)
+  heap.trim()
+  expect (bytes.memory_size(heap) else panic("it's plain data")) < 10_000
+  expect heap.get(k) == "K"
 }
