@@ -216,6 +216,41 @@ test "a trimmed heap's memory doesn't depend on an abandoned import, after any h
   expect sizes.all(size => (size - sizes[0]).abs() <= 4 * 16)
 }
 
+// Frees an import in pieces, whose objects may be mixed, and then adds some records and trims. The
+// seed picks the same calls for an import of any size.
+fn memory_after_late_records(take history: History, size: Int, seed: u64) -> Int {
+  var rng = random.new(seed)
+  (piece_count, run_length) = (1 + rng.below(5), 1 << rng.below(10))
+  var pieces = List.filled(piece_count, List<Handle>())
+  for serial in 0..size {
+    pieces[serial / run_length % piece_count].push(history.heap.add(0))
+  }
+
+  rng.shuffle(edit pieces)
+  while pieces.pop() is not none {
+    in_use = history.in_use + pieces.flatten()
+    if rng.chance(0.5) { history.heap.collect(in_use) } else { history.heap.follow_up(in_use) }
+    if rng.chance(0.2) { history.heap.trim() }
+  }
+
+  for _ in 0..1 << rng.below(8) { _ = history.heap.add(0) }
+  history.heap.trim()
+  bytes.memory_size(history.heap) else panic("it's plain data")
+}
+
+test "records that are added after an import was freed keep none of its room" (seed: u64) {
+  set_time_limit(120s)
+
+  var history = History(seed)
+  for _ in 0..3 {
+    _ = history.follow_up()
+    history.edit_some()
+  }
+
+  sizes = [0, 1, 100, 2000].map(size => memory_after_late_records(history, size, seed))
+  expect sizes.all(size => (size - sizes[0]).abs() <= 4 * 16)
+}
+
 // The test runner's count, which doesn't depend on how busy the machine is.
 fn steps_so_far() -> Int {
   runtime.read(:test_steps) else panic("a test's steps are counted")
