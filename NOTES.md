@@ -23,8 +23,9 @@
 10. A follow-up's report counts every link that it examined, and that's never more than twice the links
     that the heap held when it was called.
 11. A trim frees nothing. Every object that's in the heap keeps its handle, its value and its links.
-12. If nothing survives from an import or after it, a trimmed heap's memory doesn't depend on that
-    import's size, beyond a few bytes for each surviving link.
+12. If nothing survives that was added between an import's start and the freeing of its last piece, a
+    trimmed heap's memory doesn't depend on that import's size, beyond a few bytes for each surviving
+    link. Objects that are added later keep only about their own room.
 
 ## Other rules
 - After a follow-up, for as long as all that it had in use stays in use and nothing is added, linked or
@@ -34,8 +35,7 @@
 - Rearranging a few neighbors that have few holders, so that all are still reached, costs at most 1,000
   links, whatever the heap's size and the order of the edits. Many edits at one spot may cost more.
 - None of those holds for a heap's first follow-up, or for the first after a full collection. A
-  marking, a trim or a refused call doesn't change what the next follow-up frees or examines, except that
-  objects added after a trim may get other slots, and so be met in another order.
+  marking, a trim or a refused call doesn't change what the next follow-up frees or examines.
 - A follow-up counts a link as examined each time that it reads which holder an object was reached from,
   even if it has just read that same link from the holder.
 - On the parish archive, the README's 50 follow-ups average under 1% of the links, and under a tenth of
@@ -56,9 +56,10 @@
 - A heap has at most 2^32 slots for objects, and an object at most 2^32 targets and 2^32 holders. A slot
   that has had 2^31 - 1 objects is never used again.
 - With nothing in use, a collection frees everything.
-- Freed objects' slots are reused, the last freed first, and only a trim shrinks the table of slots. The
-  links' memory is given back by a trim, or when a collection finds more than about half of it unused,
-  whether the links were freed or unlinked. `unlink` itself gives none back.
+- Freed objects' slots are reused, the lowest first, and `add` takes constant time (amortized). Only a
+  trim shrinks the table of slots. The links' memory is given back by a trim, or when a collection finds
+  more than about half of it unused, whether the links were freed or unlinked. `unlink` itself gives none
+  back.
 - A trim is never refused, and its time is in proportion to the slots and links. If every object added
   since some moment has been freed, it gives back the room that they took, for objects, links and
   follow-ups. A chain of 10,000 comes back to under 4 MB, and its full collections to about their former

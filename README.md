@@ -153,9 +153,8 @@ A heap keeps the slots of freed objects, to use them again. `trim` gives back al
 object that's still there, with the spare room for links and follow-ups. You can call it at any time.
 Your handles stay good, a freed object's still finds nothing, and follow-ups keep their limits.
 
-**It's best called straight after the collection or follow-up that frees a large import, before you add
-anything else.** The next object that you add would take the import's last slot, and keep all the others
-for as long as it lives.
+**Call it once a large import has been freed.** You can go on adding objects in the meantime. Each takes
+the first free slot, so it keeps only its own room, however the import was freed.
 
 Say that a chain of 10,000 records takes 0.5 MB, and is collected in 0.25 ms. After an abandoned import of
 ten million, a trim takes 50 ms and brings both figures back. test/trim.stet runs that case. The memory
@@ -163,9 +162,10 @@ may take a second to show as returned to the system.
 
 A trim gives back little when:
 - The garbage hasn't been collected yet.
-- An object that was added during or after the import survives. Objects never move, so it keeps every
-  slot before its own, at about 40 bytes each for Int values, and collections still pass over those. The
-  freed objects' links are given back all the same, and a trim after that object has gone gives the rest.
+- An object survives that was added during the import, or later but before all of it was freed. Objects
+  never move, so it keeps every slot before its own, at about 30 bytes each for Int values, and
+  collections still pass over those. The freed objects' links are given back all the same, and a trim
+  after that object has gone gives the rest.
 - The freed objects were older than the survivors, or are scattered among them, for the same reason.
 - One slot has been filled and freed over a billion times. It then stays, as a survivor would, so that
   old handles can't come back to life. NOTES.md has the exact rule.
@@ -232,6 +232,8 @@ These are only tested:
 - That a trim gives back the memory of those slots, and the spare room for links and follow-ups. On
   generated histories, a trimmed heap is the same size whatever it imported, and test/trim.stet checks
   what's really allocated after imports of millions.
+- That a new object takes the first free slot, so that those added after an import was freed keep none of
+  its room. The import's pieces, their order and the calls that free them are generated.
 - That a trim leaves every list in its order, and that a follow-up straight after it gives the very
   report that it would have without it.
 - That `link` does fail once a list is full, that freed slots are reused, and `object_count`. The limits

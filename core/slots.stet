@@ -1,4 +1,5 @@
 // The objects' values, and the handles that find them.
+import ./free_ids { FreeIds }
 import ./generations { Generations }
 import ./id_set { IdSet, members_of }
 import ./packing { Id }
@@ -23,7 +24,8 @@ pub type Slots<T: Owned> {
   // the slot is in use. That lets a handle be checked without touching the value.
   generations: Generations,
   values: List<T?>,
-  reusable: List<Id>,
+  // The lowest is reused first, so that new objects leave the end free for a trim.
+  reusable: FreeIds,
   pub readonly size: Size,
   pub readonly limit: SlotCount,
 } where generations.size() == values.size, values.size <= limit
@@ -53,7 +55,7 @@ pub spec fn Slots.agrees_with(self, before: Slots<T>, handle: Handle) -> Bool {
 pub fn Slots.new(limit: SlotCount = max_slots) -> Slots<T> {
   claim result.slot_count() == 0 and result.limit == limit
 
-  Slots { generations: Generations(), values: [], reusable: [], size: 0, limit }
+  Slots { generations: Generations(), values: [], reusable: FreeIds(), size: 0, limit }
 }
 
 // Returns none if the handle's object has been freed.
@@ -150,15 +152,16 @@ pub fn Slots.add(edit self, take value: T) -> Handle? {
     if (old self).was_freed(handle) { @was_freed(handle) }
   }
 
-  if @reusable.is_empty() {
+  id = if @reusable.is_empty() {
     if @values.size >= @limit { return none }
 
-    @reusable.push(u32(@values.size))
     @generations.add_slot()
     @values.push(none)
+    u32(@values.size - 1)
+  } else {
+    @reusable.take_lowest()
   }
 
-  id = @reusable.remove(@reusable.size - 1)
   @generations.set(id, @generations.of(id) + 1)
   @values[id] = value
   @size += 1
@@ -179,7 +182,7 @@ fn Slots.free(edit self, id: Id) {
 
   claim every other: Handle { other.id == id or @agrees_with(old self, other) }
 
-  if @generations.of(id) < final_generation { @reusable.push(id) }
+  if @generations.of(id) < final_generation { @reusable.add(id) }
   @generations.set(id, @generations.of(id) + 1)
   @values[id] = none
   @size -= 1
@@ -228,6 +231,5 @@ pub fn Slots.trim(edit self) {
   slot_count = @generations.size()
   @values.truncate(slot_count)
   @values.shrink_to_fit()
-  @reusable.retain(id => id < slot_count)
-  @reusable.shrink_to_fit()
+  @reusable.trim(slot_count)
 }

@@ -13,7 +13,8 @@ test "a slot is retired before its generation runs out" {
   var generations = Generations()
   generations.add_slot()
   generations.set(0, 0xffff_fffa)
-  var slots = Slots<Int> { generations, values: [none], reusable: [0], size: 0, limit: 2 }
+  var slots = Slots<Int> { generations, values: [none], reusable: FreeIds(), size: 0, limit: 2 }
+  slots.reusable.add(0)
   for expected_id in [0, 0, 1, 1] {
     handle = slots.add(7) else panic("there's room")
     expect handle.id == expected_id

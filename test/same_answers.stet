@@ -17,7 +17,7 @@ type Both {
   handles: List<Handle> = [],
   // Oldest first.
   alive: List<u32> = [],
-  // The heap reuses ids in this order too, from the end. An inward wave's figures depend on that.
+  // Highest first. The heap also reuses the lowest id, and an inward wave's figures depend on that.
   reusable: List<u32> = [],
   freed: List<Handle> = [],
 }
@@ -172,7 +172,7 @@ fn Both.collect(edit self, rule: Rule) {
   @insist(report.links_swept == @plain.sweep(garbage, marked), "the links swept")
 
   @alive.retain(id => marked.has(id))
-  @reusable.extend(garbage)
+  @reusable = (@reusable + garbage).sorted().reversed()
   @freed.extend(report.freed)
 }
 
