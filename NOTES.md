@@ -8,7 +8,7 @@
 
 ## Rules that must always hold
 1. An object that I can reach from a record in use is never freed, and keeps its value and its links.
-2. Every other object is freed.
+2. Every other object is freed, and its value is dropped by the call that frees it.
 3. Either direction, or any mixture, marks exactly the same objects.
 4. An object's holders are exactly the objects that link to it. So after a sweep, no survivor's list
    of holders mentions a freed object.

@@ -195,6 +195,7 @@ These are proved of the code that you run, with its packing, batches and threads
   You may trim in between. Adding, linking or unlinking ends this, and so does any full collection.
 - A trim leaves every object with its handle, its value and its links. It removes the free slots from
   the end, and stops only at an object, or at a slot that counts as having had over 2^30 of them.
+- A freed object's slot holds no value, from the moment that it's freed.
 - A freed object's handle finds nothing, whatever is added, freed or trimmed later.
 - A call fails with `:freed_object` just when it's given a freed object, though `get` and `has` never
   fail. `add` fails just when there's no slot for it among 2^32. Otherwise only `link` fails, and only if
@@ -209,8 +210,6 @@ The proofs stop here:
   and on totals that could overflow.
 - A few rules that the proofs rely on are checked on every call instead, and a breach would panic. Among
   them are that `add` takes a slot that's free, and that a link fits in the bytes that it's packed into.
-- "Freed" means that the object's handle finds nothing and its links are gone. Its value is dropped
-  too, but no claim or test checks that.
 - The proofs don't protect you from another heap's handle, which may be taken for one of this heap's own.
 - They're checked for the types of value and the `choose` functions that this project uses. One of
   those reads its directions from any list, which covers every mixture.
@@ -229,7 +228,9 @@ These are only tested:
   objects around them are generated.
 - A follow-up's limit of three times the links made, and that it leaves every list in the same order as
   `collect` does. test/follow_up.stet checks the parish archive's links, time and memory.
-- That a trim gives back the memory of those slots, and the spare room for links and follow-ups. On
+- That a freed object's value is kept nowhere else, so that `collect`, `collect_by` and `follow_up` each
+  give its memory back with no trim. test/values.stet checks what's really allocated.
+- That a trim gives back the memory of the slots that it removes, and the spare room for links and follow-ups. On
   generated histories, a trimmed heap is the same size whatever it imported, and test/trim.stet checks
   what's really allocated after imports of millions.
 - That a new object takes the first free slot, so that those added after an import was freed keep none of
@@ -242,7 +243,7 @@ These are only tested:
   examined, and a collection leaves no more than about half of the links' memory unused.
   test/large.stet collects an archive, a chain and a star of a million objects.
 
-`stet test` runs parallel loops in order, so only the six scripts in test/ use real threads.
+`stet test` runs parallel loops in order, so only the seven scripts in test/ use real threads.
 test/same_answers.stet takes a heap of millions of links and the simple version through the same links,
 unlinks, markings, collections, trims and reused slots, and compares every list and every report.
 test/workload.stet checks the answers of bench/load.stet.

@@ -29,6 +29,8 @@ pub type Slots<T: Owned> {
   pub readonly size: Size,
   pub readonly limit: SlotCount,
 } where generations.size() == values.size, values.size <= limit
+  // A freed object's value is dropped at once, since no slot that's free can have one.
+  claim every id: Id { id >= @values.size or @is_used(id) or @values[id] is none }
 
 pub fn Slots.slot_count(self) -> SlotCount { @values.size }
 
@@ -162,10 +164,12 @@ pub fn Slots.add(edit self, take value: T) -> Handle? {
     @reusable.take_lowest()
   }
 
-  @generations.set(id, @generations.of(id) + 1)
+  // A handle's generation has to be odd, so this also checks that the slot was free.
+  handle = Handle { id, generation: @generations.of(id) + 1 }
+  @generations.set(id, handle.generation)
   @values[id] = value
   @size += 1
-  @handle_of(id)
+  handle
 }
 
 fn Slots.free(edit self, id: Id) {
