@@ -1,10 +1,7 @@
 # Notes
 
 ## Open questions
-- Rules 7 and 12 clash in the very long run, since a handle can only tell 2^31 - 1 of a slot's objects
-  apart. We keep rule 7: a slot that has had over 2^30 objects stays, like a survivor, and keeps the room
-  before it. A slot that's made after a trim counts as having had as many as the most used one that was
-  ever given back. So it takes over a billion collections to get there. Is that far enough off?
+None.
 
 ## Rules that must always hold
 1. An object that I can reach from a record in use is never freed, and keeps its value and its links.
@@ -25,7 +22,8 @@
 11. A trim frees nothing. Every object that's in the heap keeps its handle, its value and its links.
 12. If nothing survives that was added between an import's start and the freeing of its last piece, a
     trimmed heap's memory doesn't depend on that import's size, beyond a few bytes for each surviving
-    link. Objects that are added later keep only about their own room.
+    link. Objects that are added later keep only about their own room. In a worn heap, which the README
+    describes, rule 7 comes first.
 
 ## Other rules
 - After a follow-up, for as long as all that it had in use stays in use and nothing is added, linked or

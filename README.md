@@ -167,14 +167,25 @@ A trim gives back little when:
   collections still pass over those. The freed objects' links are given back all the same, and a trim
   after that object has gone gives the rest.
 - The freed objects were older than the survivors, or are scattered among them, for the same reason.
-- One slot has been filled and freed over a billion times. It then stays, as a survivor would, so that
-  old handles can't come back to life. NOTES.md has the exact rule.
+- The heap is worn, after about a billion collections. See below.
 
 Its time is in proportion to the slots and links: 40 to 150 ms for the archive above. It copies what it
 keeps, so it briefly needs more memory, and the next edits are slower while lists grow again. So don't
 call it after every collection. Two small costs remain. A large import can leave each surviving link a
 few bytes wider. And a slot that has had about 128 objects needs a wider counter, which can add 4 bytes
 to every slot, even to those made after it's given back.
+
+**After about a billion collections, trims can stop working for the whole heap.** So that old handles
+stay dead, a slot that has had over 2^30 objects is never given back, and it keeps the slots before it.
+And each slot that's made after a trim counts as having had as many as the most used one that was ever
+given back. So once a nearly worn slot has gone, every new slot is nearly worn too. A few imports later,
+they all keep their room for good: 45 MB for an import of a million, though one object is left. Answers
+stay right, and the slots are still reused.
+
+The only cure is a new heap. `add` each value that you want to keep, make the links again from
+`targets`, and replace the handles that you hold, including any inside values. `mark` lists the objects
+to move. A copy of a heap is just as worn. To put this off, collect after a batch of edits and not after
+each one, since a slot has at most one object for each collection or follow-up.
 
 ## What's proved, and what's tested
 These are proved of the code that you run, with its packing, batches and threads:

@@ -301,7 +301,8 @@ pub fn LinkedHeap.mark(self, in_use: [Handle], choose: fn(Counts) -> Direction) 
 }
 
 // Gives back the room that the heap no longer needs, and frees nothing. Objects don't move, so one
-// that was added before an import was freed may keep that import's slots.
+// that was added before an import was freed may keep that import's slots. So may a heap that has
+// had about a billion collections, as the README explains.
 pub fn LinkedHeap.trim(edit self) {
   claim every object: Handle { @has_kept(old self, object) }
   claim @has_links_of(old self) and @link_count() == (old self).link_count()

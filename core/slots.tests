@@ -77,3 +77,23 @@ test "a trim keeps a worn or retired slot, so that new ones aren't worn too" {
   expect newest.any(handle => handle.id == 1) == (generation < final_generation)
   expect newest.all(handle => handle.id == 1 or handle.generation == 3)
 }
+
+test "once a nearly worn slot has been given back, later imports soon stop being given back" {
+  var slots = Slots<Int>.new(), handles = slots.fill(2, 7)
+
+  // The second slot is on its object number 2^30 - 2.
+  slots.generations.set(1, 0x7fff_fffb)
+  handles.push(slots.handle_of(1))
+  slots.free(1)
+  slots.trim()
+  slot_counts = List.filled_by(5, _ => {
+    newest = slots.fill(100, 8)
+    expect handles[1..].all(handle => slots.id_of(handle) is none)
+    slots.free_all(newest.map(handle => handle.id))
+    handles.extend(newest)
+    slots.trim()
+    slots.slot_count()
+  })
+
+  expect slot_counts == [1, 1, 101, 101, 101]
+}
