@@ -30,7 +30,7 @@ demo/main.stet is a larger example that prints each wave: `stet build demo/main.
 |-|-|
 | `add(value)` | Adds an object, and returns its `Handle`. |
 | `get(object)`, `has(object)` | Its value, which you can edit in place, and whether it's still there. |
-| `link(holder, target)`, `unlink(holder, target)` | Adds or removes one link. A link that's made twice counts twice. |
+| `link(holder, target)`, `unlink(holder, target)` | Adds or removes one link. A link that's made twice counts twice. `unlink` is slow if both objects have long lists (see below). |
 | `targets(object)`, `holders(object)` | What it links to, and what links to it. |
 | `object_count()`, `link_count()` | The heap's size. |
 | `collect(in_use)` | Frees what can't be reached. Its report has `freed`, `waves`, `links_swept` and `links_examined()`, which counts the waves and the sweep. |
@@ -74,6 +74,13 @@ their batch.
 bench/load.stet builds such an archive, and then adds, unlinks, reads and collects for 50 rounds. That
 takes 7.9 s and 460 MB, including the caller's own work, or 10 s on one core. bench/shapes.stet times
 tiny and unusual heaps. Making, linking and collecting a heap of ten objects takes about 2 µs.
+
+`unlink` searches the holder's targets or the target's holders, whichever are fewer, and its time is in
+proportion to that list. So it's quick if either is short, as when one person stops citing a census. It's
+slow in a heap where an object with very many targets links to one with very many holders, whether those
+are different objects or the same link made again and again. Removing n such links can take time in
+proportion to n². With 200,000 links each of A→B, D→C and A→C, removing the last 200,000 takes 12 to
+17 s. A collection's sweep doesn't search, so freeing the holder has no such cost.
 
 A collection also passes over a slot for each object that the heap had at its largest. So one that once
 had ten million takes about 60 ms, however few are left, until you trim it.
