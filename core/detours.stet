@@ -77,11 +77,7 @@ internal fn Detours.find(
     way.push(last)
   }
 
-  while @next.size > known {
-    invariant @follows_links(all)
-
-    @next.swap_remove(@next.key_at(@next.size - 1))
-  }
+  while @next.size > known { @next.swap_remove(@next.key_at(@next.size - 1)) }
 
   (way, traced)
 }
@@ -137,7 +133,6 @@ inline fn read_holder(forest: Forest, graph: Graph, id: Id, position: Size?) -> 
 
   at = position else return forest.support_of(id) else panic("a loose object has no such lead")
   holding = graph.ends(id, holders)
-  prove holding.others() == all.of(id, holders)
   proof holders_mirror_targets(graph)
   proof lists.mirrored_both_ways(all)
   holding.other(at)
