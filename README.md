@@ -99,15 +99,15 @@ So rearranging a few neighbors that have few holders is cheap, if all are still 
 heap's size and the order of your edits. Putting up to three objects into a two-way chain of a million,
 or shuffling up to five, costs about 12 links. test/rearranging.stet runs such cases.
 
-The search is for an object that's in use, or that was reached in fewer steps than this one. It goes
-this far:
+The heap ranks each object after the one that it was reached from. An object that has lost its link
+searches for one that's in use or ranks before it, and goes this far:
 1. It tries each holder, and goes back the way that the holder was reached. That stops after 128 links
    in all.
-2. It then goes back through holders of holders, nearest first, for up to 512 more links. Each object on
-   the way counts for as many steps as it has holders, and a way can have 128 steps. An object counts for
-   only one if it's new, has lost the link that it was reached by, or is passed by that link. No list of
+2. It then goes back through holders of holders, nearest first, for up to 512 more links. A way can have 128
+   steps. Going back the way that an object was reached is one step. So is trying the holders of one
+   that's new, or that has lost its link too. Trying any other's holders is a step for each. No list of
    over 128 holders is read.
-3. It makes room for the way that it found, in its ranking of the objects, with up to 128 more.
+3. It reads up to 128 more, to make room in the ranking for the way that it found.
 
 Each removed link or closed record pays for one search of the second kind, and what hung from it can
 only use what's left. Objects that a failed search has met aren't searched again in that follow-up.
@@ -133,7 +133,7 @@ and `tmp/follow_up follow_up 500 1`.
 | A round, on average | 22.2M links, 100 ms | 36,000 (0.16%), 0.6 ms |
 | The round that examined most | 22.4M links, 110 ms | 37,000, 0.7 ms |
 | Nothing has changed | 22.4M links, 110 ms | 0, under 0.1 ms |
-| One of the ten is closed | 22.4M links, 110 ms | 20.8M, 270 ms |
+| One of the ten is closed | 22.4M links, 110 ms | 20.9M, 270 ms |
 | Ten other people are in use instead | 22.5M links, 110 ms | 45.0M, 650 ms |
 
 What the heap remembers takes about 13 bytes for each slot, which adds 5% to this archive's memory.
@@ -219,15 +219,17 @@ These are proved of the code that you run, with its packing, batches and threads
   fail. `add` fails just when there's no slot for it among 2^32. Otherwise only `link` fails, and only if
   one of its lists has 2^32 links. A call that fails changes nothing.
 
-The claims are in wavemark.stet and proved.stet, apart from those on true counts, which are at
-`Marker.next_direction` and `Growth.next_direction`. core/lists.stet defines their words.
+The claims are in wavemark.stet and proved.stet, apart from the one on values, which is on `Slots`, and
+those on true counts, which are at `Marker.next_direction` and `Growth.next_direction`. core/lists.stet
+defines their words.
 
 The proofs stop here:
 - They're about calls that return. That no call panics or runs forever is only tested. `stet add` shows
-  140 guards that aren't proved, which are checked at run time, and 5 loops. Most guards are on indexes
+  161 guards that aren't proved, which are checked at run time, and 9 loops. Most guards are on indexes
   and on totals that could overflow.
 - A few rules that the proofs rely on are checked on every call instead, and a breach would panic. Among
-  them are that `add` takes a slot that's free, and that a link fits in the bytes that it's packed into.
+  them are that `add` takes a slot that's free, that a link fits in the bytes that it's packed into, and
+  that the ranking has room for the way that a follow-up's search found.
 - The proofs don't protect you from another heap's handle, which may be taken for one of this heap's own.
 - They're checked for the types of value and the `choose` functions that this project uses. One of
   those reads its directions from any list, which covers every mixture.
