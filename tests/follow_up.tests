@@ -112,3 +112,51 @@ test "a new object that only links back doesn't keep the rest of a chain" {
   expect report.freed == chain[11..] + [n] and report.freed.size == 990
   expect report.links_swept == 1979 and heap.holders(chain[10]) == [chain[9]]
 }
+
+test "a refused collection asks for no direction, and doesn't make the heap forget" {
+  var heap = LinkedHeap<Text>.new()
+  (r, a, x) = (heap.add("R"), heap.add("A"), heap.add("X"))
+  heap.link(r, a)
+  expect heap.follow_up([r]).freed == [x]
+
+  var refusal = ""
+  _ = heap.collect_by([r, x], _ => panic("it asked for a direction")) catch error {
+    refusal = "{error}"
+  }
+
+  expect refusal == "the handle's object has been freed"
+  expect not heap.unlink(a, r)
+  expect heap.follow_up([r]).links_examined() == 0
+}
+
+test "an object's links to itself are free to remove, and don't keep it" {
+  var heap = LinkedHeap<Text>.new()
+  (r, a) = (heap.add("R"), heap.add("A"))
+  link_all(edit heap, [(a, a), (a, a), (r, a)])
+  heap.follow_up([r])
+
+  heap.unlink(a, a)
+  kept = heap.follow_up([r])
+  expect kept.freed.is_empty() and kept.links_examined() == 0
+  expect heap.holders(a) == [r, a]
+
+  heap.unlink(r, a)
+  report = heap.follow_up([r])
+  expect report.freed == [a] and report.links_swept == 1 and report.links_examined() == 2
+}
+
+test "what's done to a copy of a heap doesn't change what the original remembers" {
+  var heap = LinkedHeap<Text>.new()
+  (r, a, b) = (heap.add("R"), heap.add("A"), heap.add("B"))
+  link_all(edit heap, [(r, a), (a, b)])
+  heap.follow_up([r])
+
+  var twin = copy heap
+  twin.unlink(r, a)
+  expect twin.follow_up([r]).freed == [a, b]
+  twin.trim()
+
+  report = heap.follow_up([r])
+  expect report.freed.is_empty() and report.links_examined() == 0
+  expect heap.object_count() == 3 and heap.link_count() == 2
+}

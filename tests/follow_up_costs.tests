@@ -131,3 +131,21 @@ test "swapping two neighbors costs a few links" {
   heap.unlink(chain[0], chain[2])
   expect heap.follow_up([chain[0]]).freed == chain[1..]
 }
+
+test "insertions at one spot use up the room in the ranking at every 130th" {
+  var heap = LinkedHeap<Int>.new(), costly = List<Int>()
+  chain = add_chain(edit heap, 2000)
+  heap.follow_up([chain[0]])
+  for number in 1..=1000 {
+    [holder] = heap.holders(chain[10]) else panic("it has one holder")
+    new = heap.add(0)
+    heap.unlink(holder, chain[10])
+    heap.link(holder, new)
+    heap.link(new, chain[10])
+    report = heap.follow_up([chain[0]])
+    expect report.freed.is_empty()
+    if report.links_examined() > 1000 { costly.push(number) }
+  }
+
+  expect costly == [130, 260, 390, 520, 650, 780, 910]
+}
