@@ -1,6 +1,7 @@
 // Makes up a genealogy archive of any size, in which it's known what's garbage.
 import random
 import wavemark { Handle, LinkedHeap }
+import ../support/choice { any_of }
 
 // A draft is left over from an abandoned import. It may cite filed sources, but nothing that's
 // filed links to it.
@@ -92,8 +93,4 @@ pub fn Records.link_person(
   for _ in 0..4 {
     heap.link(person, citable[rng.below(citable.size) >> rng.below(16)])
   }
-}
-
-pub fn any_of(records: [Handle], edit rng: random.Rng) -> Handle {
-  records[rng.below(records.size)]
 }

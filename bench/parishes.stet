@@ -1,7 +1,8 @@
 // Makes up a local archive, as a row of parishes, and edits it in rounds.
 import random
 import wavemark { Handle, LinkedHeap }
-import ./archive { Records, Status, any_of }
+import ../support/choice { any_of }
+import ./archive { Records, Status }
 
 // The comments below are for 500. A round's edits are in proportion.
 pub type ParishCount = Int where it >= 1

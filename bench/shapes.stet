@@ -1,6 +1,7 @@
 // Times uses that are unlike the main load, so that tuning for that one doesn't spoil the others.
 import random
 import wavemark { Handle, LinkedHeap }
+import ../support/choice { any_of }
 
 type Shape = tiny | random_order | interleaved | mark_between | chain | star | shrinking
 
@@ -41,7 +42,7 @@ fn Sample.new(objects: Int, random_links: Int) -> Sample {
   sample
 }
 
-fn Sample.any(edit self) -> Handle { @objects[@rng.below(@objects.size)] }
+fn Sample.any(edit self) -> Handle { any_of(@objects, edit @rng) }
 
 fn Sample.link_at_random(edit self, count: Int) {
   for _ in 0..count {

@@ -2,6 +2,7 @@
 // add, unlink, read and collect in rounds.
 import random
 import wavemark { Collection, Handle, LinkedHeap }
+import ../support/choice { any_of }
 
 // The other sizes are in proportion, and their comments are for a million people.
 pub type People = Int where it >= 1000
@@ -153,8 +154,6 @@ fn Workload.link_person(edit self, group: Group, at: Int, citable: [Handle], is_
     }
   }
 }
-
-fn any_of(records: [Handle], edit rng: random.Rng) -> Handle { records[rng.below(records.size)] }
 
 fn Workload.note(edit self, number: Int) {
   @digest = (@digest.rotate_left(5) ^ u64(number)) *% 0x517c_c1b7_2722_0a95

@@ -1,5 +1,5 @@
-import bytes
 import random
+import ../support/measure { memory_of }
 import ./samples { graph_of, has_exactly, pairs_in, reachable, sample, set_of }
 
 test "a link that was made twice has to be removed twice" {
@@ -84,10 +84,6 @@ test "an object gives back the room that its freed holders took" {
   expect linked.store.shards.sum(shard => shard.slot_count) < 2 * draft_count
 }
 
-fn memory_of(linked: Graph) -> Int {
-  bytes.memory_size(linked.store) else panic("it's plain data")
-}
-
 // Makes many links, which may all have one holder or one target, and may then unlink most of them.
 fn add_burst(edit linked: Graph, edit rng: random.Rng) {
   (hub, shape) = (u32(rng.below(linked.id_count)), rng.below(3))
@@ -130,7 +126,7 @@ test "after a sweep, memory depends on the links that are left and not on their 
 
     // Nor does anything else pile up.
     rebuilt = graph_of(linked.id_count, pairs_in(linked, targets))
-    expect memory_of(linked) <= 3 * memory_of(rebuilt)
+    expect memory_of(linked.store) <= 3 * memory_of(rebuilt.store)
   }
 }
 
@@ -168,6 +164,6 @@ test "after a trim, memory is just that of a graph that only ever had what's lef
     // which is allocated as 16 bytes.
     var rebuilt = graph_of(id_count, links)
     rebuilt.trim(id_count)
-    expect (memory_of(linked) - memory_of(rebuilt)).abs() <= shard.shard_count * 16
+    expect (memory_of(linked.store) - memory_of(rebuilt.store)).abs() <= shard.shard_count * 16
   }
 }

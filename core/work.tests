@@ -1,15 +1,10 @@
 // Limits the work that marking does, since its report only counts the links that it examined.
 import random
-import runtime
+import ../support/measure { steps_so_far }
 import ./direction { cheaper_direction }
 import ./graph { Graph }
 import ./marker
 import ./packing { Id }
-
-// The test runner's count, which doesn't depend on how busy the machine is.
-fn steps_so_far() -> Int {
-  runtime.read(:test_steps) else panic("a test's steps are counted")
-}
 
 fn steps_to_mark(linked: Graph, roots: [Id]) -> Int {
   before = steps_so_far()

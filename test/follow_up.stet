@@ -1,19 +1,12 @@
 // Runs follow-ups on heaps of a million objects, with real batches and threads.
-import bytes
 import random
-import runtime
-import tasks
 import wavemark { Handle, LinkedHeap }
-import ../bench/archive { Status, any_of }
 import ../bench/parishes { Parishes }
+import ../support/choice { any_of }
+import ../support/insist { insist }
+import ../support/measure { allocated, memory_of }
 
 const size = 1_000_000
-
-data Unmet { expectation: Text }
-
-fn insist(is_met: Bool, expectation: Str) {
-  if not is_met { fail Unmet { expectation } }
-}
 
 fn main() {
   long_chain()
@@ -70,15 +63,6 @@ fn parish_rounds() {
   // added.
   insist((allocated() - both) * 10 <= both / 2, "they allocate at most a tenth more")
   insist(archive.heap.link_count() == twin.heap.link_count(), "the two end alike")
-}
-
-fn allocated() -> Int {
-  _ = tasks.sleep(50ms)  // The runtime only samples this now and then.
-  runtime.read(:memory) else panic("a native program knows its memory")
-}
-
-fn memory_of(heap: LinkedHeap<Status>) -> Int {
-  bytes.memory_size(heap) else panic("it's plain data")
 }
 
 // A deep and sparse heap, in which a removed link often frees old objects.

@@ -1,14 +1,9 @@
 // Collects heaps of a million objects, in the shapes that would show recursion or quadratic time.
 import wavemark { Handle, LinkedHeap }
 import ../bench/archive
+import ../support/insist { insist }
 
 const size = 1_000_000
-
-data Unmet { expectation: Text }
-
-fn insist(is_met: Bool, expectation: Str) {
-  if not is_met { fail Unmet { expectation } }
-}
 
 fn main() {
   dense_archive()

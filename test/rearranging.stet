@@ -3,15 +3,10 @@ import random
 import wavemark { Handle, LinkedHeap }
 import ../bench/chain { Chain }
 import ../bench/parishes { Parishes }
+import ../support/insist { insist }
 
 const size = 1_000_000
 const most_links = 1000
-
-data Unmet { expectation: Text }
-
-fn insist(is_met: Bool, expectation: Str) {
-  if not is_met { fail Unmet { expectation } }
-}
 
 fn main() {
   insertion_in_every_order()

@@ -1,20 +1,13 @@
 // Trims heaps that have had imports of millions of objects. Memory is what the program has
 // allocated, so it includes the spare room in lists.
-import bytes
-import runtime
-import tasks
 import wavemark { Handle, LinkedHeap }
+import ../support/insist { insist }
+import ../support/measure { allocated, memory_of }
 
 const record_count = 10_000
 const four_megabytes = 4_000_000
 
 type Call = collect | follow_up
-
-data Unmet { expectation: Text }
-
-fn insist(is_met: Bool, expectation: Str) {
-  if not is_met { fail Unmet { expectation } }
-}
 
 fn main() {
   abandoned_imports()
@@ -24,11 +17,6 @@ fn main() {
   for call in Call.all {
     for is_reversed in [false, true] { records_after_two_imports(call, is_reversed) }
   }
-}
-
-fn allocated() -> Int {
-  _ = tasks.sleep(50ms)  // The runtime only samples this now and then.
-  runtime.read(:memory) else panic("a native program knows its memory")
 }
 
 // Each is linked to the next, both ways.
@@ -133,7 +121,7 @@ fn memory_after_linked_import(size: Int) -> Int {
   heap.trim()
   insist(allocated() - start < four_megabytes, "the survivors' lists give back their room")
   insist(heap.link_count() == 19_998, "the records have just their own links")
-  bytes.memory_size(heap) else panic("it's plain data")
+  memory_of(heap)
 }
 
 fn record_after_import() {

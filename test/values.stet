@@ -1,21 +1,10 @@
 // Frees objects that have large values, and checks that the program gets their memory back with no
 // trim.
-import runtime
-import tasks
 import wavemark { LinkedHeap }
+import ../support/insist { insist }
+import ../support/measure { allocated }
 
 type Call = collect | follow_up | collect_by
-
-data Unmet { expectation: Text }
-
-fn insist(is_met: Bool, expectation: Str) {
-  if not is_met { fail Unmet { expectation } }
-}
-
-fn allocated() -> Int {
-  _ = tasks.sleep(50ms)  // The runtime only samples this now and then.
-  runtime.read(:memory) else panic("a native program knows its memory")
-}
 
 fn main() {
   for call in Call.all { free_large_values(call) }

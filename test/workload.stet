@@ -1,8 +1,7 @@
 // Runs the benchmark's load, and expects the answers that were recorded for it. The links
 // examined and the digest also depend on which slot each new object gets.
 import ../bench/workload { Workload }
-
-data Differs { summary: Text }
+import ../support/insist { insist }
 
 const expected = "1458224 objects and 20831554 links left, 2359226 freed, "
   + "199040698 links examined, digest b721c80c0bb75065"
@@ -17,5 +16,5 @@ fn main() {
     work.collect()
   }
 
-  if work.summary() != expected { fail Differs { summary: work.summary() } }
+  insist(work.summary() == expected, "the answers are as recorded, but they were: {work.summary()}")
 }

@@ -1,9 +1,9 @@
 // Takes heaps through long histories of edits and follow-ups. Each follow-up is compared with a
 // full collection of a copy, and held to the limits on what it may examine.
-import bytes
 import random
-import runtime
 import wavemark { FollowUp, Handle, LinkedHeap, Wave }
+import ../support/choice { any_of }
+import ../support/measure { memory_of, steps_so_far }
 
 // What the limits depend on.
 data SinceFollowUp { in_use: List<Handle>, links_made: Int = 0, has_unlinked: Bool = false }
@@ -28,7 +28,7 @@ fn History.new(seed: u64, take heap: LinkedHeap<Int> = LinkedHeap<Int>.new()) ->
   history
 }
 
-fn History.any(edit self) -> Handle { @alive[@rng.below(@alive.size)] }
+fn History.any(edit self) -> Handle { any_of(@alive, edit @rng) }
 
 fn History.near(edit self, at: Int) -> Handle {
   @alive[(at - @span + @rng.below(2 * @span + 1)).clamp(0, @alive.size - 1)]
@@ -195,7 +195,7 @@ fn memory_after_import(take history: History, size: Int, is_full_collection: Boo
   }
 
   history.heap.trim()
-  bytes.memory_size(history.heap) else panic("it's plain data")
+  memory_of(history.heap)
 }
 
 test "a trimmed heap's memory doesn't depend on an abandoned import, after any history" (
@@ -235,7 +235,7 @@ fn memory_after_late_records(take history: History, size: Int, seed: u64) -> Int
 
   for _ in 0..1 << rng.below(8) { _ = history.heap.add(0) }
   history.heap.trim()
-  bytes.memory_size(history.heap) else panic("it's plain data")
+  memory_of(history.heap)
 }
 
 test "records that are added after an import was freed keep none of its room" (seed: u64) {
@@ -249,11 +249,6 @@ test "records that are added after an import was freed keep none of its room" (s
 
   sizes = [0, 1, 100, 2000].map(size => memory_after_late_records(history, size, seed))
   expect sizes.all(size => (size - sizes[0]).abs() <= 4 * 16)
-}
-
-// The test runner's count, which doesn't depend on how busy the machine is.
-fn steps_so_far() -> Int {
-  runtime.read(:test_steps) else panic("a test's steps are counted")
 }
 
 // Returns the steps that a history's follow-ups take, beside so many objects that it never touches.
@@ -307,7 +302,7 @@ test "what a heap remembers doesn't grow with its edits" {
       heap.link(holder, target)
     }
 
-    bytes.memory_size(heap) else panic("it's plain data")
+    memory_of(heap)
   })
 
   expect sizes[0] == sizes[1]

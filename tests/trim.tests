@@ -1,6 +1,6 @@
 // The trim's small cases, as its ticket gave them. test/trim.stet has the large ones.
-import bytes
 import wavemark { LinkedHeap }
+import ../support/measure { memory_of }
 
 test "an empty heap can be trimmed, and then used" {
   var heap = LinkedHeap<Text>.new()
@@ -71,6 +71,6 @@ test "a record that's added after an import was freed doesn't undo the trim" {
   k = heap.add("K")
   heap.link(r, k)
   heap.trim()
-  expect (bytes.memory_size(heap) else panic("it's plain data")) < 10_000
+  expect memory_of(heap) < 10_000
   expect heap.get(k) == "K"
 }

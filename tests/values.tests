@@ -1,7 +1,8 @@
 // A freed object's value is dropped by the call that frees it. test/values.stet checks real memory.
-import bytes
 import random
 import wavemark { Handle, LinkedHeap }
+import ../support/choice { any_of }
+import ../support/measure { memory_of }
 
 const value_size = 100_000
 
@@ -11,7 +12,7 @@ test "a heap holds only its objects' values, straight after any call that frees"
   for _ in 0..8 {
     for _ in 0..1 + rng.below(6) { alive.push(heap.add(value)) }
     for _ in 0..rng.below(8) {
-      (holder, target) = (alive[rng.below(alive.size)], alive[rng.below(alive.size)])
+      (holder, target) = (any_of(alive, edit rng), any_of(alive, edit rng))
       if not heap.unlink(holder, target) { heap.link(holder, target) }
     }
 
@@ -24,7 +25,7 @@ test "a heap holds only its objects' values, straight after any call that frees"
 
     // All the rest of the heap is smaller than one value.
     alive.retain(object => heap.has(object))
-    expect (bytes.memory_size(heap) else panic("it's plain data")) / value_size == alive.size
+    expect memory_of(heap) / value_size == alive.size
     if rng.chance(0.2) { heap.trim() }
   }
 }
