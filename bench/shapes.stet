@@ -2,6 +2,7 @@
 import random
 import wavemark { Handle, LinkedHeap }
 import ../support/choice { any_of }
+import ../support/linking { link_along, link_both_ways }
 
 type Shape = tiny | random_order | interleaved | mark_between | chain | star | shrinking
 
@@ -97,7 +98,7 @@ fn mark_between() -> Int {
 // Each wave marks one object.
 fn chain() -> Int {
   var sample = Sample(3_000_000, 0)
-  for at in 1..sample.objects.size { sample.heap.link(sample.objects[at - 1], sample.objects[at]) }
+  link_along(edit sample.heap, sample.objects, :one_way)
   sample.collect(1)
 }
 
@@ -105,10 +106,7 @@ fn chain() -> Int {
 fn star() -> Int {
   var sample = Sample(3_000_000, 0)
   center = sample.objects[0]
-  for object in sample.objects {
-    sample.heap.link(center, object)
-    sample.heap.link(object, center)
-  }
+  for object in sample.objects { link_both_ways(edit sample.heap, center, object) }
 
   for at in 1..sample.objects.size by 2 { sample.heap.unlink(center, sample.objects[at]) }
   sample.collect(1)

@@ -4,6 +4,7 @@ import wavemark { Handle, LinkedHeap }
 import ../bench/parishes { Parishes }
 import ../support/choice { any_of }
 import ../support/insist { insist }
+import ../support/linking { add_chain, add_objects }
 import ../support/measure { allocated, memory_of }
 
 const size = 1_000_000
@@ -16,8 +17,7 @@ fn main() {
 
 fn long_chain() {
   var heap = LinkedHeap<Int>.new()
-  chain = List.filled_by(size, serial => heap.add(serial))
-  for at in 1..size { heap.link(chain[at - 1], chain[at]) }
+  chain = add_chain(edit heap, size, :one_way)
   heap.follow_up([chain[0]])
 
   (m, n) = (heap.add(0), heap.add(0))
@@ -68,7 +68,7 @@ fn parish_rounds() {
 // A deep and sparse heap, in which a removed link often frees old objects.
 fn crumbling_heap() {
   var heap = LinkedHeap<Int>.new(), rng = random.new(1)
-  var alive = List.filled_by(size, serial => heap.add(serial))
+  var alive = add_objects(edit heap, size)
   for at in 1..size {
     nearby = alive[max(at - 300, 0)..at]
     heap.link(any_of(nearby, edit rng), alive[at])

@@ -1,7 +1,8 @@
 // Collects heaps of a million objects, in the shapes that would show recursion or quadratic time.
-import wavemark { Handle, LinkedHeap }
+import wavemark { LinkedHeap }
 import ../bench/archive
 import ../support/insist { insist }
+import ../support/linking { add_objects, link_along }
 
 const size = 1_000_000
 
@@ -26,16 +27,11 @@ fn dense_archive() {
   }
 }
 
-fn unlinked_objects() -> (LinkedHeap<Int>, List<Handle>) {
-  var heap = LinkedHeap<Int>.new()
-  objects = List.filled_by(size, serial => heap.add(serial))
-  (heap, objects)
-}
-
 // Each wave marks one object.
 fn long_chain() {
-  var (heap, objects) = unlinked_objects()
-  for at in 1..size { heap.link(objects[at], objects[at - 1]) }
+  var heap = LinkedHeap<Int>.new()
+  objects = add_objects(edit heap, size)
+  link_along(edit heap, objects.reversed(), :one_way)
 
   report = heap.collect([objects[size - 2]])
   insist(report.freed == [objects[size - 1]], "only the object above the root is freed")
@@ -43,7 +39,8 @@ fn long_chain() {
 }
 
 fn one_source_for_everyone() {
-  var (heap, people) = unlinked_objects()
+  var heap = LinkedHeap<Int>.new()
+  people = add_objects(edit heap, size)
   census = heap.add(size)
   for person in people { heap.link(person, census) }
 

@@ -1,9 +1,10 @@
 // Rearranges a few neighbors in heaps of a million objects, and limits what the follow-up examines.
 import random
 import wavemark { Handle, LinkedHeap }
-import ../bench/chain { Chain }
 import ../bench/parishes { Parishes }
+import ../support/chain { Chain }
 import ../support/insist { insist }
+import ../support/linking { Linking, add_chain, link_both_ways }
 
 const size = 1_000_000
 const most_links = 1000
@@ -12,7 +13,7 @@ fn main() {
   insertion_in_every_order()
   swap_in_one_way_chain()
   household_behind_index()
-  for is_two_way in [true, false] { random_edits(is_two_way) }
+  for linking in Linking.all { random_edits(linking) }
 }
 
 fn insist_on_cheap_follow_up<T: Owned>(edit heap: LinkedHeap<T>, in_use: Handle, change: Str) {
@@ -22,15 +23,9 @@ fn insist_on_cheap_follow_up<T: Owned>(edit heap: LinkedHeap<T>, in_use: Handle,
   insist(examined <= most_links, "{change} is cheap, but it took {examined} links")
 }
 
-fn link_both_ways<T: Owned>(edit heap: LinkedHeap<T>, one: Handle, other: Handle) {
-  heap.link(one, other)
-  heap.link(other, one)
-}
-
 fn insertion_in_every_order() {
   var start = LinkedHeap<Int>.new()
-  chain = List.filled_by(size, serial => start.add(serial))
-  for at in 1..size { link_both_ways(edit start, chain[at - 1], chain[at]) }
+  chain = add_chain(edit start, size, :two_way)
   start.follow_up([chain[0]])
 
   for at in [11, 500_000] {
@@ -57,8 +52,7 @@ fn insertion_in_every_order() {
 
 fn swap_in_one_way_chain() {
   var heap = LinkedHeap<Int>.new()
-  chain = List.filled_by(size, serial => heap.add(serial))
-  for at in 1..size { heap.link(chain[at - 1], chain[at]) }
+  chain = add_chain(edit heap, size, :one_way)
   heap.follow_up([chain[0]])
 
   for at in 1..4 { heap.unlink(chain[at - 1], chain[at]) }
@@ -89,8 +83,8 @@ fn household_behind_index() {
   }
 }
 
-fn random_edits(is_two_way: Bool) {
-  var chain = Chain(size, is_two_way), rng = random.new(1)
+fn random_edits(linking: Linking) {
+  var chain = Chain(size, linking), rng = random.new(1)
   first = chain.objects[0]
   chain.heap.follow_up([first])
   for _ in 0..1000 {

@@ -2,6 +2,7 @@
 // allocated, so it includes the spare room in lists.
 import wavemark { Handle, LinkedHeap }
 import ../support/insist { insist }
+import ../support/linking { add_chain }
 import ../support/measure { allocated, memory_of }
 
 const record_count = 10_000
@@ -19,17 +20,6 @@ fn main() {
   }
 }
 
-// Each is linked to the next, both ways.
-fn add_chain(edit heap: LinkedHeap<Int>, size: Int) -> List<Handle> {
-  chain = List.filled_by(size, serial => heap.add(serial))
-  for at in 1..size {
-    heap.link(chain[at - 1], chain[at])
-    heap.link(chain[at], chain[at - 1])
-  }
-
-  chain
-}
-
 fn quickest_collection(edit heap: LinkedHeap<Int>, root: Handle) -> Duration {
   var quickest = 1h
   for _ in 0..50 {
@@ -45,10 +35,10 @@ fn quickest_collection(edit heap: LinkedHeap<Int>, root: Handle) -> Duration {
 fn abandoned_imports() {
   start = allocated()
   var heap = LinkedHeap<Int>.new()
-  records = add_chain(edit heap, record_count)
+  records = add_chain(edit heap, record_count, :two_way)
   former_time = quickest_collection(edit heap, records[0])
 
-  gone = add_chain(edit heap, 10_000_000)[0]
+  gone = add_chain(edit heap, 10_000_000, :two_way)[0]
   insist(collected(edit heap, records[0]) == (10_000_000, 19_999_998), "the import is freed")
   heap.trim()
   insist(allocated() - start < four_megabytes, "the heap takes under 4 MB")
@@ -56,7 +46,7 @@ fn abandoned_imports() {
   for serial, record in records { insist(heap.get(record) == serial, "they have their values") }
   insist(quickest_collection(edit heap, records[0]) < former_time * 3, "collections are quick")
 
-  second = add_chain(edit heap, 1_000_000)[0]
+  second = add_chain(edit heap, 1_000_000, :two_way)[0]
   insist(not heap.has(gone), "a freed object's handle finds nothing")
   heap.link(records[0], second)
   insist(collected(edit heap, records[0]) == (0, 0), "a linked import is kept")
@@ -79,9 +69,9 @@ fn collected(edit heap: LinkedHeap<Int>, root: Handle) -> (Int, Int) {
 fn import_between_follow_ups() {
   start = allocated()
   var heap = LinkedHeap<Int>.new()
-  records = add_chain(edit heap, record_count)
+  records = add_chain(edit heap, record_count, :two_way)
   heap.follow_up([records[0]])
-  _ = add_chain(edit heap, 1_000_000)
+  _ = add_chain(edit heap, 1_000_000, :two_way)
   insist(heap.follow_up([records[0]]).freed.size == 1_000_000, "a follow-up frees the import")
 
   heap.trim()
@@ -104,9 +94,9 @@ fn import_that_survivors_were_linked_with() {
 fn memory_after_linked_import(size: Int) -> Int {
   start = allocated()
   var heap = LinkedHeap<Int>.new()
-  records = add_chain(edit heap, record_count)
+  records = add_chain(edit heap, record_count, :two_way)
   (index, census) = (records[0], records[1])
-  for serial, draft in add_chain(edit heap, size) {
+  for serial, draft in add_chain(edit heap, size, :two_way) {
     heap.link(index, draft)
     heap.link(draft, census)
     heap.link(draft, records[serial % record_count])
@@ -127,8 +117,8 @@ fn memory_after_linked_import(size: Int) -> Int {
 fn record_after_import() {
   start = allocated()
   var heap = LinkedHeap<Int>.new()
-  records = add_chain(edit heap, record_count)
-  drafts = add_chain(edit heap, 10_000_000)
+  records = add_chain(edit heap, record_count, :two_way)
+  drafts = add_chain(edit heap, 10_000_000, :two_way)
   heap.collect([records[0]])
 
   late = heap.add(-1)
@@ -149,8 +139,8 @@ fn is_gone(heap: LinkedHeap<Int>, take objects: List<Handle>) -> Bool {
 fn records_after_two_imports(call: Call, is_reversed: Bool) {
   start = allocated()
   var heap = LinkedHeap<Int>.new()
-  root = add_chain(edit heap, record_count)[0]
-  var imports = List.filled_by(2, _ => add_chain(edit heap, 1_000_000)[0])
+  root = add_chain(edit heap, record_count, :two_way)[0]
+  var imports = List.filled_by(2, _ => add_chain(edit heap, 1_000_000, :two_way)[0])
   for first in imports { heap.link(root, first) }
   insist(freed_by(call, edit heap, root) == 0, "linked imports are kept")
 

@@ -1,31 +1,7 @@
 // How far the search for another way goes, and what it costs when there's none.
-import wavemark { FollowUp, Handle, LinkedHeap }
-import ../bench/chain { Chain }
-
-fn link_both_ways(edit heap: LinkedHeap<Int>, one: Handle, other: Handle) {
-  heap.link(one, other)
-  heap.link(other, one)
-}
-
-// Each object holds its children, and they hold it.
-fn add_tree(edit heap: LinkedHeap<Int>, width: Int, depth: Int) -> Handle {
-  top = heap.add(0)
-  if depth > 0 {
-    for _ in 0..width {
-      child = add_tree(edit heap, width, depth - 1)
-      link_both_ways(edit heap, top, child)
-    }
-  }
-
-  top
-}
-
-// Returns the first object of a two-way chain.
-fn add_branch(edit heap: LinkedHeap<Int>, size: Int) -> Handle {
-  branch = List.filled_by(size, serial => heap.add(serial))
-  for at in 1..size { link_both_ways(edit heap, branch[at - 1], branch[at]) }
-  branch[0]
-}
+import wavemark { FollowUp, LinkedHeap }
+import ../support/chain { Chain }
+import ../support/linking { add_chain, add_tree, link_both_ways }
 
 fn reverse_run(edit chain: Chain, at: Int, count: Int) {
   run = copy chain.objects[at - 1..at + count + 1]
@@ -37,7 +13,7 @@ fn reverse_run(edit chain: Chain, at: Int, count: Int) {
 }
 
 fn after_reversing(count: Int) -> FollowUp {
-  var chain = Chain(1000, false)
+  var chain = Chain(1000, :one_way)
   chain.heap.follow_up([chain.objects[0]])
   reverse_run(edit chain, 10, count)
   chain.heap.follow_up([chain.objects[0]])
@@ -98,7 +74,7 @@ test "a detour tries new objects and loose ones before the many others nearby" {
 }
 
 test "cutting off a large part pays for only one search" {
-  var chain = Chain(5000, true)
+  var chain = Chain(5000, :two_way)
   chain.heap.follow_up([chain.objects[0]])
   chain.heap.unlink(chain.objects[3999], chain.objects[4000])
   report = chain.heap.follow_up([chain.objects[0]])
@@ -108,7 +84,7 @@ test "cutting off a large part pays for only one search" {
 }
 
 test "the objects of a part that's cut off in many places don't all search through it" {
-  var chain = Chain(10_000, true)
+  var chain = Chain(10_000, :two_way)
   (index, drafts) = (chain.objects[0], copy chain.objects[9000..])
   for draft in drafts { chain.heap.link(index, draft) }
   chain.heap.unlink(chain.objects[8999], drafts[0])
@@ -121,8 +97,8 @@ test "the objects of a part that's cut off in many places don't all search throu
 }
 
 test "a part that's cut off doesn't use up the search of a rearrangement elsewhere" {
-  var chain = Chain(10_000, false)
-  (first, branch) = (chain.objects[0], add_branch(edit chain.heap, 500))
+  var chain = Chain(10_000, :one_way)
+  (first, branch) = (chain.objects[0], add_chain(edit chain.heap, 500, :two_way)[0])
   chain.heap.link(first, branch)
   chain.heap.follow_up([first])
 

@@ -1,7 +1,8 @@
 // The follow-up's cases, as its ticket gave them.
 import wavemark { Handle, LinkedHeap }
+import ../support/linking { add_chain }
 
-fn link_all(edit heap: LinkedHeap<Text>, links: [(Handle, Handle)]) {
+fn link_all<T: Owned>(edit heap: LinkedHeap<T>, links: [(Handle, Handle)]) {
   for (holder, target) in links { heap.link(holder, target) }
 }
 
@@ -96,15 +97,11 @@ test "follow-ups mix with refused calls, markings and full collections" {
 }
 
 test "a new object that only links back doesn't keep the rest of a chain" {
-  var heap = LinkedHeap<Text>.new()
-  chain = List.filled_by(1000, at => heap.add("{at + 1}"))
-  for at in 1..1000 {
-    link_all(edit heap, [(chain[at - 1], chain[at]), (chain[at], chain[at - 1])])
-  }
-
+  var heap = LinkedHeap<Int>.new()
+  chain = add_chain(edit heap, 1000, :two_way)
   heap.follow_up([chain[0]])
 
-  n = heap.add("N")
+  n = heap.add(0)
   heap.unlink(chain[10], chain[11])
   heap.unlink(chain[11], chain[10])
   link_all(edit heap, [(n, chain[11]), (chain[11], n), (n, chain[10])])

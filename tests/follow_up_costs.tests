@@ -1,15 +1,10 @@
 // What some common changes cost, in a heap that has much that they don't touch.
-import wavemark { Handle, LinkedHeap }
-
-fn add_chain(edit heap: LinkedHeap<Int>, size: Int) -> List<Handle> {
-  chain = List.filled_by(size, serial => heap.add(serial))
-  for at in 1..size { heap.link(chain[at - 1], chain[at]) }
-  chain
-}
+import wavemark { LinkedHeap }
+import ../support/linking { add_chain, link_along, link_both_ways }
 
 test "cutting off the end of a chain costs only that end" {
   var heap = LinkedHeap<Int>.new()
-  chain = add_chain(edit heap, 1000)
+  chain = add_chain(edit heap, 1000, :one_way)
   heap.follow_up([chain[0]])
   heap.unlink(chain[989], chain[990])
   report = heap.follow_up([chain[0]])
@@ -21,7 +16,7 @@ test "cutting off the end of a chain costs only that end" {
 
 test "moving what's in use along a chain costs only what's left behind" {
   var heap = LinkedHeap<Int>.new()
-  chain = add_chain(edit heap, 1000)
+  chain = add_chain(edit heap, 1000, :one_way)
   heap.follow_up([chain[0]])
   for at in 1..10 {
     report = heap.follow_up([chain[at]])
@@ -31,8 +26,8 @@ test "moving what's in use along a chain costs only what's left behind" {
 
 test "a record that was open when a follow-up started over isn't relied on" {
   var heap = LinkedHeap<Int>.new()
-  chain = add_chain(edit heap, 1000)
-  detour = add_chain(edit heap, 200)
+  chain = add_chain(edit heap, 1000, :one_way)
+  detour = add_chain(edit heap, 200, :one_way)
   heap.link(detour[199], chain[1])
   heap.follow_up([chain[0], detour[0]])
 
@@ -44,8 +39,8 @@ test "a record that was open when a follow-up started over isn't relied on" {
 
 test "an object whose link is removed keeps all that it holds, if it has another holder nearby" {
   var heap = LinkedHeap<Int>.new()
-  chain = add_chain(edit heap, 1000)
-  detour = add_chain(edit heap, each(1, 2, 50))
+  chain = add_chain(edit heap, 1000, :one_way)
+  detour = add_chain(edit heap, each(1, 2, 50), :one_way)
   heap.link(chain[10], detour[0])
   heap.link(detour[detour.size - 1], chain[11])
   heap.follow_up([chain[0]])
@@ -61,8 +56,8 @@ test "an object whose link is removed keeps all that it holds, if it has another
 
 test "moving what's in use along a chain that's linked both ways costs one step" {
   var heap = LinkedHeap<Int>.new()
-  chain = add_chain(edit heap, 1000)
-  for at in 1..1000 { heap.link(chain[at], chain[at - 1]) }
+  chain = add_chain(edit heap, 1000, :one_way)
+  link_along(edit heap, chain.reversed(), :one_way)
   heap.follow_up([chain[500]])
   for at in 501..510 {
     report = heap.follow_up([chain[at]])
@@ -72,7 +67,7 @@ test "moving what's in use along a chain that's linked both ways costs one step"
 
 test "a source that everyone cites doesn't go through its holders" {
   var heap = LinkedHeap<Int>.new()
-  (chain, census) = (add_chain(edit heap, 5000), heap.add(0))
+  (chain, census) = (add_chain(edit heap, 5000, :one_way), heap.add(0))
   for person in chain { heap.link(person, census) }
   heap.follow_up([chain[0]])
   for person in chain[..10] {
@@ -84,7 +79,7 @@ test "a source that everyone cites doesn't go through its holders" {
 
 test "putting a new object into the middle of a chain, or at its head, costs a few links" {
   var heap = LinkedHeap<Int>.new()
-  chain = add_chain(edit heap, 1000)
+  chain = add_chain(edit heap, 1000, :one_way)
   heap.follow_up([chain[0]])
 
   middle = heap.add(0)
@@ -94,7 +89,7 @@ test "putting a new object into the middle of a chain, or at its head, costs a f
   spliced = heap.follow_up([chain[0]])
   expect spliced.freed.is_empty() and spliced.links_examined() == 3
 
-  head = add_chain(edit heap, 2)
+  head = add_chain(edit heap, 2, :one_way)
   heap.link(head[1], chain[0])
   extended = heap.follow_up([head[0]])
   expect extended.freed.is_empty() and extended.links_examined() == 4
@@ -102,17 +97,14 @@ test "putting a new object into the middle of a chain, or at its head, costs a f
 
 test "a new object in a two-way chain costs a few links, even if it's linked backward first" {
   var heap = LinkedHeap<Int>.new()
-  chain = add_chain(edit heap, 1000)
-  for at in 1..1000 { heap.link(chain[at], chain[at - 1]) }
+  chain = add_chain(edit heap, 1000, :one_way)
+  link_along(edit heap, chain.reversed(), :one_way)
   heap.follow_up([chain[0]])
 
   new = heap.add(0)
   heap.unlink(chain[10], chain[11])
   heap.unlink(chain[11], chain[10])
-  for neighbor in [chain[11], chain[10]] {
-    heap.link(new, neighbor)
-    heap.link(neighbor, new)
-  }
+  for neighbor in [chain[11], chain[10]] { link_both_ways(edit heap, new, neighbor) }
 
   report = heap.follow_up([chain[0]])
   expect report.freed.is_empty() and report.links_examined() <= 20
@@ -120,7 +112,7 @@ test "a new object in a two-way chain costs a few links, even if it's linked bac
 
 test "swapping two neighbors costs a few links" {
   var heap = LinkedHeap<Int>.new()
-  chain = add_chain(edit heap, 1000)
+  chain = add_chain(edit heap, 1000, :one_way)
   heap.follow_up([chain[0]])
 
   for at in 1..4 { heap.unlink(chain[at - 1], chain[at]) }
@@ -134,7 +126,7 @@ test "swapping two neighbors costs a few links" {
 
 test "insertions at one spot use up the room in the ranking at every 130th" {
   var heap = LinkedHeap<Int>.new(), costly = List<Int>()
-  chain = add_chain(edit heap, 2000)
+  chain = add_chain(edit heap, 2000, :one_way)
   heap.follow_up([chain[0]])
   for number in 1..=1000 {
     [holder] = heap.holders(chain[10]) else panic("it has one holder")

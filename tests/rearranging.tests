@@ -2,7 +2,8 @@
 // Going over the rest of one of these heaps would take several thousand links.
 import random
 import wavemark { Handle }
-import ../bench/chain { Chain }
+import ../support/chain { Chain }
+import ../support/linking { Linking, link_both_ways }
 
 const size = 1500
 
@@ -13,8 +14,8 @@ type Surroundings = nothing | leaves | branches | far_holders | ring
 
 type Trial { rng: random.Rng, chain: Chain, surroundings: Surroundings }
 
-fn Trial.new(seed: u64, is_two_way: Bool, surroundings: Surroundings) -> Trial {
-  var trial = Trial { rng: random.new(seed), chain: Chain(size, is_two_way), surroundings }
+fn Trial.new(seed: u64, linking: Linking, surroundings: Surroundings) -> Trial {
+  var trial = Trial { rng: random.new(seed), chain: Chain(size, linking), surroundings }
   for object in copy trial.chain.objects[..edited] { trial.surround(object) }
   if surroundings is :ring {
     trial.chain.heap.link(trial.chain.objects[size - 1], trial.chain.objects[0])
@@ -27,19 +28,19 @@ fn Trial.new(seed: u64, is_two_way: Bool, surroundings: Surroundings) -> Trial {
 // None of these offers another way to the object, but each gives a search somewhere else to look.
 fn Trial.surround(edit self, object: Handle) {
   match @surroundings {
-    :leaves => for _ in 0..@rng.below(8) { @add_branch(object, 0) }
-    :branches => @add_branch(object, @rng.below(4))
+    :leaves => for _ in 0..@rng.below(8) { @hang_tree(object, 0) }
+    :branches => @hang_tree(object, @rng.below(4))
     :far_holders => @chain.heap.link(@chain.objects[size - 1 - @rng.below(500)], object)
     :nothing | :ring => {}
   }
 }
 
-fn Trial.add_branch(edit self, parent: Handle, depth: Int) {
+// Hangs a binary tree on the object. Unlike `add_tree`, it makes each parent the first holder.
+fn Trial.hang_tree(edit self, parent: Handle, depth: Int) {
   child = @chain.heap.add(0)
-  @chain.heap.link(parent, child)
-  @chain.heap.link(child, parent)
+  link_both_ways(edit @chain.heap, parent, child)
   if depth > 0 {
-    for _ in 0..2 { @add_branch(child, depth - 1) }
+    for _ in 0..2 { @hang_tree(child, depth - 1) }
   }
 }
 
@@ -57,9 +58,13 @@ fn Trial.rearrange(edit self) {
   @chain.shuffle(edit @rng, at, count, new)
 }
 
+fn any_linking(edit rng: random.Rng) -> Linking {
+  if rng.chance(0.5) { :two_way } else { :one_way }
+}
+
 fn any_trial(seed: u64) -> Trial {
   var rng = random.new(seed)
-  Trial(rng.next(), rng.chance(0.5), Surroundings.all[rng.below(Surroundings.all.size)])
+  Trial(rng.next(), any_linking(edit rng), Surroundings.all[rng.below(Surroundings.all.size)])
 }
 
 test "rearranging a few neighbors is cheap, in any order and any surroundings" (seed: u64) {
@@ -87,7 +92,7 @@ test "so is rearranging in several places at once" (seed: u64) {
 }
 
 test "so is replacing a few neighbors, which are freed with the links that they hold" (seed: u64) {
-  var rng = random.new(seed), trial = Trial(rng.next(), rng.chance(0.5), :nothing)
+  var rng = random.new(seed), trial = Trial(rng.next(), any_linking(edit rng), :nothing)
   (at, count) = (trial.any_place(), 1 + rng.below(5))
   (dropped, new) = (copy trial.chain.objects[at..at + count], trial.add_some())
   trial.chain.replace(edit rng, at, count, new)

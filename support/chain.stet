@@ -1,22 +1,21 @@
 // Makes a chain of objects, and rearranges a few of them at a time.
 import random
 import wavemark { Handle, LinkedHeap }
+import ./linking { Linking, add_chain }
 
 pub type Chain {
-  pub heap: LinkedHeap<Int> = LinkedHeap<Int>.new(),
+  pub heap: LinkedHeap<Int>,
   // Each links to the next.
-  pub readonly objects: List<Handle> = [],
-  is_two_way: Bool,
+  pub readonly objects: List<Handle>,
+  linking: Linking,
 }
 
 type Edit = link(Handle, Handle) | unlink(Handle, Handle)
 
-pub fn Chain.new(size: Size, is_two_way: Bool) -> Chain {
+pub fn Chain.new(size: Size, linking: Linking) -> Chain {
   var heap = LinkedHeap<Int>.new()
-  objects = List.filled_by(size, serial => heap.add(serial))
-  var chain = Chain { heap, objects, is_two_way }
-  for (holder, target) in chain.links_along(objects) { chain.heap.link(holder, target) }
-  chain
+  objects = add_chain(edit heap, size, linking)
+  Chain { heap, objects, linking }
 }
 
 // Puts these objects in place of the `count` from `at` on, which can't include the first. The links
@@ -54,7 +53,7 @@ fn Chain.links_along(self, objects: [Handle]) -> List<(Handle, Handle)> {
   var links = List<(Handle, Handle)>()
   for at in 1..objects.size {
     links.push((objects[at - 1], objects[at]))
-    if @is_two_way { links.push((objects[at], objects[at - 1])) }
+    if @linking is :two_way { links.push((objects[at], objects[at - 1])) }
   }
 
   links
