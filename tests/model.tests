@@ -1,6 +1,6 @@
 // Compares the package with a plain heap that's written from SPEC.md, and shares none of its code.
 import random
-import wavemark { Handle, LinkedHeap }
+import wavemark { Handle, HeapError, LinkedHeap }
 
 // An object is its serial number, which is never reused.
 type Model { alive: Set<Int> = Set(), links: List<(Int, Int)> = [] }
@@ -55,9 +55,9 @@ fn Both.apply(edit self, step: Step) {
     }
     :link(holder, target) => @link(@pick(holder), @pick(target))
     :unlink(holder, target) => @unlink(@pick(holder), @pick(target))
-    :collect(choices) => @collect(choices.map(choice => @pick(choice)), none)
-    :collect_mixed(choices, seed) => @collect(choices.map(choice => @pick(choice)), seed)
-    :follow_up(choices) => @follow_up(choices.map(choice => @pick(choice)))
+    :collect(choices) => @collect(choices)
+    :collect_mixed(choices, seed) => @collect_mixed(choices, seed)
+    :follow_up(choices) => @follow_up(choices)
     :trim => @heap.trim()  // The plain heap has no room to give back.
   }
 }
@@ -81,42 +81,52 @@ fn Both.unlink(edit self, holder: Int, target: Int) {
   }
 }
 
-// With a seed, each wave's direction is a coin's toss.
-fn Both.collect(edit self, picked: [Int], seed: u64?) {
+// Frees the garbage of both heaps. `call` does that for the real one, and returns what it freed and
+// how many links it swept. If any of these objects has been freed, it has to refuse them first.
+fn Both.free_garbage(
+  edit self,
+  choices: [u8],
+  call: fn(edit LinkedHeap<Int>, [Handle]) -> (List<Handle>, Int) fails HeapError,
+) {
+  picked = choices.map(choice => @pick(choice))
   in_use = picked.filter(object => @model.alive.has(object))
   if in_use.size < picked.size {
-    expect @heap.collect(picked.map(object => @handles[object])) fails :freed_object
+    expect call(edit @heap, picked.map(object => @handles[object])) fails :freed_object
     @expect_agreement()
   }
 
-  roots = in_use.map(object => @handles[object])
-  report = if seed is some(given) {
-    var rng = random.new(given)
-    @heap.collect_by(roots, _ => if rng.chance(0.5) { :inward } else { :outward })
-  } else {
-    @heap.collect(roots)
-  }
-
+  (freed, links_swept) = call(edit @heap, in_use.map(object => @handles[object]))
   before = @model
   @model.collect(in_use)
-  expect @serials(report.freed) == before.alive.difference(@model.alive).keys().sorted()
-  expect report.links_swept == before.links.size - @model.links.size
-  if seed is none { expect report.links_examined() <= before.links.size }
+  expect @serials(freed) == before.alive.difference(@model.alive).keys().sorted()
+  expect links_swept == before.links.size - @model.links.size
 }
 
-fn Both.follow_up(edit self, picked: [Int]) {
-  in_use = picked.filter(object => @model.alive.has(object))
-  if in_use.size < picked.size {
-    expect @heap.follow_up(picked.map(object => @handles[object])) fails :freed_object
-    @expect_agreement()
-  }
+fn Both.collect(edit self, choices: [u8]) {
+  link_count = @model.links.size
+  @free_garbage(choices, (edit heap, in_use) => {
+    report = heap.collect(in_use)
+    expect report.links_examined() <= link_count
+    (report.freed, report.links_swept)
+  })
+}
 
-  report = @heap.follow_up(in_use.map(object => @handles[object]))
-  before = @model
-  @model.collect(in_use)
-  expect @serials(report.freed) == before.alive.difference(@model.alive).keys().sorted()
-  expect report.links_swept == before.links.size - @model.links.size
-  expect report.links_examined() <= 2 * before.links.size
+// Each wave's direction is a coin's toss.
+fn Both.collect_mixed(edit self, choices: [u8], seed: u64) {
+  var rng = random.new(seed)
+  @free_garbage(choices, (edit heap, in_use) => {
+    report = heap.collect_by(in_use, _ => if rng.chance(0.5) { :inward } else { :outward })
+    (report.freed, report.links_swept)
+  })
+}
+
+fn Both.follow_up(edit self, choices: [u8]) {
+  link_count = @model.links.size
+  @free_garbage(choices, (edit heap, in_use) => {
+    report = heap.follow_up(in_use)
+    expect report.links_examined() <= 2 * link_count
+    (report.freed, report.links_swept)
+  })
 }
 
 fn Both.expect_agreement(self) {
