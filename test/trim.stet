@@ -31,7 +31,7 @@ fn quickest_collection(edit heap: LinkedHeap<Int>, root: Handle) -> Duration {
   quickest
 }
 
-// The ticket's cases 3 and 4.
+// The first import is never linked with the records. The second is, for one collection.
 fn abandoned_imports() {
   start = allocated()
   var heap = LinkedHeap<Int>.new()
@@ -65,7 +65,7 @@ fn collected(edit heap: LinkedHeap<Int>, root: Handle) -> (Int, Int) {
   (report.freed.size, report.links_swept)
 }
 
-// The ticket's case 5.
+// A trim gives back the room that follow-ups took, and the heap still remembers the last one.
 fn import_between_follow_ups() {
   start = allocated()
   var heap = LinkedHeap<Int>.new()

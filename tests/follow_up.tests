@@ -1,4 +1,4 @@
-// The follow-up's cases, as its ticket gave them.
+// What a follow-up frees, in heaps that are simple enough to check by hand.
 import wavemark { Handle, LinkedHeap }
 import ../support/linking { add_chain }
 

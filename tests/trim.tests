@@ -1,6 +1,5 @@
-// The trim's small cases, as its ticket gave them. test/trim.stet has the large ones.
+// What a trim leaves as it was: the objects, the handles and what a follow-up has to do.
 import wavemark { LinkedHeap }
-import ../support/measure { memory_of }
 
 test "an empty heap can be trimmed, and then used" {
   var heap = LinkedHeap<Text>.new()
@@ -61,16 +60,4 @@ test "a follow-up still knows of the edits that came before a trim" {
   n = heap.add("N")
   heap.trim()
   expect heap.follow_up([r]).freed == [b, n]
-}
-
-test "a record that's added after an import was freed doesn't undo the trim" {
-  var heap = LinkedHeap<Text>.new()
-  r = heap.add("R")
-  for _ in 0..10_000 { _ = heap.add("draft") }
-  if each(false, true) { heap.collect([r]) } else { heap.follow_up([r]) }
-  k = heap.add("K")
-  heap.link(r, k)
-  heap.trim()
-  expect memory_of(heap) < 10_000
-  expect heap.get(k) == "K"
 }
