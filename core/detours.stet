@@ -6,11 +6,8 @@ import ./block { holders, targets }
 import ./forest { Forest }
 import ./graph { Graph, holders_mirror_targets }
 import ./lists { Lists }
+import ./meter { Meter }
 import ./packing { Id }
-
-// The most links that one search may read. It's also all that each removed link or closed record
-// pays for, or a large part would be slow to cut off.
-const link_limit = 512
 
 // How far back a search goes. Reading an object's support counts as 1, and so does reading the
 // holders of one that's new or loose, since the way most likely leads through those. Reading any
@@ -32,8 +29,6 @@ pub type Detours {
   // failed search stay here, so that the objects of a part that's cut off don't all go through it.
   next: Map<Id, Id?> = Map(),
   leads: Heap<Lead> = Heap(),
-  // The links that searches may still read.
-  allowance: Size = 0,
 }
 
 pub spec fn Detours.follows_links(self, all: Lists) -> Bool {
@@ -44,31 +39,28 @@ pub spec fn Detours.follows_links(self, all: Lists) -> Bool {
 
 pub fn Detours.new(take added: List<Id>) -> Detours { Detours { added } }
 
-pub fn Detours.pay_for_one(edit self) { @allowance += link_limit }
-
 // Looks for a path of links that ends at this object, and starts at one that's in use or has a
-// lower rank. Also returns how many links it read.
+// lower rank. It reads no more links than the meter has left.
 internal fn Detours.find(
   edit self,
   forest: Forest,
   graph: Graph,
   in_use: Set<Id>,
   end: Id,
-  budget: Size,
-) -> (List<Id>?, Size) {
+  edit meter: Meter,
+) -> List<Id>? {
   spec all = graph.lists()
   proved require graph.pending.is_empty() and forest.has_true_supports(all) and @follows_links(all)
-  claim @follows_links(all) and result.1 <= budget
-  claim if result.0 is some(way) {
+  claim @follows_links(all) and meter.budget == old meter.budget
+  claim if result is some(way) {
     all.is_way(way, end) and way[0] != end and forest.marked.holds(way[0])
   }
 
-  if @allowance == 0 or @next.has(end) { return (none, 0) }
+  if @next.has(end) { return none }
 
   known = @next.size
-  (start, traced) = @search(forest, graph, in_use, end, min(min(@allowance, link_limit), budget))
-  @allowance -= traced
-  var last = start else return (none, traced)
+  start = try @search(forest, graph, in_use, end, edit meter)
+  var last = start
   var way: List<Id> = [last]
   while last != end {
     invariant all.is_way(way, last) and way[0] == start
@@ -79,49 +71,47 @@ internal fn Detours.find(
 
   while @next.size > known { @next.swap_remove(@next.key_at(@next.size - 1)) }
 
-  (way, traced)
+  way
 }
 
-// Returns the way's start, and how many links it read.
+// Returns the way's start.
 fn Detours.search(
   edit self,
   forest: Forest,
   graph: Graph,
   in_use: Set<Id>,
   end: Id,
-  limit: Size,
-) -> (Id?, Size) {
+  edit meter: Meter,
+) -> Id? {
   spec all = graph.lists()
   proved require graph.pending.is_empty() and forest.has_true_supports(all) and @follows_links(all)
-  claim @follows_links(all) and result.1 <= limit
-  claim if result.0 is some(start) { start != end and forest.marked.holds(start) }
+  claim @follows_links(all) and meter.budget == old meter.budget
+  claim if result is some(start) { start != end and forest.marked.holds(start) }
 
   @next[end] = none
   @leads.clear()
   @leads.push(Lead { distance: 0, id: end, is_for_holders: true }, is_nearer)
-  var traced: Size = 0
   while @leads.pop(is_nearer) is some(Lead { distance, id, is_for_holders }) {
-    invariant @follows_links(all) and @next.has(end) and traced <= limit
+    invariant @follows_links(all) and @next.has(end)
 
     count = if is_for_holders { graph.size(id, holders) } else { 1 }
-    if count > min(max_holders, limit - traced) { continue }
+    if count > min(max_holders, meter.left) { continue }
 
-    spec before = traced
     for position in 0..count {
-      invariant @follows_links(all) and @next.has(end) and traced == before + position
+      invariant @follows_links(all) and @next.has(end) and meter.left >= count - position
 
       holder = read_holder(forest, graph, id, if is_for_holders { position } else { none })
-      traced += 1
+      meter.count(1)
       if not forest.marked.has(holder) or @next.has(holder) { continue }
 
       @next[holder] = id
-      if forest.ranks[holder] < forest.ranks[end] or in_use.has(holder) { return (holder, traced) }
+      if forest.ranks[holder] < forest.ranks[end] or in_use.has(holder) { return holder }
 
       @add_leads(forest, graph, holder, distance)
     }
   }
 
-  (none, traced)
+  none
 }
 
 // With no position, it reads the object's support.
