@@ -120,10 +120,7 @@ pub spec fn Lists.reaches(self, roots: [Id], id: Id) -> Bool {
 }
 
 spec fn Lists.is_path(self, roots: [Id], ids: [Id], end: Id) -> Bool {
-  ids.size > 0
-    and roots.has(ids[0])
-    and (every at in 1..ids.size { @of(ids[at - 1], targets).has(ids[at]) })
-    and ids[ids.size - 1] == end
+  @is_way(ids, end) and roots.has(ids[0])
 }
 
 // Whether each of these objects links to the next, up to `end`.

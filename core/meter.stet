@@ -6,22 +6,22 @@
 pub type Meter {
   pub readonly traced: Size = 0,
   pub readonly budget: Size,
-  // How many more links the current step may read.
-  pub readonly left: Size = 0,
+  // What `traced` will be once the current step has read all that it may.
+  step_end: Size = 0,
 }
-  claim @traced + @left <= @budget
+  claim @traced <= @step_end <= @budget
 
 pub fn Meter.new(budget: Size) -> Meter { Meter { budget } }
 
-pub inline fn Meter.begin_step(edit self, most_links: Int) {
-  require most_links >= 0
-
-  @left = min(most_links, @budget - @traced)
+pub inline fn Meter.begin_step(edit self, most_links: Size) {
+  @step_end = min(@traced + most_links, @budget)
 }
 
+// How many more links the current step may read.
+pub inline fn Meter.left(self) -> Int { @step_end - @traced }
+
 internal inline fn Meter.count(edit self, links: Size) {
-  proved require links <= @left
+  proved require links <= @left()
 
   @traced += links
-  @left -= links
 }

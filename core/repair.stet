@@ -80,9 +80,8 @@ internal fn repair(
     support = work.try_holders(edit forest, graph, id)
     if support is :found { continue }
 
-    // A detour only goes through marked objects, so it needs a marked holder. If the first step
-    // gave up before it met one, there are too many holders for a detour too, or the budget is
-    // spent.
+    // A detour only goes through marked objects, so it needs a marked holder. Any that the first
+    // step had no links left to try is out of a detour's reach too.
     if support is :none_suitable and work.take_detour(edit forest, graph, id) { continue }
 
     if not work.unmark(edit forest, graph, id) {
@@ -131,7 +130,7 @@ fn Repair.try_holders(edit self, edit forest: Forest, graph: Graph, id: Id) -> S
   for position in 0..holding.size {
     invariant @is_dealing_with(id, forest, all) and identical(forest, old forest)
 
-    if @meter.left == 0 { break }
+    if @meter.left() <= 0 { break }
 
     holder = holding.other(position)
     @meter.count(1)
@@ -189,7 +188,7 @@ fn Repair.take_detour(edit self, edit forest: Forest, graph: Graph, id: Id) -> B
 fn Repair.bring_below(edit self, edit forest: Forest, graph: Graph, id: Id, rank: Int) -> Bool {
   spec all = graph.lists()
   proved require forest.has_true_supports(all) and forest.marked.holds(id)
-  decreases @meter.left
+  decreases @meter.left()
   claim @meter.budget == old @meter.budget
   claim if result {
     forest.rank_at(id) < rank
@@ -201,7 +200,7 @@ fn Repair.bring_below(edit self, edit forest: Forest, graph: Graph, id: Id, rank
 
   if forest.ranks[id] < rank { return true }
 
-  if @meter.left == 0 { return false }
+  if @meter.left() <= 0 { return false }
 
   support = forest.support_of(id)
   @meter.count(Int(support is not none))
@@ -228,11 +227,11 @@ fn Repair.unmark(edit self, edit forest: Forest, graph: Graph, id: Id) -> Bool {
 
   // It reads each link, and at most one support for each.
   @meter.begin_step(2 * held.size)
-  if @meter.left < 2 * held.size { return false }
+  if @meter.left() < 2 * held.size { return false }
 
   for position in 0..held.size {
     invariant @is_dealing_with(id, forest, all) and forest.has_objects_of(old forest)
-    invariant @meter.left >= 2 * (held.size - position)
+    invariant @meter.left() >= 2 * (held.size - position)
     invariant every at in 0..position {
       done = all.of(id, targets)[at]
       done == id or not forest.marked.holds(done) or forest.support_at(done) != id

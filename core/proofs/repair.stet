@@ -11,7 +11,6 @@ spec fn Repair.times_missing(self, forest: Forest, id: Id) -> Int {
 spec fn Repair.is_in_step(self, forest: Forest, all: Lists) -> Bool {
   forest.has_true_supports(all)
     and all.are_outside(forest.unmarked, forest.marked)
-    and @detours.follows_links(all)
     and every id: Id {
       if @in_use.has(id) { @times_doubted(id) == 0 } else { forest.loose.count_of(id) == 0 }
     }
