@@ -21,6 +21,9 @@ pub type Capacity = Int where 1 <= it <= max_capacity
 
 type BoxSize = Int where 0 <= it <= 0xffff
 
+// Spare room at the end of each box of mail, which keeps it clear of the next one's cache lines.
+const box_padding = 80
+
 const no_end: u16 = 0xffff
 const bucket_bits = 14
 
@@ -110,7 +113,7 @@ pub fn Batch.new(capacity: Capacity) -> Batch {
     newest: List.filled(1 << bucket_bits, no_end),
     earlier: List.filled(2 * capacity, no_end),
     shares: List.filled_by(shard_count, _ => Share(2 * capacity)),
-    mail: List.filled(shard_count * shard_count * (2 * capacity + 80), 0),
+    mail: List.filled(shard_count * shard_count * (2 * capacity + box_padding), 0),
   }
 }
 
@@ -301,8 +304,8 @@ internal fn Batch.place_ends(edit self, edit shards: Shards) -> u32 {
   shares.map(share => share.largest_position).max() else 0
 }
 
-// A box has room for every end, and keeps clear of the next one's cache lines.
-inline fn Batch.box_size(self) -> BoxSize { @earlier.size + 80 }
+// A box has room for every end.
+inline fn Batch.box_size(self) -> BoxSize { @earlier.size + box_padding }
 
 inline fn Share.place(
   edit self,

@@ -5,6 +5,7 @@ import ./block { Block, Side, holders, targets }
 import ./id_set { GroupNumber, IdCount, IdSet, members_of }
 import ./lists { Lists, are_distinct, links_of_by_id }
 import ./packing { Id }
+import ./prefetch { block_lookahead, list_lookahead, target_lines }
 import ./shard { Ends, id_at, index_of, shard_of }
 import ./shards { end_in, size_in }
 import ./store { Store, repacking_keeps_all, twins_are_mirrored }
@@ -154,6 +155,14 @@ pub fn Graph.large_objects(self) -> List<(Id, Size)> {
 }
 
 pub inline fn Graph.prefetch_block(self, id: Id) { @store.prefetch_block(id) }
+
+// For a loop that reads each of these objects' targets, and has got to this position.
+pub inline fn Graph.prefetch_targets_after(self, ids: [Id], at: Size) {
+  if ids.get(at + block_lookahead) is some(later) { @prefetch_block(later) }
+  if ids.get(at + list_lookahead) is some(soon) {
+    @ends(soon, targets).prefetch_start(target_lines)
+  }
+}
 
 pub inline fn Graph.size(self, id: Id, side: Side) -> Size {
   claim result == @lists().size(id, side)

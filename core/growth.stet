@@ -10,11 +10,9 @@ import ./lists { Lists, are_distinct }
 import ./marker { Wave, examined_by, follow_usual_rule }
 import ./outward { links_of }
 import ./packing { Id }
+import ./prefetch { holder_lines, list_lookahead }
 
 part proofs/growth
-
-// A wave mostly waits for memory, so it asks for an object's list this many objects early.
-const lookahead = 16
 
 type Growth {
   counts: Counts,
@@ -151,9 +149,7 @@ fn Growth.go_outward(edit self, edit forest: Forest, graph: Graph) -> (Size, Siz
   @unlisted = proof_only(frontier)
   var examined = 0, done = 0
   while done < frontier.size and cheaper_direction(@counts) is :outward {
-    if frontier.get(done + 2 * lookahead) is some(later) { graph.prefetch_block(later) }
-    if frontier.get(done + lookahead) is some(soon) { graph.ends(soon, targets).prefetch_start(3) }
-
+    graph.prefetch_targets_after(frontier, done)
     examined += @follow(edit forest, graph, frontier[done])
     done += 1
   }
@@ -216,7 +212,9 @@ fn Growth.go_inward(edit self, edit forest: Forest, graph: Graph) -> (Size, Size
       forest.marked.holds(done) or all.has_no_holder_in(done, old forest.marked)
     }
 
-    if candidates.get(at + lookahead) is some(soon) { graph.ends(soon, holders).prefetch_start(2) }
+    if candidates.get(at + list_lookahead) is some(soon) {
+      graph.ends(soon, holders).prefetch_start(holder_lines)
+    }
 
     examined += @search(edit forest, graph, id)
   }

@@ -12,12 +12,10 @@ import ./id_set {
 }
 import ./lists { Lists, held_is_reached, is_listed, links_of_by_id }
 import ./packing { Id }
+import ./prefetch { block_lookahead, ends_per_line, holder_lines, list_lookahead }
 import ./shard { Ends }
 
 part proofs/inward
-
-// A search mostly waits for memory, so it's asked for this many objects early.
-const lookahead = 16
 
 const parts_per_window = 4
 
@@ -351,8 +349,10 @@ simd fn begin(
   proof listing_begins_search(groups, before, tally, searches, goal)
   proof holders_mirror_targets(graph)
   for at, search in searches {
-    if searches.get(at + 2 * lookahead) is some(later) { graph.prefetch_block(later.id) }
-    if searches.get(at + lookahead) is some(soon) { graph.ends(soon.id, holders).prefetch_start(2) }
+    if searches.get(at + block_lookahead) is some(later) { graph.prefetch_block(later.id) }
+    if searches.get(at + list_lookahead) is some(soon) {
+      graph.ends(soon.id, holders).prefetch_start(holder_lines)
+    }
 
     spec (earlier_groups, earlier, put_off) = (groups, tally, unfinished)
     proof searched_groups_are_reached(groups, before, tally, unfinished + searches[at..], goal)
@@ -537,11 +537,11 @@ simd fn finish(
   proof holders_mirror_targets(graph)
   var added = 0
   for at, search in searches {
-    if searches.get(at + 2 * lookahead) is some(later) { graph.prefetch_block(later.id) }
-    if searches.get(at + lookahead) is some(soon) {
+    if searches.get(at + block_lookahead) is some(later) { graph.prefetch_block(later.id) }
+    if searches.get(at + list_lookahead) is some(soon) {
       holding = graph.ends(soon.id, holders)
       holding.prefetch(soon.from)
-      holding.prefetch(min(soon.from + 12, holding.size - 1))
+      holding.prefetch(min(soon.from + ends_per_line, holding.size - 1))
     }
 
     spec (earlier_groups, earlier) = (groups, tally)

@@ -14,9 +14,6 @@ import ./shard { usual_capacity }
 
 part proofs/marker
 
-// A wave mostly waits for memory, so it asks for an object's list this many objects early.
-const lookahead = 16
-
 // What one wave was chosen from, and what it did.
 pub data Wave { counts: Counts, direction: Direction, links_examined: Size, newly_marked: Size }
 
@@ -234,9 +231,7 @@ simd fn Marker.go_outward(edit self, graph: Graph) -> Wave {
   }
 
   for at in @frontier_start..frontier_end {
-    if @found.get(at + 2 * lookahead) is some(later) { graph.prefetch_block(later) }
-    if @found.get(at + lookahead) is some(soon) { graph.ends(soon, targets).prefetch_start(3) }
-
+    graph.prefetch_targets_after(@found, at)
     examined += @step(graph)
     if began_cheaper and cheaper_direction(@counts) is :inward { break }
   }

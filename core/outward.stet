@@ -4,9 +4,7 @@ import ./block { holders, targets }
 import ./graph { Graph }
 import ./id_set { quarter, quarters_join }
 import ./packing { Id }
-
-// These loops mostly wait for memory, so they ask for it this many objects early.
-const lookahead = 16
+import ./prefetch { block_lookahead }
 
 // How many targets some objects have, and how many holders.
 pub data Links { held: Int = 0, holding: Int = 0 }
@@ -35,7 +33,7 @@ inline fn add_up(graph: Graph, ids: [Id]) -> Links {
 
   var links = Links {}
   for at, id in ids {
-    if ids.get(at + 2 * lookahead) is some(soon) { graph.prefetch_block(soon) }
+    if ids.get(at + block_lookahead) is some(soon) { graph.prefetch_block(soon) }
     links.held += graph.size(id, targets)
     links.holding += graph.size(id, holders)
   }
@@ -51,7 +49,7 @@ pub fn within_budget(graph: Graph, frontier: [Id], budget: Int) -> (Size, Int) {
 
   var total = 0
   for at, id in frontier {
-    if frontier.get(at + 2 * lookahead) is some(soon) { graph.prefetch_block(soon) }
+    if frontier.get(at + block_lookahead) is some(soon) { graph.prefetch_block(soon) }
 
     held = graph.size(id, targets)
     if total + held > budget { return (at, total) }
@@ -77,9 +75,7 @@ simd fn gather(graph: Graph, frontier: [Id]) -> List<Id> {
   for at, id in frontier {
     invariant ids == graph.lists().targets_of(frontier[..at])
 
-    if frontier.get(at + 2 * lookahead) is some(later) { graph.prefetch_block(later) }
-    if frontier.get(at + lookahead) is some(soon) { graph.ends(soon, targets).prefetch_start(3) }
-
+    graph.prefetch_targets_after(frontier, at)
     stored = graph.ends(id, targets)
     for position in 0..stored.size {
       invariant ids == graph.lists().targets_of(frontier[..at]) + stored.others()[..position]

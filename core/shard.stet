@@ -3,6 +3,7 @@ import bitset { BitSet }
 import ./block { Block, Class, Side, capacity_of, class_for, holders, targets }
 import ./gaps { Gaps, Vacancies, closing_keeps_order }
 import ./packing { End, Id, Packing, Slot, only_own_bytes_matter }
+import ./prefetch { ends_per_line }
 
 part proofs/shard
 
@@ -34,8 +35,8 @@ pub type ListNumber = u32
 
 pub inline fn list_number(id: Id, side: Side) -> ListNumber { index_of(id) * 2 + u32(side) }
 
-// How far ahead a loop over many lists asks for memory.
-const lookahead = 32
+// How many ends early the loops that store a batch ask for memory.
+const batch_lookahead = 32
 
 pub const usual_capacity = 256
 
@@ -320,10 +321,9 @@ pub inline fn Ends.find_where(self, test: fn(Id) -> Bool, from: Size = 0) -> Siz
 // Asks for the cache line that has this position.
 pub inline fn Ends.prefetch(self, position: Slot) { @bytes.prefetch(@first + position * @step) }
 
-// Asks for a list's first few cache lines, of about 12 ends each. If it has more, the processor
-// notices by itself.
+// Asks for a list's first few cache lines. If it has more, the processor notices by itself.
 pub inline fn Ends.prefetch_start(self, lines: u8) {
-  for line in 0..Int(lines) { @prefetch(min(12 * line, @size - 1)) }
+  for line in 0..Int(lines) { @prefetch(min(ends_per_line * line, @size - 1)) }
 }
 
 pub inline fn Shard.prefetch_block(self, id: Id) { @blocks.prefetch(index_of(id)) }
@@ -450,7 +450,7 @@ inline fn lengthen_blocks(
             + count_in(lists, lists[done], done)
     }
 
-    if at + lookahead < lists.size { blocks.prefetch(lists[at + lookahead] / 2) }
+    if at + batch_lookahead < lists.size { blocks.prefetch(lists[at + batch_lookahead] / 2) }
 
     edit block = blocks[list / 2]
     too_small[overflowed] = list / 2
@@ -509,7 +509,10 @@ internal inline fn Shard.write_all(
       packing.end_in(bytes, slots[done]) == End { other: others[done], twin: twin_for(done) }
     }
 
-    if at + lookahead < slots.size { bytes.prefetch(slots[at + lookahead] * packing.width) }
+    if at + batch_lookahead < slots.size {
+      bytes.prefetch(slots[at + batch_lookahead] * packing.width)
+    }
+
     packing.store(edit bytes, slot, End { other: others[at], twin: twin_for(at) })
   }
 

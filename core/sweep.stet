@@ -6,14 +6,13 @@ import parallel
 import ./block { Side, holders, targets }
 import ./id_set { IdSet, quarter, quarters_join }
 import ./packing { End, Id }
+import ./prefetch { block_lookahead, list_lookahead, target_lines }
 import ./shard { Shard, ShardNumber, index_of, shard_count, shard_of }
 import ./shards {
   Shards, are_sound, are_twinned, end_in, has_twin, have_same_ids, size_in, twin_points_back,
 }
 
 part proofs/sweep
-
-const lookahead = 16
 
 // An end among a survivor's holders has moved, so `twin` has to point at `to`.
 data Move { twin: End, to: End }
@@ -104,12 +103,12 @@ simd fn find_cuts(shards: Shards, freed: [Id], survivors: IdSet) -> Found {
 
   var found = Found {}
   for at, id in freed {
-    if freed.get(at + 2 * lookahead) is some(later) {
+    if freed.get(at + block_lookahead) is some(later) {
       shards[shard_of(later)].prefetch_block(later)
     }
 
-    if freed.get(at + lookahead) is some(soon) {
-      shards[shard_of(soon)].ends(soon, targets).prefetch_start(3)
+    if freed.get(at + list_lookahead) is some(soon) {
+      shards[shard_of(soon)].ends(soon, targets).prefetch_start(target_lines)
     }
 
     held = shards[shard_of(id)].ends(id, targets)
@@ -180,8 +179,8 @@ simd fn cut(
     // Every end that's left can still be found from its old position, and its moves are noted.
     invariant is_cut(shard, before, survivors, done + cuts[..at], moves)
 
-    if cuts.get(at + 2 * lookahead) is some(later) { shard.prefetch_block(later.other) }
-    if cuts.get(at + lookahead) is some(soon) {
+    if cuts.get(at + block_lookahead) is some(later) { shard.prefetch_block(later.other) }
+    if cuts.get(at + list_lookahead) is some(soon) {
       holding = shard.ends(soon.other, holders)
       holding.prefetch(soon.twin)
       holding.prefetch(holding.size - 1)
@@ -280,8 +279,8 @@ fn tell_twins(edit shard: Shard, moves: [Move]) {
   for at, Move { twin, to } in moves {
     invariant has_been_told(shard, old shard, moves[..at])
 
-    if moves.get(at + 2 * lookahead) is some(later) { shard.prefetch_block(later.twin.other) }
-    if moves.get(at + lookahead) is some(soon) {
+    if moves.get(at + block_lookahead) is some(later) { shard.prefetch_block(later.twin.other) }
+    if moves.get(at + list_lookahead) is some(soon) {
       shard.ends(soon.twin.other, targets).prefetch(soon.twin.twin)
     }
 
