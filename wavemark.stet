@@ -14,6 +14,7 @@ import ./core/lists
 import ./core/marker
 import ./core/packing { Id }
 import ./core/slots { Slots, handles_are_counted }
+import ./core/wave { examined_by, follow_usual_rule }
 import ./handover { Handover }
 
 // Refers to an object, and finds nothing once that's freed. It takes eight bytes, and can be a
@@ -22,7 +23,7 @@ pub type Handle = slots.Handle
 
 pub type Direction = direction.Direction
 pub type Counts = direction.Counts
-pub type Wave = marker.Wave
+pub type Wave = wave.Wave
 
 // What a marking found. The order of `marked` doesn't depend on the waves' directions.
 pub data Marking { marked: List<Handle>, waves: List<Wave> }
@@ -198,10 +199,10 @@ pub fn LinkedHeap.collect(edit self, in_use: [Handle]) -> ignorable Collection f
   claim if (old self).has_all(in_use) { succeeds } else { fails :freed_object }
   claim if fails { identical(self, old self) }
   claim if succeeds { @is_collected(old self, in_use, result) }
-  claim if succeeds { marker.follow_usual_rule(result.waves) }
+  claim if succeeds { follow_usual_rule(result.waves) }
 
   // The waves examine no more links than ordinary marking, which follows each one that survives.
-  claim if succeeds { marker.examined_by(result.waves) <= @link_count() }
+  claim if succeeds { examined_by(result.waves) <= @link_count() }
 
   @collect_by(in_use, cheaper_direction)
 }
@@ -220,8 +221,8 @@ pub fn LinkedHeap.collect_by(
     every wave in result.waves { wave.direction == choose(wave.counts) }
   }
 
-  claim if succeeds and marker.follow_usual_rule(result.waves) {
-    marker.examined_by(result.waves) <= @link_count()
+  claim if succeeds and follow_usual_rule(result.waves) {
+    examined_by(result.waves) <= @link_count()
   }
 
   (marks, links_swept) = marker.mark_and_sweep(edit @links, @ids_of(in_use), choose)
@@ -252,7 +253,7 @@ pub fn LinkedHeap.follow_up(edit self, in_use: [Handle]) -> ignorable FollowUp f
   claim if (old self).has_all(in_use) { succeeds } else { fails :freed_object }
   claim if fails { identical(self, old self) }
   claim if succeeds { @is_collected(old self, in_use, result.as_collection()) }
-  claim if succeeds { marker.follow_usual_rule(result.waves) }
+  claim if succeeds { follow_usual_rule(result.waves) }
   claim if succeeds { result.examined() <= 2 * (old self).link_count() }
 
   // Opening and closing records is free.
@@ -352,7 +353,7 @@ spec fn suits<T: Owned>(forest: Forest, objects: Slots<T>, links: Graph) -> Bool
   forest.is_sound(links.lists()) and every id: Id { forest.has_object(id) == objects.is_used(id) }
 }
 
-spec fn FollowUp.examined(self) -> Int { marker.examined_by(@waves) + @links_traced + @links_swept }
+spec fn FollowUp.examined(self) -> Int { examined_by(@waves) + @links_traced + @links_swept }
 
 spec fn FollowUp.as_collection(self) -> Collection {
   Collection { freed: @freed, waves: @waves, links_swept: @links_swept }

@@ -8,9 +8,9 @@ import ./forest { Forest, marked_are_reached }
 import ./graph { Graph }
 import ./growth { grow }
 import ./lists
-import ./marker { Wave, examined_by, follow_usual_rule }
 import ./packing { Id }
 import ./repair { repair }
+import ./wave { Wave, examined_by, follow_usual_rule }
 
 pub data Outcome {
   forest: Forest,

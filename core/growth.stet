@@ -1,16 +1,16 @@
 // A follow-up's waves, which carry on from what a forest has marked and note each object's support.
 //
-// They follow the same rules as those of marker.stet. But that one starts with nothing marked, and
-// its inward waves pass over every id.
+// wave.stet has their rules. They don't use marker.stet's code, whose inward waves pass over every
+// id, since a follow-up's cost mustn't grow with the heap. They run on one thread.
 import ./block { holders, targets }
 import ./direction { Counts, Direction, cheaper_direction }
 import ./forest { Forest }
 import ./graph { Graph, holders_mirror_targets }
 import ./lists { Lists, are_distinct }
-import ./marker { Wave, examined_by, follow_usual_rule }
 import ./outward { links_of }
 import ./packing { Id }
 import ./prefetch { holder_lines, list_lookahead }
+import ./wave { Wave, examined_by, follow_usual_rule, has_tipped }
 
 part proofs/growth
 
@@ -95,14 +95,12 @@ fn Growth.spread_from(edit self, edit forest: Forest, graph: Graph, roots: [Id])
     invariant @is_on_track(forest, all)
     invariant @most_in_all(forest, all) <= (old self).most_in_all(old forest, all)
 
-    counts = @counts
-    direction = @next_direction(forest, graph)
-    (links_examined, newly_marked) = match direction {
+    wave = match @next_direction(forest, graph) {
       :outward => @go_outward(edit forest, graph)
       :inward => @go_inward(edit forest, graph)
     }
 
-    @waves.push(Wave { counts, direction, links_examined, newly_marked })
+    @waves.push(wave)
   }
 
   proof holders_mirror_targets(graph)
@@ -137,30 +135,34 @@ inline fn Growth.reach(edit self, edit forest: Forest, graph: Graph, id: Id, hol
   }
 }
 
-// Each kind of wave returns how many links it examined, and how many objects it marked.
-fn Growth.go_outward(edit self, edit forest: Forest, graph: Graph) -> (Size, Size) {
+fn Growth.go_outward(edit self, edit forest: Forest, graph: Graph) -> Wave {
   spec all = graph.lists()
   proved require graph.pending.is_empty() and @is_on_track(forest, all)
   proved require cheaper_direction(@counts) is :outward
   claim @is_on_track(forest, all) and forest.has_grown(old forest, [])
-  claim result.0 + @most_left(forest, all) <= (old self).most_left(old forest, all)
+  claim result.counts == old @counts and result.direction == :outward
+  claim result.links_examined + @most_left(forest, all) <= (old self).most_left(old forest, all)
 
+  counts = @counts
   frontier = replace(edit @frontier, [])
   @unlisted = proof_only(frontier)
   var examined = 0, done = 0
-  while done < frontier.size and cheaper_direction(@counts) is :outward {
+  while done < frontier.size {
+    invariant cheaper_direction(@counts) is :outward
+
     graph.prefetch_targets_after(frontier, done)
     examined += @follow(edit forest, graph, frontier[done])
     done += 1
+    if has_tipped(counts, @counts) { break }
   }
 
   newly_marked = @frontier.size
   @frontier.extend(frontier[done..])
   @unlisted = proof_only([])
-  (examined, newly_marked)
+  Wave { counts, direction: :outward, links_examined: examined, newly_marked }
 }
 
-// Marks an object's targets, and returns how many it has.
+// Follows the links of the frontier's first object, and returns how many it has.
 inline fn Growth.follow(edit self, edit forest: Forest, graph: Graph, holder: Id) -> Size {
   spec all = graph.lists()
   proved require graph.pending.is_empty() and @unlisted.first() == holder
@@ -185,13 +187,15 @@ inline fn Growth.follow(edit self, edit forest: Forest, graph: Graph, holder: Id
   held.size
 }
 
-fn Growth.go_inward(edit self, edit forest: Forest, graph: Graph) -> (Size, Size) {
+fn Growth.go_inward(edit self, edit forest: Forest, graph: Graph) -> Wave {
   spec all = graph.lists()
   proved require graph.pending.is_empty() and @is_on_track(forest, all)
   proved require cheaper_direction(@counts) is :inward
   claim @is_on_track(forest, all) and forest.has_grown(old forest, [])
-  claim result.0 + @most_left(forest, all) <= (old self).most_left(old forest, all)
+  claim result.counts == old @counts and result.direction == :inward
+  claim result.links_examined + @most_left(forest, all) <= (old self).most_left(old forest, all)
 
+  counts = @counts
   candidates = if @candidates is some(left) {
     still_waiting(left, forest, graph)
   } else {
@@ -222,7 +226,7 @@ fn Growth.go_inward(edit self, edit forest: Forest, graph: Graph) -> (Size, Size
   @candidates = candidates
   proof holders_mirror_targets(graph)
   proof lists.mirrored_both_ways(all)
-  (examined, @frontier.size)
+  Wave { counts, direction: :inward, links_examined: examined, newly_marked: @frontier.size }
 }
 
 fn still_waiting(ids: [Id], forest: Forest, graph: Graph) -> List<Id> {

@@ -1,9 +1,8 @@
-// Marks what can be reached from the roots, in waves that each go outward or inward.
+// A full collection's waves, which start from the roots with nothing else marked.
 //
-// Any mixture of waves marks the same objects, because both kinds keep two things true: whatever is
-// marked can be reached, and only the frontier can link a marked object to an unmarked one.
+// wave.stet has their rules. Large ones are shared among threads, by outward.stet and inward.stet.
 import ./block { holders, targets }
-import ./direction { Counts, Direction, cheaper_direction }
+import ./direction { Counts, Direction }
 import ./graph { Graph, holders_mirror_targets }
 import ./id_set { IdSet, members_of, quarter, quarters_join }
 import ./inward { Candidates, marking_suits }
@@ -11,11 +10,9 @@ import ./lists { Lists, are_distinct }
 import ./outward { links_of }
 import ./packing { Id }
 import ./shard { usual_capacity }
+import ./wave { Wave, can_tip, examined_by, follow_usual_rule, has_tipped }
 
 part proofs/marker
-
-// What one wave was chosen from, and what it did.
-pub data Wave { counts: Counts, direction: Direction, links_examined: Size, newly_marked: Size }
 
 pub data Marks { marked: IdSet, waves: List<Wave> }
 
@@ -63,19 +60,13 @@ pub spec fn Marks.are_cheap(self, lists: Lists) -> Bool {
     or examined_by(@waves) <= lists.link_count() - lists.links_outside(@marked, targets)
 }
 
-pub spec fn follow_usual_rule(waves: [Wave]) -> Bool {
-  every wave in waves { wave.direction == cheaper_direction(wave.counts) }
-}
-
-pub spec fn examined_by(waves: [Wave]) -> Int { waves.sum(wave => wave.links_examined) }
-
 pub fn mark(graph: Graph, roots: [Id], choose: fn(Counts) -> Direction) -> Marks {
   claim result.are_reached(graph.lists(), roots) and result.are_cheap(graph.lists())
   claim every wave in result.waves { wave.direction == choose(wave.counts) }
 
   var marker = Marker.new(graph, roots), waves = List<Wave>()
   while marker.frontier_start < marker.found.size or marker.unlisted_frontier > 0 {
-    // Whichever way a wave goes, it keeps what the top of this file says, and true counts.
+    // Whichever way a wave goes, it keeps what the top of wave.stet says, and true counts.
     invariant marker.is_on_track(graph.lists()) and marker.roots == roots
     invariant not follow_usual_rule(waves)
       or examined_by(waves) + marker.links_to_follow() <= graph.link_count
@@ -202,11 +193,6 @@ inline fn Marker.reach_all(edit self, count: Size, id_at: fn(Size) -> Id) {
   }
 }
 
-// Marks the frontier's targets.
-//
-// The wave ends early if it marks so much that inward becomes the cheaper direction, and leaves the
-// rest of its frontier to the next wave. Otherwise one that began just short of that point would go
-// on to examine half of a dense heap's links.
 simd fn Marker.go_outward(edit self, graph: Graph) -> Wave {
   proved require @is_on_track(graph.lists())
   claim @is_on_track(graph.lists())
@@ -220,10 +206,9 @@ simd fn Marker.go_outward(edit self, graph: Graph) -> Wave {
   }
 
   counts = @counts
-  began_cheaper = cheaper_direction(counts) is :outward
   frontier_end = @found.size
   var examined = 0
-  while @leap(graph, frontier_end, began_cheaper) is some(links) {
+  while @leap(graph, frontier_end, can_tip(counts)) is some(links) {
     invariant examined + @links_to_follow() == (old self).links_to_follow()
     decreases frontier_end - @frontier_start
 
@@ -232,8 +217,8 @@ simd fn Marker.go_outward(edit self, graph: Graph) -> Wave {
 
   for at in @frontier_start..frontier_end {
     graph.prefetch_targets_after(@found, at)
-    examined += @step(graph)
-    if began_cheaper and cheaper_direction(@counts) is :inward { break }
+    examined += @follow(graph)
+    if has_tipped(counts, @counts) { break }
   }
 
   Wave {
@@ -245,7 +230,7 @@ simd fn Marker.go_outward(edit self, graph: Graph) -> Wave {
 }
 
 // Follows the links of the frontier's first object, and returns how many it has.
-inline fn Marker.step(edit self, graph: Graph) -> Size {
+inline fn Marker.follow(edit self, graph: Graph) -> Size {
   proved require @is_on_track(graph.lists()) and @unlisted_frontier == 0
   claim @has_followed(old self, 1, result, graph.lists())
 

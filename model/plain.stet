@@ -8,7 +8,7 @@ import ../core/lists {
   Lists, closed_set_has_all, held_is_reached, mirrored_both_ways, roots_are_reached,
   targets_are_reached,
 }
-import ../core/marker { Wave }
+import ../core/wave { Wave }
 
 // `other` is the object at the link's far end, and `twin` is the far end's position in its list.
 pub data PlainEnd { other: u32, twin: u32 }
