@@ -31,7 +31,10 @@ pub fn add_chain(edit heap: LinkedHeap<Int>, size: Size, linking: Linking) -> Li
 }
 
 // Returns the top. Each object holds its children, and they hold it.
-pub fn add_tree(edit heap: LinkedHeap<Int>, width: Int, depth: Int) -> Handle {
+// allow(deep-input): the tests ask for only a few levels.
+pub fn add_tree(edit heap: LinkedHeap<Int>, width: Int, depth: Size) -> Handle {
+  decreases depth
+
   top = heap.add(0)
   if depth > 0 {
     for _ in 0..width {
