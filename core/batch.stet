@@ -7,7 +7,7 @@ import masks
 import parallel
 import ./block { Side, holders, targets }
 import ./id_set { bits_from }
-import ./packing { Id, Slot }
+import ./packing { Id, Cell }
 import ./shard {
   ListNumber, Shard, ShardNumber, count_in, index_of, list_number, shard_count, shard_of,
 }
@@ -74,7 +74,7 @@ type Share {
   lists: List<ListNumber>,
   others: List<Id>,
   positions: List<u32>,
-  slots: List<Slot>,
+  cells: List<Cell>,
   // Where each end's twin will leave its position, in the mail.
   inboxes: List<u32>,
   largest_position: u32 = 0,
@@ -84,7 +84,7 @@ type Share {
   where size <= lists.size,
     others.size == lists.size,
     positions.size == lists.size,
-    slots.size == lists.size,
+    cells.size == lists.size,
     inboxes.size == lists.size
 
 fn Share.new(room: Size) -> Share {
@@ -93,7 +93,7 @@ fn Share.new(room: Size) -> Share {
     lists: zeros,
     others: zeros,
     positions: zeros,
-    slots: List.filled(room, 0),
+    cells: List.filled(room, 0),
     inboxes: zeros,
   }
 }
@@ -330,7 +330,7 @@ inline fn Share.place(
     @lists[..size],
     @others[..size],
     edit @positions[..size],
-    edit @slots[..size],
+    edit @cells[..size],
   )
   post(@others[..size], @positions[..size], number, edit outboxes, box_size, edit @inboxes[..size])
   proof {
@@ -446,12 +446,12 @@ internal fn Batch.write_ends(self, edit shards: Shards, before: ProofOnly<Shards
 }
 
 simd fn Share.write(self, mail: [u32], edit shard: Shard, before: ProofOnly<Shard>) {
-  proved require shard.is_ready(before, @lists[..@size], @others[..@size], @slots[..@size])
+  proved require shard.is_ready(before, @lists[..@size], @others[..@size], @cells[..@size])
   claim @is_written(mail, shard, before)
 
   (others, inboxes) = (@others[..@size], @inboxes[..@size])
   shard.write_all(
-    @slots[..@size],
+    @cells[..@size],
     others,
     at => mail[inboxes[at]],
     before,

@@ -1,6 +1,6 @@
-// The run of slots that holds both of an object's lists, one end to a slot.
+// The run of cells that holds both of an object's lists, one end to a cell.
 //
-// Its targets fill it from the first slot up, and its holders from the last slot down. So the two
+// Its targets fill it from the first cell up, and its holders from the last cell down. So the two
 // share their spare room, and a link that's made both ways usually touches one cache line of it.
 
 // Which of an object's two lists.
@@ -22,18 +22,18 @@ pub inline fn capacity_of(class: Class) -> Size {
   capacities[class]
 }
 
-// The smallest class with this many slots.
-pub fn class_for(slots: Size) -> Class {
-  claim capacity_of(result) >= slots
+// The smallest class with this many cells.
+pub fn class_for(cells: Size) -> Class {
+  claim capacity_of(result) >= cells
 
-  if slots <= 32 { return u8(slots.ceil_div(2)) }
+  if cells <= 32 { return u8(cells.ceil_div(2)) }
 
-  doublings = u64(slots - 1).bit_width() - 4
-  u8(8 * doublings + ((slots - 1) >> doublings) - 7)
+  doublings = u64(cells - 1).bit_width() - 4
+  u8(8 * doublings + ((cells - 1) >> doublings) - 7)
 }
 
 // Each word's top 33 bits are the size of one side's list. The rest of the two words are the first
-// slot, in 54 bits, and the class.
+// cell, in 54 bits, and the class.
 pub type Block { words: [u64; 2] = [0, 0] }
 
 const size_shift = 31
@@ -53,7 +53,7 @@ pub inline fn Block.capacity(self) -> Size { capacity_of(@class()) }
 
 pub inline fn Block.filled(self) -> Size { @size(targets) + @size(holders) }
 
-pub spec fn Block.slot_at(self, side: Side, position: Int) -> Int {
+pub spec fn Block.cell_at(self, side: Side, position: Int) -> Int {
   if side == targets { @start() + position } else { @start() + @capacity() - 1 - position }
 }
 
@@ -61,8 +61,8 @@ pub spec fn Block.is_placed_as(self, other: Block) -> Bool {
   @start() == other.start() and @class() == other.class()
 }
 
-pub inline fn Block.slot(self, side: Side, position: Size) -> Int {
-  claim result == @slot_at(side, position)
+pub inline fn Block.cell(self, side: Side, position: Size) -> Int {
+  claim result == @cell_at(side, position)
 
   @start() + position + side * (@capacity() - 1 - 2 * position)
 }

@@ -1,30 +1,30 @@
-// The vacant parts of a shard's slots, as needed to slide the rest together.
+// The vacant parts of a shard's cells, as needed to slide the rest together.
 import masks
 import ./id_set { bits_from }
 
-// Every block has an even number of slots, so each bit stands for two.
+// Every block has an even number of cells, so each bit stands for two.
 pub type Vacancies { words: List<u64> }
 
-pub spec fn Vacancies.holds(self, slot: Int) -> Bool {
-  0 <= slot and slot / 128 < @words.size and has_bit(@words[slot / 128], slot / 2 % 64)
+pub spec fn Vacancies.holds(self, cell: Int) -> Bool {
+  0 <= cell and cell / 128 < @words.size and has_bit(@words[cell / 128], cell / 2 % 64)
 }
 
-// Where a slot ends up, which is the number of slots before it that aren't vacant.
-pub spec fn Vacancies.closed(self, slot: Int) -> Int {
-  claim 0 <= result <= max(slot, 0)
+// Where a cell ends up, which is the number of cells before it that aren't vacant.
+pub spec fn Vacancies.closed(self, cell: Int) -> Int {
+  claim 0 <= result <= max(cell, 0)
 
-  if slot <= 0 { 0 } else { @closed(slot - 1) + Int(not @holds(slot - 1)) }
+  if cell <= 0 { 0 } else { @closed(cell - 1) + Int(not @holds(cell - 1)) }
 }
 
-pub fn Vacancies.new(slot_count: Size) -> Vacancies {
-  claim every slot: Int { not result.holds(slot) }
+pub fn Vacancies.new(cell_count: Size) -> Vacancies {
+  claim every cell: Int { not result.holds(cell) }
 
-  Vacancies { words: List.filled(slot_count / 128 + 1, 0) }
+  Vacancies { words: List.filled(cell_count / 128 + 1, 0) }
 }
 
 pub fn Vacancies.add(edit self, start: Size, end: Size) {
-  claim every slot: Size {
-    @holds(slot) == ((old self).holds(slot) or start / 2 <= slot / 2 < end / 2)
+  claim every cell: Size {
+    @holds(cell) == ((old self).holds(cell) or start / 2 <= cell / 2 < end / 2)
   }
 
   for number in start / 128..end.ceil_div(128) {
@@ -32,11 +32,11 @@ pub fn Vacancies.add(edit self, start: Size, end: Size) {
   }
 }
 
-// The first slot from this one on that is vacant, or that isn't, or else the limit.
+// The first cell from this one on that is vacant, or that isn't, or else the limit.
 pub inline fn Vacancies.next(self, from: Size, is_vacant: Bool, limit: Size) -> Size {
   claim result <= limit and (result == limit or (result % 2 == 0 and @holds(result) == is_vacant))
   claim if from % 2 == 0 and from <= limit { from <= result }
-  claim every slot in from..result { @holds(slot) != is_vacant }
+  claim every cell in from..result { @holds(cell) != is_vacant }
 
   flip = if is_vacant { 0 } else { u64.max_value() }
   for number in from / 128..limit.ceil_div(128) {
@@ -77,7 +77,7 @@ pub fn Gaps.new(take vacancies: Vacancies) -> Gaps {
   Gaps { vacancies, before }
 }
 
-// Where a block's first slot ends up.
+// Where a block's first cell ends up.
 pub inline fn Gaps.closed(self, start: Size) -> Size {
   claim if start % 2 == 0 { result == @vacancies.closed(start) and result % 2 == 0 }
 
@@ -105,15 +105,15 @@ proof fn one_more_bit(word: u64, bit: Int) {
     == (word & ~bits_from(bit)).count_ones() + Int(has_bit(word, bit))
 }
 
-// Slots stay in order, and a run that has no vacant slot stays together.
+// Cells stay in order, and a run that has no vacant cell stays together.
 pub proof fn closing_keeps_order(vacancies: Vacancies, start: Int, end: Int) {
   require 0 <= start <= end
   decreases end - start
 
   spec distance = vacancies.closed(end) - vacancies.closed(start)
   claim 0 <= distance <= end - start
-  claim if every slot in start..end { not vacancies.holds(slot) } { distance == end - start }
-  claim if every slot in start..end { vacancies.holds(slot) } { distance == 0 }
+  claim if every cell in start..end { not vacancies.holds(cell) } { distance == end - start }
+  claim if every cell in start..end { vacancies.holds(cell) } { distance == 0 }
 
   if start < end { closing_keeps_order(vacancies, start, end - 1) }
 }

@@ -1,24 +1,24 @@
-test "the runs are just the slots that aren't vacant, and they close up in order" (runs: List<u8>) {
-  var vacant = Vacancies(2 * runs.sum(pairs => Int(pairs))), kept = List<Int>(), slot_count = 0
+test "the runs are just the cells that aren't vacant, and they close up in order" (runs: List<u8>) {
+  var vacant = Vacancies(2 * runs.sum(pairs => Int(pairs))), kept = List<Int>(), cell_count = 0
   vacant_turn = each(0, 1)
   for turn, pairs in runs {
-    end = slot_count + 2 * Int(pairs)
+    end = cell_count + 2 * Int(pairs)
     if turn % 2 == vacant_turn {
-      vacant.add(slot_count, end)
+      vacant.add(cell_count, end)
     } else {
-      for slot in slot_count..end { kept.push(slot) }
+      for cell in cell_count..end { kept.push(cell) }
     }
 
-    slot_count = end
+    cell_count = end
   }
 
   gaps = Gaps(vacant)
   var visited = List<Int>(), end = 0
-  while end < slot_count {
-    start = vacant.next(end, false, slot_count)
-    end = vacant.next(start, true, slot_count)
+  while end < cell_count {
+    start = vacant.next(end, false, cell_count)
+    end = vacant.next(start, true, cell_count)
     expect gaps.closed(start) == visited.size
-    for slot in start..end { visited.push(slot) }
+    for cell in start..end { visited.push(cell) }
   }
 
   expect visited == kept

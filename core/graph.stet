@@ -276,11 +276,11 @@ fn Graph.store_pending(edit self) {
   }
 }
 
-// Whether more than one slot in twelve is vacant. Compacting also visits every id, and a small
-// graph isn't worth the trouble, so those count as slots too.
+// Whether more than one cell in twelve is vacant. Compacting also visits every id, and a small
+// graph isn't worth the trouble, so those count as cells too.
 fn Graph.is_worth_compacting(self) -> Bool {
-  slots = @store.shards.sum(shard => shard.slot_count) + @id_count + @batch_size
-  @store.shards.sum(shard => shard.vacant_slots) * 12 > slots
+  cells = @store.shards.sum(shard => shard.cell_count) + @id_count + @batch_size
+  @store.shards.sum(shard => shard.vacant_cells) * 12 > cells
 }
 
 // Whether there's room for over twice the ends that there are, with the same allowances. What's

@@ -61,14 +61,14 @@ test "a sweep leaves just the survivors' links, and examines just the others" (s
   expect has_exactly(linked, kept)
 }
 
-test "lists that all grow together don't leave most of the slots vacant" {
+test "lists that all grow together don't leave most of the cells vacant" {
   var linked = Graph(16)
   linked.include(299)
   for step in 0..30_000 { expect linked.link(u32(step % 300), u32(step * 7 % 300)) }
-  expect linked.store.shards.sum(shard => shard.slot_count) < 2 * 2 * 30_000
+  expect linked.store.shards.sum(shard => shard.cell_count) < 2 * 2 * 30_000
 
   expect linked.sweep(set_of(300, [])) == 30_000
-  expect linked.store.shards.sum(shard => shard.slot_count) == 0
+  expect linked.store.shards.sum(shard => shard.cell_count) == 0
 }
 
 test "an object gives back the room that its freed holders took" {
@@ -81,7 +81,7 @@ test "an object gives back the room that its freed holders took" {
     expect linked.sweep(sources) == draft_count
   }
 
-  expect linked.store.shards.sum(shard => shard.slot_count) < 2 * draft_count
+  expect linked.store.shards.sum(shard => shard.cell_count) < 2 * draft_count
 }
 
 // Makes many links, which may all have one holder or one target, and may then unlink most of them.
@@ -119,7 +119,7 @@ test "after a sweep, memory depends on the links that are left and not on their 
     for _ in 0..rng.below(5) { add_burst(edit linked, edit rng) }
     free_some(edit linked, edit rng)
 
-    // No more than half of the room is unused, apart from a slot for each id and a batch's worth.
+    // No more than half of the room is unused, apart from a cell for each id and a batch's worth.
     ends = 2 * linked.link_count
     expect linked.store.shards.sum(shard => shard.room())
       <= 2 * ends + linked.id_count + linked.batch_size

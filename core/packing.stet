@@ -7,8 +7,9 @@ pub type Id = u32
 // that object's list.
 pub data End { other: Id, twin: u32 }
 
-// Where an end is, counting in ends. The range only keeps its offset in bytes from overflowing.
-pub type Slot = Int where -(1 << 58) <= it <= 1 << 58
+// A cell is the room for one end, and this is its position among the others. The range only keeps
+// its offset in bytes from overflowing.
+pub type Cell = Int where -(1 << 58) <= it <= 1 << 58
 
 type Width = Int where 4 <= it <= 8
 type Bits = Int where 0 <= it <= 32
@@ -18,11 +19,11 @@ pub type Packing { pub readonly width: Width, id_bits: Bits, id_mask: u32, twin_
   claim 8 * @width - 32 <= @id_bits
   claim @id_mask == (1 << @id_bits) - 1 and @twin_mask == (1 << (8 * @width - @id_bits)) - 1
 
-// The end that's stored in a slot of these bytes.
-pub spec fn Packing.end_in(self, bytes: [u8], slot: Int) -> End {
+// The end that's stored in a cell of these bytes.
+pub spec fn Packing.end_in(self, bytes: [u8], cell: Int) -> End {
   opaque
-  if 0 <= slot and slot * @width + 8 <= bytes.size {
-    @load(bytes, slot * @width)
+  if 0 <= cell and cell * @width + 8 <= bytes.size {
+    @load(bytes, cell * @width)
   } else {
     End { other: 0, twin: 0 }
   }
@@ -57,10 +58,10 @@ pub inline fn Packing.load_other(self, bytes: [u8], at: Int) -> Id {
 
 pub inline fn Packing.load(self, bytes: [u8], at: Int) -> End { @unpacked(bytes.load_le64(at)) }
 
-pub inline fn Packing.end(self, bytes: [u8], slot: Slot) -> End {
-  claim result == @end_in(bytes, slot)
+pub inline fn Packing.end(self, bytes: [u8], cell: Cell) -> End {
+  claim result == @end_in(bytes, cell)
 
-  @load(bytes, slot * @width)
+  @load(bytes, cell * @width)
 }
 
 inline fn Packing.unpacked(self, word: u64) -> End {
@@ -84,20 +85,20 @@ proof fn halves_come_back(low: u32, high: u32, bits: Bits) {
 }
 
 // Two stores that overlap cover any width, without reading or touching the next end.
-pub inline fn Packing.store(self, edit bytes: [u8], slot: Slot, end: End) {
+pub inline fn Packing.store(self, edit bytes: [u8], cell: Cell, end: End) {
   require @fits(end)
   claim bytes.size == old bytes.size
-  claim every byte in 0..slot * @width { bytes[byte] == (old bytes)[byte] }
-  claim if slot * @width + 8 <= bytes.size { @end_in(bytes, slot) == end }
+  claim every byte in 0..cell * @width { bytes[byte] == (old bytes)[byte] }
+  claim if cell * @width + 8 <= bytes.size { @end_in(bytes, cell) == end }
   claim every other: Int {
-    other == slot or @end_in(bytes, other) == @end_in(old bytes, other)
+    other == cell or @end_in(bytes, other) == @end_in(old bytes, other)
   } by {
     if 0 <= other and other * @width + 8 <= bytes.size {
       only_own_bytes_matter(self, bytes, other, old bytes, other)
     }
   }
 
-  (at, word) = (slot * @width, @packed(end))
+  (at, word) = (cell * @width, @packed(end))
   bytes.store_le32(at, u32.wrap(word))
   bytes.store_le32(at + @width - 4, u32.wrap(word >> (8 * (@width - 4))))
   proof if at + 8 <= bytes.size {
@@ -112,21 +113,21 @@ pub inline fn Packing.widen(self, wider: Packing, edit bytes: [u8], count: Size)
   require count > 0
   claim bytes.size == old bytes.size
   claim if fits {
-    every slot in 0..count { wider.end_in(bytes, slot) == @end_in(old bytes, slot) }
+    every cell in 0..count { wider.end_in(bytes, cell) == @end_in(old bytes, cell) }
   }
 
   // Each end is read a step early, since a load that overlaps the last store would have to wait.
   var end = @end(bytes, count - 1)
-  for slot in reverse 1..count {
+  for cell in reverse 1..count {
     invariant if fits {
-      end == @end_in(old bytes, slot - 1)
-        and (every byte in 0..slot * wider.width { bytes[byte] == (old bytes)[byte] })
-        and every later in slot..count { wider.end_in(bytes, later) == @end_in(old bytes, later) }
+      end == @end_in(old bytes, cell - 1)
+        and (every byte in 0..cell * wider.width { bytes[byte] == (old bytes)[byte] })
+        and every later in cell..count { wider.end_in(bytes, later) == @end_in(old bytes, later) }
     }
 
-    before = @end(bytes, slot - 1)
+    before = @end(bytes, cell - 1)
 
-    wider.store(edit bytes, slot, replace(edit end, before))
+    wider.store(edit bytes, cell, replace(edit end, before))
   }
 
   wider.store(edit bytes, 0, end)

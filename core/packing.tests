@@ -8,7 +8,7 @@ test "an end reads back as it was stored, and leaves its neighbors alone" (end: 
   packing.store(edit bytes, 0, last)
   packing.store(edit bytes, 2, last)
   packing.store(edit bytes, 1, small)
-  expect [0, 1, 2].map(slot => packing.load(bytes, slot * packing.width)) == [last, small, last]
+  expect [0, 1, 2].map(cell => packing.load(bytes, cell * packing.width)) == [last, small, last]
   expect packing.load_other(bytes, packing.width) == small.other
 }
 

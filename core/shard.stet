@@ -2,7 +2,7 @@
 import bitset { BitSet }
 import ./block { Block, Class, Side, capacity_of, class_for, holders, targets }
 import ./gaps { Gaps, Vacancies, closing_keeps_order }
-import ./packing { End, Id, Packing, Slot, only_own_bytes_matter }
+import ./packing { End, Id, Packing, Cell, only_own_bytes_matter }
 import ./prefetch { ends_per_line }
 
 part proofs/shard
@@ -47,15 +47,15 @@ pub type Shard {
   // A copy of each object's first holder, or its own id if it has none. That's usually all that an
   // inward wave needs, and it can read these in order.
   first_holders: List<Id> = [],
-  // The indexes whose blocks have had more than `usual_capacity` slots, since any trim.
+  // The indexes whose blocks have had more than `usual_capacity` cells, since any trim.
   pub readonly large: BitSet = BitSet(),
-  // Every slot belongs to an object's block or to a vacant one.
+  // Every cell belongs to an object's block or to a vacant one.
   bytes: List<u8> = [],
-  pub readonly slot_count: Size = 0,
-  pub readonly vacant_slots: Size = 0,
-  // How many slots there were before compacting, whose memory is still there to be used.
-  former_slot_count: Size = 0,
-  // The first slots of the vacant blocks, by class.
+  pub readonly cell_count: Size = 0,
+  pub readonly vacant_cells: Size = 0,
+  // How many cells there were before compacting, whose memory is still there to be used.
+  former_cell_count: Size = 0,
+  // The first cells of the vacant blocks, by class.
   vacant: List<List<Size>> = [],
   // Keeps two threads' shards out of the same cache line.
   padding: [u64; 16] = [0; 16],
@@ -72,13 +72,13 @@ pub spec fn Shard.capacity_at(self, index: Int) -> Int {
   if 0 <= index < @blocks.size { @blocks[index].capacity() } else { 0 }
 }
 
-pub spec fn Shard.slot_at(self, index: Int, side: Side, position: Int) -> Int {
-  if 0 <= index < @blocks.size { @blocks[index].slot_at(side, position) } else { -1 }
+pub spec fn Shard.cell_at(self, index: Int, side: Side, position: Int) -> Int {
+  if 0 <= index < @blocks.size { @blocks[index].cell_at(side, position) } else { -1 }
 }
 
 // The end at a position of a list, or whatever its block has there if the list is shorter.
 pub spec fn Shard.end_at(self, index: Int, side: Side, position: Int) -> End {
-  @end_in(@slot_at(index, side, position))
+  @end_in(@cell_at(index, side, position))
 }
 
 pub spec fn Shard.first_holder_at(self, index: Int) -> Id {
@@ -87,7 +87,7 @@ pub spec fn Shard.first_holder_at(self, index: Int) -> Id {
 
 pub spec fn Shard.owns(self, id: Id) -> Bool { shard_of(id) == @number }
 
-// Each list has slots of its own, and the copies of the first holders are right.
+// Each list has cells of its own, and the copies of the first holders are right.
 pub spec fn Shard.is_sound(self) -> Bool {
   @is_laid_out() and @has_room_for_lists() and @knows_first_holders()
 }
@@ -171,7 +171,7 @@ pub inline fn Shard.first_holders_from(self, first: Id) -> [Id] {
 pub inline fn Shard.end(self, id: Id, side: Side, position: Size) -> End {
   claim result == @end_at(index_of(id), side, position)
 
-  @packing.end(@bytes, @block(id).slot(side, position))
+  @packing.end(@bytes, @block(id).cell(side, position))
 }
 
 // Writes at any position of an object's block, even one that's past the end of its list.
@@ -182,10 +182,10 @@ internal inline fn Shard.set_end(edit self, id: Id, side: Side, position: Size, 
   claim every index: Int {
     every list_side: Side {
       every other in 0..@capacity_at(index) {
-        is_same_slot = other
+        is_same_cell = other
           == if list_side == side { position } else { @capacity_at(at) - 1 - position }
         @end_at(index, list_side, other)
-          == if index == at and is_same_slot {
+          == if index == at and is_same_cell {
             end
           } else {
             (old self).end_at(index, list_side, other)
@@ -194,7 +194,7 @@ internal inline fn Shard.set_end(edit self, id: Id, side: Side, position: Size, 
     }
   }
 
-  @write(@block(id).slot(side, position), end)
+  @write(@block(id).cell(side, position), end)
 }
 
 // Replaces an end with one that has the same other object.
@@ -217,14 +217,14 @@ internal inline fn Shard.set_twin(edit self, id: Id, side: Side, position: u32, 
   @set_end(id, side, position, end)
 }
 
-inline fn Shard.write(edit self, slot: Slot, end: End) {
-  proved require @has_bytes() and 0 <= slot < @slot_count
+inline fn Shard.write(edit self, cell: Cell, end: End) {
+  proved require @has_bytes() and 0 <= cell < @cell_count
   claim @bytes.size == old @bytes.size
-  claim every other in 0..@slot_count {
-    @end_in(other) == if other == slot { end } else { (old self).end_in(other) }
+  claim every other in 0..@cell_count {
+    @end_in(other) == if other == cell { end } else { (old self).end_in(other) }
   }
 
-  @packing.store(edit @bytes, slot, end)
+  @packing.store(edit @bytes, cell, end)
 }
 
 type Offset = Int where -(1 << 60) <= it <= 1 << 60
@@ -237,16 +237,16 @@ pub type Ends {
   packing: Packing,
   first: Offset,
   step: Step,
-  first_slot: ProofOnly<Int>,
+  first_cell: ProofOnly<Int>,
   side: ProofOnly<Side>,
 }
-  claim @first == @first_slot * @packing.width and @step == (1 - 2 * @side) * @packing.width
+  claim @first == @first_cell * @packing.width and @step == (1 - 2 * @side) * @packing.width
 
-spec fn Ends.slot_at(self, position: Int) -> Int {
-  if @side == targets { @first_slot + position } else { @first_slot - position }
+spec fn Ends.cell_at(self, position: Int) -> Int {
+  if @side == targets { @first_cell + position } else { @first_cell - position }
 }
 
-pub spec fn Ends.end_at(self, position: Int) -> End { @packing.end_in(@bytes, @slot_at(position)) }
+pub spec fn Ends.end_at(self, position: Int) -> End { @packing.end_in(@bytes, @cell_at(position)) }
 
 pub spec fn Ends.others(self) -> [Id] {
   opaque
@@ -260,7 +260,7 @@ pub spec fn Ends.others(self) -> [Id] {
 // Whether each of its ends has the eight bytes that it's read as.
 pub spec fn Ends.is_whole(self) -> Bool {
   every position in 0..@size {
-    0 <= @slot_at(position) and @slot_at(position) * @packing.width + 8 <= @bytes.size
+    0 <= @cell_at(position) and @cell_at(position) * @packing.width + 8 <= @bytes.size
   }
 }
 
@@ -273,16 +273,16 @@ pub inline fn Shard.ends(self, id: Id, side: Side) -> Ends {
   claim if @is_sound() { result.is_whole() }
 
   block = @block(id)
-  first = block.slot(side, 0) * @packing.width
+  first = block.cell(side, 0) * @packing.width
   step = (1 - 2 * side) * @packing.width
-  first_slot: ProofOnly<Int> = proof_only(block.slot_at(side, 0))
+  first_cell: ProofOnly<Int> = proof_only(block.cell_at(side, 0))
   Ends {
     size: block.size(side),
     bytes: @bytes,
     packing: @packing,
     first,
     step,
-    first_slot,
+    first_cell,
     side: proof_only(side),
   }
 }
@@ -319,7 +319,7 @@ pub inline fn Ends.find_where(self, test: fn(Id) -> Bool, from: Size = 0) -> Siz
 }
 
 // Asks for the cache line that has this position.
-pub inline fn Ends.prefetch(self, position: Slot) { @bytes.prefetch(@first + position * @step) }
+pub inline fn Ends.prefetch(self, position: Cell) { @bytes.prefetch(@first + position * @step) }
 
 // Asks for a list's first few cache lines. If it has more, the processor notices by itself.
 pub inline fn Ends.prefetch_start(self, lines: u8) {
@@ -365,13 +365,13 @@ pub spec fn Shard.is_lengthened(self, before: Shard, lists: [ListNumber]) -> Boo
     }
 }
 
-// Whether all that's left is to write ends for these others in these slots.
+// Whether all that's left is to write ends for these others in these cells.
 pub spec fn Shard.is_ready(
   self,
   before: Shard,
   lists: [ListNumber],
   others: [Id],
-  slots: [Int],
+  cells: [Int],
 ) -> Bool {
   opaque
   before.is_sound()
@@ -379,27 +379,27 @@ pub spec fn Shard.is_ready(
     and @has_room_for_lists()
     and @is_lengthened(before, lists)
     and others.size == lists.size
-    and slots.size == lists.size
-    and @has_noted(before, lists, others, slots, lists.size)
+    and cells.size == lists.size
+    and @has_noted(before, lists, others, cells, lists.size)
 }
 
-// Lengthens each of these lists, and gives it room. Sets each new end's position and slot, and
+// Lengthens each of these lists, and gives it room. Sets each new end's position and cell, and
 // returns the largest position.
 internal simd fn Shard.lengthen_all(
   edit self,
   lists: [ListNumber],
   others: [Id],
   edit positions: [u32],
-  edit slots: [Slot],
+  edit cells: [Cell],
 ) -> u32 {
   spec before = old self
-  require lists.size == others.size, lists.size == positions.size, lists.size == slots.size
+  require lists.size == others.size, lists.size == positions.size, lists.size == cells.size
   proved require @is_sound()
-  claim @is_ready(before, lists, others, slots)
+  claim @is_ready(before, lists, others, cells)
   claim every at, position in positions { position == before.position_for(lists, at) }
 
-  // Until their slots are known, `slots` lists the blocks that have just overflowed.
-  (largest, overflowed) = lengthen_blocks(edit @blocks, lists, edit positions, edit slots)
+  // Until their cells are known, `cells` lists the blocks that have just overflowed.
+  (largest, overflowed) = lengthen_blocks(edit @blocks, lists, edit positions, edit cells)
   prove every index: Int {
     every side: Side {
       0 <= index < @id_count() or count_in(lists, 2 * index + side, lists.size) == 0
@@ -409,18 +409,18 @@ internal simd fn Shard.lengthen_all(
   }
 
   prove @is_laid_out() and @is_lengthened(before, lists)
-  @enlarge_all(slots[..overflowed], proof_only(before))
+  @enlarge_all(cells[..overflowed], proof_only(before))
   prove @is_lengthened(before, lists)
 
   for at, list in lists {
-    invariant @first_holders.size == @blocks.size and @has_noted(before, lists, others, slots, at)
+    invariant @first_holders.size == @blocks.size and @has_noted(before, lists, others, cells, at)
 
-    slots[at] = @blocks[list / 2].slot(list % 2, positions[at])
+    cells[at] = @blocks[list / 2].cell(list % 2, positions[at])
     if is_first_holder(list % 2, positions[at]) { @first_holders[list / 2] = others[at] }
   }
 
   prove @is_laid_out() and @has_room_for_lists() and @is_lengthened(before, lists)
-  proof unfold @is_ready(before, lists, others, slots)
+  proof unfold @is_ready(before, lists, others, cells)
   largest
 }
 
@@ -429,7 +429,7 @@ inline fn lengthen_blocks(
   edit blocks: [Block],
   lists: [ListNumber],
   edit positions: [u32],
-  edit too_small: [Slot],
+  edit too_small: [Cell],
 ) -> (u32, Size) {
   require lists.size == positions.size, lists.size == too_small.size
   claim result.1 <= lists.size
@@ -472,12 +472,12 @@ inline fn Shard.enlarge_all(edit self, indexes: [Int], before: ProofOnly<Shard>)
   for at, index in indexes {
     invariant @is_laid_out() and @has_ends_of(before) and @is_roomy_but_for(indexes, at, before)
 
-    if at + 4 < indexes.size { @prefetch_slots(@blocks[indexes[at + 4]]) }
+    if at + 4 < indexes.size { @prefetch_cells(@blocks[indexes[at + 4]]) }
     @enlarge(index)
   }
 }
 
-inline fn Shard.prefetch_slots(self, block: Block) {
+inline fn Shard.prefetch_cells(self, block: Block) {
   for at in 0..min(block.capacity() * @packing.width, 1024) by 64 {
     @bytes.prefetch(block.start() * @packing.width + at)
   }
@@ -486,14 +486,14 @@ inline fn Shard.prefetch_slots(self, block: Block) {
 // Writes the ends that `lengthen_all` made room for, given the shard as it was before that.
 internal inline fn Shard.write_all(
   edit self,
-  slots: [Slot],
+  cells: [Cell],
   others: [Id],
   twin_for: fn(Size) -> u32,
   before: ProofOnly<Shard>,
   lists: ProofOnly<[ListNumber]>,
 ) {
-  require slots.size == others.size
-  proved require @is_ready(before, lists, others, slots)
+  require cells.size == others.size
+  proved require @is_ready(before, lists, others, cells)
   claim @is_sound() and @is_lengthened(before, lists)
   claim every at, list in lists {
     at < others.size
@@ -501,22 +501,22 @@ internal inline fn Shard.write_all(
         == End { other: others[at], twin: twin_for(at) }
   }
 
-  proof new_slots_are_free(self, before, lists, others, slots)
+  proof new_cells_are_free(self, before, lists, others, cells)
   packing = @packing
   edit bytes = @bytes[..]
-  for at, slot in slots {
+  for at, cell in cells {
     invariant every done in 0..at {
-      packing.end_in(bytes, slots[done]) == End { other: others[done], twin: twin_for(done) }
+      packing.end_in(bytes, cells[done]) == End { other: others[done], twin: twin_for(done) }
     }
 
-    if at + batch_lookahead < slots.size {
-      bytes.prefetch(slots[at + batch_lookahead] * packing.width)
+    if at + batch_lookahead < cells.size {
+      bytes.prefetch(cells[at + batch_lookahead] * packing.width)
     }
 
-    packing.store(edit bytes, slot, End { other: others[at], twin: twin_for(at) })
+    packing.store(edit bytes, cell, End { other: others[at], twin: twin_for(at) })
   }
 
-  proof writing_makes_sound(old self, self, before, lists, others, slots)
+  proof writing_makes_sound(old self, self, before, lists, others, cells)
 }
 
 // Adds an end to a list.
@@ -566,7 +566,7 @@ internal inline fn Shard.swap_remove(edit self, id: Id, side: Side, position: u3
     }
   }
 
-  // The slots that the list has given up are left alone too.
+  // The cells that the list has given up are left alone too.
   claim every index: Int {
     every list_side: Side {
       every other in 0..@capacity_at(index) - before.size_at(index, 1 - list_side) {
@@ -631,57 +631,57 @@ fn Shard.enlarge(edit self, index: Int) {
   @move_block(index, max(max(small.filled() + small.filled() / 8, 4), small.capacity() * 4 / 3))
 }
 
-// Moves an object's lists to the smallest kind of block that has this many slots.
-inline fn Shard.move_block(edit self, index: Int, slots: Size) {
-  proved require @is_laid_out() and slots >= @size_at(index, targets) + @size_at(index, holders)
+// Moves an object's lists to the smallest kind of block that has this many cells.
+inline fn Shard.move_block(edit self, index: Int, cells: Size) {
+  proved require @is_laid_out() and cells >= @size_at(index, targets) + @size_at(index, holders)
   claim @has_moved(old self, index)
 
   from = @blocks[index]
   var to = from
-  class = class_for(slots)
+  class = class_for(cells)
   to.move_to(@allocate(class), class)
 
-  // The sizes count positions that aren't filled yet, so this may copy some slots for nothing.
+  // The sizes count positions that aren't filled yet, so this may copy some cells for nothing.
   low = min(from.size(targets), from.capacity())
   high = min(from.size(holders), from.capacity())
-  @copy_slots(from.start(), to.start(), low)
-  @copy_slots(from.start() + from.capacity() - high, to.start() + to.capacity() - high, high)
+  @copy_cells(from.start(), to.start(), low)
+  @copy_cells(from.start() + from.capacity() - high, to.start() + to.capacity() - high, high)
 
   @blocks[index] = to
   if to.capacity() > usual_capacity { @large.add(index) }
   @vacate(from)
 }
 
-inline fn Shard.copy_slots(edit self, from: Int, to: Int, count: Int) {
+inline fn Shard.copy_cells(edit self, from: Int, to: Int, count: Int) {
   proved require @has_bytes()
-  proved require count <= 0 or (0 <= min(from, to) and max(from, to) + count <= @slot_count)
+  proved require count <= 0 or (0 <= min(from, to) and max(from, to) + count <= @cell_count)
   claim @bytes.size == old @bytes.size
-  claim every slot in 0..@slot_count {
-    @end_in(slot)
-      == (old self).end_in(if to <= slot < to + count { slot - to + from } else { slot })
+  claim every cell in 0..@cell_count {
+    @end_in(cell)
+      == (old self).end_in(if to <= cell < to + count { cell - to + from } else { cell })
   } by {
-    source = if to <= slot < to + count { slot - to + from } else { slot }
-    only_own_bytes_matter(@packing, @bytes, slot, old @bytes, source)
+    source = if to <= cell < to + count { cell - to + from } else { cell }
+    only_own_bytes_matter(@packing, @bytes, cell, old @bytes, source)
   }
 
   width = @packing.width
   if count > 0 and from != to { @bytes.copy_items(from * width, to * width, count * width) }
 }
 
-// Returns the first slot of a block that no object has.
+// Returns the first cell of a block that no object has.
 fn Shard.allocate(edit self, class: Class) -> Size {
   proved require @is_laid_out()
-  claim @is_laid_out() and @is_spare(result, capacity_of(class)) and @slot_count >= old @slot_count
-  claim every slot in 0..old @slot_count { @end_in(slot) == (old self).end_in(slot) }
+  claim @is_laid_out() and @is_spare(result, capacity_of(class)) and @cell_count >= old @cell_count
+  claim every cell in 0..old @cell_count { @end_in(cell) == (old self).end_in(cell) }
 
   if edit @vacant.get(class) is some(starts) and starts.pop() is some(start) {
-    @vacant_slots -= capacity_of(class)
+    @vacant_cells -= capacity_of(class)
     return start
   }
 
-  @slot_count += capacity_of(class)
-  @bytes.grow_to(@slot_count * @packing.width + packing.margin, 0)
-  @slot_count - capacity_of(class)
+  @cell_count += capacity_of(class)
+  @bytes.grow_to(@cell_count * @packing.width + packing.margin, 0)
+  @cell_count - capacity_of(class)
 }
 
 fn Shard.vacate(edit self, block: Block) {
@@ -692,14 +692,14 @@ fn Shard.vacate(edit self, block: Block) {
 
   @vacant.grow_to(Int(block.class()) + 1, [])
   @vacant[block.class()].push(block.start())
-  @vacant_slots += block.capacity()
+  @vacant_cells += block.capacity()
 }
 
-// How many slots it has the memory for.
-pub fn Shard.room(self) -> Size { max(@slot_count, @former_slot_count) }
+// How many cells it has the memory for.
+pub fn Shard.room(self) -> Size { max(@cell_count, @former_cell_count) }
 
-// Whether any more slots would take more memory than the shard has already.
-pub fn Shard.is_full(self) -> Bool { @slot_count >= @former_slot_count }
+// Whether any more cells would take more memory than the shard has already.
+pub fn Shard.is_full(self) -> Bool { @cell_count >= @former_cell_count }
 
 // Whether this has just the same lists, wherever it keeps them.
 pub spec fn Shard.is_same_as(self, other: Shard) -> Bool {
@@ -716,23 +716,23 @@ internal simd fn Shard.compact(edit self) {
   proved require @is_sound()
   claim @is_same_as(before)
 
-  if @vacant_slots == 0 { return }
+  if @vacant_cells == 0 { return }
 
   gaps = Gaps(@vacancies())
   @vacant = []
-  @slide_slots(gaps)
+  @slide_cells(gaps)
   spec slid = self
   for edit block in @blocks { block.move_to(gaps.closed(block.start()), block.class()) }
 
-  @former_slot_count = max(@former_slot_count, @slot_count)
-  @slot_count = gaps.closed(@slot_count)
-  @vacant_slots = 0
+  @former_cell_count = max(@former_cell_count, @cell_count)
+  @cell_count = gaps.closed(@cell_count)
+  @vacant_cells = 0
 
-  // New slots have to start as zeros, since `repack` reads even those that were never filled.
-  @bytes.truncate(@slot_count * @packing.width)
+  // New cells have to start as zeros, since `repack` reads even those that were never filled.
+  @bytes.truncate(@cell_count * @packing.width)
   @bytes.grow_by(packing.margin, 0)
-  prove every slot in 0..@slot_count { @end_in(slot) == slid.end_in(slot) } by {
-    only_own_bytes_matter(@packing, @bytes, slot, slid.bytes, slot)
+  prove every cell in 0..@cell_count { @end_in(cell) == slid.end_in(cell) } by {
+    only_own_bytes_matter(@packing, @bytes, cell, slid.bytes, cell)
   }
 
   proof compacting_keeps_lists(before, self, gaps.vacancies)
@@ -742,7 +742,7 @@ fn Shard.vacancies(self) -> Vacancies {
   proved require @is_laid_out()
   claim @has_no_object_in(result)
 
-  var vacancies = Vacancies(@slot_count)
+  var vacancies = Vacancies(@cell_count)
   for class, starts in @vacant {
     invariant @has_no_object_in(vacancies)
 
@@ -752,38 +752,38 @@ fn Shard.vacancies(self) -> Vacancies {
   vacancies
 }
 
-// Copies each run of slots between the gaps to where it ends up.
-inline fn Shard.slide_slots(edit self, gaps: Gaps) {
+// Copies each run of cells between the gaps to where it ends up.
+inline fn Shard.slide_cells(edit self, gaps: Gaps) {
   spec vacancies = gaps.vacancies
-  proved require @has_bytes() and @slot_count % 2 == 0
-  claim @has_bytes() and @has_slid(old self, vacancies, @slot_count)
+  proved require @has_bytes() and @cell_count % 2 == 0
+  claim @has_bytes() and @has_slid(old self, vacancies, @cell_count)
 
   var done: Size = 0
-  while done < @slot_count {
-    // Slots only move down, so a copy never overwrites one that's still to be copied.
-    invariant @has_bytes() and done % 2 == 0 and done <= @slot_count
+  while done < @cell_count {
+    // Cells only move down, so a copy never overwrites one that's still to be copied.
+    invariant @has_bytes() and done % 2 == 0 and done <= @cell_count
     invariant @has_slid(old self, vacancies, done)
-    invariant every slot in done..@slot_count { @end_in(slot) == (old self).end_in(slot) }
-    decreases @slot_count - done
+    invariant every cell in done..@cell_count { @end_in(cell) == (old self).end_in(cell) }
+    decreases @cell_count - done
 
-    start = gaps.vacancies.next(done, false, @slot_count)
-    end = gaps.vacancies.next(start, true, @slot_count)
-    @copy_slots(start, gaps.closed(start), end - start)
-    prove every slot in 0..done {
-      vacancies.holds(slot) or vacancies.closed(slot) < vacancies.closed(start)
+    start = gaps.vacancies.next(done, false, @cell_count)
+    end = gaps.vacancies.next(start, true, @cell_count)
+    @copy_cells(start, gaps.closed(start), end - start)
+    prove every cell in 0..done {
+      vacancies.holds(cell) or vacancies.closed(cell) < vacancies.closed(start)
     } by {
-      closing_keeps_order(vacancies, slot + 1, start)
+      closing_keeps_order(vacancies, cell + 1, start)
     }
 
-    prove every slot in start..end {
-      vacancies.closed(slot) == vacancies.closed(start) + slot - start
+    prove every cell in start..end {
+      vacancies.closed(cell) == vacancies.closed(start) + cell - start
     }
 
     done = end
   }
 }
 
-// Gives back the memory that the lists don't need. That leaves at most three slots for every two
+// Gives back the memory that the lists don't need. That leaves at most three cells for every two
 // ends, and one more for each object.
 internal fn Shard.shrink(edit self) {
   proved require @is_sound()
@@ -798,7 +798,7 @@ internal fn Shard.shrink(edit self) {
 
   @compact()
   @bytes.shrink_to_fit()
-  @former_slot_count = 0
+  @former_cell_count = 0
 }
 
 // Whether this has only the first `count` objects, with just the same lists.
@@ -856,14 +856,14 @@ fn Shard.truncate(edit self, count: Size) {
   @vacant = []
 }
 
-// Whether this has just the same blocks, with the same ends in all of their slots.
+// Whether this has just the same blocks, with the same ends in all of their cells.
 pub spec fn Shard.is_repacked(self, before: Shard) -> Bool {
   identical(self, Shard { ..before, packing: @packing, bytes: @bytes })
     and @has_bytes()
-    and every slot in 0..@slot_count { @end_in(slot) == before.end_in(slot) }
+    and every cell in 0..@cell_count { @end_in(cell) == before.end_in(cell) }
 }
 
-// Rewrites every slot in place, in a packing that's at least as wide and fits all that's been
+// Rewrites every cell in place, in a packing that's at least as wide and fits all that's been
 // stored.
 internal simd fn Shard.repack(edit self, wider: Packing) {
   require wider.width >= @packing.width
@@ -871,9 +871,9 @@ internal simd fn Shard.repack(edit self, wider: Packing) {
   claim @is_repacked(old self)
 
   narrower = replace(edit @packing, wider)
-  if @slot_count == 0 { return }
+  if @cell_count == 0 { return }
 
-  @bytes.grow_to(@slot_count * wider.width + packing.margin, 0)
+  @bytes.grow_to(@cell_count * wider.width + packing.margin, 0)
 
-  narrower.widen(wider, edit @bytes, @slot_count)
+  narrower.widen(wider, edit @bytes, @cell_count)
 }

@@ -12,7 +12,7 @@ test "what a compaction leaves behind doesn't upset a later change of packing" {
   shard.clear(0)
   shard.compact()
 
-  // The new block has spare slots. The second packing has fewer bits for an id than the first.
+  // The new block has spare cells. The second packing has fewer bits for an id than the first.
   shard.repack(Packing(0xffff, 0x1_ffff))
   shard.append(1, 1, last)
   shard.repack(Packing(0xffff, 0xff_ffff))

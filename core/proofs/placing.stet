@@ -166,7 +166,7 @@ spec fn Share.is_placed(self, ends: [Id], number: Int, shard: Shard, before: Sha
   opaque
   before.number == number
     and are_picked(ends, number, ends.size, @lists[..@size], @others[..@size])
-    and shard.is_ready(before, @lists[..@size], @others[..@size], @slots[..@size])
+    and shard.is_ready(before, @lists[..@size], @others[..@size], @cells[..@size])
 }
 
 spec fn Share.has_posted(
@@ -266,7 +266,7 @@ internal proof fn repacking_keeps_placed(
       before[number],
       share.lists[..share.size],
       share.others[..share.size],
-      share.slots[..share.size],
+      share.cells[..share.size],
     )
   }
 }

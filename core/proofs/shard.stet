@@ -1,29 +1,29 @@
 // Where a shard's blocks are, which only its own proofs need to know.
 part of shard
 
-spec fn Shard.end_in(self, slot: Int) -> End { @packing.end_in(@bytes, slot) }
+spec fn Shard.end_in(self, cell: Int) -> End { @packing.end_in(@bytes, cell) }
 
 spec fn Shard.has_bytes(self) -> Bool {
-  @slot_count == 0 or @bytes.size >= @slot_count * @packing.width + packing.margin
+  @cell_count == 0 or @bytes.size >= @cell_count * @packing.width + packing.margin
 }
 
 spec fn are_apart(one: Int, one_size: Int, other: Int, other_size: Int) -> Bool {
   one_size == 0 or other_size == 0 or one + one_size <= other or other + other_size <= one
 }
 
-spec fn Shard.has_slots(self, start: Int, size: Int) -> Bool {
-  start % 2 == 0 and start + size <= @slot_count
+spec fn Shard.has_cells(self, start: Int, size: Int) -> Bool {
+  start % 2 == 0 and start + size <= @cell_count
 }
 
 spec fn vacant_size(class: Int) -> Int {
   if 0 <= class < 256 { capacity_of(u8(class)) } else { 0 }
 }
 
-// No two blocks share a slot, whether they're vacant or not.
+// No two blocks share a cell, whether they're vacant or not.
 pub spec fn Shard.is_laid_out(self) -> Bool {
   @has_bytes()
-    and @slot_count % 2 == 0
-    and (every block in @blocks { @has_slots(block.start(), block.capacity()) })
+    and @cell_count % 2 == 0
+    and (every block in @blocks { @has_cells(block.start(), block.capacity()) })
     and (every index, block in @blocks {
       every other in 0..index {
         are_apart(
@@ -36,7 +36,7 @@ pub spec fn Shard.is_laid_out(self) -> Bool {
     })
     and every class, starts in @vacant {
       every at, start in starts {
-        @has_slots(start, vacant_size(class))
+        @has_cells(start, vacant_size(class))
           and @is_clear_of_objects(start, vacant_size(class))
           and every other_class, other_starts in @vacant {
             every other_at, other in other_starts {
@@ -52,23 +52,23 @@ spec fn Shard.is_clear_of_objects(self, start: Int, size: Int) -> Bool {
   every block in @blocks { are_apart(start, size, block.start(), block.capacity()) }
 }
 
-// Whether these slots are in no block at all, as happens while one changes hands.
+// Whether these cells are in no block at all, as happens while one changes hands.
 spec fn Shard.is_spare(self, start: Int, size: Int) -> Bool {
-  @has_slots(start, size) and @is_clear_of_objects(start, size) and every class, starts in @vacant {
+  @has_cells(start, size) and @is_clear_of_objects(start, size) and every class, starts in @vacant {
     every other in starts { are_apart(start, size, other, vacant_size(class)) }
   }
 }
 
 spec fn Shard.has_no_object_in(self, vacancies: Vacancies) -> Bool {
   every block in @blocks {
-    every slot in block.start()..block.start() + block.capacity() { not vacancies.holds(slot) }
+    every cell in block.start()..block.start() + block.capacity() { not vacancies.holds(cell) }
   }
 }
 
-// Whether the slots below `done` have been copied to where they end up.
+// Whether the cells below `done` have been copied to where they end up.
 spec fn Shard.has_slid(self, before: Shard, vacancies: Vacancies, done: Int) -> Bool {
-  every slot in 0..done {
-    vacancies.holds(slot) or @end_in(vacancies.closed(slot)) == before.end_in(slot)
+  every cell in 0..done {
+    vacancies.holds(cell) or @end_in(vacancies.closed(cell)) == before.end_in(cell)
   }
 }
 
@@ -86,13 +86,13 @@ proof fn compacting_keeps_lists(before: Shard, after: Shard, vacancies: Vacancie
     after.first_holders == before.first_holders,
     after.vacant.is_empty()
   require every index, block in after.blocks { is_moved(block, before.blocks[index], vacancies) }
-  require after.slot_count == vacancies.closed(before.slot_count),
-    after.slot_count % 2 == 0,
+  require after.cell_count == vacancies.closed(before.cell_count),
+    after.cell_count % 2 == 0,
     after.has_bytes()
-  require every slot in 0..before.slot_count {
-    vacancies.holds(slot)
-      or vacancies.closed(slot) >= after.slot_count
-      or after.end_in(vacancies.closed(slot)) == before.end_in(slot)
+  require every cell in 0..before.cell_count {
+    vacancies.holds(cell)
+      or vacancies.closed(cell) >= after.cell_count
+      or after.end_in(vacancies.closed(cell)) == before.end_in(cell)
   }
 
   claim after.is_same_as(before)
@@ -100,7 +100,7 @@ proof fn compacting_keeps_lists(before: Shard, after: Shard, vacancies: Vacancie
   prove every index, block in before.blocks {
     vacancies.closed(block.start() + block.capacity())
         == after.blocks[index].start() + block.capacity()
-      and after.blocks[index].start() + block.capacity() <= after.slot_count
+      and after.blocks[index].start() + block.capacity() <= after.cell_count
   } by {
     closing_keeps_order(vacancies, block.start(), block.start() + block.capacity())
   }
@@ -156,18 +156,18 @@ spec fn Shard.is_roomy_but_for(self, indexes: [Int], done: Int, before: Shard) -
     }
 }
 
-// Whether the slots and the first holders are up to date for the new ends below `done`.
+// Whether the cells and the first holders are up to date for the new ends below `done`.
 spec fn Shard.has_noted(
   self,
   before: Shard,
   lists: [ListNumber],
   others: [Id],
-  slots: [Int],
+  cells: [Int],
   done: Int,
 ) -> Bool {
-  done <= min(lists.size, min(others.size, slots.size))
+  done <= min(lists.size, min(others.size, cells.size))
     and (every at in 0..done {
-      slots[at] == @slot_at(lists[at] / 2, lists[at] % 2, before.position_for(lists, at))
+      cells[at] == @cell_at(lists[at] / 2, lists[at] % 2, before.position_for(lists, at))
     })
     and every index in 0..@id_count() {
       if before.size_at(index, holders) > 0 or count_in(lists, 2 * index + 1, done) == 0 {
@@ -195,26 +195,26 @@ proof fn unnamed_list_has_no_count(lists: [ListNumber], list: Int, limit: Int) {
   claim count_in(lists, list, limit) == 0
 }
 
-// Each new end has a slot to itself, which no old end has.
-proof fn new_slots_are_free(
+// Each new end has a cell to itself, which no old end has.
+proof fn new_cells_are_free(
   shard: Shard,
   before: Shard,
   lists: [ListNumber],
   others: [Id],
-  slots: [Int],
+  cells: [Int],
 ) {
-  require shard.is_ready(before, lists, others, slots)
+  require shard.is_ready(before, lists, others, cells)
   claim shard.has_bytes()
-    and slots.size == lists.size
-    and every slot in slots { 0 <= slot < shard.slot_count }
-  claim every at in 0..slots.size {
-    every earlier in 0..at { slots[earlier] != slots[at] }
+    and cells.size == lists.size
+    and every cell in cells { 0 <= cell < shard.cell_count }
+  claim every at in 0..cells.size {
+    every earlier in 0..at { cells[earlier] != cells[at] }
   }
 
   claim every index: Int {
     every side: Side {
       every position in 0..before.size_at(index, side) {
-        every slot in slots { slot != shard.slot_at(index, side, position) }
+        every cell in cells { cell != shard.cell_at(index, side, position) }
       }
     }
   }
@@ -227,11 +227,11 @@ proof fn new_slots_are_free(
     count_rises(lists, at, lists.size)
   }
 
-  prove every at in 0..slots.size {
-    every earlier in 0..at { slots[earlier] != slots[at] }
+  prove every at in 0..cells.size {
+    every earlier in 0..at { cells[earlier] != cells[at] }
   } by {
     count_rises(lists, earlier, at)
-    slots_differ(
+    cells_differ(
       shard,
       lists[at] / 2,
       lists[at] % 2,
@@ -245,11 +245,11 @@ proof fn new_slots_are_free(
   prove every index: Int {
     every side: Side {
       every position in 0..before.size_at(index, side) {
-        every at, slot in slots { slot != shard.slot_at(index, side, position) }
+        every at, cell in cells { cell != shard.cell_at(index, side, position) }
       }
     }
   } by {
-    slots_differ(
+    cells_differ(
       shard,
       lists[at] / 2,
       lists[at] % 2,
@@ -261,7 +261,7 @@ proof fn new_slots_are_free(
   }
 }
 
-proof fn slots_differ(
+proof fn cells_differ(
   shard: Shard,
   index: Int,
   side: Side,
@@ -274,7 +274,7 @@ proof fn slots_differ(
   require 0 <= position < shard.size_at(index, side),
     0 <= other_position < shard.size_at(other, other_side)
   claim (index, side, position) == (other, other_side, other_position)
-    or shard.slot_at(index, side, position) != shard.slot_at(other, other_side, other_position)
+    or shard.cell_at(index, side, position) != shard.cell_at(other, other_side, other_position)
 }
 
 proof fn writing_makes_sound(
@@ -283,21 +283,21 @@ proof fn writing_makes_sound(
   before: Shard,
   lists: [ListNumber],
   others: [Id],
-  slots: [Int],
+  cells: [Int],
 ) {
-  require ready.is_ready(before, lists, others, slots), slots.size == others.size
+  require ready.is_ready(before, lists, others, cells), cells.size == others.size
   require identical(shard, Shard { ..ready, bytes: shard.bytes }),
     shard.bytes.size == ready.bytes.size
-  require every at, slot in slots { shard.end_in(slot).other == others[at] }
-  require every slot: Slot { slots.has(slot) or shard.end_in(slot) == ready.end_in(slot) }
+  require every at, cell in cells { shard.end_in(cell).other == others[at] }
+  require every cell: Cell { cells.has(cell) or shard.end_in(cell) == ready.end_in(cell) }
   claim shard.is_sound() and shard.is_lengthened(before, lists)
   claim every at, list in lists {
-    at < slots.size
-      and slots[at] == shard.slot_at(list / 2, list % 2, before.position_for(lists, at))
+    at < cells.size
+      and cells[at] == shard.cell_at(list / 2, list % 2, before.position_for(lists, at))
   }
 
-  unfold ready.is_ready(before, lists, others, slots)
-  new_slots_are_free(ready, before, lists, others, slots)
+  unfold ready.is_ready(before, lists, others, cells)
+  new_cells_are_free(ready, before, lists, others, cells)
   prove shard.has_ends_of(before)
   prove shard.knows_first_holders()
 }
@@ -313,14 +313,14 @@ pub proof fn repacking_keeps_ready(
   before: Shard,
   lists: [ListNumber],
   others: [Id],
-  slots: [Int],
+  cells: [Int],
 ) {
-  require ready.is_ready(before, lists, others, slots)
+  require ready.is_ready(before, lists, others, cells)
   claim ready.is_laid_out()
-  claim if shard.is_repacked(ready) { shard.is_ready(before, lists, others, slots) } by {
+  claim if shard.is_repacked(ready) { shard.is_ready(before, lists, others, cells) } by {
     prove shard.is_laid_out() and shard.has_room_for_lists()
     prove shard.has_ends_of(before)
   }
 
-  unfold ready.is_ready(before, lists, others, slots)
+  unfold ready.is_ready(before, lists, others, cells)
 }
