@@ -4,7 +4,7 @@ pub module
 
 import ./core/block
 import ./core/direction
-import ./core/follow_up { Outcome }
+import ./core/follow_up { Swept }
 import ./core/forest { Forest }
 import ./core/graph {
   Graph, holders_mirror_targets, losing_keeps_unlinked, unlinked_is_unmentioned,
@@ -84,7 +84,7 @@ pub type LinkedHeap<T: Owned> {
 }
   claim @links.id_count == @objects.slot_count()
   // Only objects that are still there have links.
-  claim every id: Id { @objects.is_used(id) or @links.lists().is_unlinked(id) }
+  claim every id: Id { @objects.is_occupied(id) or @links.lists().is_unlinked(id) }
   claim @forest is not some(forest) or suits(forest, @objects, @links)
   claim every method except [get] { @limits() == (old self).limits() }
   // Once an object has gone, its handle finds nothing, whatever is added, freed or trimmed later.
@@ -231,13 +231,13 @@ pub fn LinkedHeap.collect_by(
   @objects.free_all(garbage)
   @forest = none
   proof {
-    reached_are_in_use(old self, in_use, marks.marked)
+    reached_are_objects(old self, in_use, marks.marked)
     lists.roots_are_reached((old @links).lists(), slots_of(in_use))
     prove every at, object in in_use {
       slots_of(in_use)[at] == object.slot() and marks.marked.holds(object.slot())
     }
 
-    prove every id: Id { @objects.is_used(id) == marks.marked.holds(id) }
+    prove every id: Id { @objects.is_occupied(id) == marks.marked.holds(id) }
     prove every object: Handle { @has(object) == (old self).reaches(in_use, object) }
     prove every object: Handle {
       freed.count_of(object) == Int((old self).has(object) and not @has(object))
@@ -266,7 +266,7 @@ pub fn LinkedHeap.follow_up(edit self, in_use: [Handle]) -> ignorable FollowUp f
   remembered =
     @forest.take() else Forest(@links.id_count, @objects.ids_outside(IdSet(@links.id_count)))
   given = Handover(remembered, replace(edit @links, Graph()), roots)
-  Outcome { forest, graph, garbage, waves, links_traced, links_swept } =
+  Swept { forest, graph, garbage, waves, links_traced, links_swept } =
     follow_up.mark_and_sweep(given)
   spec marked = forest.marked
   @links = graph
@@ -276,7 +276,7 @@ pub fn LinkedHeap.follow_up(edit self, in_use: [Handle]) -> ignorable FollowUp f
   proof {
     lists.roots_are_reached((old @links).lists(), slots_of(in_use))
 
-    prove every id: Id { @objects.is_used(id) == marked.holds(id) }
+    prove every id: Id { @objects.is_occupied(id) == marked.holds(id) }
     prove every object: Handle { @has(object) == (old self).reaches(in_use, object) }
 
     lists.reached_stays_within((old @links).lists(), slots_of(in_use), marked)
@@ -350,7 +350,8 @@ inline fn LinkedHeap.others(self, id: Id, side: block.Side) -> List<Handle> {
 
 // Whether a forest has just the heap's objects, and remembers only links that are still there.
 spec fn suits<T: Owned>(forest: Forest, objects: Slots<T>, links: Graph) -> Bool {
-  forest.is_sound(links.lists()) and every id: Id { forest.has_object(id) == objects.is_used(id) }
+  forest.is_sound(links.lists())
+    and every id: Id { forest.has_object(id) == objects.is_occupied(id) }
 }
 
 spec fn FollowUp.examined(self) -> Int { examined_by(@waves) + @links_traced + @links_swept }
@@ -444,14 +445,14 @@ spec fn LinkedHeap.is_collected(
     }
 }
 
-proof fn reached_are_in_use<T: Owned>(heap: LinkedHeap<T>, in_use: [Handle], marked: IdSet) {
+proof fn reached_are_objects<T: Owned>(heap: LinkedHeap<T>, in_use: [Handle], marked: IdSet) {
   spec all = heap.links.lists()
 
   require heap.has_all(in_use),
     every id: Id { marked.holds(id) == all.reaches(slots_of(in_use), id) }
 
   claim all.stays_within(marked)
-    and every id: Id { not marked.holds(id) or heap.objects.is_used(id) }
+    and every id: Id { not marked.holds(id) or heap.objects.is_occupied(id) }
 
   holders_mirror_targets(heap.links)
   lists.reached_is_root_or_held(all, slots_of(in_use))

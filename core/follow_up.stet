@@ -12,7 +12,8 @@ import ./packing { Id }
 import ./repair { repair }
 import ./wave { Wave, examined_by, follow_usual_rule }
 
-pub data Outcome {
+// The forest and the graph that were handed over, and what was done to them.
+pub data Swept {
   forest: Forest,
   graph: Graph,
   garbage: List<Id>,
@@ -21,10 +22,10 @@ pub data Outcome {
   links_swept: Size,
 }
 
-pub spec fn Outcome.examined(self) -> Int { examined_by(@waves) + @links_traced + @links_swept }
+pub spec fn Swept.examined(self) -> Int { examined_by(@waves) + @links_traced + @links_swept }
 
 // Leaves just what can be reached marked, and removes the links of the rest.
-pub fn mark_and_sweep(take given: Handover) -> Outcome {
+pub fn mark_and_sweep(take given: Handover) -> Swept {
   spec start = old given
   spec all = start.graph.lists()
   claim every id: Id {
@@ -73,5 +74,5 @@ pub fn mark_and_sweep(take given: Handover) -> Outcome {
 
   garbage = forest.take_unmarked()
   links_swept = graph.sweep_listed(garbage, forest.marked)
-  Outcome { forest, graph, garbage, waves, links_traced, links_swept }
+  Swept { forest, graph, garbage, waves, links_traced, links_swept }
 }

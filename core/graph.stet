@@ -15,7 +15,7 @@ part proofs/graph
 
 pub type Graph {
   store: Store = Store(),
-  // Ids run from 0 up to this. One that isn't in use simply has no links.
+  // Ids run from 0 up to this. One that no object has simply has no links.
   pub readonly id_count: IdCount = 0,
   pub readonly link_count: Int = 0,
   // The newest links, which come after the stored ones in each list.

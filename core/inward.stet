@@ -448,9 +448,9 @@ inline fn try_stored_holders(
   id = search.id
   holding = graph.ends(id, holders)
 
-  outcome = try_search(holding, marked, first, groups[..=Int(search.group)], id)
+  searched = try_search(holding, marked, first, groups[..=Int(search.group)], id)
   edit group = groups[search.group]
-  match outcome {
+  match searched {
     :found(position) => {
       proof held_is_reached(goal.lists(), goal.roots, id, holding.end_at(position).other)
       tally.note_marked(edit group, id, position)
@@ -470,11 +470,17 @@ inline fn Group.put_off(edit self, id: Id, from: Size) -> Size {
   from
 }
 
-type Outcome = found(Size) | not_found | unsure(Size)
+type SearchResult = found(Size) | not_found | unsure(Size)
 
 // Searches an object's stored holders. Of the window's earlier objects, it knows the answers of
 // those in `own`, which are this thread's groups so far.
-inline fn try_search(holding: Ends, marked: IdSet, first: Id, own: [Group], id: Id) -> Outcome {
+inline fn try_search(
+  holding: Ends,
+  marked: IdSet,
+  first: Id,
+  own: [Group],
+  id: Id,
+) -> SearchResult {
   spec passed = match result {
     :found(position) | :unsure(position) => position
     :not_found => holding.size

@@ -4,11 +4,12 @@
 import ./block { holders, targets }
 import ./direction { Counts, Direction }
 import ./graph { Graph, holders_mirror_targets }
-import ./id_set { IdSet, members_of, quarter, quarters_join }
+import ./id_set { IdSet, members_of }
 import ./inward { Candidates, marking_suits }
 import ./lists { Lists, are_distinct }
 import ./outward { links_of }
 import ./packing { Id }
+import ./quarters { quarter, quarters_join }
 import ./shard { usual_capacity }
 import ./wave { Wave, can_tip, examined_by, follow_usual_rule, has_tipped }
 

@@ -2,9 +2,9 @@
 import parallel
 import ./block { holders, targets }
 import ./graph { Graph }
-import ./id_set { quarter, quarters_join }
 import ./packing { Id }
 import ./prefetch { block_lookahead }
+import ./quarters { quarter, quarters_join }
 
 // How many targets some objects have, and how many holders.
 pub data Links { held: Int = 0, holding: Int = 0 }

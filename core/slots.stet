@@ -21,7 +21,7 @@ type SlotCount = Int where 0 <= it <= max_slots
 
 pub type Slots<T: Owned> {
   // A generation goes up when its slot is filled and again when it's freed, so it's odd just while
-  // the slot is in use. That lets a handle be checked without touching the value.
+  // the slot is occupied. That lets a handle be checked without touching the value.
   generations: Generations,
   values: List<T?>,
   // The lowest is reused first, so that new objects leave the end free for a trim.
@@ -30,11 +30,13 @@ pub type Slots<T: Owned> {
   pub readonly limit: SlotCount,
 } where generations.size() == values.size, values.size <= limit
   // A freed object's value is dropped at once, since no slot that's free can have one.
-  claim every id: Id { id >= @values.size or @is_used(id) or @values[id] is none }
+  claim every id: Id {
+    id >= @values.size or @is_occupied(id) or @values[id] is none
+  }
 
 pub fn Slots.slot_count(self) -> SlotCount { @values.size }
 
-pub spec fn Slots.is_used(self, id: Id) -> Bool { @generations.at(id) % 2 == 1 }
+pub spec fn Slots.is_occupied(self, id: Id) -> Bool { @generations.at(id) % 2 == 1 }
 
 // Whether this is the handle of an object that's still there.
 pub spec fn Slots.holds(self, handle: Handle) -> Bool {
@@ -72,20 +74,20 @@ pub inline fn Slots.id_of(self, handle: Handle) -> Id? {
   }
 }
 
-fn Slots.is_in_use(self, id: Id) -> Bool {
+fn Slots.has_object(self, id: Id) -> Bool {
   id < @generations.size() and @generations.of(id) % 2 == 1
 }
 
-// The ids that are in use and aren't in the set, in order.
+// The ids of the occupied slots that aren't in the set, in order.
 pub fn Slots.ids_outside(self, set: IdSet) -> List<Id> {
   claim every id: Id {
-    result.count_of(id) == Int(@is_used(id) and not set.holds(id))
+    result.count_of(id) == Int(@is_occupied(id) and not set.holds(id))
   }
 
   var ids = List<Id>()
   for group in 0..@values.size.ceil_div(64) {
     invariant every id: Id {
-      ids.count_of(id) == Int(id < 64 * group and @is_used(id) and not set.holds(id))
+      ids.count_of(id) == Int(id < 64 * group and @is_occupied(id) and not set.holds(id))
     }
 
     for member in members_of(group, set.missing(group, @values.size)) {
@@ -95,11 +97,11 @@ pub fn Slots.ids_outside(self, set: IdSet) -> List<Id> {
 
       invariant every id: Id {
         ids.count_of(id) == Int(
-          id < 64 * group + 64 and not _rest.holds(id) and @is_used(id) and not set.holds(id)
+          id < 64 * group + 64 and not _rest.holds(id) and @is_occupied(id) and not set.holds(id)
         )
       }
 
-      if @is_in_use(member) { ids.push(member) }
+      if @has_object(member) { ids.push(member) }
     }
   }
 
@@ -107,7 +109,7 @@ pub fn Slots.ids_outside(self, set: IdSet) -> List<Id> {
 }
 
 pub inline fn Slots.handle_of(self, id: Id) -> Handle {
-  require @is_in_use(id)
+  require @has_object(id)
   claim result.slot() == id and @holds(result)
 
   Handle { id, generation: @generations.of(id) }
@@ -144,9 +146,11 @@ pub fn Slots.add(edit self, take value: T) -> Handle? {
   claim if result is some(handle) { identical(@get(handle), some(old value)) }
   claim if result is some(handle) {
     @holds(handle)
-      and not (old self).is_used(handle.id)
+      and not (old self).is_occupied(handle.id)
       and @slot_count() == max((old self).slot_count(), handle.id + 1)
-      and (every id: Id { @is_used(id) == (id == handle.id or (old self).is_used(id)) })
+      and (every id: Id {
+        @is_occupied(id) == (id == handle.id or (old self).is_occupied(id))
+      })
       and every other: Handle { other == handle or @agrees_with(old self, other) }
   }
 
@@ -173,11 +177,11 @@ pub fn Slots.add(edit self, take value: T) -> Handle? {
 }
 
 fn Slots.free(edit self, id: Id) {
-  require id < @values.size and @is_in_use(id)
+  require id < @values.size and @has_object(id)
 
   claim @was_freed((old self).handle_of(id)) and @slot_count() == (old self).slot_count()
   claim every other: Id {
-    @is_used(other) == (other != id and (old self).is_used(other))
+    @is_occupied(other) == (other != id and (old self).is_occupied(other))
   }
 
   claim every handle: Handle {
@@ -205,7 +209,9 @@ pub fn Slots.free_all(edit self, ids: [Id]) {
 
 pub spec fn Slots.has_freed(self, before: Slots<T>, ids: [Id]) -> Bool {
   @slot_count() == before.slot_count()
-    and (every id: Id { @is_used(id) == (before.is_used(id) and not ids.has(id)) })
+    and (every id: Id {
+      @is_occupied(id) == (before.is_occupied(id) and not ids.has(id))
+    })
     and every handle: Handle {
       (ids.has(handle.id) or @agrees_with(before, handle))
         and (@was_freed(handle)
@@ -213,10 +219,10 @@ pub spec fn Slots.has_freed(self, before: Slots<T>, ids: [Id]) -> Bool {
     }
 }
 
-// Whether the last slot, if there's any, is in use or counts as having had over 2^30 objects.
+// Whether the last slot, if there's any, is occupied or counts as having had over 2^30 objects.
 pub spec fn Slots.has_no_spare_end(self) -> Bool {
   every id: Id {
-    id + 1 != @slot_count() or @is_used(id) or @generations.at(id) / 2 > 1 << 30
+    id + 1 != @slot_count() or @is_occupied(id) or @generations.at(id) / 2 > 1 << 30
   }
 }
 
@@ -224,7 +230,7 @@ pub spec fn Slots.has_no_spare_end(self) -> Bool {
 pub fn Slots.trim(edit self) {
   claim @has_no_spare_end() and @slot_count() <= (old self).slot_count()
   claim every id: Id {
-    @is_used(id) == (old self).is_used(id) and (id < @slot_count() or not @is_used(id))
+    @is_occupied(id) == (old self).is_occupied(id) and (id < @slot_count() or not @is_occupied(id))
   }
 
   claim every handle: Handle {

@@ -2,7 +2,7 @@ test "a freed object's handle doesn't find the object that takes its slot" {
   var slots = Slots<Text>.new()
   ada = slots.add("Ada") else panic("there's room")
   slots.free(ada.id)
-  expect slots.id_of(ada) is none and not slots.is_in_use(ada.id) and slots.size == 0
+  expect slots.id_of(ada) is none and not slots.has_object(ada.id) and slots.size == 0
 
   ben = slots.add("Ben") else panic("there's room")
   expect ben.id == ada.id and slots.handle_of(ada.id) == ben

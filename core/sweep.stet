@@ -4,9 +4,10 @@
 // tells its twin at the end, and not at all if the twin is being freed.
 import parallel
 import ./block { Side, holders, targets }
-import ./id_set { IdSet, quarter, quarters_join }
+import ./id_set { IdSet }
 import ./packing { End, Id }
 import ./prefetch { block_lookahead, list_lookahead, target_lines }
+import ./quarters { quarter, quarters_join }
 import ./shard { Shard, ShardNumber, index_of, shard_count, shard_of }
 import ./shards {
   Shards, are_sound, are_twinned, end_in, has_twin, have_same_ids, size_in, twin_points_back,
