@@ -783,9 +783,20 @@ inline fn Shard.slide_cells(edit self, gaps: Gaps) {
   }
 }
 
-// Gives back the memory that the lists don't need. That leaves at most three cells for every two
-// ends, and one more for each object.
-internal fn Shard.shrink(edit self) {
+// How much spare room a block may keep when its shard shrinks.
+pub type Fit = roomy | tight
+
+// A roomy block saves moving its lists again as soon as they grow.
+inline fn most_cells(fit: Fit, ends: Size) -> Int {
+  match fit {
+    :roomy => ends * 3 / 2 + 1
+    :tight => capacity_of(class_for(ends))
+  }
+}
+
+// Gives back the memory that the lists don't need. Each block that's too large for this fit is
+// replaced by the smallest that holds its lists.
+internal fn Shard.shrink(edit self, fit: Fit) {
   proved require @is_sound()
   claim @is_same_as(old self)
 
@@ -793,7 +804,7 @@ internal fn Shard.shrink(edit self) {
     invariant @is_same_as(old self)
 
     block = @blocks[index]
-    if block.capacity() > block.filled() * 3 / 2 + 1 { @move_block(index, block.filled()) }
+    if block.capacity() > most_cells(fit, block.filled()) { @move_block(index, block.filled()) }
   }
 
   @compact()
@@ -818,28 +829,12 @@ internal fn Shard.trim(edit self, count: Size) {
   proved require @is_sound()
   claim @is_trimmed(old self, count)
 
-  @tighten()
-  @shrink()
+  @shrink(:tight)
   @truncate(count)
 
   @large = BitSet()
   for index, block in @blocks {
     if block.capacity() > usual_capacity { @large.add(index) }
-  }
-}
-
-// Moves each object's lists to the smallest block that holds them.
-fn Shard.tighten(edit self) {
-  proved require @is_sound()
-  claim @is_same_as(old self)
-
-  for index in 0..@blocks.size {
-    invariant @is_same_as(old self)
-
-    block = @blocks[index]
-    if block.capacity() > capacity_of(class_for(block.filled())) {
-      @move_block(index, block.filled())
-    }
   }
 }
 

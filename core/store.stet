@@ -184,7 +184,7 @@ internal fn Store.shrink(edit self) {
   for number, edit shard in @shards {
     invariant are_same_below(number, @shards, old @shards)
 
-    shard.shrink()
+    shard.shrink(:roomy)
   }
 
   proof same_ends_keep_lists(@shards, old @shards)
