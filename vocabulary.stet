@@ -98,16 +98,35 @@ spec fn LinkedHeap.is_collected(
     }
 }
 
-proof fn reached_are_objects<T: Owned>(heap: LinkedHeap<T>, in_use: [Handle], marked: IdSet) {
+// Why either kind of collection is right to free the objects that it didn't mark. `left` is what
+// remains of the heap's objects.
+proof fn only_the_reached_are_left<T: Owned>(
+  left: Slots<T>,
+  heap: LinkedHeap<T>,
+  in_use: [Handle],
+  marked: IdSet,
+) {
   spec all = heap.links.lists()
 
   require heap.has_all(in_use),
     every id: Id { marked.holds(id) == all.reaches(slots_of(in_use), id) }
+  require every id: Id {
+    left.is_occupied(id) == (heap.objects.is_occupied(id) and marked.holds(id))
+  }
 
-  claim all.stays_within(marked)
-    and every id: Id { not marked.holds(id) or heap.objects.is_occupied(id) }
+  require every object: Handle {
+    not marked.holds(object.slot()) or left.agrees_with(heap.objects, object)
+  }
+
+  claim all.stays_within(marked) and every object in in_use { left.holds(object) }
+  claim every id: Id { left.is_occupied(id) == marked.holds(id) }
+  claim every object: Handle { left.holds(object) == heap.reaches(in_use, object) }
 
   holders_mirror_targets(heap.links)
+  lists.roots_are_reached(all, slots_of(in_use))
   lists.reached_is_root_or_held(all, slots_of(in_use))
   lists.reached_stays_within(all, slots_of(in_use), marked)
+  prove every at, object in in_use {
+    slots_of(in_use)[at] == object.slot() and marked.holds(object.slot())
+  }
 }

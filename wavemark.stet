@@ -228,24 +228,9 @@ pub fn LinkedHeap.collect_by(
   }
 
   (marks, links_swept) = marker.mark_and_sweep(edit @links, @ids_of(in_use), choose)
-  garbage = @objects.ids_outside(marks.marked)
-  freed = handles_of(@objects, garbage)
-  @objects.free_all(garbage)
+  freed = @objects.free_all(@objects.ids_outside(marks.marked))
   @forest = none
-  proof {
-    reached_are_objects(old self, in_use, marks.marked)
-    lists.roots_are_reached((old @links).lists(), slots_of(in_use))
-    prove every at, object in in_use {
-      slots_of(in_use)[at] == object.slot() and marks.marked.holds(object.slot())
-    }
-
-    prove every id: Id { @objects.is_occupied(id) == marks.marked.holds(id) }
-    prove every object: Handle { @has(object) == (old self).reaches(in_use, object) }
-    prove every object: Handle {
-      freed.count_of(object) == Int((old self).has(object) and not @has(object))
-    }
-  }
-
+  proof only_the_reached_are_left(@objects, old self, in_use, marks.marked)
   Collection { freed, waves: marks.waves, links_swept }
 }
 
@@ -265,25 +250,17 @@ pub fn LinkedHeap.follow_up(edit self, in_use: [Handle]) -> ignorable FollowUp f
   }
 
   roots = @ids_of(in_use)
-  remembered =
-    @forest.take() else Forest(@links.id_count, @objects.ids_outside(IdSet(@links.id_count)))
+
+  // If the heap remembers nothing, every object starts unmarked, as if it had just been added.
+  remembered = @forest.take() else Forest(@links.id_count, @objects.ids())
   given = Handover(remembered, replace(edit @links, Graph()), roots)
   Swept { forest, graph, garbage, waves, links_traced, links_swept } =
     follow_up.mark_and_sweep(given)
   spec marked = forest.marked
   @links = graph
   @forest = forest
-  freed = handles_of(@objects, garbage)
-  @objects.free_all(garbage)
-  proof {
-    lists.roots_are_reached((old @links).lists(), slots_of(in_use))
-
-    prove every id: Id { @objects.is_occupied(id) == marked.holds(id) }
-    prove every object: Handle { @has(object) == (old self).reaches(in_use, object) }
-
-    lists.reached_stays_within((old @links).lists(), slots_of(in_use), marked)
-  }
-
+  freed = @objects.free_all(garbage)
+  proof only_the_reached_are_left(@objects, old self, in_use, marked)
   FollowUp { freed, waves, links_traced, links_swept }
 }
 
@@ -300,7 +277,7 @@ pub fn LinkedHeap.mark(self, in_use: [Handle], choose: fn(Counts) -> Direction) 
   }
 
   marks = marker.mark(@links, @ids_of(in_use), choose)
-  Marking { marked: handles_of(@objects, marks.marked.list()), waves: marks.waves }
+  Marking { marked: @objects.handles_of(marks.marked.list()), waves: marks.waves }
 }
 
 // Gives back the room that the heap no longer needs, and frees nothing. Objects don't move, so one
@@ -332,12 +309,6 @@ fn LinkedHeap.ids_of(self, objects: [Handle]) -> List<Id> fails HeapError {
   }
 
   objects.map(object => @id_of(object))
-}
-
-fn handles_of<T: Owned>(objects: Slots<T>, ids: [Id]) -> List<Handle> {
-  claim objects.are_handles_of(result, ids)
-
-  ids.map(id => objects.handle_of(id))
 }
 
 inline fn LinkedHeap.others(self, id: Id, side: block.Side) -> List<Handle> {

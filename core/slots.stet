@@ -78,6 +78,13 @@ fn Slots.has_object(self, id: Id) -> Bool {
   id < @generations.size() and @generations.of(id) % 2 == 1
 }
 
+// The ids of all the occupied slots, in order.
+pub fn Slots.ids(self) -> List<Id> {
+  claim every id: Id { result.count_of(id) == Int(@is_occupied(id)) }
+
+  @ids_outside(IdSet(@values.size))
+}
+
 // The ids of the occupied slots that aren't in the set, in order.
 pub fn Slots.ids_outside(self, set: IdSet) -> List<Id> {
   claim every id: Id {
@@ -113,6 +120,12 @@ pub inline fn Slots.handle_of(self, id: Id) -> Handle {
   claim result.slot() == id and @holds(result)
 
   Handle { id, generation: @generations.of(id) }
+}
+
+pub fn Slots.handles_of(self, ids: [Id]) -> List<Handle> {
+  claim @are_handles_of(result, ids)
+
+  ids.map(id => @handle_of(id))
 }
 
 // Whether these are the handles of just these ids' objects, each as many times.
@@ -196,15 +209,18 @@ fn Slots.free(edit self, id: Id) {
   @size -= 1
 }
 
-// Frees each of these objects.
-pub fn Slots.free_all(edit self, ids: [Id]) {
-  claim @has_freed(old self, ids)
+// Frees each of these objects, and returns the handles that they had.
+pub fn Slots.free_all(edit self, ids: [Id]) -> ignorable List<Handle> {
+  claim @has_freed(old self, ids) and (old self).are_handles_of(result, ids)
 
+  handles = @handles_of(ids)
   for done, id in ids {
     invariant @has_freed(old self, ids[..done])
 
     @free(id)
   }
+
+  handles
 }
 
 pub spec fn Slots.has_freed(self, before: Slots<T>, ids: [Id]) -> Bool {
