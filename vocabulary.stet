@@ -126,7 +126,4 @@ proof fn only_the_reached_are_left<T: Owned>(
   lists.roots_are_reached(all, slots_of(in_use))
   lists.reached_is_root_or_held(all, slots_of(in_use))
   lists.reached_stays_within(all, slots_of(in_use), marked)
-  prove every at, object in in_use {
-    slots_of(in_use)[at] == object.slot() and marked.holds(object.slot())
-  }
 }

@@ -355,7 +355,6 @@ simd fn select_ends(
   var size: Size = 0, first: Size = 0
   while first < end_count {
     invariant first % 64 == 0
-    invariant are_picked(ends, shard, min(first, end_count), lists[..size], others[..size])
 
     owners.prefetch(first + 256)
     owners.prefetch(first + 272)

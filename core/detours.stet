@@ -121,9 +121,6 @@ fn Detours.search(
     if count > min(max_holders, meter.left()) { continue }
 
     for position in 0..count {
-      invariant @leads_to(end, all) and @visited.has(end) and meter.left() >= count - position
-      invariant at < @trail.size and @trail[at].id == id
-
       holder = match reading {
         :support => forest.support_of(id) else panic("a loose object has no such lead")
         :holders => holder_at(graph, id, position)

@@ -254,7 +254,6 @@ fn search_on_threads(
       goal,
     )
     tally.add(searched)
-    proof other_parts_stay(window, earlier, part, part_size)
     proof searches_join(
       earlier[..start],
       window[start..end],
@@ -288,12 +287,9 @@ inline fn begin_parts(
 
   first = u32(window[0].number * 64)
   var parts = List.filled(window.size.ceil_div(part_size), (Tally {}, List<Search>()))
-  spec part_count = parts.size
   parallel.each_index(parts.size, part => {
     invariant every at in part * part_size..window.size { window[at] == before[at] }
     invariant every done in 0..part { is_begun(window, before, done, part_size, parts[done], goal) }
-
-    prove part * part_size <= (part_count - 1) * part_size
 
     proof part_can_be_searched(
       marked,

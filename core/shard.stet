@@ -419,8 +419,6 @@ internal simd fn Shard.lengthen_all(
     if is_first_holder(list % 2, positions[at]) { @first_holders[list / 2] = others[at] }
   }
 
-  prove @is_laid_out() and @has_room_for_lists() and @is_lengthened(before, lists)
-  proof unfold @is_ready(before, lists, others, cells)
   largest
 }
 
@@ -542,7 +540,6 @@ internal inline fn Shard.push(edit self, id: Id, side: Side, end: End) {
   @set_end(id, side, position, end)
   prove @has_ends_of(old self) and @end_at(at, side, position) == end
   if is_first_holder(side, position) { @first_holders[index_of(id)] = end.other }
-  prove @has_room_for_lists()
   prove every index in 0..@id_count() {
     (old self).size_at(index, holders) == 0
       or @end_at(index, holders, 0) == (old self).end_at(index, holders, 0)
@@ -762,7 +759,6 @@ inline fn Shard.slide_cells(edit self, gaps: Gaps) {
   while done < @cell_count {
     // Cells only move down, so a copy never overwrites one that's still to be copied.
     invariant @has_bytes() and done % 2 == 0 and done <= @cell_count
-    invariant @has_slid(old self, vacancies, done)
     invariant every cell in done..@cell_count { @end_in(cell) == (old self).end_in(cell) }
     decreases @cell_count - done
 

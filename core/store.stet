@@ -150,11 +150,7 @@ fn Store.repack(edit self, use_threads: Bool) {
   if use_threads {
     all.parallel_each((number, edit shard) => { shard.repack(wider) })
   } else {
-    for number, edit shard in all {
-      invariant are_repacked_below(number, all, old @shards)
-
-      shard.repack(wider)
-    }
+    for edit shard in all { shard.repack(wider) }
   }
 }
 

@@ -253,14 +253,6 @@ fn finish(
   for at, id in freed {
     invariant shard.is_sound() and shard.id_count() == told.id_count() and told.has_ends_of(shard)
 
-    invariant every other: Id {
-      every side: Side {
-        not shard.owns(other)
-          or shard.size_at(index_of(other), side)
-            == if freed[..at].has(other) { 0 } else { told.size_at(index_of(other), side) }
-      }
-    }
-
     if shard_of(id) == shard.number { shard.clear(id) }
     prove freed[..at + 1] == freed[..at] + [id]
   }

@@ -549,18 +549,6 @@ spec fn is_begun(
   are_searched(part_of(window, part, size), part_of(before, part, size), begun.0, begun.1, goal)
 }
 
-proof fn other_parts_stay(window: [Group], earlier: [Group], part: Int, size: Int) {
-  require window.size == earlier.size,
-    size > 0,
-    every at, group in window {
-      part * size <= at < part * size + size or group == earlier[at]
-    }
-
-  claim every other in 0..window.size {
-    other == part or part_of(window, other, size) == part_of(earlier, other, size)
-  }
-}
-
 proof fn part_can_be_searched(marked: IdSet, groups: [Group], start: Int, end: Int, goal: Goal) {
   require can_search(marked, groups, goal), 0 <= start <= end <= groups.size
   claim can_search(marked, groups[start..end], goal)
@@ -616,8 +604,6 @@ proof fn searching_all_is_a_wave(
   claim tally.targets_left + fresh.targets_dropped == lists.links_outside(marked, targets)
   claim tally.examined <= lists.links_outside(before, holders)
 
-  unfold fresh.suit(lists, before)
-  unfold are_searched(now.groups, fresh.groups, tally, [], goal)
   prove every id: Id {
     (found, left, waited) =
       (tally.found.count_of(id), tally.left.count_of(id), waiting_in(fresh.groups, id))
@@ -628,22 +614,17 @@ proof fn searching_all_is_a_wave(
       and tally.dropped.count_of(id) <= left
   } by {
     prove is_accounted_for(id, now.groups, fresh.groups, tally, [], goal)
-    its_group_decides(fresh.groups, id)
     marked_list_counts(now.groups, id)
   }
 
-  prove tally.found.size == 0 or now.last_marked().count_of(tally.found[0]) > 0
-  prove now.last_marked().size == 0 or tally.found.count_of(now.last_marked()[0]) > 0
   links_of_by_id(lists, tally.found, holders)
   links_of_by_id(lists, tally.left, holders)
   links_of_by_id(lists, tally.left, targets)
   links_of_by_id(lists, tally.dropped, targets)
-  prove tally.holders_left == lists.links_outside(marked, holders)
   prove lists.links_of(tally.found, holders) + tally.holders_left
     == lists.links_outside(before, holders)
   prove tally.targets_left + links_dropped(lists, before, fresh.groups)
     == lists.links_outside(marked, targets)
   prove links_dropped(lists, marked, now.groups)
     == links_dropped(lists, before, fresh.groups) + tally.targets_dropped
-  unfold now.suit(lists, marked)
 }
