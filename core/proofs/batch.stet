@@ -75,14 +75,3 @@ internal proof fn end_adds_to_list(ends: [Id], end: Int, limit: Int) {
 
   if end + 1 < limit { end_adds_to_list(ends, end, limit - 1) }
 }
-
-internal proof fn link_adds_two_ends(ends: [Id], number: Int) {
-  require 0 <= 2 * number, 2 * number + 2 <= ends.size
-  claim every id: Id {
-    every side: Side {
-      added_to(ends, id, side, 2 * number + 2)
-        == added_to(ends, id, side, 2 * number)
-          + if ends[2 * number + side] == id { [ends[2 * number + 1 - side]] } else { [] }
-    }
-  }
-}
