@@ -1,11 +1,15 @@
 # wavemark
-A Stet package for heaps that are so densely linked that ordinary marking mostly revisits what it has
-already found. It keeps links in both directions, and marks in waves from the objects in use. An
-*outward* wave follows the frontier's links. Once the frontier holds more links than point at unmarked
-objects, an *inward* wave scans those objects instead, and stops at each one's first marked holder.
-Then it frees the rest, and reports the links that it examined.
+wavemark is a Stet package that keeps linked objects in a heap, and frees the ones that you can no longer
+reach. It's for heaps such as a genealogy archive's, where people, households and sources are linked so
+densely that an ordinary collector spends most of its time on objects that it has already found.
 
-Add it to your project with `stet add PATH_TO_THIS_FOLDER local/wavemark`.
+You add objects and link them. A link goes from a *holder* to a *target*. Now and then you tell the heap
+which objects are *in use*. It marks every object that links lead to from those, frees the rest, and
+reports how many links it examined. On a dense heap that's mostly alive, that's a small part of them.
+
+## Getting started
+Add the package to your project with `stet add PATH_TO_THIS_FOLDER local/wavemark`. Then put this in
+src/main.stet, and run it with `stet run`.
 
 ```stet
 import local/wavemark { LinkedHeap }
@@ -18,13 +22,55 @@ fn main() {
   heap.link(ada, census)
   heap.link(ben, census)
 
-  report = heap.collect([ada])  // Only Ada is in use, so Ben is freed.
-  Console.print("freed {report.freed.size}, examined {report.links_examined()}")  // freed 1, examined 2
-  Console.print("{heap.holders(census) == [ada]}")  // true
+  // Only Ada is in use, so Ben is freed.
+  report = heap.collect([ada])
+  Console.print("freed {report.freed.size}, examined {report.links_examined()}")
+  Console.print("Ben is there: {heap.has(ben)}")
+
+  // A follow-up collects too. After the first, its cost follows what has changed.
+  heap.follow_up([ada])
+  heap.unlink(ada, census)
+  Console.print("the census is freed: {heap.follow_up([ada]).freed == [census]}")
+
+  // This gives back the room that Ben and the census took.
+  heap.trim()
+  Console.print("objects left: {heap.object_count()}")
 }
 ```
 
-demo/main.stet is a larger example that prints each wave: `stet build demo/main.stet -o tmp/demo && tmp/demo`.
+It prints:
+
+```text
+freed 1, examined 2
+Ben is there: false
+the census is freed: true
+objects left: 1
+```
+
+Only links keep an object alive, and a handle that's stored in a value doesn't. Use a handle only with the
+heap that it came from. Another heap may take it for one of its own objects, and a collection would then
+keep that object and free the ones that you meant to keep.
+
+demo/main.stet is a larger example. To run it from this folder, use
+`stet build demo/main.stet -o tmp/demo && tmp/demo`.
+
+## Which call to use
+**Use `collect` if you collect only now and then,** or if no record stays in use from one call to the next.
+It's a full collection, which goes over the whole heap each time.
+
+**Use `follow_up` if you collect after every batch of edits.** It frees just what `collect` would, but the
+heap remembers what it found, so the cost follows what has changed since the last follow-up. The first one
+goes over the whole heap. Give it only the records that will stay in use, since closing one of those can be
+expensive. You can mix follow-ups with any other calls, but a full collection makes the heap forget.
+
+**Use `trim` once a large import has been freed.** A heap has a *slot* for each object, and keeps the slots
+of freed objects to use them again. A trim gives back all those after the last object that's still there.
+It frees nothing and your handles stay good, but it's too slow to call after every collection.
+
+`collect` and `follow_up` both mark in *waves*, and then *sweep* away the freed objects' links. The
+*frontier* is the marked objects that no wave has dealt with yet. An *outward* wave follows the frontier's
+links. Once the frontier holds more links than point at unmarked objects, an *inward* wave scans those
+objects instead, and stops at each one's first marked holder.
 
 | Call | What it does |
 |-|-|
@@ -34,17 +80,88 @@ demo/main.stet is a larger example that prints each wave: `stet build demo/main.
 | `targets(object)`, `holders(object)` | What it links to, and what links to it. |
 | `object_count()`, `link_count()` | The heap's size. |
 | `collect(in_use)` | Frees what can't be reached. Its report has `freed`, `waves`, `links_swept` and `links_examined()`, which counts the waves and the sweep. |
-| `follow_up(in_use)` | Frees just what `collect` would, at a cost that follows what has changed since the last follow-up. Its report also has `links_traced`, which are those that it read outside its waves and its sweep, and its `links_examined()` counts all three. |
+| `follow_up(in_use)` | Frees just what `collect` would. Its report also has `links_traced`, which are those that it read outside its waves and its sweep, and its `links_examined()` counts all three. |
 | `collect_by(in_use, choose)` | A full collection like `collect`, but your function of each wave's `Counts` picks its direction. |
 | `mark(in_use, choose)` | Marks without freeing. Pass `wavemark.cheaper_direction` for the usual rule, or `_ => :outward` for ordinary marking. |
 | `trim()` | Gives back the room that the heap no longer needs. It frees nothing, and is never refused. |
 
-Only links keep an object alive, and a handle that's stored in a value doesn't. Apart from `get` and
-`has`, a call fails with `:freed_object` if it's given a freed object. Use a handle only with the heap
-that it came from. Another heap may take it for one of its own objects, and a collection would then
-keep that object and free the ones that you meant to keep.
+Apart from `get` and `has`, a call fails with `:freed_object` if it's given a freed object.
 
-## What it costs
+## What's proved, and what's tested
+These are proved of the code that you run, with its packing, batches and threads:
+- A collection keeps just the objects that a path of links leads to from those in use, with their
+  values and targets. It frees every other one, and its report lists each of those once.
+- Either direction, or any mixture, marks just those objects.
+- `holders` and `targets` report the same links, once for each. No object's holders ever mention a
+  freed one.
+- `add`, `link` and `unlink` add or remove just what you ask for, and leave the other values and links
+  alone. `unlink` says truly whether there was a link, and `link_count` is right.
+- Each wave's direction is chosen from two true counts: the links on the frontier, and the links to
+  unmarked objects. `collect` and `follow_up` go inward just when the second is smaller.
+- The figures that `collect` reports for its waves add up to no more than ordinary marking would
+  examine, and `links_swept` is the number of links that it removed.
+- Whatever came before it, a follow-up keeps and frees just what a full collection would, and its `freed`
+  and `links_swept` are right. The figures that it reports add up to at most twice the heap's links.
+- After a follow-up, later ones report no links examined, as long as all that it had in use stays in use.
+  You may trim in between. Adding, linking or unlinking ends this, and so does any full collection.
+- A trim leaves every object with its handle, its value and its links. It removes the free slots from
+  the end, and stops only at an object, or at a slot that counts as having had over 2^30 of them.
+- A freed object's slot holds no value, from the moment that it's freed.
+- A freed object's handle finds nothing, whatever is added, freed or trimmed later.
+- A call fails with `:freed_object` just when it's given a freed object, though `get` and `has` never
+  fail. `add` fails just when there's no slot for it among 2^32. Otherwise only `link` fails, and only if
+  one of its lists has 2^32 links. A call that fails changes nothing.
+
+The claims are in wavemark.stet and proved.stet, apart from the one on values, which is on `Slots`, and
+those on true counts, which are at `Marker.next_direction` and `Growth.next_direction`. vocabulary.stet
+and core/lists.stet define their words.
+
+The proofs stop here:
+- They're about calls that return. That no call panics or runs forever is only tested. `stet add` shows
+  162 guards that aren't proved, which are checked at run time, and 8 loops. Most guards are on indexes
+  and on totals that could overflow.
+- A few rules that the proofs rely on are checked on every call instead, and a breach would panic. Among
+  them are that `add` takes a slot that's free, that a link fits in the bytes that it's packed into, and
+  that the ranking has room for the way that a follow-up's search found.
+- The proofs don't protect you from another heap's handle, which may be taken for one of this heap's own.
+- They're checked for the types of value and the `choose` functions that this project uses. One of
+  those reads its directions from any list, which covers every mixture.
+- They rely on Stet's library, and on its promise that a parallel loop has a plain loop's result.
+
+These are only tested:
+- That a wave's `links_examined` and `newly_marked` are exactly what it did, and that a dense heap has
+  few links examined. The tests recount them on generated heaps.
+- That an outward wave ends as soon as the counts tip. That, the order of every list and every wave's
+  figures are compared with the simple version in model/plain.stet, however the links are batched,
+  packed and shared among threads. That version is proved to mark just what can be reached, provided
+  that its holders mirror its targets.
+- That a follow-up's figures count every link that it read. Small cases are counted by hand, and on
+  generated histories its work is in proportion to its figures and the edits, and not to the heap's size.
+- That rearranging a few neighbors is cheap, and how far the search goes. The edits, their order and the
+  objects around them are generated.
+- A follow-up's limit of three times the links made, and that it leaves every list in the same order as
+  `collect` does. test/follow_up.stet checks the parish archive's links, time and memory.
+- That a freed object's value is kept nowhere else, so that `collect`, `collect_by` and `follow_up` each
+  give its memory back with no trim. test/values.stet checks what's really allocated.
+- That a trim gives back the memory of the slots that it removes, and the spare room for links and
+  follow-ups. On generated histories, a trimmed heap is the same size whatever it imported, and
+  test/trim.stet checks what's really allocated after imports of millions.
+- That a new object takes the first free slot, so that those added after an import was freed keep none of
+  its room. The import's pieces, their order and the calls that free them are generated.
+- That a trim leaves every list in its order, and that a follow-up straight after it gives the very
+  report that it would have without it.
+- That `link` does fail once a list is full, that freed slots are reused, and `object_count`. The limits
+  are tried on heaps that are given small ones, since the real ones take too much memory.
+- Time and memory. On generated heaps, marking's work is in proportion to the slots and the links
+  examined, and a collection leaves no more than about half of the links' memory unused.
+  test/large.stet collects an archive, a chain and a star of a million objects.
+
+`stet test` runs parallel loops in order, so only the seven scripts in test/ use real threads.
+test/same_answers.stet takes a heap of millions of links and the simple version through the same links,
+unlinks, markings, collections, trims and reused slots, and compares every list and every report.
+test/workload.stet checks the answers of bench/load.stet.
+
+## What a collection and an edit cost
 A wave goes inward only when that's sure to be cheaper. So `collect` never examines more links in
 marking than ordinary marking would, and its sweep examines only the links that freed objects held.
 
@@ -54,7 +171,7 @@ after another. Follow-ups are meant for such heaps. Choosing directions yourself
 ordinary marking: `_ => :inward` may read every unmarked object's holders once for each step of a chain.
 
 The table is for a made-up archive of a million people, with 1.4 million objects and 22 million links,
-in 330 MB, on four cores. To repeat a row:
+in 330 MB, on four cores. To repeat a row, run
 `stet build bench/main.stet -o tmp/bench && tmp/bench 1000000 2`.
 
 | Garbage | Ordinary marking | Switching | Switching, and the sweep |
@@ -90,30 +207,8 @@ and every answer is the same on any number of cores. New links are stored 16,384
 calls of `link` are very quick and a few take about half a millisecond. Rarely, one takes tens of
 milliseconds at this size, to repack the heap's links.
 
-## Follow-ups
-Call `follow_up` in place of `collect` if you collect after every batch of edits. The heap then remembers
-which holder each survivor was reached from. If that link is removed, the object looks for another
-way in. Only if it finds none nearby does the follow-up go on to what hung from it.
-
-So rearranging a few neighbors that have few holders is cheap, if all are still reached, whatever the
-heap's size and the order of your edits. Putting up to three objects into a two-way chain of a million,
-or shuffling up to five, costs about 12 links. test/rearranging.stet runs such cases.
-
-The heap ranks each object after the one that it was reached from. An object that has lost its link
-searches for one that's in use or ranks before it, and goes this far:
-1. It tries each holder, and goes back the way that the holder was reached. That stops after 128 links
-   in all.
-2. It then goes back through holders of holders, nearest first, for up to 512 more links. A way can have 128
-   steps. Going back the way that an object was reached is one step. So is trying the holders of one
-   that's new, or that has lost its link too. Trying any other's holders is a step for each. No list of
-   over 128 holders is read.
-3. It reads up to 128 more, to make room in the ranking for the way that it found.
-
-Each removed link or closed record pays for one search of the second kind, and what hung from it can
-only use what's left. Objects that a failed search has met aren't searched again in that follow-up.
-
-You can mix follow-ups with any other calls, but a full collection makes the heap forget. A follow-up
-examines, sweep included:
+## What a follow-up costs
+Counting its sweep, a follow-up examines:
 - never more than twice the heap's links. That's the only limit on a heap's first follow-up, and on the
   first after a full collection;
 - no links, as long as nothing is added, linked or unlinked and all that an earlier follow-up had in use
@@ -121,11 +216,11 @@ examines, sweep included:
 - at most three times the links made since the last one, if nothing was unlinked and all that it had in
   use still is.
 
-The table is for the same archive as 500 parishes of 2,000 people, where one person in twenty has a
-parent in the parish before. Ten people stay in use. Each of 50 rounds removes 1,000 links at random,
-files 500 linked people, abandons 500 linked drafts, and has 20 other people in use too. To repeat the
-two columns: `stet build bench/follow_up.stet -o tmp/follow_up`, and then `tmp/follow_up collect 500 1`
-and `tmp/follow_up follow_up 500 1`.
+The table is for the same archive as 500 parishes of 2,000 people, where one person in twenty is linked
+both ways with a parent in the parish before. Ten people stay in use. Each of 50 rounds removes 1,000 links
+at random, files 500 linked people, abandons 500 linked drafts, and has 20 other people in use too. To
+repeat the two columns, run `stet build bench/follow_up.stet -o tmp/follow_up`, and then
+`tmp/follow_up collect 500 1` and `tmp/follow_up follow_up 500 1`.
 
 | | `collect` | `follow_up` |
 |-|-:|-:|
@@ -140,10 +235,36 @@ What the heap remembers takes about 13 bytes for each slot, which adds 5% to thi
 `link` does no more work, and `add` and `unlink` do a constant amount more (amortized). A heap that has
 never had a follow-up remembers nothing. A follow-up marks on one thread.
 
-These still cost a lot, and can cost several times what `collect` does:
+### When a link is removed
+The heap remembers which holder each survivor was reached from, and that's the object's *support*. It also
+ranks each object after its support, so that supports never go round in a circle. If an object loses the
+link from its support, the follow-up searches for another way to it. Only if there's none nearby does it go
+on to the objects that hung from that one.
+
+So rearranging a few neighbors that have few holders is cheap, if all are still reached, whatever the
+heap's size and the order of your edits. Putting up to three objects into a two-way chain of a million,
+or shuffling up to five, costs about 12 links. test/rearranging.stet runs such cases.
+
+The search has to find a way from an object that's in use, or that ranks before the one it's for. It has
+three steps, and each has a limit:
+1. It tries the object's own holders, and follows each one's supports back. It gives up on that after 128
+   links in all.
+2. It looks for a detour, through the holders' holders and so on, nearest first. It gives up after 512
+   more links, and never reads a list of over 128 holders.
+3. If it found a detour, it reads up to 128 more links to make room for it in the ranking.
+
+A detour can go back a distance of 128. Going from an object to its support counts as 1. Going to all of its
+holders also counts as 1 if the object is new or has lost its support too, since the way is likely to be
+there. Otherwise it counts as the number of holders that the object has.
+
+Looking for detours is rationed, so that a large part isn't slow to cut off. Each link that you removed and
+each record that you closed pays for one look, and the objects that hung from it can only use what's left.
+Once a look has failed, no other in that follow-up goes through the objects that it met.
+
+### What's still expensive
+These changes cost a lot, and can cost several times what `collect` does:
 - Closing a record that much of the heap was reached from. Those are mostly the ones that were in use
-  at the first follow-up, so keep that one to the records that will stay open. If none stays open from
-  call to call, use `collect`.
+  at the first follow-up.
 - Removing a link that much of the heap was reached through, if the only other way there is far longer,
   or is among very many holders, so that the search gives up. In a chain, that can happen if you move
   an object over 60 places further along, or put in or reverse a run that long.
@@ -155,13 +276,12 @@ These still cost a lot, and can cost several times what `collect` does:
 A follow-up's time also grows with the number of objects in use. And like a collection, it now and then
 passes over the whole heap to give memory back.
 
-## Trimming
-A heap keeps the slots of freed objects, to use them again. `trim` gives back all those after the last
-object that's still there, with the spare room for links and follow-ups. You can call it at any time.
-Your handles stay good, a freed object's still finds nothing, and follow-ups keep their limits.
+## What a trim gives back
+You can trim at any time. Besides the slots after the last object, it gives back the spare room for links
+and follow-ups. A freed object's handle still finds nothing, and follow-ups keep their limits.
 
-**Call it once a large import has been freed.** You can go on adding objects in the meantime. Each takes
-the first free slot, so it keeps only its own room, however the import was freed.
+Once an import has been freed, you can go on adding objects before you trim. Each takes the first free
+slot, so it keeps only its own room, however the import was freed.
 
 Say that a chain of 10,000 records takes 0.5 MB, and is collected in 0.25 ms. After an abandoned import of
 ten million, a trim takes 50 ms and brings both figures back. test/trim.stet runs that case. The memory
@@ -177,10 +297,10 @@ A trim gives back little when:
 - The heap is worn, after about a billion collections. See below.
 
 Its time is in proportion to the slots and links: 40 to 150 ms for the archive above. It copies what it
-keeps, so it briefly needs more memory, and the next edits are slower while lists grow again. So don't
-call it after every collection. Two small costs remain. A large import can leave each surviving link a
-few bytes wider. And a slot that has had about 128 objects needs a wider counter, which can add 4 bytes
-to every slot, even to those made after it's given back.
+keeps, so it briefly needs more memory, and the next edits are slower while lists grow again. Two small
+costs remain. A large import can leave each surviving link a few bytes wider. And a slot that has had
+about 128 objects needs a wider counter, which can add 4 bytes to every slot, even to those made after
+it's given back.
 
 **After about a billion collections, trims can stop working for the whole heap.** So that old handles
 stay dead, a slot that has had over 2^30 objects is never given back, and it keeps the slots before it.
@@ -193,77 +313,3 @@ The only cure is a new heap. `add` each value that you want to keep, make the li
 `targets`, and replace the handles that you hold, including any inside values. `mark` lists the objects
 to move. A copy of a heap is just as worn. To put this off, collect after a batch of edits and not after
 each one, since a slot has at most one object for each collection or follow-up.
-
-## What's proved, and what's tested
-These are proved of the code that you run, with its packing, batches and threads:
-- A collection keeps just the objects that a path of links leads to from those in use, with their
-  values and targets. It frees every other one, and its report lists each of those once.
-- Either direction, or any mixture, marks just those objects.
-- `holders` and `targets` report the same links, once for each. No object's holders ever mention a
-  freed one.
-- `add`, `link` and `unlink` add or remove just what you ask for, and leave the other values and links
-  alone. `unlink` says truly whether there was a link, and `link_count` is right.
-- Each wave's direction is chosen from two true counts: the links on the frontier, and the links to
-  unmarked objects. `collect` and `follow_up` go inward just when the second is smaller.
-- The figures that `collect` reports for its waves add up to no more than ordinary marking would
-  examine, and `links_swept` is the number of links that it removed.
-- Whatever came before it, a follow-up keeps and frees just what a full collection would, and its `freed`
-  and `links_swept` are right. The figures that it reports add up to at most twice the heap's links.
-- After a follow-up, later ones report no links examined, as long as all that it had in use stays in use.
-  You may trim in between. Adding, linking or unlinking ends this, and so does any full collection.
-- A trim leaves every object with its handle, its value and its links. It removes the free slots from
-  the end, and stops only at an object, or at a slot that counts as having had over 2^30 of them.
-- A freed object's slot holds no value, from the moment that it's freed.
-- A freed object's handle finds nothing, whatever is added, freed or trimmed later.
-- A call fails with `:freed_object` just when it's given a freed object, though `get` and `has` never
-  fail. `add` fails just when there's no slot for it among 2^32. Otherwise only `link` fails, and only if
-  one of its lists has 2^32 links. A call that fails changes nothing.
-
-The claims are in wavemark.stet and proved.stet, apart from the one on values, which is on `Slots`, and
-those on true counts, which are at `Marker.next_direction` and `Growth.next_direction`. core/lists.stet
-defines their words.
-
-The proofs stop here:
-- They're about calls that return. That no call panics or runs forever is only tested. `stet add` shows
-  161 guards that aren't proved, which are checked at run time, and 9 loops. Most guards are on indexes
-  and on totals that could overflow.
-- A few rules that the proofs rely on are checked on every call instead, and a breach would panic. Among
-  them are that `add` takes a slot that's free, that a link fits in the bytes that it's packed into, and
-  that the ranking has room for the way that a follow-up's search found.
-- The proofs don't protect you from another heap's handle, which may be taken for one of this heap's own.
-- They're checked for the types of value and the `choose` functions that this project uses. One of
-  those reads its directions from any list, which covers every mixture.
-- They rely on Stet's library, and on its promise that a parallel loop has a plain loop's result.
-
-These are only tested:
-- That a wave's `links_examined` and `newly_marked` are exactly what it did, and that a dense heap has
-  few links examined. The tests recount them on generated heaps.
-- That an outward wave ends as soon as the counts tip. That, the order of every list and every wave's
-  figures are compared with the simple version in model/plain.stet, however the links are batched,
-  packed and shared among threads. That version is proved to mark just what can be reached, provided
-  that its holders mirror its targets.
-- That a follow-up's figures count every link that it read. Small cases are counted by hand, and on
-  generated histories its work is in proportion to its figures and the edits, and not to the heap's size.
-- That rearranging a few neighbors is cheap, and how far the search goes. The edits, their order and the
-  objects around them are generated.
-- A follow-up's limit of three times the links made, and that it leaves every list in the same order as
-  `collect` does. test/follow_up.stet checks the parish archive's links, time and memory.
-- That a freed object's value is kept nowhere else, so that `collect`, `collect_by` and `follow_up` each
-  give its memory back with no trim. test/values.stet checks what's really allocated.
-- That a trim gives back the memory of the slots that it removes, and the spare room for links and follow-ups. On
-  generated histories, a trimmed heap is the same size whatever it imported, and test/trim.stet checks
-  what's really allocated after imports of millions.
-- That a new object takes the first free slot, so that those added after an import was freed keep none of
-  its room. The import's pieces, their order and the calls that free them are generated.
-- That a trim leaves every list in its order, and that a follow-up straight after it gives the very
-  report that it would have without it.
-- That `link` does fail once a list is full, that freed slots are reused, and `object_count`. The limits
-  are tried on heaps that are given small ones, since the real ones take too much memory.
-- Time and memory. On generated heaps, marking's work is in proportion to the slots and the links
-  examined, and a collection leaves no more than about half of the links' memory unused.
-  test/large.stet collects an archive, a chain and a star of a million objects.
-
-`stet test` runs parallel loops in order, so only the seven scripts in test/ use real threads.
-test/same_answers.stet takes a heap of millions of links and the simple version through the same links,
-unlinks, markings, collections, trims and reused slots, and compares every list and every report.
-test/workload.stet checks the answers of bench/load.stet.
